@@ -1,0 +1,229 @@
+// Reads a program's text into a syntax tree, by recursive descent.
+import scan
+import ./syntax { Branch, Expr, Function, Link, Mistake, Name, Operator, Statement }
+
+// Every pass recurses over the tree, so a much deeper one would overflow the stack.
+pub const max_nesting = 5000
+
+const digits = ascii_set("0123456789")
+const word_bytes = ascii_set_where(c => c is 'a'..='z' | 'A'..='Z' | '0'..='9' | '_')
+
+type Parser { input: scan.Scanner, depth: Int = 0 }
+
+pub fn parse(text: Str) -> List<Statement> {
+  var parser = Parser { input: scan.new(text, scan.Comments { line: "//" }) }
+  var script = List<Statement>()
+  while parser.input.skip_to_token() is not none { script.push(parser.statement()) }
+  script
+}
+
+fn is_keyword(word: Str) -> Bool {
+  word is "fn" | "let" | "if" | "else" | "while" | "return" | "print" | "true" | "false" | "nil"
+}
+
+// Returns where the next token starts.
+fn Parser.here(edit self) -> Size {
+  _ = @input.skip_to_token()
+  @input.offset()
+}
+
+fn Parser.mistake(edit self, message: Str) -> Mistake { Mistake { message, at: @here() } }
+fn Parser.eat(edit self, symbol: Str) -> Bool { @input.eat_token(symbol) }
+fn Parser.eat_keyword(edit self, word: Str) -> Bool { @input.eat_keyword(word, word_bytes) }
+
+fn Parser.need(edit self, symbol: Str) {
+  if not @eat(symbol) { fail @mistake("expected `{symbol}`") }
+}
+
+fn Parser.descend(edit self) {
+  if @depth == max_nesting {
+    fail @mistake("this is nested over {max_nesting} levels deep")
+  }
+
+  @depth += 1
+}
+
+fn Parser.name(edit self, expected: Str = "a name") -> Name {
+  at = @here()
+  word = @input.eat_word(word_bytes)
+  if word.is_empty() or word[0].is_digit() or is_keyword(word) {
+    fail Mistake { message: "expected {expected}", at }
+  }
+
+  Name { text: word, at }
+}
+
+// In a list in parentheses that has `count` items so far, moves to the next or past the `)`.
+fn Parser.has_next_item(edit self, count: Size) -> Bool {
+  if @eat(")") { return false }
+  if count > 0 and not @eat(",") { fail @mistake("expected `,` or `)`") }
+  true
+}
+
+fn Parser.block(edit self) -> List<Statement> {
+  @descend()
+  @need("\{")
+  var body = List<Statement>()
+  while not @eat("}") {
+    if @input.is_at_end() { fail @mistake("expected `}`") }
+    body.push(@statement())
+  }
+
+  @depth -= 1
+  body
+}
+
+fn Parser.statement(edit self) -> Statement {
+  at = @here()
+  if @input.peek_byte() == '{' { return :block(@block()) }
+  if @eat_keyword("fn") { return :define(@name(), @function(at)) }
+  if @eat_keyword("if") { return @choice() }
+  if @eat_keyword("while") { return :repeat(@branch()) }
+
+  statement = @simple_statement()
+  @need(";")
+  statement
+}
+
+fn Parser.simple_statement(edit self) -> Statement {
+  if @eat_keyword("let") {
+    name = @name()
+    @need("=")
+    return :declare(name, @expression())
+  }
+
+  if @eat_keyword("print") {
+    @need("(")
+    return :print(@arguments())
+  }
+
+  if @eat_keyword("return") {
+    return :leave(if @input.skip_to_token() == ';' { :literal(:nil) } else { @expression() })
+  }
+
+  at = @here()
+  target = @expression()
+  if not @eat("=") { return :evaluate(target) }
+
+  match target {
+    :name(name) => :assign(name, @expression())
+    else => fail Mistake { message: "only a variable can be assigned to", at }
+  }
+}
+
+fn Parser.branch(edit self) -> Branch {
+  at = @here()
+  Branch { condition: @expression(), body: @block(), at }
+}
+
+fn Parser.choice(edit self) -> Statement {
+  var branches: List<Branch> = [@branch()]
+  while @eat_keyword("else") {
+    if not @eat_keyword("if") { return :choose(branches, @block()) }
+    branches.push(@branch())
+  }
+
+  :choose(branches, [])
+}
+
+fn Parser.function(edit self, at: Size) -> Function {
+  @need("(")
+  var parameters = List<Name>()
+  while @has_next_item(parameters.size) { parameters.push(@name()) }
+  Function { parameters, body: @block(), at }
+}
+
+fn Parser.arguments(edit self) -> List<Expr> {
+  var arguments = List<Expr>()
+  while @has_next_item(arguments.size) { arguments.push(@expression()) }
+  arguments
+}
+
+fn Parser.next_operator(edit self) -> Operator? {
+  _ = @here()
+  for operator in Operator.all {
+    if @input.rest.starts_with(operator.symbol) { return operator }
+  }
+
+  none
+}
+
+// Reads an expression whose operators all have a precedence over `above`.
+fn Parser.expression(edit self, above: Int = 0) -> Expr {
+  var left = @operand()
+  while @next_operator() is some(first) and first.precedence > above {
+    var links = List<Link>()
+    while @next_operator() is some(operator) and operator.precedence == first.precedence {
+      at = @here()
+      @need(operator.symbol)
+      links.push(Link { operator, operand: @expression(operator.precedence), at })
+    }
+
+    left = :chain(left, links)
+  }
+
+  left
+}
+
+fn Parser.operand(edit self) -> Expr {
+  outer_depth = @depth
+  @descend()
+  at = @here()
+  operand: Expr = if @eat("-") {
+    :prefix(:negate, @operand(), at)
+  } else if @eat("!") {
+    :prefix(:invert, @operand(), at)
+  } else {
+    @calls(at)
+  }
+
+  @depth = outer_depth
+  operand
+}
+
+fn Parser.calls(edit self, at: Size) -> Expr {
+  var callee = @atom()
+  while @eat("(") {
+    callee = :call(callee, @arguments(), at)
+    @descend()  // Each call in `f()()()` adds a level to the tree.
+  }
+
+  callee
+}
+
+fn Parser.atom(edit self) -> Expr {
+  at = @here()
+  if @eat_keyword("nil") { return :literal(:nil) }
+  if @eat_keyword("true") { return :literal(:bool(true)) }
+  if @eat_keyword("false") { return :literal(:bool(false)) }
+  if @eat_keyword("fn") { return :function(@function(at)) }
+  if @eat("\"") { return :literal(:string(@rest_of_string(at))) }
+  if @eat("(") {
+    inner = @expression()
+    @need(")")
+    return inner
+  }
+
+  number = @input.eat_while(digits)
+  if number.is_empty() { return :name(@name("an expression")) }
+  :literal(:int(number.to_int() else fail Mistake { message: "this number is too large", at }))
+}
+
+fn Parser.rest_of_string(edit self, start: Size) -> Text {
+  var text = ""
+  loop {
+    at = @input.offset()
+    match @input.next() {
+      none | some('\n' | '\r') => fail Mistake { message: "this string isn't closed", at: start }
+      some('"') => return text
+      some('\\') => text.add(match @input.next() {
+        some('n') => "\n"
+        some('t') => "\t"
+        some('"') => "\""
+        some('\\') => "\\"
+        else => fail Mistake { message: "expected n, t, \" or \\ after the backslash", at }
+      })
+      some(other) => text.push_char(other)
+    }
+  }
+}

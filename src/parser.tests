@@ -1,0 +1,34 @@
+fn mistake_in(text: Str) -> Text {
+  _ = parse(text) catch e { return "{e.at}: {e.message}" }
+  "accepted"
+}
+
+test "a product binds tighter than a sum" {
+  expect parse("1 - 2 * 3 + 4; // comment") is [
+    :evaluate(:chain(:literal(:int(1)), [
+      Link { operator: :subtract, operand: :chain(_, [Link { operator: :multiply, .. }]), .. },
+      Link { operator: :add, .. },
+    ])),
+  ]
+}
+
+test "a name may begin with a keyword" {
+  expect parse("letter = nile;") is [:assign(Name { text: "letter", at: 0 }, :name(_))]
+}
+
+test "a mistake says what's wrong and where" {
+  expect mistake_in("let x = 1") == "9: expected `;`"
+  expect mistake_in("let if = 1;") == "4: expected a name"
+  expect mistake_in("print(1 2);") == "8: expected `,` or `)`"
+  expect mistake_in("f(1,);") == "4: expected an expression"
+  expect mistake_in("fn f() \{ ") == "9: expected `}`"
+  expect mistake_in("f() = 1;") == "0: only a variable can be assigned to"
+  expect mistake_in("9223372036854775808;") == "0: this number is too large"
+  expect mistake_in("f(\"a\n\");") == "2: this string isn't closed"
+  expect mistake_in(`"\q";`) == `1: expected n, t, " or \ after the backslash`
+}
+
+test "endless nesting is refused" {
+  opening = each("(", "\{", "-", "f(", "fn f() \{", "(1)")
+  expect mistake_in(opening.repeat(20_000)).ends_with("this is nested over 5000 levels deep")
+}

@@ -1,0 +1,54 @@
+// The syntax tree. Each `at` is a byte offset in the text that was parsed.
+
+pub data Name { text: Text, at: Size }
+
+pub type Literal = nil | bool(Bool) | int(Int) | string(Text)
+
+pub type Prefix = negate | invert
+
+// A higher precedence binds tighter. The parser tries the rows in order, so `<=` is before `<`.
+pub table Operator | symbol: Str | precedence: Int {
+  either           | "||"        | 1
+  both             | "&&"        | 2
+  equal            | "=="        | 3
+  unequal          | "!="        | 3
+  at_most          | "<="        | 4
+  at_least         | ">="        | 4
+  less             | "<"         | 4
+  greater          | ">"         | 4
+  add              | "+"         | 5
+  subtract         | "-"         | 5
+  multiply         | "*"         | 6
+  divide           | "/"         | 6
+  remainder        | "%"         | 6
+}
+
+pub type Expr =
+  | literal(Literal)
+  | name(Name)
+  | prefix(operator: Prefix, operand: Expr, at: Size)
+  // Operators of one precedence, from left to right. As a list, a long sum isn't a deep tree.
+  | chain(first: Expr, links: List<Link>)
+  | call(callee: Expr, arguments: List<Expr>, at: Size)
+  | function(Function)
+
+pub data Link { operator: Operator, operand: Expr, at: Size }
+
+pub type Statement =
+  | declare(Name, Expr)
+  | define(Name, Function)
+  | assign(Name, Expr)
+  | evaluate(Expr)
+  | print(List<Expr>)
+  | leave(Expr)
+  | choose(branches: List<Branch>, otherwise: List<Statement>)
+  | repeat(Branch)
+  | block(List<Statement>)
+
+// A condition and the block that it guards, in an `if` or a `while`.
+pub data Branch { condition: Expr, body: List<Statement>, at: Size }
+
+pub data Function { parameters: List<Name>, body: List<Statement>, at: Size }
+
+// The reason that a program is refused before it runs.
+pub data Mistake { message: Text, at: Size }
