@@ -1,0 +1,138 @@
+// Writes a syntax tree as text that the parser reads back.
+import ./syntax { Expr, Function, Literal, Statement }
+
+// These continue the precedences of the operators.
+const prefix_precedence = 7
+const postfix_precedence = 8
+
+type Printer { text: Text = "", depth: Size = 0 }
+
+pub fn print(program: [Statement]) -> Text {
+  var printer = Printer {}
+  for index, statement in program {
+    if index > 0 and statement is :define(_, _) { printer.text.add("\n") }
+    printer.statement(statement)
+  }
+
+  printer.text
+}
+
+fn Printer.block(edit self, body: [Statement]) {
+  @text.add("\{\n")
+  @depth += 1
+  for statement in body { @statement(statement) }
+  @depth -= 1
+  @text.add("  ".repeat(@depth) + "}")
+}
+
+fn Printer.statement(edit self, statement: Statement) {
+  @text.add("  ".repeat(@depth))
+  match statement {
+    :declare(name, value) => @between("let {name.text} = ", value, ";")
+    :define(name, function) => @function("fn {name.text}", function)
+    :assign(name, value) => @between("{name.text} = ", value, ";")
+    :evaluate(value) => @between("", value, ";")
+    :print(values) => {
+      @text.add("print")
+      @arguments(values)
+      @text.add(";")
+    }
+    :leave(:literal(:nil)) => @text.add("return;")
+    :leave(value) => @between("return ", value, ";")
+    :choose(branches, otherwise) => {
+      for index, branch in branches {
+        @between(if index == 0 { "if " } else { " else if " }, branch.condition, " ")
+        @block(branch.body)
+      }
+
+      if not otherwise.is_empty() {
+        @text.add(" else ")
+        @block(otherwise)
+      }
+    }
+    :repeat(branch) => {
+      @between("while ", branch.condition, " ")
+      @block(branch.body)
+    }
+    :block(body) => @block(body)
+  }
+
+  @text.add("\n")
+}
+
+fn Printer.function(edit self, head: Str, function: Function) {
+  parameters = function.parameters.map(name => name.text).join(", ")
+  @text.add("{head}({parameters}) ")
+  @block(function.body)
+}
+
+fn Printer.arguments(edit self, arguments: [Expr]) {
+  @text.add("(")
+  for index, argument in arguments {
+    @between(if index == 0 { "" } else { ", " }, argument, "")
+  }
+
+  @text.add(")")
+}
+
+fn Printer.between(edit self, before: Str, expr: Expr, after: Str) {
+  @text.add(before)
+  @expression(expr)
+  @text.add(after)
+}
+
+// Puts an expression in parentheses if its precedence is below `needed`.
+fn Printer.operand(edit self, expr: Expr, needed: Int) {
+  if precedence(expr) < needed { @between("(", expr, ")") } else { @expression(expr) }
+}
+
+fn precedence(expr: Expr) -> Int {
+  match expr {
+    :chain(_, links) => links[0].operator.precedence
+    :prefix(_, _, _) => prefix_precedence
+    else => postfix_precedence
+  }
+}
+
+fn Printer.expression(edit self, expr: Expr) {
+  match expr {
+    :literal(literal) => @text.add(literal_text(literal))
+    :name(name) => @text.add(name.text)
+    :prefix(operator, operand, _) => {
+      @text.add(match operator {
+        :negate => "-"
+        :invert => "!"
+      })
+
+      @operand(operand, prefix_precedence)
+    }
+    :chain(first, links) => {
+      @operand(first, precedence(expr) + 1)
+      for link in links {
+        @text.add(" {link.operator.symbol} ")
+        @operand(link.operand, precedence(expr) + 1)
+      }
+    }
+    :call(callee, arguments, _) => {
+      @operand(callee, postfix_precedence)
+      @arguments(arguments)
+    }
+    :function(function) => {
+      // Without parentheses, one that began a statement would be read as a definition.
+      @function("(fn", function)
+      @text.add(")")
+    }
+  }
+}
+
+fn literal_text(literal: Literal) -> Text {
+  match literal {
+    :nil => "nil"
+    :bool(truth) => "{truth}"
+    :int(number) => "{number}"
+    :string(text) => {
+      escaped = text.replace(`\`, `\\`).replace(`"`, `\"`).replace("\n", `\n`).replace("\t", `\t`)
+      "\"{escaped}\""
+    }
+  }
+}

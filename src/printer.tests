@@ -1,0 +1,37 @@
+import ./parser { parse }
+
+test "the parentheses and escapes that matter are kept" {
+  line = each(
+    "a - (b - c) * -(d + 1);",
+    "!(a || b) && c <= d == true;",
+    "(a || b)(1, nil)(2);",
+    `print("a\n\t\"é\\n");`,
+  )
+  expect print(parse(line)) == "{line}\n"
+}
+
+expect print(parse("((a)) + (b * c);")) == "a + b * c;\n"
+
+test "every kind of statement is printed as it was read" {
+  text = """
+    let x = 1;
+
+    fn f(a, b) \{
+      if a \{
+        return;
+      } else if b \{
+        x = 2;
+      } else \{
+        while x \{
+          \{
+            (fn(c) \{
+              return c;
+            })(3);
+          }
+        }
+      }
+    }
+
+    """
+  expect print(parse(text)) == text
+}
