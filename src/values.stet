@@ -1,0 +1,119 @@
+// The values of a running program, and what the operators do with them.
+import ./syntax { Literal, Operator, Prefix }
+
+// A position in the heap.
+pub type Address = Size
+
+pub type Value = nil | bool(Bool) | int(Int) | string(Frozen<Text>) | function(Address)
+
+// An error in the program that's being run. No case names a variable or a function, so that a
+// program and its flat version fail with equal faults.
+pub type Fault =
+  | wrong_operands(symbol: Text)
+  | not_a_condition
+  | not_a_function
+  | wrong_argument_count(wanted: Int, given: Int)
+  | division_by_zero
+  | overflow
+  | malformed  // Only a program that the compiler would refuse can do this.
+
+pub fn Fault.message(self) -> Text {
+  match self {
+    :wrong_operands(symbol) => "`{symbol}` was given the wrong type of value"
+    :not_a_condition => "a condition is neither true nor false"
+    :not_a_function => "a value that isn't a function was called"
+    :wrong_argument_count(wanted, given) =>
+      "a function takes {wanted.with_noun("argument", "arguments")}, but was given {given}"
+    :division_by_zero => "division by zero"
+    :overflow => "a number doesn't fit in 64 bits"
+    :malformed => "the program refers to something that isn't there"
+  }
+}
+
+pub fn Value.from_literal(literal: Literal) -> Value {
+  match literal {
+    :nil => :nil
+    :bool(truth) => :bool(truth)
+    :int(number) => :int(number)
+    :string(text) => :string(Frozen.of(text))
+  }
+}
+
+pub fn Value.printed(self) -> Text {
+  match self {
+    :nil => "nil"
+    :bool(truth) => "{truth}"
+    :int(number) => "{number}"
+    :string(text) => text.value
+    :function(_) => "<function>"
+  }
+}
+
+pub fn Value.is_true(self) -> Bool {
+  :bool(truth) = self else fail Fault.not_a_condition
+  truth
+}
+
+pub fn apply_prefix(operator: Prefix, operand: Value) -> Value {
+  match operator {
+    :negate => apply(:subtract, :int(0), operand)
+    :invert => :bool(not operand.is_true())
+  }
+}
+
+// Whether the left operand is the answer, so that the right one mustn't be evaluated.
+pub fn short_circuits(operator: Operator, left: Value) -> Bool {
+  (operator == :either and left.is_true()) or (operator == :both and not left.is_true())
+}
+
+pub fn apply(operator: Operator, left: Value, right: Value) -> Value {
+  match (operator, left, right) {
+    (:either, _, _) => :bool(left.is_true() or right.is_true())
+    (:both, _, _) => :bool(left.is_true() and right.is_true())
+    // Functions have no identity, which lets the pass build a closure wherever one is needed.
+    (_, :function(_), :function(_)) => fail Fault.wrong_operands(operator.symbol)
+    (:equal, _, _) => :bool(left == right)
+    (:unequal, _, _) => :bool(left != right)
+    (:add, :string(_), _) | (:add, _, :string(_)) =>
+      :string(Frozen.of(left.printed() + right.printed()))
+    (:at_most, :int(a), :int(b)) => :bool(a <= b)
+    (:at_least, :int(a), :int(b)) => :bool(a >= b)
+    (:less, :int(a), :int(b)) => :bool(a < b)
+    (:greater, :int(a), :int(b)) => :bool(a > b)
+    (:divide | :remainder, :int(_), :int(0)) => fail Fault.division_by_zero
+    (:add, :int(a), :int(b)) => narrow(i128(a) + b)
+    (:subtract, :int(a), :int(b)) => narrow(i128(a) - b)
+    (:multiply, :int(a), :int(b)) => narrow(i128(a) * b)
+    (:divide, :int(a), :int(b)) => narrow(i128(a) / b)
+    (:remainder, :int(a), :int(b)) => narrow(i128(a) % b)
+    else => fail Fault.wrong_operands(operator.symbol)
+  }
+}
+
+fn narrow(exact: i128) -> Value { :int(Int.of(exact) else fail Fault.overflow) }
+
+test "arithmetic is exact, or it's a fault" {
+  lowest = Value.int(Int.min_value())
+  expect apply(:divide, :int(-7), :int(2)) == :int(-3)
+  expect apply(:remainder, :int(-7), :int(2)) == :int(-1)
+  expect apply(:remainder, lowest, :int(-1)) == :int(0)
+  expect apply(each(:add, :multiply, :divide), lowest, :int(-1)) fails :overflow
+  expect apply_prefix(:negate, lowest) fails :overflow
+  expect apply(each(:divide, :remainder), :int(1), :int(0)) fails :division_by_zero
+}
+
+test "numbers are ordered" {
+  answers = [Operator.less, :at_most, :at_least, :greater].map(operator => {
+    [1, 2, 3].map(left => apply(operator, :int(left), :int(2)).printed()).join(" ")
+  })
+
+  expect answers == ["true false false", "true true false", "false true true", "false false true"]
+}
+
+test "anything joins a string, and two functions can't be compared" {
+  expect apply(:add, :string(Frozen.of("n=")), :int(1)).printed() == "n=1"
+  expect apply(:equal, :string(Frozen.of("a")), :string(Frozen.of("a"))) == :bool(true)
+  expect apply(:unequal, :function(0), :nil) == :bool(true)
+  expect apply(:equal, :function(0), :function(0)) fails :wrong_operands("==")
+  expect apply(:both, :bool(true), :int(1)) fails :not_a_condition
+}
