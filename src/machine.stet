@@ -1,0 +1,243 @@
+// Runs a program. It looks names up as it goes, and uses nothing that the pass works out, so it can
+// judge the pass. Its stacks are lists, so a program's recursion can't overflow the real one.
+import ./memory { Closure, Memory, Scope }
+import ./syntax { Branch, Expr, Link, Name, Prefix, Statement }
+import ./values { Address, Fault, Value }
+
+// A step is a call or a turn of a loop, and the depth is the number of unfinished calls.
+pub data Budget { steps: Size? = none, depth: Size = 1_000_000 }
+
+pub type Ending = finished | faulted(Fault) | out_of_steps | out_of_stack
+
+// `stopped_at` is the offset of the last operation that was tried.
+pub data Run { output: Text, ending: Ending, stopped_at: Size = 0 }
+
+// Work that's still to be done. A task takes its inputs from the top of the operand stack.
+type Task =
+  | run([Statement])
+  | evaluate(read Expr)
+  | apply_prefix(Prefix, at: Size)
+  | continue_chain([Link])
+  | apply(read Link)
+  | call(argument_count: Size, at: Size)
+  | assign(Str)
+  | discard
+  | print(count: Size)
+  | choose(branches: [Branch], otherwise: [Statement])
+  | repeat(read Branch)
+  | leave_block
+  | leave_function
+
+// The sizes that two of the stacks go back to when a call returns.
+type Frame { tasks: Size, scopes: Size }
+
+type Machine {
+  budget: Budget,
+  memory: Memory = Memory(),
+  tasks: List<Task> = [],
+  operands: List<Value> = [],
+  scopes: List<Address> = [],
+  frames: List<Frame> = [],
+  output: Text = "",
+  steps: Int = 0,
+  at: Size = 0,
+}
+
+pub fn run(script: [Statement], budget: Budget = Budget {}) -> Run {
+  var machine = Machine { budget }
+  machine.enter_function(script, parent: none, parameters: [])
+  machine.finish()
+}
+
+fn Machine.finish(edit self) -> Run {
+  ending = {
+    while @tasks.pop() is some(task) { @perform(task) }
+    Ending.finished
+  } catch e {
+    match e {
+      Fault(fault) => Ending.faulted(fault)
+      Ending(early) => early
+    }
+  }
+
+  Run { output: @output, ending, stopped_at: @at }
+}
+
+fn Machine.pop(edit self) -> Value { @operands.pop() else panic("an operand was evaluated") }
+
+fn Machine.pop_many(edit self, count: Size) -> List<Value> {
+  @operands.split_off(@operands.size - count)
+}
+
+fn Machine.scope(self) -> Address { @scopes[@scopes.size - 1] }
+
+fn Machine.count_step(edit self) {
+  if @budget.steps is some(limit) and @steps >= limit { fail Ending.out_of_steps }
+  @steps += 1
+}
+
+// Evaluates an expression, and then does `next` with its value.
+fn Machine.after(edit self, expr: read Expr, take next: Task) {
+  from expr
+
+  @tasks.push(next)
+  @tasks.push(:evaluate(expr))
+}
+
+fn Machine.after_all(edit self, exprs: [Expr], take next: Task) {
+  from exprs
+
+  @tasks.push(next)
+  for expr in reverse exprs { @tasks.push(:evaluate(expr)) }
+}
+
+fn Machine.perform(edit self, take task: Task) {
+  match task {
+    :run(statements) => if not statements.is_empty() {
+      @tasks.push(:run(statements[1..]))
+      @start(statements[0])
+    }
+    :evaluate(expr) => @evaluate(expr)
+    :apply_prefix(operator, at) => {
+      @at = at
+      @operands.push(values.apply_prefix(operator, @pop()))
+    }
+    :continue_chain(links) => if not links.is_empty() {
+      @at = links[0].at
+      if values.short_circuits(links[0].operator, @operands[@operands.size - 1]) { return }
+      @tasks.push(:continue_chain(links[1..]))
+      @after(links[0].operand, :apply(links[0]))
+    }
+    :apply(link) => {
+      @at = link.at
+      right = @pop()
+      @operands.push(values.apply(link.operator, @pop(), right))
+    }
+    :call(argument_count, at) => {
+      @at = at
+      @call(argument_count)
+    }
+    :assign(name) => @memory.set_variable(@scope(), name, @pop())
+    :discard => _ = @pop()
+    :print(count) => @output.add(@pop_many(count).map(value => value.printed()).join(" ") + "\n")
+    :choose(branches, otherwise) => {
+      @at = branches[0].at
+      if @pop().is_true() {
+        @enter_block(branches[0].body)
+      } else {
+        @choose(branches[1..], otherwise)
+      }
+    }
+    :repeat(branch) => {
+      @at = branch.at
+      if not @pop().is_true() { return }
+      @count_step()
+      @after(branch.condition, :repeat(branch))
+      @enter_block(branch.body)
+    }
+    :leave_block => _ = @scopes.pop()
+    :leave_function => {
+      frame = @frames.pop() else panic("a function was entered")
+      @tasks.truncate(frame.tasks)
+      @scopes.truncate(frame.scopes)
+    }
+  }
+}
+
+fn Machine.start(edit self, statement: read Statement) {
+  from statement
+
+  match statement {
+    :declare(name, value) | :assign(name, value) => @after(value, :assign(name.text))
+    :define(_, _) => {}  // It was made when its block was entered.
+    :evaluate(value) => @after(value, :discard)
+    :print(arguments) => @after_all(arguments, :print(arguments.size))
+    :leave(value) => @after(value, :leave_function)
+    :choose(branches, otherwise) => @choose(branches, otherwise)
+    :repeat(branch) => @after(branch.condition, :repeat(branch))
+    :block(body) => @enter_block(body)
+  }
+}
+
+fn Machine.evaluate(edit self, expr: read Expr) {
+  from expr
+
+  match expr {
+    :literal(literal) => @operands.push(Value.from_literal(literal))
+    :name(name) => @operands.push(@memory.variable(@scope(), name.text))
+    :prefix(operator, operand, at) => @after(operand, :apply_prefix(operator, at))
+    :chain(first, links) => @after(first, :continue_chain(links))
+    :call(callee, arguments, at) => {
+      @after_all(arguments, :call(arguments.size, at))
+      @tasks.push(:evaluate(callee))
+    }
+    :function(code) => @operands.push(@new_function(Closure { code, scope: @scope() }))
+  }
+}
+
+fn Machine.new_function(edit self, take closure: Closure) -> Value {
+  :function(@memory.allocate(:closure(closure)))
+}
+
+fn Machine.choose(edit self, branches: [Branch], otherwise: [Statement]) {
+  from branches, otherwise
+
+  if not branches.is_empty() {
+    @after(branches[0].condition, :choose(branches, otherwise))
+  } else if not otherwise.is_empty() {
+    @enter_block(otherwise)
+  }
+}
+
+fn Machine.call(edit self, given: Size) {
+  :function(address) = @operands.remove(@operands.size - given - 1) else fail Fault.not_a_function
+  closure = @memory.closure(address)
+  wanted = closure.code.parameters.size
+  if wanted != given { fail Fault.wrong_argument_count(wanted, given) }
+  if @frames.size > @budget.depth { fail Ending.out_of_stack }
+
+  @count_step()
+  @enter_function(closure.code.body, closure.scope, closure.code.parameters)
+}
+
+const implicit_result = Expr.literal(:nil)
+
+fn Machine.enter_function(edit self, body: [Statement], parent: Address?, parameters: [Name]) {
+  from body, parameters
+
+  @frames.push(Frame { tasks: @tasks.size, scopes: @scopes.size })
+  @after(implicit_result, :leave_function)
+  @open_scope(body, parent)
+  for name in reverse parameters { @declare(name.text, @pop()) }
+}
+
+fn Machine.enter_block(edit self, body: [Statement]) {
+  from body
+
+  @tasks.push(:leave_block)
+  @open_scope(body, @scope())
+}
+
+// Declares all of a block's names, makes its functions, and schedules its statements.
+fn Machine.open_scope(edit self, body: [Statement], parent: Address?) {
+  from body
+
+  scope = @memory.allocate(:scope(Scope { parent, variables: Map() }))
+  @scopes.push(scope)
+  @tasks.push(:run(body))
+  for statement in body {
+    match statement {
+      :define(name, code) | :declare(name, :function(code)) =>
+        @declare(name.text, @new_function(Closure { code, scope }))
+      :declare(name, _) => @declare(name.text, none)
+      else => {}
+    }
+  }
+}
+
+fn Machine.declare(edit self, name: Str, take value: Value?) {
+  from name
+
+  scope = @scope()
+  @memory.scope(scope).variables[name] = value
+}

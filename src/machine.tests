@@ -1,0 +1,42 @@
+import ./parser { parse }
+
+fn output_of(text: Str) -> Text {
+  done = run(parse(text))
+  if done.ending == :finished { done.output } else { "{done.output}{done.ending}" }
+}
+
+expect output_of(`print(1 + 2 * 3, 10 - 3 - 2, -4, !true, "a" + nil);`) == "7 5 -4 false anil\n"
+
+expect output_of(`print(true || 1 / 0, false && 1 / 0, false || false || true);`)
+  == "true false true\n"
+
+expect output_of(`fn f() {} print(f(), f); return; print(1);`) == "nil <function>\n"
+expect output_of(`let x = 1; { let x = 2; x = 3; print(x); } print(x);`) == "3\n1\n"
+
+test "a loop, a choice and a return from inside both" {
+  text = `fn f(n) { while true { if n == 0 { return 9; } else if n == 2 { print("two"); }`
+    + ` else { print(n); } n = n - 1; } } print(1 + f(3));`
+  expect output_of(text) == "3\ntwo\n1\n10\n"
+}
+
+test "a function sees the scope that it was written in, and each call has its own" {
+  expect output_of(`fn g(x) { return f(); } let x = 1; print(g(2)); fn f() { return x; }`) == "1\n"
+  counters = `fn new(n) { return fn() { n = n + 1; return n; }; } let a = new(0); let b = new(10);`
+  expect output_of(counters + "print(a(), b(), a());") == "1 11 2\n"
+}
+
+test "a fault keeps the output so far, and says where it was" {
+  expect run(parse("print(1); 2 / 0;"))
+    == Run { output: "1\n", ending: :faulted(:division_by_zero), stopped_at: 12 }
+  expect run(parse("1();")).ending == :faulted(:not_a_function)
+  expect run(parse(`if 1 {}`)).ending == :faulted(:not_a_condition)
+  expect run(parse(`(fn(a) {})();`)).ending == :faulted(:wrong_argument_count(1, 0))
+  expect run(parse(each("x;", "x; let x = 1;"))).ending == :faulted(:malformed)
+}
+
+test "a budget stops a loop and a recursion" {
+  looped = run(parse(`while true { print(1); }`), Budget { steps: 2 })
+  expect looped.ending == :out_of_steps and looped.output == "1\n1\n"
+  recursed = run(parse(`fn f() { print(1); f(); } f();`), Budget { depth: 2 })
+  expect recursed.ending == :out_of_stack and recursed.output == "1\n1\n"
+}
