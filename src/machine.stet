@@ -51,7 +51,11 @@ pub fn run(script: [Statement], budget: Budget = Budget {}) -> Run {
 
 fn Machine.finish(edit self) -> Run {
   ending = {
-    while @tasks.pop() is some(task) { @perform(task) }
+    while @tasks.pop() is some(task) {
+      @perform(task)
+      if @memory.wants_collection() { @collect() }
+    }
+
     Ending.finished
   } catch e {
     match e {
@@ -61,6 +65,11 @@ fn Machine.finish(edit self) -> Run {
   }
 
   Run { output: @output, ending, stopped_at: @at }
+}
+
+// This is only safe between tasks, when every value in use is on one of the stacks.
+fn Machine.collect(edit self) {
+  @memory.collect(@scopes + @operands.filter_map(value => value.address()))
 }
 
 fn Machine.pop(edit self) -> Value { @operands.pop() else panic("an operand was evaluated") }

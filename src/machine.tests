@@ -40,3 +40,15 @@ test "a budget stops a loop and a recursion" {
   recursed = run(parse(`fn f() { print(1); f(); } f();`), Budget { depth: 2 })
   expect recursed.ending == :out_of_stack and recursed.output == "1\n1\n"
 }
+
+test "dead closures are collected, while those in variables and half-done calls survive" {
+  script = parse(
+    `fn box(n) { return fn() { return n; }; } let kept = box(7); fn first(a, b) { return a; }`
+      + `fn churn() { let i = 0; while i < 5000 { box(i); i = i + 1; } }`
+      + `print(first(box(8), churn())(), kept());`
+  )
+  var machine = Machine { budget: Budget {} }
+  machine.enter_function(script, parent: none, parameters: [])
+  expect machine.finish().output == "8 7\n"
+  expect machine.memory.capacity() < 200
+}

@@ -1,4 +1,4 @@
-// The memory of a running program.
+// The memory of a running program. Scopes and closures form cycles, so it has a collector.
 import ./syntax { Function }
 import ./values { Address, Fault, Value }
 
@@ -9,13 +9,61 @@ pub data Closure { code: read Function, scope: Address }
 
 pub type Object = scope(Scope) | closure(Closure)
 
-pub type Memory { objects: List<Object> }
+// The fewest allocations between two collections.
+const collection_interval = 64
+
+pub type Memory {
+  objects: List<Object>,
+  free: List<Address> = [],
+  until_collection: Int = collection_interval,
+}
 
 pub fn Memory.new() -> Memory { Memory { objects: [] } }
 
 pub fn Memory.allocate(edit self, take object: Object) -> Address {
+  @until_collection -= 1
+  if @free.pop() is some(address) {
+    @objects[address] = object
+    return address
+  }
+
   @objects.push(object)
   @objects.size - 1
+}
+
+pub fn Memory.capacity(self) -> Size { @objects.size }
+pub fn Memory.wants_collection(self) -> Bool { @until_collection <= 0 }
+
+// Lets `allocate` reuse the address of every object that can't be reached from the roots.
+pub fn Memory.collect(edit self, roots: [Address]) {
+  var is_live = List.filled(@objects.size, false), pending = copy roots
+  while pending.pop() is some(address) {
+    if is_live[address] { continue }
+    is_live[address] = true
+    @objects[address].add_references(edit pending)
+  }
+
+  @free.clear()
+  for address, live in is_live {
+    if not live { @free.push(address) }
+  }
+
+  // Waiting in proportion to the work just done keeps the total cost linear.
+  @until_collection = max(collection_interval, (@objects.size + roots.size) / 2)
+}
+
+fn Object.add_references(self, edit found: List<Address>) {
+  match self {
+    :scope(scope) => {
+      add_address(edit found, scope.parent)
+      for _, value in scope.variables { add_address(edit found, value?.address()) }
+    }
+    :closure(closure) => found.push(closure.scope)
+  }
+}
+
+fn add_address(edit found: List<Address>, address: Address?) {
+  if address is some(present) { found.push(present) }
 }
 
 pub fn Memory.scope(self, address: Address) -> edit Scope {

@@ -49,6 +49,13 @@ pub fn Value.printed(self) -> Text {
   }
 }
 
+pub fn Value.address(self) -> Address? {
+  match self {
+    :nil | :bool(_) | :int(_) | :string(_) => none
+    :function(address) => address
+  }
+}
+
 pub fn Value.is_true(self) -> Bool {
   :bool(truth) = self else fail Fault.not_a_condition
   truth
