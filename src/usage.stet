@@ -1,0 +1,213 @@
+// Finds what each name means, and lists every use of each variable and function.
+import ./syntax { Branch, Expr, Function, Mistake, Name, Statement }
+
+// Positions in a Usage's lists.
+pub type FunctionId = Size
+pub type VariableId = Size
+
+// The script's own statements count as the first function.
+pub const script_id: FunctionId = 0
+
+pub type Access = call(argument_count: Size) | value | write
+
+// `inside` is the innermost function that the use is written in.
+pub data Use { access: Access, inside: FunctionId, at: Size }
+
+// In its owner's code, a variable has a value from the offset `ready_at` on.
+pub data Variable { name: Name, owner: FunctionId, ready_at: Size = 0, uses: List<Use> = [] }
+
+// An anonymous function has one use, which is where it's written.
+pub data Routine {
+  name: Name? = none,
+  at: Size,
+  parent: FunctionId,
+  parameter_count: Size,
+  uses: List<Use> = [],
+}
+
+pub type Meaning = variable(VariableId) | function(FunctionId)
+
+// Both lists are in source order. `meanings` has the offset of every name and every `fn`.
+pub data Usage { functions: List<Routine>, variables: List<Variable>, meanings: Map<Size, Meaning> }
+
+// A name whose block is still open. Whether `let f = fn…` is a variable or just a function's name
+// isn't known until the block ends without having assigned to it.
+type Binding {
+  variable: Variable,
+  depth: Int,
+  function: FunctionId? = none,
+  is_fixed: Bool = false,
+}
+
+type Resolver {
+  functions: List<Routine>,
+  variables: List<Variable> = [],
+  bindings: Map<Text, List<Binding>> = Map(),  // The innermost is last.
+  current: FunctionId = script_id,
+  depth: Int = 0,
+  latest_use_at: Size = 0,
+}
+
+pub fn resolve(script: [Statement]) -> Usage {
+  var resolver = Resolver { functions: [Routine { at: 0, parent: script_id, parameter_count: 0 }] }
+  resolver.block(script, parameters: [])
+
+  functions = resolver.functions
+  variables = resolver.variables.sorted_by(variable => variable.name.at)
+  Usage { meanings: index_meanings(functions, variables), functions, variables }
+}
+
+fn index_meanings(functions: [Routine], variables: [Variable]) -> Map<Size, Meaning> {
+  var meanings = Map<Size, Meaning>()
+  for id, function in functions {
+    if id == script_id { continue }
+    meanings[function.at] = :function(id)
+    if function.name is some(name) { meanings[name.at] = :function(id) }
+    for use in function.uses { meanings[use.at] = :function(id) }
+  }
+
+  for id, variable in variables {
+    meanings[variable.name.at] = :variable(id)
+    for use in variable.uses { meanings[use.at] = :variable(id) }
+  }
+
+  meanings
+}
+
+fn Resolver.block(edit self, body: [Statement], parameters: [Name] = []) {
+  var names = copy parameters
+  for statement in body {
+    if statement is :declare(name, _) | :define(name, _) { names.push(name) }
+  }
+
+  @depth += 1
+  for name in names { @open(name) }
+  for statement in body { @statement(statement) }
+  for name in names { @close(name) }
+  @depth -= 1
+}
+
+fn Resolver.open(edit self, name: Name) {
+  edit stack = @bindings.get_or_insert(name.text, [])
+  if stack.last()?.depth == @depth {
+    fail Mistake { message: "`{name.text}` is declared twice in this block", at: name.at }
+  }
+
+  stack.push(Binding { variable: Variable { name, owner: @current }, depth: @depth })
+}
+
+fn Resolver.close(edit self, name: Name) {
+  binding = @bindings[name.text].pop() else panic("the name was opened")
+  id = binding.function else return @variables.push(binding.variable)
+  write = binding.variable.uses.first_where(use => use.access == :write) else {
+    @functions[id].name = name
+    for use in binding.variable.uses { @use_function(id, use) }
+    return
+  }
+
+  if binding.is_fixed {
+    fail Mistake {
+      message: "`{name.text}` is a function, so it can't be assigned to",
+      at: write.at,
+    }
+  }
+
+  @use_function(id, Use { access: :value, inside: @current, at: @functions[id].at })
+  @variables.push(binding.variable)
+}
+
+fn Resolver.binding(self, name: Name) -> edit Binding fails Mistake {
+  if edit @bindings.get(name.text) is some(stack) and not stack.is_empty() {
+    return stack[stack.size - 1]
+  }
+
+  fail Mistake { message: "`{name.text}` isn't declared", at: name.at }
+}
+
+fn Resolver.new_use(edit self, access: Access, at: Size) -> Use {
+  @latest_use_at = at
+  Use { access, inside: @current, at }
+}
+
+fn Resolver.use_name(edit self, name: Name, access: Access) {
+  use = @new_use(access, name.at)
+  @binding(name).variable.uses.push(use)
+}
+
+fn Resolver.use_function(edit self, id: FunctionId, use: Use) {
+  wanted = @functions[id].parameter_count
+  if use.access is :call(given) and given != wanted {
+    message =
+      "this function takes {wanted.with_noun("argument", "arguments")}, but is given {given}"
+    fail Mistake { message, at: use.at }
+  }
+
+  @functions[id].uses.push(use)
+}
+
+fn Resolver.statement(edit self, statement: Statement) {
+  match statement {
+    :define(name, function) | :declare(name, :function(function)) => {
+      id = @function(function)
+      edit binding = @binding(name)
+      binding.function = id
+      binding.is_fixed = statement is :define(_, _)
+
+      // Nothing runs between making the function and storing it, so it may use its own variable.
+      binding.variable.ready_at = function.at
+    }
+    :declare(name, value) => {
+      @expression(value)
+      ready_at = max(name.at, @latest_use_at) + 1
+      @binding(name).variable.ready_at = ready_at
+    }
+    :assign(name, value) => {
+      @use_name(name, :write)
+      @expression(value)
+    }
+    :evaluate(value) | :leave(value) => @expression(value)
+    :print(values) => for value in values { @expression(value) }
+    :choose(branches, otherwise) => {
+      for branch in branches { @branch(branch) }
+      @block(otherwise)
+    }
+    :repeat(branch) => @branch(branch)
+    :block(body) => @block(body)
+  }
+}
+
+fn Resolver.branch(edit self, branch: Branch) {
+  @expression(branch.condition)
+  @block(branch.body)
+}
+
+fn Resolver.function(edit self, function: Function) -> FunctionId {
+  parent = @current
+  id = @functions.size
+  @functions.push(Routine { at: function.at, parent, parameter_count: function.parameters.size })
+
+  @current = id
+  @block(function.body, function.parameters)
+  @current = parent
+  id
+}
+
+fn Resolver.expression(edit self, expr: Expr, access: Access = :value) {
+  match expr {
+    :literal(_) => {}
+    :name(name) => @use_name(name, access)
+    :prefix(_, operand, _) => @expression(operand)
+    :chain(first, links) => {
+      @expression(first)
+      for link in links { @expression(link.operand) }
+    }
+    :call(callee, arguments, _) => {
+      @expression(callee, :call(arguments.size))
+      for argument in arguments { @expression(argument) }
+    }
+    :function(function) => {
+      use = @new_use(access, function.at)
+      @use_function(@function(function), use)
+    }
+  }
+}

@@ -1,0 +1,36 @@
+import ./parser { parse }
+
+fn mistake_in(text: Str) -> Text {
+  _ = resolve(parse(text)) catch e { return "{e.at}: {e.message}" }
+  "accepted"
+}
+
+fn summary(uses: [Use]) -> List<(Access, FunctionId)> { uses.map(use => (use.access, use.inside)) }
+
+test "a use belongs to the innermost block that declares its name, even further down" {
+  found = resolve(parse(`let x = 1; { fn f() { x = 3; } let x = 2; } print(x);`))
+  expect summary(found.variables[0].uses) == [(:value, 0)]
+  expect summary(found.variables[1].uses) == [(:write, 1)]
+  expect found.meanings[22] == :variable(1)
+}
+
+test "a call is told apart from a use as a value" {
+  found = resolve(parse(`fn f(a) { g(); } fn g() { f(f); } (fn() {})();`))
+  expect summary(found.functions[1].uses) == [(:call(1), 2), (:value, 2)]
+  expect summary(found.functions[2].uses) == [(:call(0), 1)]
+  expect summary(found.functions[3].uses) == [(:call(0), 0)]
+}
+
+test "a `let` names a function unless it's reassigned" {
+  named = resolve(parse(`let f = fn() {}; f();`))
+  expect named.variables.is_empty() and summary(named.functions[1].uses) == [(:call(0), 0)]
+  stored = resolve(parse(`let f = fn() {}; f(); f = nil;`))
+  expect stored.variables.size == 1 and summary(stored.functions[1].uses) == [(:value, 0)]
+}
+
+test "a misused name is refused" {
+  expect mistake_in(`{ let x = 1; } x;`) == "15: `x` isn't declared"
+  expect mistake_in(`fn f(a) { let a = 1; }`) == "14: `a` is declared twice in this block"
+  expect mistake_in(`f = 1; fn f() {}`) == "0: `f` is a function, so it can't be assigned to"
+  expect mistake_in(`fn f(a) {} f();`) == "11: this function takes 1 argument, but is given 0"
+}
