@@ -1,0 +1,34 @@
+import ./parser { parse }
+
+fn plan_of(text: Str) -> Plan { decide(usage.resolve(parse(text))) }
+
+test "only a variable that's both captured and reassigned gets a cell" {
+  made = plan_of(`fn f(a, b, c, d) { fn g() { return c + d; } b = 1; d = 1; }`)
+  expect made.storage == [:local, :local, :copied, :cell]
+}
+
+test "one use as a value is enough for a record" {
+  made = plan_of(`fn f() {} fn g() {} f(); g(); print(g);`)
+  expect made.functions[1].convention == :arguments and made.functions[2].convention == :record
+}
+
+test "mutually recursive functions receive each other's variables" {
+  made = plan_of(`let a = 1; let b = 2; fn f() { a; g(); } fn g() { b; f(); } fn h() {}`)
+  expect made.functions[1].captures.values() == [:uses_it, :passes_to(2)]
+  expect made.functions[2].captures.values() == [:passes_to(1), :uses_it]
+  expect made.functions[0].captures.is_empty() and made.functions[3].captures.is_empty()
+}
+
+test "a function doesn't receive its own variable when its helper calls it back" {
+  made = plan_of(`fn outer(n) { fn inner() { outer(n); } inner(); }`)
+  expect made.functions[1].captures.is_empty() and made.functions[2].captures.keys() == [0]
+}
+
+test "a variable can't be needed before it has a value" {
+  expect plan_of(`let x = x + 1;`) fails Mistake { at: 8, .. }
+  expect plan_of(`x = 2; let x = 1;`) fails Mistake { at: 0, .. }
+  expect plan_of(`f(); let x = 1; fn f() { g(); } fn g() { x; }`) fails Mistake { at: 0, .. }
+  expect plan_of(`let x = (fn() { return x; })();`) fails Mistake { at: 9, .. }
+  expect plan_of(`fn f() { x; } let x = 1;f();`).storage == [:copied]
+  expect plan_of(`let f = fn() { f(); }; f = nil;`).storage == [:cell]
+}
