@@ -1,7 +1,7 @@
 // Runs a program. It looks names up as it goes, and uses nothing that the pass works out, so it can
 // judge the pass. Its stacks are lists, so a program's recursion can't overflow the real one.
 import ./memory { Closure, Memory, Scope }
-import ./syntax { Branch, Expr, Link, Name, Prefix, Statement }
+import ./syntax { Branch, Expr, FlatExpr, Link, Name, Prefix, Statement }
 import ./values { Address, Fault, Value }
 
 // A step is a call or a turn of a loop, and the depth is the number of unfinished calls.
@@ -21,6 +21,8 @@ type Task =
   | apply(read Link)
   | call(argument_count: Size, at: Size)
   | assign(Str)
+  | store
+  | apply_flat(read FlatExpr)
   | discard
   | print(count: Size)
   | choose(branches: [Branch], otherwise: [Statement])
@@ -47,6 +49,21 @@ pub fn run(script: [Statement], budget: Budget = Budget {}) -> Run {
   var machine = Machine { budget }
   machine.enter_function(script, parent: none, parameters: [])
   machine.finish()
+}
+
+// Runs a flat program's entry function. Entering it costs nothing, so that a program and its flat
+// version use up a budget at the same point.
+pub fn run_flat(program: [Statement], budget: Budget = Budget {}) -> Run {
+  var machine = Machine { budget }
+  machine.open_scope(program, parent: none)
+  for statement in program {
+    if statement is :define(name, entry) and name.text == syntax.entry_name {
+      machine.enter_function(entry.body, machine.scope(), parameters: [])
+      return machine.finish()
+    }
+  }
+
+  Run { output: "", ending: :faulted(:malformed) }
 }
 
 fn Machine.finish(edit self) -> Run {
@@ -127,6 +144,12 @@ fn Machine.perform(edit self, take task: Task) {
       @call(argument_count)
     }
     :assign(name) => @memory.set_variable(@scope(), name, @pop())
+    :store => {
+      value = @pop()
+      cell = @pop()
+      @memory.cell(cell) = value
+    }
+    :apply_flat(flat) => @operands.push(@apply_flat(flat))
     :discard => _ = @pop()
     :print(count) => @output.add(@pop_many(count).map(value => value.printed()).join(" ") + "\n")
     :choose(branches, otherwise) => {
@@ -159,6 +182,10 @@ fn Machine.start(edit self, statement: read Statement) {
   match statement {
     :declare(name, value) | :assign(name, value) => @after(value, :assign(name.text))
     :define(_, _) => {}  // It was made when its block was entered.
+    :store(cell, value) => {
+      @after(value, :store)
+      @tasks.push(:evaluate(cell))
+    }
     :evaluate(value) => @after(value, :discard)
     :print(arguments) => @after_all(arguments, :print(arguments.size))
     :leave(value) => @after(value, :leave_function)
@@ -181,6 +208,34 @@ fn Machine.evaluate(edit self, expr: read Expr) {
       @tasks.push(:evaluate(callee))
     }
     :function(code) => @operands.push(@new_function(Closure { code, scope: @scope() }))
+    :flat(flat) => {
+      @tasks.push(:apply_flat(flat))
+      match flat {
+        :new_cell(operand) | :load(operand) | :field(operand, _) | :closure(_, operand) =>
+          @tasks.push(:evaluate(operand))
+        :record(fields) => for field in reverse fields { @tasks.push(:evaluate(field.value)) }
+      }
+    }
+  }
+}
+
+fn Machine.apply_flat(edit self, flat: read FlatExpr) -> Value {
+  from flat
+
+  match flat {
+    :new_cell(_) => :cell(@memory.allocate(:cell(@pop())))
+    :load(_) => @memory.cell(@pop())
+    :record(fields) => {
+      var record = Map<Str, Value>()
+      for field in reverse fields { record[field.name] = @pop() }
+      :record(@memory.allocate(:record(record)))
+    }
+    :field(_, name) => @memory.field(@pop(), name)
+    :closure(name, _) => {
+      record = @pop()
+      :function(address) = @memory.variable(@scope(), name.text) else fail Fault.malformed
+      @new_function(Closure { ..@memory.closure(address), record })
+    }
   }
 }
 
@@ -201,11 +256,12 @@ fn Machine.choose(edit self, branches: [Branch], otherwise: [Statement]) {
 fn Machine.call(edit self, given: Size) {
   :function(address) = @operands.remove(@operands.size - given - 1) else fail Fault.not_a_function
   closure = @memory.closure(address)
-  wanted = closure.code.parameters.size
+  wanted = closure.code.parameters.size - if closure.record is none { 0 } else { 1 }
   if wanted != given { fail Fault.wrong_argument_count(wanted, given) }
   if @frames.size > @budget.depth { fail Ending.out_of_stack }
 
   @count_step()
+  if closure.record is some(record) { @operands.insert(@operands.size - given, record) }
   @enter_function(closure.code.body, closure.scope, closure.code.parameters)
 }
 

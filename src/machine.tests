@@ -1,4 +1,4 @@
-import ./parser { parse }
+import ./parser { parse, parse_flat }
 
 fn output_of(text: Str) -> Text {
   done = run(parse(text))
@@ -51,4 +51,30 @@ test "dead closures are collected, while those in variables and half-done calls 
   machine.enter_function(script, parent: none, parameters: [])
   expect machine.finish().output == "8 7\n"
   expect machine.memory.capacity() < 200
+}
+
+test "a closure shares a cell through its record, which isn't counted as an argument" {
+  done = run_flat(
+    parse_flat(
+      `fn add(env, k) { *env.n = *env.n + k; }`
+        + `fn main() { let n = @cell(1); let f = @closure(add, @record(n: n)); f(2); print(*n); f(); }`
+    )
+  )
+  expect done.output == "3\n" and done.ending == :faulted(:wrong_argument_count(1, 0))
+}
+
+test "what's only reached through a record and a cell isn't collected" {
+  done = run_flat(
+    parse_flat(
+      `fn get(env) { return **env.c; }`
+        + `fn main() { let f = @closure(get, @record(c: @cell(@cell(7))));`
+        + `let i = 0; while i < 500 { @cell(i); i = i + 1; } print(f()); }`
+    )
+  )
+  expect done.output == "7\n"
+}
+
+test "a flat function can't see its caller's variables" {
+  done = run_flat(parse_flat(`fn f() { x; } fn main() { let x = 1; f(); }`))
+  expect done.ending == :faulted(:malformed)
 }

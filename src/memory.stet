@@ -5,9 +5,10 @@ import ./values { Address, Fault, Value }
 // The names of one run of a block. A variable holds none until its `let` has run.
 pub data Scope { parent: Address?, variables: Map<Str, Value?> }
 
-pub data Closure { code: read Function, scope: Address }
+// A closure that a flat program builds has a record, which a call passes as the first argument.
+pub data Closure { code: read Function, scope: Address, record: Value? = none }
 
-pub type Object = scope(Scope) | closure(Closure)
+pub type Object = scope(Scope) | closure(Closure) | cell(Value) | record(Map<Str, Value>)
 
 // The fewest allocations between two collections.
 const collection_interval = 64
@@ -58,7 +59,12 @@ fn Object.add_references(self, edit found: List<Address>) {
       add_address(edit found, scope.parent)
       for _, value in scope.variables { add_address(edit found, value?.address()) }
     }
-    :closure(closure) => found.push(closure.scope)
+    :closure(closure) => {
+      found.push(closure.scope)
+      add_address(edit found, closure.record?.address())
+    }
+    :cell(value) => add_address(edit found, value.address())
+    :record(fields) => for _, value in fields { add_address(edit found, value.address()) }
   }
 }
 
@@ -74,6 +80,18 @@ pub fn Memory.scope(self, address: Address) -> edit Scope {
 pub fn Memory.closure(self, address: Address) -> edit Closure {
   :closure(closure) = edit @objects[address] else panic("a function's address holds a closure")
   closure
+}
+
+pub fn Memory.cell(self, cell: Value) -> edit Value fails Fault {
+  :cell(address) = cell else fail Fault.malformed
+  :cell(value) = edit @objects[address] else panic("a cell's address holds a cell")
+  value
+}
+
+pub fn Memory.field(self, record: Value, name: Str) -> Value {
+  :record(address) = record else fail Fault.malformed
+  :record(fields) = @objects[address] else panic("a record's address holds a record")
+  fields.get(name) else fail Fault.malformed
 }
 
 // Returns the innermost scope that declares a name, from `start` outward.

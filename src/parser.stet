@@ -1,6 +1,8 @@
 // Reads a program's text into a syntax tree, by recursive descent.
 import scan
-import ./syntax { Branch, Expr, Function, Link, Mistake, Name, Operator, Statement }
+import ./syntax {
+  Branch, Expr, Field, FlatExpr, Function, Link, Mistake, Name, Operator, Statement,
+}
 
 // Every pass recurses over the tree, so a much deeper one would overflow the stack.
 pub const max_nesting = 5000
@@ -8,10 +10,15 @@ pub const max_nesting = 5000
 const digits = ascii_set("0123456789")
 const word_bytes = ascii_set_where(c => c is 'a'..='z' | 'A'..='Z' | '0'..='9' | '_')
 
-type Parser { input: scan.Scanner, depth: Int = 0 }
+type Parser { input: scan.Scanner, is_flat: Bool, depth: Int = 0 }
 
-pub fn parse(text: Str) -> List<Statement> {
-  var parser = Parser { input: scan.new(text, scan.Comments { line: "//" }) }
+pub fn parse(text: Str) -> List<Statement> { parse_dialect(text, is_flat: false) }
+
+// Reads the pass's own output, with its cells, records and closures.
+pub fn parse_flat(text: Str) -> List<Statement> { parse_dialect(text, is_flat: true) }
+
+fn parse_dialect(text: Str, is_flat: Bool) -> List<Statement> {
+  var parser = Parser { input: scan.new(text, scan.Comments { line: "//" }), is_flat }
   var script = List<Statement>()
   while parser.input.skip_to_token() is not none { script.push(parser.statement()) }
   script
@@ -36,7 +43,8 @@ fn Parser.need(edit self, symbol: Str) {
 }
 
 fn Parser.descend(edit self) {
-  if @depth == max_nesting {
+  // A flat program may be a few levels deeper than its source, which has passed this test.
+  if @depth == max_nesting and not @is_flat {
     fail @mistake("this is nested over {max_nesting} levels deep")
   }
 
@@ -107,6 +115,7 @@ fn Parser.simple_statement(edit self) -> Statement {
 
   match target {
     :name(name) => :assign(name, @expression())
+    :flat(:load(cell)) => :store(cell, @expression())
     else => fail Mistake { message: "only a variable can be assigned to", at }
   }
 }
@@ -173,6 +182,8 @@ fn Parser.operand(edit self) -> Expr {
     :prefix(:negate, @operand(), at)
   } else if @eat("!") {
     :prefix(:invert, @operand(), at)
+  } else if @is_flat and @eat("*") {
+    :flat(:load(@operand()))
   } else {
     @calls(at)
   }
@@ -198,6 +209,7 @@ fn Parser.atom(edit self) -> Expr {
   if @eat_keyword("false") { return :literal(:bool(false)) }
   if @eat_keyword("fn") { return :function(@function(at)) }
   if @eat("\"") { return :literal(:string(@rest_of_string(at))) }
+  if @is_flat and @eat("@") { return :flat(@constructor()) }
   if @eat("(") {
     inner = @expression()
     @need(")")
@@ -205,8 +217,36 @@ fn Parser.atom(edit self) -> Expr {
   }
 
   number = @input.eat_while(digits)
-  if number.is_empty() { return :name(@name("an expression")) }
+  if number.is_empty() { return @variable() }
   :literal(:int(number.to_int() else fail Mistake { message: "this number is too large", at }))
+}
+
+fn Parser.variable(edit self) -> Expr {
+  name = Expr.name(@name("an expression"))
+  if @is_flat and @eat(".") { :flat(:field(name, @name().text)) } else { name }
+}
+
+fn Parser.constructor(edit self) -> FlatExpr {
+  if @eat("record(") {
+    var fields = List<Field>()
+    while @has_next_item(fields.size) {
+      name = @name().text
+      @need(":")
+      fields.push(Field { name, value: @expression() })
+    }
+
+    return :record(fields)
+  }
+
+  kind = @name()
+  @need("(")
+  arguments = @arguments()
+  if kind.text == "cell" and arguments is [value] { return :new_cell(value) }
+  if kind.text == "closure" and arguments is [:name(function), record] {
+    return :closure(function, record)
+  }
+
+  fail Mistake { message: "expected a cell, a record or a closure", at: kind.at }
 }
 
 fn Parser.rest_of_string(edit self, start: Size) -> Text {

@@ -1,5 +1,5 @@
 // Writes a syntax tree as text that the parser reads back.
-import ./syntax { Expr, Function, Literal, Statement }
+import ./syntax { Expr, FlatExpr, Function, Literal, Statement }
 
 // These continue the precedences of the operators.
 const prefix_precedence = 7
@@ -31,6 +31,10 @@ fn Printer.statement(edit self, statement: Statement) {
     :declare(name, value) => @between("let {name.text} = ", value, ";")
     :define(name, function) => @function("fn {name.text}", function)
     :assign(name, value) => @between("{name.text} = ", value, ";")
+    :store(cell, value) => {
+      @load(cell)
+      @between(" = ", value, ";")
+    }
     :evaluate(value) => @between("", value, ";")
     :print(values) => {
       @text.add("print")
@@ -89,7 +93,7 @@ fn Printer.operand(edit self, expr: Expr, needed: Int) {
 fn precedence(expr: Expr) -> Int {
   match expr {
     :chain(_, links) => links[0].operator.precedence
-    :prefix(_, _, _) => prefix_precedence
+    :prefix(_, _, _) | :flat(:load(_)) => prefix_precedence
     else => postfix_precedence
   }
 }
@@ -122,7 +126,30 @@ fn Printer.expression(edit self, expr: Expr) {
       @function("(fn", function)
       @text.add(")")
     }
+    :flat(flat) => @flat_expression(flat)
   }
+}
+
+fn Printer.flat_expression(edit self, expr: FlatExpr) {
+  match expr {
+    :new_cell(value) => @between("@cell(", value, ")")
+    :load(cell) => @load(cell)
+    :record(fields) => {
+      @text.add("@record(")
+      for index, field in fields {
+        @between("{field.name}: ", field.value, if index + 1 < fields.size { ", " } else { "" })
+      }
+
+      @text.add(")")
+    }
+    :field(record, name) => @between("", record, ".{name}")
+    :closure(function, record) => @between("@closure({function.text}, ", record, ")")
+  }
+}
+
+fn Printer.load(edit self, cell: Expr) {
+  @text.add("*")
+  @operand(cell, prefix_precedence)
 }
 
 fn literal_text(literal: Literal) -> Text {

@@ -1,4 +1,4 @@
-import ./parser { parse }
+import ./parser { parse, parse_flat }
 
 test "the parentheses and escapes that matter are kept" {
   line = each(
@@ -34,4 +34,11 @@ test "every kind of statement is printed as it was read" {
 
     """
   expect print(parse(text)) == text
+}
+
+test "cells, records and closures are read back, but only in a flat program" {
+  line =
+    each("*env.n = *a * *b;", "(*f)(*g());", "@closure(f, @record(a: @cell(1), b: @record()));")
+  expect print(parse_flat(line)) == "{line}\n"
+  expect parse(line) fails syntax.Mistake { .. }
 }

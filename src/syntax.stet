@@ -1,5 +1,8 @@
 // The syntax tree. Each `at` is a byte offset in the text that was parsed.
 
+// A flat program is a list of definitions, and it's run by calling this one.
+pub const entry_name = "main"
+
 pub data Name { text: Text, at: Size }
 
 pub type Literal = nil | bool(Bool) | int(Int) | string(Text)
@@ -31,6 +34,17 @@ pub type Expr =
   | chain(first: Expr, links: List<Link>)
   | call(callee: Expr, arguments: List<Expr>, at: Size)
   | function(Function)
+  | flat(FlatExpr)
+
+// What only a flat program may contain.
+pub type FlatExpr =
+  | new_cell(Expr)
+  | load(cell: Expr)
+  | record(List<Field>)
+  | field(record: Expr, name: Text)
+  | closure(function: Name, record: Expr)
+
+pub data Field { name: Text, value: Expr }
 
 pub data Link { operator: Operator, operand: Expr, at: Size }
 
@@ -38,6 +52,7 @@ pub type Statement =
   | declare(Name, Expr)
   | define(Name, Function)
   | assign(Name, Expr)
+  | store(cell: Expr, value: Expr)  // Only in a flat program.
   | evaluate(Expr)
   | print(List<Expr>)
   | leave(Expr)

@@ -165,6 +165,7 @@ fn Resolver.statement(edit self, statement: Statement) {
       @use_name(name, :write)
       @expression(value)
     }
+    :store(_, _) => panic("a source program has no cells")
     :evaluate(value) | :leave(value) => @expression(value)
     :print(values) => for value in values { @expression(value) }
     :choose(branches, otherwise) => {
@@ -209,5 +210,6 @@ fn Resolver.expression(edit self, expr: Expr, access: Access = :value) {
       use = @new_use(access, function.at)
       @use_function(@function(function), use)
     }
+    :flat(_) => panic("a source program has no cells or records")
   }
 }

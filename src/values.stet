@@ -4,7 +4,14 @@ import ./syntax { Literal, Operator, Prefix }
 // A position in the heap.
 pub type Address = Size
 
-pub type Value = nil | bool(Bool) | int(Int) | string(Frozen<Text>) | function(Address)
+pub type Value =
+  | nil
+  | bool(Bool)
+  | int(Int)
+  | string(Frozen<Text>)
+  | function(Address)
+  | cell(Address)
+  | record(Address)
 
 // An error in the program that's being run. No case names a variable or a function, so that a
 // program and its flat version fail with equal faults.
@@ -46,13 +53,15 @@ pub fn Value.printed(self) -> Text {
     :int(number) => "{number}"
     :string(text) => text.value
     :function(_) => "<function>"
+    :cell(_) => "<cell>"
+    :record(_) => "<record>"
   }
 }
 
 pub fn Value.address(self) -> Address? {
   match self {
     :nil | :bool(_) | :int(_) | :string(_) => none
-    :function(address) => address
+    :function(address) | :cell(address) | :record(address) => address
   }
 }
 
