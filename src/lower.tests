@@ -1,0 +1,39 @@
+import ./parser { parse }
+import ./printer
+
+// Returns each flat function on one line.
+fn flat(text: Str) -> List<Text> {
+  script = parse(text)
+  found = usage.resolve(script)
+  made = plan.decide(found)
+  lower(script, found, made, names.choose(found, made))
+    .map(definition => printer.print([definition]).words().list().join(" "))
+}
+
+test "a function that's only called gets extra arguments" {
+  expect flat(`fn f(a, b) { fn g(c) { return a + c; } b = g(b); }`)
+    == [`fn f(a, b) { b = f_g(a, b); }`, `fn f_g(a, c) { return a + c; }`, `fn main() { }`]
+}
+
+test "a function that's passed around gets a record, and a shared parameter gets a cell" {
+  expect flat(`fn f(n, step) { return fn() { n = n + step; }; }`) == [
+    `fn f(n, step) { n = @cell(n); return @closure(f_lambda, @record(n: n, step: step)); }`,
+    `fn f_lambda(env) { *env.n = *env.n + env.step; }`,
+    `fn main() { }`,
+  ]
+}
+
+test "a direct call of a function with a record builds one, or passes its own along" {
+  expect flat(`let k = 1; fn f() { k; g(); } fn g() { return f; } g(); print(g);`) == [
+    `fn f(env) { env.k; g(env); }`,
+    `fn g(env) { return @closure(f, env); }`,
+    `fn main() { let k = 1; g(@record(k: k)); print(@closure(g, @record(k: k))); }`,
+  ]
+}
+
+test "a function can capture the cell that it's stored in" {
+  expect flat(`let f = fn() { f(); }; f = nil;`) == [
+    `fn lambda(env) { (*env.f)(); }`,
+    `fn main() { let f = @cell(nil); *f = @closure(lambda, @record(f: f)); *f = nil; }`,
+  ]
+}
