@@ -1,0 +1,55 @@
+import ./machine
+
+fn expect_both_print(source: Str, output: Str) {
+  compiled = compile(source)
+  for run in [machine.run(compiled.script), machine.run_flat(compiled.flat)] {
+    expect run.ending == :finished
+    expect run.output == output
+  }
+}
+
+test "an empty script" { expect_both_print("", "") }
+
+test "an owner, a directly called function and a closure see each other's writes" {
+  expect_both_print(
+    `let n = 1; fn double() { n = n * 2; } fn id(f) { return f; }`
+      + `let next = id(fn() { n = n + 1; return n; });`
+      + `n = 5; double(); print(next()); double(); print(n);`,
+    "11\n22\n",
+  )
+}
+
+test "a write while the arguments are evaluated is seen by the callee" {
+  expect_both_print(
+    `let n = 1; fn bump() { n = n + 1; return 0; } fn get(a) { return n; } print(n, get(bump()), n);`,
+    "1 2 2\n",
+  )
+}
+
+test "each turn of a loop has its own variables, and shares those outside it" {
+  expect_both_print(
+    `let i = 0; let first = nil; while i < 3 { let own = i; i = i + 1;`
+      + `if first == nil { first = fn() { own = own + 10; print(own, i); }; } } first(); first();`,
+    "10 3\n20 3\n",
+  )
+}
+
+test "a caller's variable doesn't hide one that it passes on" {
+  expect_both_print(`let x = 1; fn f() { return x; } fn g(x) { print(x, f()); } g(2);`, "2 1\n")
+}
+
+test "mutually recursive functions outlive the call that made them" {
+  expect_both_print(
+    `fn make(yes, no) { return even; fn even(n) { if n == 0 { return yes; } return odd(n - 1); }`
+      + `fn odd(n) { if n == 0 { return no; } return even(n - 1); } }`
+      + `print(make("y", "n")(7), make(1, 0)(4));`,
+    "n 1\n",
+  )
+}
+
+test "a recursive function that's wrapped calls its wrapper" {
+  expect_both_print(
+    `let f = fn(n) { if n > 0 { f(n - 1); } }; let plain = f; f = fn(n) { print(n); plain(n); }; f(2);`,
+    "2\n1\n0\n",
+  )
+}
