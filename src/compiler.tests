@@ -1,3 +1,4 @@
+import ./generator { Script, generate }
 import ./machine
 
 fn expect_both_print(source: Str, output: Str) {
@@ -52,4 +53,73 @@ test "a recursive function that's wrapped calls its wrapper" {
     `let f = fn(n) { if n > 0 { f(n - 1); } }; let plain = f; f = fn(n) { print(n); plain(n); }; f(2);`,
     "2\n1\n0\n",
   )
+}
+
+// The slow model: a function needs the outer variables that it names, and those that the functions
+// which it names need. Returns pairs of a function and a variable.
+fn model_captures(script: Script) -> Set<(Int, Int)> {
+  var needs = Set<(Int, Int)>()
+  loop {
+    known = needs.keys()
+    for mention in script.mentions {
+      wanted: List<Int> = if script.declared[mention.target].is_function {
+        known.filter(pair => pair.0 == mention.target).map(pair => pair.1)
+      } else {
+        [mention.target]
+      }
+
+      for variable in wanted {
+        if script.declared[variable].owner != mention.inside {
+          needs.add((mention.inside, variable))
+        }
+      }
+    }
+
+    if needs.size == known.size { return needs }
+  }
+}
+
+fn expect_model_choices(script: Script, compiled: Compiled) {
+  needs = model_captures(script)
+  var captures = Set<(Int, Int)>()
+  for at, declared in script.declared {
+    match compiled.found.meanings[at] {
+      :variable(id) => {
+        is_captured = needs.any(pair => pair.1 == at)
+        expect (compiled.made.storage[id] == :cell) == (is_captured and declared.is_written)
+      }
+      :function(id) => {
+        function = compiled.made.functions[id]
+        expect (function.convention == :record) == declared.is_passed
+        for each, _ in function.captures {
+          captures.add((at, compiled.found.variables[each].name.at))
+        }
+      }
+    }
+  }
+
+  expect captures == needs
+}
+
+// Returns whether the script was accepted. One may use a function before a `let` that it needs.
+fn check_generated(seed: Int) -> Bool {
+  script = generate(seed)
+  compiled = compile(script.text) catch e {
+    expect e.message.ends_with("whose `let` hasn't run yet")
+    return false
+  }
+
+  expect_model_choices(script, compiled)
+  expect_both_print(script.text, machine.run(compiled.script).output)
+  true
+}
+
+test "generated scripts get the model's choices, and print the same when flat" {
+  set_time_limit(120s)
+  var accepted = 0
+  for seed in 0..2000 {
+    if check_generated(seed) { accepted += 1 }
+  }
+
+  expect accepted >= 1200
 }
