@@ -4,8 +4,11 @@ import ./memory { Closure, Memory, Scope }
 import ./syntax { Branch, Expr, FlatExpr, Link, Name, Prefix, Statement }
 import ./values { Address, Fault, Value }
 
+// A runaway recursion stops here, and not when it has taken all of the memory.
+pub const default_depth = 1_000_000
+
 // A step is a call or a turn of a loop, and the depth is the number of unfinished calls.
-pub data Budget { steps: Size? = none, depth: Size = 1_000_000 }
+pub data Budget { steps: Size? = none, depth: Size = default_depth }
 
 pub type Ending = finished | faulted(Fault) | out_of_steps | out_of_stack
 
