@@ -10,7 +10,8 @@ pub const max_nesting = 5000
 const digits = ascii_set("0123456789")
 const word_bytes = ascii_set_where(c => c is 'a'..='z' | 'A'..='Z' | '0'..='9' | '_')
 
-type Parser { input: scan.Scanner, is_flat: Bool, depth: Int = 0 }
+// `deepest` is the deepest level in the operand that's being read.
+type Parser { input: scan.Scanner, is_flat: Bool, depth: Int = 0, deepest: Int = 0 }
 
 pub fn parse(text: Str) -> List<Statement> { parse_dialect(text, is_flat: false) }
 
@@ -43,12 +44,17 @@ fn Parser.need(edit self, symbol: Str) {
 }
 
 fn Parser.descend(edit self) {
-  // A flat program may be a few levels deeper than its source, which has passed this test.
-  if @depth == max_nesting and not @is_flat {
+  @depth += 1
+  @reach(@depth)
+}
+
+fn Parser.reach(edit self, level: Int) {
+  // A flat program may be deeper than its source, which has passed this test.
+  if level > max_nesting and not @is_flat {
     fail @mistake("this is nested over {max_nesting} levels deep")
   }
 
-  @depth += 1
+  @deepest = max(@deepest, level)
 }
 
 fn Parser.name(edit self, expected: Str = "a name") -> Name {
@@ -193,12 +199,14 @@ fn Parser.operand(edit self) -> Expr {
 }
 
 fn Parser.calls(edit self, at: Size) -> Expr {
+  deepest_before = replace(edit @deepest, @depth)
   var callee = @atom()
   while @eat("(") {
+    @reach(@deepest + 1)  // A call moves all of its callee down a level in the tree.
     callee = :call(callee, @arguments(), at)
-    @descend()  // Each call in `f()()()` adds a level to the tree.
   }
 
+  @reach(deepest_before)
   callee
 }
 

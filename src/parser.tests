@@ -32,3 +32,8 @@ test "endless nesting is refused" {
   opening = each("(", "\{", "-", "f(", "fn f() \{", "(1)")
   expect mistake_in(opening.repeat(20_000)).ends_with("this is nested over 5000 levels deep")
 }
+
+test "the calls inside and outside parentheses add up to one depth" {
+  text = "(".repeat(100) + "f" + ("()".repeat(100) + ")").repeat(100) + ";"
+  expect mistake_in(text).ends_with("this is nested over 5000 levels deep")
+}

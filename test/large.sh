@@ -1,0 +1,67 @@
+#!/bin/sh
+# Runs long, wide and deep scripts through the built program, $PROGRAM.
+set -eu
+
+# Prints a text N times, with each # replaced by the count so far, and each ^ by the next.
+repeat() {
+  awk -v n="$1" -v text="$2" 'BEGIN {
+    gsub(/[#^]/, "~&~", text)
+    count = split(text, parts, "~")
+    for (i = 0; i < n; i++) {
+      for (p = 1; p <= count; p++) printf "%s", parts[p] == "#" ? i : parts[p] == "^" ? i + 1 : parts[p]
+      print ""
+    }
+  }'
+}
+
+# Checks that both versions of the script on standard input print this line.
+expect_both_print() {
+  "$PROGRAM" > out || { echo "$1: exit code $?"; exit 1; }
+  [ "$(grep -cx -- "$2" out)" = 2 ] || { echo "$1: expected $2, but got: $(tail out)"; exit 1; }
+}
+
+{
+  echo 'let n = 0;'
+  repeat 100000 'fn f#() { return f^(); }'
+  echo 'fn f100000() { n = n + 1; if n < 3 { return f0(); } return n; } print(f0());'
+} | expect_both_print 'a ring of functions' 3
+
+{
+  repeat 100000 'let v# = 1;'
+  echo 'fn sum() { return'
+  repeat 100000 'v# +'
+  echo '0; } let passed = sum; print(passed());'
+} | expect_both_print 'a wide record' 100000
+
+{
+  echo 'let n = 0;'
+  repeat 50000 '{ let x = 1; fn f() { n = n + x; } f(); }'
+  echo 'print(n);'
+} | expect_both_print 'names that all clash' 50000
+
+{
+  echo 'let n = 1;'
+  repeat 4999 'fn f() {'
+  echo 'n = n + 1;'
+  repeat 4999 '} f();'
+  echo 'print(n);'
+} | expect_both_print 'the deepest functions' 2
+
+{
+  echo 'print('
+  repeat 4999 'true || true && 1 == 1 < 1 + 1 * ('
+  echo 1
+  repeat 4999 ')'
+  echo ');'
+} | expect_both_print 'the deepest expression' true
+
+expect_both_print 'the deepest recursion, through a chain of closures' 999999 <<'SCRIPT'
+let chain = fn() { return 0; };
+let i = 0;
+while i < 999999 {
+  let rest = chain;
+  chain = fn() { return rest() + 1; };
+  i = i + 1;
+}
+print(chain());
+SCRIPT
