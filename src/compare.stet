@@ -9,6 +9,9 @@ pub table Verdict | exit_code: u8 | summary: Str {
 }
 
 pub fn judge(original: Run, flat: Run) -> Verdict {
+  claim (result == :different) == (original.output != flat.output or original.ending != flat.ending)
+  claim (result == :same) == (result != :different and flat.ending is :finished | :faulted(_))
+
   // Both use up a budget at the same point, so even runs that were stopped have to match.
   if original.output != flat.output or original.ending != flat.ending { return :different }
   match original.ending {

@@ -19,6 +19,8 @@ pub data Compiled {
 }
 
 pub fn compile(source: Str) -> Compiled {
+  claim if succeeds { audit.is_flat(result.flat) }
+
   script = parser.parse(source)
   found = usage.resolve(script)
   made = plan.decide(found)
