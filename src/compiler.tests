@@ -22,7 +22,8 @@ test "an owner, a directly called function and a closure see each other's writes
 
 test "a write while the arguments are evaluated is seen by the callee" {
   expect_both_print(
-    `let n = 1; fn bump() { n = n + 1; return 0; } fn get(a) { return n; } print(n, get(bump()), n);`,
+    `let n = 1; fn bump() { n = n + 1; return 0; } fn get(a) { return n; }`
+      + `print(n, get(bump()), n);`,
     "1 2 2\n",
   )
 }
@@ -50,7 +51,8 @@ test "mutually recursive functions outlive the call that made them" {
 
 test "a recursive function that's wrapped calls its wrapper" {
   expect_both_print(
-    `let f = fn(n) { if n > 0 { f(n - 1); } }; let plain = f; f = fn(n) { print(n); plain(n); }; f(2);`,
+    `let f = fn(n) { if n > 0 { f(n - 1); } }; let plain = f;`
+      + `f = fn(n) { print(n); plain(n); }; f(2);`,
     "2\n1\n0\n",
   )
 }

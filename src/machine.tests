@@ -57,7 +57,8 @@ test "a closure shares a cell through its record, which isn't counted as an argu
   done = run_flat(
     parse_flat(
       `fn add(env, k) { *env.n = *env.n + k; }`
-        + `fn main() { let n = @cell(1); let f = @closure(add, @record(n: n)); f(2); print(*n); f(); }`
+        + `fn main() { let n = @cell(1); let f = @closure(add, @record(n: n));`
+        + `f(2); print(*n); f(); }`
     )
   )
   expect done.output == "3\n" and done.ending == :faulted(:wrong_argument_count(1, 0))

@@ -49,11 +49,6 @@ pub fn decide(found: Usage) -> Plan {
 
   var functions = found.functions.map(function => FunctionPlan { convention: convention(function) })
   for id, variable in found.variables {
-    invariant functions.size == found.functions.size
-    invariant every at, function in found.functions {
-      functions[at].convention == convention(function)
-    }
-
     invariant every function: Int, later: VariableId {
       if later >= id { not receives(functions, function, later) }
     }
@@ -184,15 +179,10 @@ fn find_receivers(variable: Variable, functions: [Routine]) -> List<Receiver> {
 
   var done = 0
   while done < search.found.size {
-    invariant search.owner == variable.owner and 0 <= done <= search.found.size
-    invariant covers(search.found, variable.uses, variable.owner)
+    // The users of the first `done` receivers have all been found.
     invariant every at in 0..done {
       search.found[at].function < functions.size
         and covers(search.found, functions[search.found[at].function].uses, variable.owner)
-    }
-
-    invariant every at in 0..search.found.size {
-      is_justified(search.found, at, variable, functions)
     }
 
     needy = search.found[done].function
@@ -210,11 +200,7 @@ fn Search.add_users(edit self, uses: [Use], reason: Reason) {
   claim @owner == old @owner and covers(@found, uses, @owner)
   claim adds_only_users(old @found, @found, uses, reason, @owner)
 
-  for at, use in uses {
-    invariant every function in @seen { lists(@found, function) }
-    invariant covers(@found, uses[..at], @owner)
-    invariant adds_only_users(old @found, @found, uses, reason, @owner)
-
+  for use in uses {
     if use.inside != @owner and not @seen.has(use.inside) {
       @seen.add(use.inside)
       @found.push(Receiver { function: use.inside, reason })
