@@ -17,3 +17,22 @@
 6. A function receives every outer variable that it needs and no others, and the reason given for
    each is true.
 7. I'm never told that the two versions agree unless both ran to their end and did the same.
+
+## Other rules
+- A script's top-level variables are locals of `main`, and are captured like any others.
+- `let f = fn…` is the same as `fn f…` if `f` is never assigned to. Storing a function in any other
+  way, even by `let g = f;`, counts as passing it around.
+- Captures and assignments count wherever they're written, even in code that never runs.
+- A function that's passed around takes a record even if it's empty, and even in its direct calls.
+  The record is built at each use, unless the user's own record has the same fields.
+- Each run of a block, such as a turn of a loop, has new variables.
+- A nested function's flat name begins with its parent's. A name that would clash gets a number.
+- These are refused before anything runs: an undeclared name, a name declared twice in a block
+  (parameters are in the body's block), assigning to a `fn`'s name, and a direct call with the wrong
+  number of arguments. Only one mistake is reported.
+- Nesting over 5,000 levels deep is refused, so that the pass can't overflow its stack.
+- These are errors as a script runs: overflow, division by zero, an operand of the wrong type, a
+  condition that isn't `true` or `false`, a bad call through a value, and comparing two functions.
+- Division rounds toward zero. A function that doesn't return a value gives `nil`, and a `return` at
+  the top level ends the script.
+- A run's output is shown when it ends. Line numbers in the flat run are the flat program's.
