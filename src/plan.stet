@@ -47,12 +47,18 @@ pub fn decide(found: Usage) -> Plan {
     }
   }
 
+  // A function receives the variables that it needs, and no others.
+  claim if succeeds {
+    every function: Int, id: VariableId {
+      receives(result.functions, function, id)
+        == (id < found.variables.size and needs(function, found.variables[id], found.functions))
+    }
+  }
+
+  claim if succeeds { has_true_reasons(found, result.functions) }
+
   var functions = found.functions.map(function => FunctionPlan { convention: convention(function) })
   for id, variable in found.variables {
-    invariant every function: Int, later: VariableId {
-      if later >= id { not receives(functions, function, later) }
-    }
-
     invariant every earlier in 0..id {
       all_hold(functions, found.variables[earlier].uses, earlier, found.variables[earlier].owner)
     }
@@ -60,6 +66,13 @@ pub fn decide(found: Usage) -> Plan {
     invariant every earlier in 0..id {
       is_supplied(found, functions, earlier, found.variables[earlier].owner)
     }
+
+    invariant every function: Int, other: VariableId {
+      receives(functions, function, other)
+        == (other < id and needs(function, found.variables[other], found.functions))
+    }
+
+    invariant has_true_reasons(found, functions)
 
     receivers = find_receivers(variable, found.functions)
     refuse_early_use(variable, receivers, found.functions)
@@ -83,8 +96,47 @@ spec fn is_stored_well(variable: Variable, chosen: Storage) -> Bool {
   hides_no_write and (chosen == :cell) == (is_captured and is_reassigned)
 }
 
+spec data Hops { count: Int }
+
+// A function needs another's variable if it uses it, or calls or passes around a function that
+// needs it. That has to end at a real use, so a cycle of calls can't need anything by itself.
+spec fn needs(function: Int, variable: Variable, functions: [Routine]) -> Bool {
+  any hops: Hops { needs_within(hops.count, function, variable, functions) }
+}
+
+spec fn needs_within(hops: Int, function: Int, variable: Variable, functions: [Routine]) -> Bool {
+  decreases hops
+
+  if function == variable.owner { return false }
+  if is_user(function, variable.uses) { return true }
+  hops > 0 and any other, routine in functions {
+    is_user(function, routine.uses) and needs_within(hops - 1, other, variable, functions)
+  }
+}
+
 spec fn receives(plans: [FunctionPlan], function: Int, id: VariableId) -> Bool {
   0 <= function < plans.size and plans[function].captures.has(id)
+}
+
+spec fn reason_for(plans: [FunctionPlan], function: Int, id: VariableId) -> Reason? {
+  if 0 <= function < plans.size { plans[function].captures.get(id) } else { none }
+}
+
+spec fn has_true_reasons(found: Usage, plans: [FunctionPlan]) -> Bool {
+  every function: Int, id: VariableId {
+    if reason_for(plans, function, id) is some(reason) {
+      id < found.variables.size and is_true(reason, function, found.variables[id], found.functions)
+    }
+  }
+}
+
+spec fn is_true(reason: Reason, function: Int, variable: Variable, functions: [Routine]) -> Bool {
+  match reason {
+    :uses_it => is_user(function, variable.uses)
+    :passes_to(other) => other < functions.size
+      and is_user(function, functions[other].uses)
+      and needs(other, variable, functions)
+  }
 }
 
 spec fn all_hold(plans: [FunctionPlan], uses: [Use], id: VariableId, owner: FunctionId) -> Bool {
@@ -126,15 +178,17 @@ spec fn is_justified(
   }
 }
 
-spec fn is_user(function: FunctionId, uses: [Use]) -> Bool {
+spec fn is_user(function: Int, uses: [Use]) -> Bool {
   any use in uses { use.inside == function }
 }
 
 fn add_captures(edit plans: List<FunctionPlan>, id: VariableId, receivers: [Receiver]) {
   claim is_extended(old plans, plans, id, receivers)
+  claim takes_reasons(old plans, plans, id, receivers)
 
   for at, receiver in receivers {
     invariant is_extended(old plans, plans, id, receivers[..at])
+    invariant takes_reasons(old plans, plans, id, receivers)
 
     plans[receiver.function].captures[id] = receiver.reason
   }
@@ -154,6 +208,21 @@ spec fn is_extended(
     }
 }
 
+// Each reason was there before, or came from one of the receivers.
+spec fn takes_reasons(
+  before: [FunctionPlan],
+  after: [FunctionPlan],
+  id: VariableId,
+  receivers: [Receiver],
+) -> Bool {
+  every function: Int, variable: VariableId {
+    reason = reason_for(after, function, variable)
+    reason == reason_for(before, function, variable)
+      or (variable == id
+        and any each in receivers { each.function == function and reason == each.reason })
+  }
+}
+
 fn storage(variable: Variable) -> Storage {
   if variable.uses.all(use => use.inside == variable.owner) { return :local }
   if variable.uses.any(use => use.access == :write) { :cell } else { :copied }
@@ -166,6 +235,10 @@ fn convention(function: Routine) -> Convention {
 // Whoever calls a function or builds its closure has to supply what it captures. So the need for a
 // variable spreads outward from its users, breadth first, and stops at its owner.
 fn find_receivers(variable: Variable, functions: [Routine]) -> List<Receiver> {
+  claim every function: Int {
+    lists(result, function) == needs(function, variable, functions)
+  }
+
   claim covers(result, variable.uses, variable.owner)
   claim every receiver in result {
     receiver.function < functions.size
@@ -173,6 +246,9 @@ fn find_receivers(variable: Variable, functions: [Routine]) -> List<Receiver> {
   }
 
   claim every at in 0..result.size { is_justified(result, at, variable, functions) }
+  claim every receiver in result {
+    is_true(receiver.reason, receiver.function, variable, functions)
+  }
 
   var search = Search { owner: variable.owner }
   search.add_users(variable.uses, :uses_it)
@@ -190,7 +266,70 @@ fn find_receivers(variable: Variable, functions: [Routine]) -> List<Receiver> {
     done += 1
   }
 
+  prove every at in 0..search.found.size { is_justified(search.found, at, variable, functions) }
+  prove every at in 0..search.found.size {
+    needs(search.found[at].function, variable, functions)
+  } by {
+    justified_is_needed(search.found, at, at, variable, functions)
+  }
+
+  prove every function: Int, hops: Hops {
+    if needs_within(hops.count, function, variable, functions) { lists(search.found, function) }
+  } by {
+    needed_is_listed(search.found, hops.count, function, variable, functions)
+  }
+
   search.found
+}
+
+// Each reason points to an earlier receiver, so the one at `at` is at most that far from a use.
+proof fn justified_is_needed(
+  receivers: [Receiver],
+  at: Int,
+  hops: Int,
+  variable: Variable,
+  functions: [Routine],
+) {
+  require 0 <= at < receivers.size, at <= hops
+  require every each in 0..receivers.size { is_justified(receivers, each, variable, functions) }
+  claim needs_within(hops, receivers[at].function, variable, functions)
+  claim needs(receivers[at].function, variable, functions)
+  decreases at
+
+  prove is_justified(receivers, at, variable, functions)
+  prove every earlier in 0..at {
+    needs_within(hops - 1, receivers[earlier].function, variable, functions)
+  } by {
+    justified_is_needed(receivers, earlier, hops - 1, variable, functions)
+  }
+
+  prove needs_within(Hops { count: hops }.count, receivers[at].function, variable, functions)
+}
+
+// A list that has the variable's users, and the users of all that it lists, leaves nobody out.
+proof fn needed_is_listed(
+  receivers: [Receiver],
+  hops: Int,
+  function: Int,
+  variable: Variable,
+  functions: [Routine],
+) {
+  require covers(receivers, variable.uses, variable.owner)
+  require every receiver in receivers {
+    receiver.function < functions.size
+      and covers(receivers, functions[receiver.function].uses, variable.owner)
+  }
+
+  claim if needs_within(hops, function, variable, functions) { lists(receivers, function) }
+  decreases hops
+
+  if hops > 0 {
+    prove every other in 0..functions.size {
+      if needs_within(hops - 1, other, variable, functions) { lists(receivers, other) }
+    } by {
+      needed_is_listed(receivers, hops - 1, other, variable, functions)
+    }
+  }
 }
 
 type Search { owner: FunctionId, found: List<Receiver> = [], seen: Set<FunctionId> = Set() }
