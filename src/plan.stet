@@ -17,6 +17,20 @@ pub data FunctionPlan { convention: Convention, captures: Map<VariableId, Reason
 pub data Plan { storage: List<Storage>, functions: List<FunctionPlan> }
 
 pub fn decide(found: Usage) -> Plan {
+  // A script is refused exactly if it needs a variable above that variable's `let`.
+  claim fails == any variable in found.variables { is_needed_early(variable, found.functions) }
+
+  // The harm: the flat program hands a function a variable that has no value yet.
+  claim if succeeds {
+    every id, variable in found.variables {
+      every function, routine in found.functions {
+        if receives(result.functions, function, id) {
+          every use in routine.uses { use.inside != variable.owner or use.at >= variable.ready_at }
+        }
+      }
+    }
+  }
+
   claim if succeeds {
     result.storage.size == found.variables.size and result.functions.size == found.functions.size
   }
@@ -73,6 +87,9 @@ pub fn decide(found: Usage) -> Plan {
     }
 
     invariant has_true_reasons(found, functions)
+    invariant every earlier in 0..id {
+      not is_needed_early(found.variables[earlier], found.functions)
+    }
 
     receivers = find_receivers(variable, found.functions)
     refuse_early_use(variable, receivers, found.functions)
@@ -112,6 +129,17 @@ spec fn needs_within(hops: Int, function: Int, variable: Variable, functions: [R
   hops > 0 and any other, routine in functions {
     is_user(function, routine.uses) and needs_within(hops - 1, other, variable, functions)
   }
+}
+
+// Whether the owner's code uses the variable, or a function that needs it, before it has a value.
+spec fn is_needed_early(variable: Variable, functions: [Routine]) -> Bool {
+  has_early_use(variable.uses, variable) or any function, routine in functions {
+    needs(function, variable, functions) and has_early_use(routine.uses, variable)
+  }
+}
+
+spec fn has_early_use(uses: [Use], variable: Variable) -> Bool {
+  any use in uses { use.inside == variable.owner and use.at < variable.ready_at }
 }
 
 spec fn receives(plans: [FunctionPlan], function: Int, id: VariableId) -> Bool {
@@ -365,6 +393,12 @@ spec fn adds_only_users(
 
 // Every route to a variable begins in its owner, so only the owner's code can be too early.
 fn refuse_early_use(variable: Variable, receivers: [Receiver], functions: [Routine]) {
+  proved require every function: Int {
+    lists(receivers, function) == needs(function, variable, functions)
+  }
+
+  claim fails == is_needed_early(variable, functions)
+
   name = variable.name.text
   if variable.uses.first_where(use => is_early(use, variable)) is some(early) {
     fail Mistake { message: "`{name}` is used before its `let` has run", at: early.at }
