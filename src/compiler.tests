@@ -1,5 +1,6 @@
-import ./generator { Script, generate }
+import ./generator { generate, script_id }
 import ./machine
+import ./model { Model }
 
 fn expect_both_print(source: Str, output: Str) {
   compiled = compile(source)
@@ -57,66 +58,42 @@ test "a recursive function that's wrapped calls its wrapper" {
   )
 }
 
-// The slow model: a function needs the outer variables that it names, and those that the functions
-// which it names need. Returns pairs of a function and a variable.
-fn model_captures(script: Script) -> Set<(Int, Int)> {
-  var needs = Set<(Int, Int)>()
-  loop {
-    known = needs.keys()
-    for mention in script.mentions {
-      wanted: List<Int> = if script.declared[mention.target].is_function {
-        known.filter(pair => pair.0 == mention.target).map(pair => pair.1)
-      } else {
-        [mention.target]
+fn expect_model_choices(model: Model, compiled: Compiled) {
+  entities = model.script.entities
+  for id, entity in entities {
+    if id == script_id { continue }
+    match compiled.found.meanings[entity.at] {
+      :variable(variable) => {
+        expect not entity.is_function
+        expect (compiled.made.storage[variable] == :cell) == model.is_cell(id)
       }
-
-      for variable in wanted {
-        if script.declared[variable].owner != mention.inside {
-          needs.add((mention.inside, variable))
-        }
-      }
-    }
-
-    if needs.size == known.size { return needs }
-  }
-}
-
-fn expect_model_choices(script: Script, compiled: Compiled) {
-  needs = model_captures(script)
-  var captures = Set<(Int, Int)>()
-  for at, declared in script.declared {
-    match compiled.found.meanings[at] {
-      :variable(id) => {
-        is_captured = needs.any(pair => pair.1 == at)
-        expect (compiled.made.storage[id] == :cell) == (is_captured and declared.is_written)
-      }
-      :function(id) => {
-        function = compiled.made.functions[id]
-        expect (function.convention == :record) == declared.is_passed
-        for each, _ in function.captures {
-          captures.add((at, compiled.found.variables[each].name.at))
-        }
+      :function(function) => {
+        chosen = compiled.made.functions[function]
+        expect entity.is_function
+        expect (chosen.convention == :record) == model.has_record(id)
+        expect chosen.captures.keys().map(each => compiled.found.variables[each].name.at)
+          == model.captures(id).map(each => entities[each].at)
       }
     }
   }
-
-  expect captures == needs
 }
 
-// Returns whether the script was accepted. One may use a function before a `let` that it needs.
+// Returns whether the script was accepted. One may use a variable above its `let`.
 fn check_generated(seed: Int) -> Bool {
   script = generate(seed)
+  model = Model(script)
   compiled = compile(script.text) catch e {
-    expect e.message.ends_with("whose `let` hasn't run yet")
+    expect model.mistakes().has((e.at, e.message))
     return false
   }
 
-  expect_model_choices(script, compiled)
+  expect model.mistakes().is_empty()
+  expect_model_choices(model, compiled)
   expect_both_print(script.text, machine.run(compiled.script).output)
   true
 }
 
-test "generated scripts get the model's choices, and print the same when flat" {
+test "generated scripts get the model's refusals and choices, and print the same when flat" {
   set_time_limit(120s)
   var accepted = 0
   for seed in 0..2000 {

@@ -1,0 +1,70 @@
+// A slow model of what the pass should make of a generated script. It reads only the generator's
+// notes, and calls none of the pass's code.
+import ./generator { Id, Mention, Role, Script }
+
+// `needs` holds pairs of a function and an outer variable.
+pub data Model { script: read Script, needs: Set<(Id, Id)> }
+
+// A function needs the outer variables that it names, and those that the functions which it names
+// need.
+pub fn Model.new(script: Script) -> Model {
+  var model = Model { script, needs: Set() }
+  loop {
+    known = model.needs.size
+    for mention in script.mentions {
+      for variable in model.wanted_by(mention) {
+        if script.entities[variable].owner != mention.inside {
+          model.needs.add((mention.inside, variable))
+        }
+      }
+    }
+
+    if model.needs.size == known { return model }
+  }
+}
+
+// The variables that have to be at hand where something is named.
+fn Model.wanted_by(self, mention: Mention) -> List<Id> {
+  if @script.entities[mention.target].is_function { return @captures(mention.target) }
+  [mention.target]
+}
+
+// The variables that a function needs, in the order of their declarations.
+pub fn Model.captures(self, function: Id) -> List<Id> {
+  @needs
+    .filter(pair => pair.0 == function)
+    .map(pair => pair.1)
+    .sorted_by(id => @script.entities[id].at)
+}
+
+pub fn Model.mentions(self, target: Id, role: Role) -> List<Mention> {
+  @script.mentions.filter(mention => mention.target == target and mention.role == role)
+}
+
+pub fn Model.has_record(self, function: Id) -> Bool { not @mentions(function, :value).is_empty() }
+pub fn Model.is_captured(self, variable: Id) -> Bool { @needs.any(pair => pair.1 == variable) }
+
+pub fn Model.is_cell(self, variable: Id) -> Bool {
+  @is_captured(variable) and not @mentions(variable, :assigned).is_empty()
+}
+
+// Every reason to refuse the script, as an offset and a message.
+pub fn Model.mistakes(self) -> List<(Size, Text)> {
+  var mistakes = List<(Size, Text)>()
+  for mention in @script.mentions {
+    for id in @wanted_by(mention) {
+      variable = @script.entities[id]
+      ready_at = variable.ready_at else panic("every variable was declared")
+      if variable.owner != mention.inside or mention.at >= ready_at { continue }
+      message = if id == mention.target {
+        "`{variable.name}` is used before its `let` has run"
+      } else {
+        "this function needs `{variable.name}`, whose `let` hasn't run yet"
+      }
+
+      mistakes.push((mention.at, message))
+    }
+  }
+
+  mistakes
+}
