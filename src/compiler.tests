@@ -1,6 +1,8 @@
-import ./generator { generate, script_id }
+import ./generator { generate }
 import ./machine
 import ./model { Model }
+import ./reference
+import ./sample { script_id }
 
 fn expect_both_print(source: Str, output: Str) {
   compiled = compile(source)
@@ -89,7 +91,7 @@ fn check_generated(seed: Int) -> Bool {
 
   expect model.mistakes().is_empty()
   expect_model_choices(model, compiled)
-  expect_both_print(script.text, machine.run(compiled.script).output)
+  expect_both_print(script.text, reference.expected_output(script))
   true
 }
 

@@ -1,129 +1,198 @@
-// Writes random scripts, and notes what each name was meant to be. It calls none of the pass's
+// Writes random scripts, and notes what each part was meant to be. It calls none of the pass's
 // code.
 import random
-
-// An action takes a number and returns one, and a maker takes a number and returns an action.
-pub type Sort = number | action | maker
-
-// A position in a Script's entities.
-pub type Id = Size
-
-// The script's own statements count as the first function.
-pub const script_id: Id = 0
-
-// A variable or a function. `at` is the offset of a variable's name, or of a function's `fn`.
-pub data Entity {
-  name: Text,
-  sort: Sort,
-  owner: Id,
-  is_function: Bool,
-  at: Size = 0,
-  ready_at: Size? = none,  // Where a variable's `let` ends.
-}
-
-pub type Role = called | value | assigned
-
-pub data Mention { inside: Id, target: Id, role: Role, at: Size }
-pub data Script { text: Text, entities: List<Entity>, mentions: List<Mention> }
+import ./sample { Block, Entity, Guarded, Id, Mention, Role, Script, Sort, Step, Term, script_id }
 
 // Few names, so that they often hide each other, and ones that the pass is likely to want.
 const pool: List<Text> = ["a", "b", "c", "a_2", "a_b", "env", "main", "lambda"]
 
+// Each function gets some `fuel`, and passes less on to those that it calls, so recursion ends.
 type Generator {
   rng: random.Rng,
-  text: Text = "let fuel = 4;\n",
+  text: Text = "",
   entities: List<Entity> = [],
   visible: List<Id> = [],
   mentions: List<Mention> = [],
   current: Id = script_id,
+  fuel: Id = 0,
 }
 
 pub fn generate(seed: Int) -> Script {
   var generator = Generator { rng: random.new(seed) }
-  _ = generator.new_entity("main", :action, is_function: true)
-  generator.block(3, has_parameter: false, returns: :number)
+  generator.script()
   Script { text: generator.text, entities: generator.entities, mentions: generator.mentions }
 }
 
-fn Generator.new_entity(edit self, name: Str, sort: Sort, is_function: Bool) -> Id {
+fn Generator.script(edit self) {
+  _ = @new_entity("main", :action, is_function: true)
+  @fuel = @new_entity("fuel", :number)
+  start = @constant_declaration(@fuel, 4)
+  body = @block(3, returns: :number)
+  @entities[script_id].body = Block { declared: [@fuel], steps: [start, :block(body)] }
+}
+
+fn Generator.new_entity(edit self, name: Str, sort: Sort, is_function: Bool = false) -> Id {
   @entities.push(Entity { name, sort, owner: @current, is_function })
   @entities.size - 1
 }
 
-fn Generator.block(edit self, depth: Int, has_parameter: Bool, returns: Sort?) {
-  outer_size = @visible.size
-  var names = @rng.sample(pool, 1 + @rng.below(max(depth, 0) + 2))
-  if has_parameter and names.pop() is some(name) { @parameters(name, returns) }
-
-  first = @visible.size
-  for name in names {
+// `taken` is the name of a parameter, which the block can't declare again.
+fn Generator.block(edit self, depth: Int, returns: Sort? = none, taken: Str = "") -> Block {
+  var block = Block {}
+  for name in @rng.sample(pool, 1 + @rng.below(max(depth, 0) + 2)) {
+    if name == taken { continue }
     is_function = depth > 0 and @rng.chance(0.5)
     sort: Sort = if @rng.chance(0.4) { :action } else if is_function { :maker } else { :number }
-    @visible.push(@new_entity(name, sort, is_function))
+    block.declared.push(@new_entity(name, sort, is_function))
   }
 
-  for id in copy @visible[first..] { @declaration(id, depth) }
-  for _ in 0..=@rng.below(max(depth, 0) + 2) { @statement(depth) }
-  if returns is some(sort) { @line("return ", sort, depth, ";") }
-  @visible.truncate(outer_size)
+  @visible.extend(block.declared)
+  for id in block.declared {
+    if @entities[id].is_function { @function(id, depth) } else { block.steps.push(@variable(id)) }
+  }
+
+  for _ in 0..=@rng.below(max(depth, 0) + 2) { block.steps.push(@statement(depth)) }
+  if returns is some(sort) { block.steps.push(:leave(@line("return ", sort, depth, ";"))) }
+  @visible.truncate(@visible.size - block.declared.size)
+  block
 }
 
-// Every call passes on less fuel than it got, so recursion ends.
-fn Generator.parameters(edit self, name: Str, returns: Sort?) {
-  id = @new_entity(name, :number, is_function: false)
-  @visible.push(id)
-  @text.add("(fuel, ")
+fn Generator.introduce(edit self, before: Str, id: Id, after: Str) {
+  @text.add(before)
   @entities[id].at = @text.size
-  @entities[id].ready_at = @text.size
-  fallback = if returns == :number { "1" } else { `fn(fuel, z) { return z; }` }
-  @text.add("{name}) \{\nif fuel <= 0 \{ return {fallback}; }\n")
+  @text.add(@entities[id].name + after)
 }
 
-fn Generator.declaration(edit self, id: Id, depth: Int) {
-  if @entities[id].is_function { return @function(id, depth) }
-  @entities[id].at = @text.size + "let ".size
+fn Generator.parameter(edit self, before: Str, name: Str, after: Str) -> Id {
+  id = @new_entity(name, :number)
+  @introduce(before, id, after)
+  @entities[id].ready_at = @text.size
+  @entities[@current].parameters.push(id)
+  id
+}
+
+fn Generator.constant_declaration(edit self, id: Id, value: Int) -> Step {
+  @introduce("let ", id, " = {value};\n")
+  @entities[id].ready_at = @text.size
+  :set(id, :int(value))
+}
+
+fn Generator.variable(edit self, id: Id) -> Step {
+  @introduce("let ", id, " = ")
 
   // At depth 0 the value is never a `fn`, which would make this a function's name.
-  @line("let {@entities[id].name} = ", @entities[id].sort, 0, ";")
+  value = @line("", @entities[id].sort, 0, ";")
   @entities[id].ready_at = @text.size
+  :set(id, value)
 }
 
-fn Generator.function(edit self, id: Id, depth: Int) {
+// Writes a function up to its parameters, and returns the function that it's in.
+fn Generator.begin_function(edit self, id: Id) -> Id {
   @entities[id].at = @text.size
-  outer = replace(edit @current, id)
-  @text.add("fn {@entities[id].name}")
-  @block(depth - 1, true, if @entities[id].sort == :maker { Sort.action } else { Sort.number })
+  @text.add("fn {@entities[id].name}(")
+  replace(edit @current, id)
+}
+
+fn Generator.end_function(edit self, take body: Block, outer: Id) {
   @text.add("}")
+  @entities[@current].body = body
   @current = outer
 }
 
-fn Generator.line(edit self, before: Str, sort: Sort, depth: Int, after: Str) {
-  @text.add(before)
-  if sort == :number { @number(depth) } else { @action(depth) }
-  @text.add("{after}\n")
+fn Generator.function(edit self, id: Id, depth: Int) {
+  outer = @begin_function(id)
+  outer_fuel = @fuel
+  @fuel = @parameter("", "fuel", ", ")
+  name = pool[@rng.below(pool.size)]
+  @visible.push(@parameter("", name, ") \{\n"))
+
+  returns: Sort = if @entities[id].sort == :maker { :action } else { :number }
+  guard = @out_of_fuel(returns)
+  var body = @block(depth - 1, returns, taken: name)
+  body.steps.insert(0, guard)
+
+  _ = @visible.pop()
+  @fuel = outer_fuel
+  @end_function(body, outer)
 }
 
-fn Generator.statement(edit self, depth: Int) {
+fn Generator.out_of_fuel(edit self, returns: Sort) -> Step {
+  @text.add("if ")
+  at = @text.size
+  condition = @with_constant(@fuel, "<=", 0)
+  @text.add(" \{ return ")
+  value = if returns == :number { @int(1) } else { @successor(:value) }
+  @text.add("; }\n")
+  :choose(Guarded { condition, body: Block { steps: [:leave(value)] }, at }, Block {})
+}
+
+// Writes an action that names nothing outside it.
+fn Generator.successor(edit self, role: Role) -> Term {
+  id = @anonymous(:action, role)
+  outer = @begin_function(id)
+  _ = @parameter("", "fuel", ", ")
+  sum = @with_constant(@parameter("", "z", ") \{ return "), "+", 1)
+  @text.add("; ")
+  @end_function(Block { steps: [:leave(sum)] }, outer)
+  :lambda(id)
+}
+
+fn Generator.anonymous(edit self, sort: Sort, role: Role) -> Id {
+  id = @new_entity("", sort, is_function: true)
+  @note(id, role)
+  id
+}
+
+fn Generator.line(edit self, before: Str, sort: Sort, depth: Int, after: Str) -> Term {
+  @text.add(before)
+  term = if sort == :number { @number(depth) } else { @action(depth) }
+  @text.add("{after}\n")
+  term
+}
+
+fn Generator.statement(edit self, depth: Int) -> Step {
   sort: Sort = if @rng.chance(0.7) { :number } else { :action }
-  if @rng.chance(0.25) and @mention(sort, :assigned) is not none {
-    @line(" = ", sort, depth, ";")
-  } else if depth > 0 and @rng.chance(0.15) {
-    @line("if ", :number, depth, " % 2 == 0 \{")
-    @block(depth - 1, false, none)
-    @text.add("} else \{\n")
-    @block(depth - 1, false, none)
-    @text.add("}\n")
-  } else if depth > 0 and @rng.chance(0.15) {
-    @text.add("\{ let turn = 0; while turn < 2 \{ turn = turn + 1;\n")
-    @block(depth - 1, false, none)
-    @text.add("} }\n")
-  } else {
-    @line("print(", :number, depth + 1, ");")
+  if @rng.chance(0.25) and @mention(sort, :assigned) is some(:name(id)) {
+    return :set(id, @line(" = ", sort, depth, ";"))
   }
+
+  if depth > 0 and @rng.chance(0.15) { return @choice(depth) }
+  if depth > 0 and @rng.chance(0.15) { return @two_turns(depth) }
+  :print([@line("print(", :number, depth + 1, ");")])
+}
+
+fn Generator.choice(edit self, depth: Int) -> Step {
+  at = @text.size + "if ".size
+  condition = @operate(@operate(@line("if ", :number, depth, ""), "%", 2), "==", 0)
+  @text.add(" \{\n")
+  body = @block(depth - 1)
+  @text.add("} else \{\n")
+  otherwise = @block(depth - 1)
+  @text.add("}\n")
+  :choose(Guarded { condition, body, at }, otherwise)
+}
+
+fn Generator.two_turns(edit self, depth: Int) -> Step {
+  @text.add("\{ ")
+  turn = @new_entity("turn", :number)
+  start = @constant_declaration(turn, 0)
+  @text.add("while ")
+  at = @text.size
+  condition = @with_constant(turn, "<", 2)
+
+  @text.add(" \{ ")
+  _ = @name(turn, :assigned)
+  @text.add(" = ")
+  count = Step.set(turn, @with_constant(turn, "+", 1))
+  @text.add(";\n")
+  var body = @block(depth - 1)
+  body.steps.insert(0, count)
+  @text.add("} }\n")
+  :block(Block { declared: [turn], steps: [start, :repeat(Guarded { condition, body, at })] })
 }
 
 // Writes the name of something of this sort that's in scope, if there is one.
-fn Generator.mention(edit self, sort: Sort, role: Role) -> Id? {
+fn Generator.mention(edit self, sort: Sort, role: Role) -> Term? {
   var innermost = Map<Text, Id>()
   for id in @visible { innermost[@entities[id].name] = id }
   may_be_early = @rng.chance(0.005)
@@ -138,36 +207,77 @@ fn Generator.mention(edit self, sort: Sort, role: Role) -> Id? {
     entity.sort == sort and is_usable
   })
 
-  target = try @rng.choice(usable)
-  @note(target, role)
-  @text.add(@entities[target].name)
-  target
+  @name(try @rng.choice(usable), role)
 }
 
 fn Generator.note(edit self, target: Id, role: Role) {
   @mentions.push(Mention { inside: @current, target, role, at: @text.size })
 }
 
-fn Generator.number(edit self, depth: Int) {
-  if depth > 0 and @rng.chance(0.5) {
-    @action(depth - 1, :called)
-    @line("(fuel - 1, ", :number, depth - 1, ")")
-  } else if depth > 0 and @rng.chance(0.4) {
-    @line("(", :number, depth - 1, " * 3 + ")
-    @line("", :number, depth - 1, ") % 1009")
-  } else if @mention(:number, :value) is none {
-    @text.add("{@rng.below(100)}")
-  }
+fn Generator.name(edit self, id: Id, role: Role) -> Term {
+  @note(id, role)
+  @text.add(@entities[id].name)
+  :name(id)
 }
 
-fn Generator.action(edit self, depth: Int, role: Role = :value) {
-  if depth > 0 and @rng.chance(0.25) {
-    id = @new_entity("", :action, is_function: true)
-    @note(id, role)
-    @function(id, depth - 1)
-  } else if depth > 0 and @rng.chance(0.5) and @mention(:maker, :called) is not none {
-    @line("(fuel - 1, ", :number, depth - 1, ")")
-  } else if @mention(:action, role) is none {
-    @text.add(`(fn() { return fn(fuel, z) { return z + 1; }; })()`)
+fn Generator.int(edit self, value: Int) -> Term {
+  @text.add("{value}")
+  :int(value)
+}
+
+// Continues an expression that has just been written.
+fn Generator.operate(edit self, take left: Term, symbol: Str, right: Int) -> Term {
+  at = @text.size + 1
+  @text.add(" {symbol} ")
+  :binary(symbol, left, @int(right), at)
+}
+
+fn Generator.with_constant(edit self, id: Id, symbol: Str, right: Int) -> Term {
+  @operate(@name(id, :value), symbol, right)
+}
+
+// Continues a callee that was written from `at` on.
+fn Generator.call(edit self, take callee: Term, at: Size, depth: Int) -> Term {
+  @text.add("(")
+  fuel = @with_constant(@fuel, "-", 1)
+  :call(callee, [fuel, @line(", ", :number, depth, ")")], at)
+}
+
+fn Generator.number(edit self, depth: Int) -> Term {
+  at = @text.size
+  if depth > 0 and @rng.chance(0.5) { return @call(@action(depth - 1, :called), at, depth - 1) }
+  if depth > 0 and @rng.chance(0.4) {
+    left = @operate(@line("(", :number, depth - 1, ""), "*", 3)
+    plus_at = @text.size + 1
+    return @operate(:binary("+", left, @line(" + ", :number, depth - 1, ")"), plus_at), "%", 1009)
   }
+
+  @mention(:number, :value) else @int(@rng.below(100))
+}
+
+fn Generator.action(edit self, depth: Int, role: Role = :value) -> Term {
+  at = @text.size
+  if depth > 0 and @rng.chance(0.25) {
+    id = @anonymous(:action, role)
+    @function(id, depth - 1)
+    return :lambda(id)
+  }
+
+  if depth > 0 and @rng.chance(0.5) and @mention(:maker, :called) is some(maker) {
+    return @call(maker, at, depth - 1)
+  }
+
+  @mention(:action, role) else @made_successor()
+}
+
+fn Generator.made_successor(edit self) -> Term {
+  at = @text.size
+  id = @anonymous(:maker, :called)
+  outer = @begin_function(id)
+  @text.add(") \{ return ")
+  made = @successor(:value)
+  @text.add("; ")
+  @end_function(Block { steps: [:leave(made)] }, outer)
+  @text.add("()")
+  :call(:lambda(id), [], at)
 }

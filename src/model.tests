@@ -1,6 +1,6 @@
 // A slow model of what the pass should make of a generated script. It reads only the generator's
 // notes, and calls none of the pass's code.
-import ./generator { Id, Mention, Role, Script }
+import ./sample { Id, Mention, Role, Script }
 
 // `needs` holds pairs of a function and an outer variable.
 pub data Model { script: read Script, needs: Set<(Id, Id)> }

@@ -1,0 +1,49 @@
+// A generated script: its text, and what the generator meant by it. Nothing here comes from the
+// program's own parser, and each `at` is an offset in the text.
+
+// A position in a Script's entities.
+pub type Id = Size
+
+// The script's own statements count as the first function.
+pub const script_id: Id = 0
+
+// An action takes a number and returns one, and a maker takes a number and returns an action.
+pub type Sort = number | action | maker
+
+// A variable or a function. `at` is where a variable's name is, or a function's `fn`.
+pub data Entity {
+  name: Text,  // Empty for an anonymous function.
+  sort: Sort,
+  owner: Id,
+  is_function: Bool,
+  at: Size = 0,
+  ready_at: Size? = none,  // Where a variable's `let` ends.
+  parameters: List<Id> = [],
+  body: Block = Block {},
+}
+
+pub data Block { declared: List<Id> = [], steps: List<Step> = [] }
+
+pub type Step =
+  | set(Id, Term)
+  | print(List<Term>)
+  | leave(Term)
+  | choose(Guarded, otherwise: Block)
+  | repeat(Guarded)
+  | block(Block)
+
+pub data Guarded { condition: Term, body: Block, at: Size }
+
+pub type Term =
+  | int(Int)
+  | name(Id)
+  | lambda(Id)
+  | binary(symbol: Text, left: Term, right: Term, at: Size)
+  | call(callee: Term, arguments: List<Term>, at: Size)
+
+pub type Role = called | value | assigned
+
+// A use of a name, or the place where an anonymous function is written.
+pub data Mention { inside: Id, target: Id, role: Role, at: Size }
+
+pub data Script { text: Text, entities: List<Entity>, mentions: List<Mention> }
