@@ -1,8 +1,9 @@
+import ./compare
 import ./generator { generate }
 import ./machine
 import ./model { Model }
-import ./reference
-import ./sample { script_id }
+import ./reference { Outcome }
+import ./sample { Script, script_id }
 
 fn expect_both_print(source: Str, output: Str) {
   compiled = compile(source)
@@ -80,27 +81,47 @@ fn expect_model_choices(model: Model, compiled: Compiled) {
   }
 }
 
-// Returns whether the script was accepted. One may use a variable above its `let`.
-fn check_generated(seed: Int) -> Bool {
+fn expect_outcome(script: Script, compiled: Compiled, outcome: Outcome) {
+  ending = match outcome.failure {
+    none => "finished"
+    some(failure) => "error on line {script.line_at(failure.at)}: {failure.message}"
+  }
+
+  original = machine.run(compiled.script)
+  expect compare.describe(original, script.text) == "{outcome.output}[{ending}]\n"
+
+  flat = machine.run_flat(compiled.flat)
+  expect flat.output == outcome.output
+  expect flat.ending == original.ending
+}
+
+// Returns none if the script was refused. One may use a variable above its `let`.
+fn check_generated(seed: Int) -> Outcome? {
   script = generate(seed)
   model = Model(script)
   compiled = compile(script.text) catch e {
     expect model.mistakes().has((e.at, e.message))
-    return false
+    return none
   }
 
   expect model.mistakes().is_empty()
   expect_model_choices(model, compiled)
-  expect_both_print(script.text, reference.expected_output(script))
-  true
+  outcome = reference.run(script)
+  expect_outcome(script, compiled, outcome)
+  outcome
 }
 
-test "generated scripts get the model's refusals and choices, and print the same when flat" {
+test "generated scripts get the model's refusals and choices, and both versions do as they should" {
   set_time_limit(120s)
-  var accepted = 0
-  for seed in 0..2000 {
-    if check_generated(seed) { accepted += 1 }
+  var endings = Map<Text, Int>()
+  for seed in 0..3000 {
+    outcome = check_generated(seed) else continue
+    endings.increment(outcome.failure?.message else "finished")
   }
 
-  expect accepted >= 1200
+  // The generator has to go on reaching each way that a run can end.
+  expect endings["finished"] >= 1200
+  for error in ["wrong type", "neither true", "isn't a function", "by zero", "64 bits"] {
+    expect endings.any((message, count) => message.contains(error) and count >= 10)
+  }
 }

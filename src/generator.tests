@@ -6,6 +6,13 @@ import ./sample { Block, Entity, Guarded, Id, Mention, Role, Script, Sort, Step,
 // Few names, so that they often hide each other, and ones that the pass is likely to want.
 const pool: List<Text> = ["a", "b", "c", "a_2", "a_b", "env", "main", "lambda"]
 
+// The operators, loosest first, as README.md lists them. The prefixes come next.
+const levels: List<Text> = ["||", "&&", "== !=", "< <= > >=", "+ -", "* / %"]
+const prefix_level = 6
+
+// What may come after an operator or a comma.
+const gaps: List<Text> = [" ", " ", " ", "", "\t", "\n", "\r\n", " // a(\"; }\n"]
+
 // Each function gets some `fuel`, and passes less on to those that it calls, so recursion ends.
 type Generator {
   rng: random.Rng,
@@ -15,10 +22,12 @@ type Generator {
   mentions: List<Mention> = [],
   current: Id = script_id,
   fuel: Id = 0,
+  slip_rate: F64 = 0.0,  // How often a term is of the wrong sort, so that the run may fail.
 }
 
 pub fn generate(seed: Int) -> Script {
   var generator = Generator { rng: random.new(seed) }
+  if generator.rng.chance(0.3) { generator.slip_rate = 0.02 }
   generator.script()
   Script { text: generator.text, entities: generator.entities, mentions: generator.mentions }
 }
@@ -36,13 +45,23 @@ fn Generator.new_entity(edit self, name: Str, sort: Sort, is_function: Bool = fa
   @entities.size - 1
 }
 
+fn Generator.pick(edit self, words: Str) -> Text {
+  choices = words.words().list()
+  choices[@rng.below(choices.size)]
+}
+
+fn Generator.value_sort(edit self) -> Sort {
+  if @rng.chance(0.55) { :number } else if @rng.chance(0.7) { :action } else { :truth }
+}
+
 // `taken` is the name of a parameter, which the block can't declare again.
 fn Generator.block(edit self, depth: Int, returns: Sort? = none, taken: Str = "") -> Block {
   var block = Block {}
   for name in @rng.sample(pool, 1 + @rng.below(max(depth, 0) + 2)) {
     if name == taken { continue }
     is_function = depth > 0 and @rng.chance(0.5)
-    sort: Sort = if @rng.chance(0.4) { :action } else if is_function { :maker } else { :number }
+    function_sort: Sort = if @rng.chance(0.4) { :action } else { :maker }
+    sort = if is_function { function_sort } else { @value_sort() }
     block.declared.push(@new_entity(name, sort, is_function))
   }
 
@@ -145,25 +164,37 @@ fn Generator.anonymous(edit self, sort: Sort, role: Role) -> Id {
 
 fn Generator.line(edit self, before: Str, sort: Sort, depth: Int, after: Str) -> Term {
   @text.add(before)
-  term = if sort == :number { @number(depth) } else { @action(depth) }
+  term = @term(sort, depth)
   @text.add("{after}\n")
   term
 }
 
 fn Generator.statement(edit self, depth: Int) -> Step {
-  sort: Sort = if @rng.chance(0.7) { :number } else { :action }
+  sort = @value_sort()
   if @rng.chance(0.25) and @mention(sort, :assigned) is some(:name(id)) {
     return :set(id, @line(" = ", sort, depth, ";"))
   }
 
   if depth > 0 and @rng.chance(0.15) { return @choice(depth) }
   if depth > 0 and @rng.chance(0.15) { return @two_turns(depth) }
-  :print([@line("print(", :number, depth + 1, ");")])
+  @print(depth)
+}
+
+fn Generator.print(edit self, depth: Int) -> Step {
+  var terms: List<Term> = [@line("print(", :number, depth + 1, "")]
+  if @rng.chance(0.3) { terms.push(@line(", ", @value_sort(), depth, "")) }
+  if @rng.chance(0.1) {
+    @text.add(`, " é\t\"// \\n\n" `)
+    terms.push(@continued(:string(" é\t\"// \\n\n"), "+", @value_sort(), depth))
+  }
+
+  @text.add(");\n")
+  :print(terms)
 }
 
 fn Generator.choice(edit self, depth: Int) -> Step {
   at = @text.size + "if ".size
-  condition = @operate(@operate(@line("if ", :number, depth, ""), "%", 2), "==", 0)
+  condition = @line("if ", :truth, depth + 1, "")
   @text.add(" \{\n")
   body = @block(depth - 1)
   @text.add("} else \{\n")
@@ -225,15 +256,71 @@ fn Generator.int(edit self, value: Int) -> Term {
   :int(value)
 }
 
-// Continues an expression that has just been written.
-fn Generator.operate(edit self, take left: Term, symbol: Str, right: Int) -> Term {
-  at = @text.size + 1
-  @text.add(" {symbol} ")
+fn Generator.with_constant(edit self, id: Id, symbol: Str, right: Int) -> Term {
+  left = @name(id, :value)
+  at = @symbol(symbol)
   :binary(symbol, left, @int(right), at)
 }
 
-fn Generator.with_constant(edit self, id: Id, symbol: Str, right: Int) -> Term {
-  @operate(@name(id, :value), symbol, right)
+// Returns where the symbol was written.
+fn Generator.symbol(edit self, symbol: Str) -> Size {
+  @text.add(" ")
+  at = @text.size
+  @text.add(symbol + gaps[@rng.below(gaps.size)])
+  at
+}
+
+fn level_of(symbol: Str) -> Int {
+  levels.find_where(level => level.words().has(symbol)) else panic("every operator has a level")
+}
+
+// A term that binds more loosely than the level `needed` is put in parentheses.
+fn Generator.term(edit self, sort: Sort, depth: Int, needed: Int = 0) -> Term {
+  if @rng.chance(@slip_rate) { return @slip() }
+  match sort {
+    :number => @number(depth, needed)
+    :truth => @truth(depth, needed)
+    :action | :maker => @action(depth, :value)
+  }
+}
+
+// Writes a term without regard to the sort that's wanted.
+fn Generator.slip(edit self) -> Term {
+  match @rng.below(5) {
+    0 => @int(0)
+    1 => @int(Int.max_value())
+    2 => @bool(true)
+    3 => @action(0, :value)
+    else => {
+      @text.add("nil")
+      :nil
+    }
+  }
+}
+
+fn Generator.unary(edit self, symbol: Str, sort: Sort, depth: Int) -> Term {
+  at = @text.size
+  @text.add(symbol)
+  :unary(symbol, @term(sort, depth - 1, prefix_level), at)
+}
+
+fn Generator.binary(edit self, symbols: Str, operands: Sort, depth: Int, needed: Int) -> Term {
+  symbol = @pick(symbols)
+  has_parentheses = level_of(symbol) < needed or @rng.chance(0.05)
+  if has_parentheses { @text.add("(") }
+  term = @continued(@term(operands, depth - 1, level_of(symbol)), symbol, operands, depth - 1)
+  if has_parentheses { @text.add(")") }
+  term
+}
+
+// Continues a left operand that has just been written. Most divisors are kept from being zero.
+fn Generator.continued(edit self, take left: Term, symbol: Str, sort: Sort, depth: Int) -> Term {
+  at = @symbol(symbol)
+  if symbol is "/" | "%" and @rng.chance(0.9) {
+    return :binary(symbol, left, @int(2 + @rng.below(8)), at)
+  }
+
+  :binary(symbol, left, @term(sort, depth, level_of(symbol) + 1), at)
 }
 
 // Continues a callee that was written from `at` on.
@@ -243,19 +330,37 @@ fn Generator.call(edit self, take callee: Term, at: Size, depth: Int) -> Term {
   :call(callee, [fuel, @line(", ", :number, depth, ")")], at)
 }
 
-fn Generator.number(edit self, depth: Int) -> Term {
+fn Generator.number(edit self, depth: Int, needed: Int) -> Term {
   at = @text.size
-  if depth > 0 and @rng.chance(0.5) { return @call(@action(depth - 1, :called), at, depth - 1) }
-  if depth > 0 and @rng.chance(0.4) {
-    left = @operate(@line("(", :number, depth - 1, ""), "*", 3)
-    plus_at = @text.size + 1
-    return @operate(:binary("+", left, @line(" + ", :number, depth - 1, ")"), plus_at), "%", 1009)
+  if depth > 0 and @rng.chance(0.45) {
+    callee = if @rng.chance(@slip_rate) { @stray_callee() } else { @action(depth - 1, :called) }
+    return @call(callee, at, depth - 1)
   }
 
+  if depth > 0 and @rng.chance(0.5) { return @binary("+ + - - * / %", :number, depth, needed) }
+  if depth > 0 and @rng.chance(0.2) { return @unary("-", :number, depth) }
   @mention(:number, :value) else @int(@rng.below(100))
 }
 
-fn Generator.action(edit self, depth: Int, role: Role = :value) -> Term {
+fn Generator.stray_callee(edit self) -> Term { @mention(:number, :called) else @int(1) }
+
+fn Generator.truth(edit self, depth: Int, needed: Int) -> Term {
+  if depth > 0 {
+    if @rng.chance(0.4) { return @binary("|| && || && == !=", :truth, depth, needed) }
+    if @rng.chance(0.7) { return @binary("< <= > >= == !=", :number, depth, needed) }
+    if @rng.chance(@slip_rate * 10.0) { return @binary("== !=", :action, depth, needed) }
+    if @rng.chance(0.5) { return @unary("!", :truth, depth) }
+  }
+
+  @mention(:truth, :value) else @bool(@rng.chance(0.5))
+}
+
+fn Generator.bool(edit self, value: Bool) -> Term {
+  @text.add("{value}")
+  :bool(value)
+}
+
+fn Generator.action(edit self, depth: Int, role: Role) -> Term {
   at = @text.size
   if depth > 0 and @rng.chance(0.25) {
     id = @anonymous(:action, role)

@@ -3,7 +3,7 @@
 import ./sample { Block, Guarded, Id, Script, Step, Term, script_id }
 
 // `scope` is a position in the Walker's scopes.
-type Value = nil | bool(Bool) | int(Int) | function(Id, scope: Size)
+type Value = nil | bool(Bool) | int(Int) | string(Text) | function(Id, scope: Size)
 
 // A scope says which of the slots each name has. A slot holds none until its `let` has run.
 type Walker {
@@ -13,10 +13,16 @@ type Walker {
   output: Text = "",
 }
 
-pub fn expected_output(script: Script) -> Text {
+pub data Failure { message: Text, at: Size }
+pub data Outcome { output: Text, failure: Failure? }
+
+pub fn run(script: Script) -> Outcome {
   var walker = Walker { script, scopes: [Map()] }
-  _ = walker.block(script.entities[script_id].body, 0)
-  walker.output
+  _ = walker.block(script.entities[script_id].body, 0) catch failure {
+    return Outcome { output: walker.output, failure }
+  }
+
+  Outcome { output: walker.output, failure: none }
 }
 
 fn Walker.open(edit self, declared: [Id], outer: Size) -> Size {
@@ -67,45 +73,82 @@ fn Walker.step(edit self, step: Step, scope: Size) -> Value? {
 }
 
 fn Walker.holds(edit self, guarded: Guarded, scope: Size) -> Bool {
-  @value(guarded.condition, scope) == :bool(true)
+  truth_of(@value(guarded.condition, scope), guarded.at)
 }
 
 fn Walker.value(edit self, term: Term, scope: Size) -> Value {
   match term {
+    :nil => :nil
+    :bool(truth) => :bool(truth)
     :int(number) => :int(number)
+    :string(text) => :string(text)
     :name(id) =>
       @slots[@scopes[scope][id]] else panic("an accepted script reads no variable too early")
     :lambda(id) => :function(id, scope)
-    :binary(symbol, left, right, _) => {
-      (:int(a), :int(b)) = (@value(left, scope), @value(right, scope)) else panic("two numbers")
-      on_numbers(symbol, a, b)
+    :unary("!", operand, at) => :bool(not truth_of(@value(operand, scope), at))
+    :unary(symbol, operand, at) => operate(symbol, :int(0), @value(operand, scope), at)
+    :binary(symbol, left, right, at) if symbol is "&&" | "||" => {
+      first = truth_of(@value(left, scope), at)
+      if first == (symbol == "||") { return :bool(first) }
+      :bool(truth_of(@value(right, scope), at))
     }
-    :call(callee, arguments, _) => {
+    :binary(symbol, left, right, at) => {
+      first = @value(left, scope)
+      operate(symbol, first, @value(right, scope), at)
+    }
+    :call(callee, arguments, at) => {
       function = @value(callee, scope)
-      @call(function, arguments.map(argument => @value(argument, scope)))
+      @call(function, arguments.map(argument => @value(argument, scope)), at)
     }
   }
 }
 
-fn Walker.call(edit self, callee: Value, arguments: [Value]) -> Value {
-  :function(id, outer) = callee else panic("only functions are called")
+fn Walker.call(edit self, callee: Value, arguments: [Value], at: Size) -> Value {
+  :function(id, outer) = callee
+    else fail Failure { message: "a value that isn't a function was called", at }
+
   function = @script.entities[id]
   scope = @open(function.parameters, outer)
-  for at, parameter in function.parameters { @slots[@scopes[scope][parameter]] = arguments[at] }
+  for index, parameter in function.parameters {
+    @slots[@scopes[scope][parameter]] = arguments[index]
+  }
+
   @block(function.body, scope) else :nil
 }
 
-fn on_numbers(symbol: Str, a: Int, b: Int) -> Value {
-  match symbol {
-    "==" => :bool(a == b)
-    "<" => :bool(a < b)
-    "<=" => :bool(a <= b)
-    "+" => :int(a + b)
-    "-" => :int(a - b)
-    "*" => :int(a * b)
-    "%" => :int(a % b)
+fn truth_of(value: Value, at: Size) -> Bool {
+  :bool(truth) = value else fail Failure { message: "a condition is neither true nor false", at }
+  truth
+}
+
+fn operate(symbol: Str, left: Value, right: Value, at: Size) -> Value {
+  are_functions = left is :function(_, _) and right is :function(_, _)
+  if symbol is "==" | "!=" and not are_functions {
+    return :bool((left == right) == (symbol == "=="))
+  }
+
+  if symbol == "+" and (left is :string(_) or right is :string(_)) {
+    return :string(shown(left) + shown(right))
+  }
+
+  (:int(a), :int(b)) = (left, right)
+    else fail Failure { message: "`{symbol}` was given the wrong type of value", at }
+
+  if symbol is "/" | "%" and b == 0 { fail Failure { message: "division by zero", at } }
+  exact = match symbol {
+    "<" => return :bool(a < b)
+    "<=" => return :bool(a <= b)
+    ">" => return :bool(a > b)
+    ">=" => return :bool(a >= b)
+    "+" => a.checked_add(b)
+    "-" => a.checked_sub(b)
+    "*" => a.checked_mul(b)
+    "/" => a.checked_div(b)
+    "%" => if b == -1 { 0 } else { a % b }
     else => panic("the generator writes no other operator")
   }
+
+  :int(exact else fail Failure { message: "a number doesn't fit in 64 bits", at })
 }
 
 fn shown(value: Value) -> Text {
@@ -113,6 +156,7 @@ fn shown(value: Value) -> Text {
     :nil => "nil"
     :bool(truth) => if truth { "true" } else { "false" }
     :int(number) => "{number}"
+    :string(text) => text
     :function(_, _) => "<function>"
   }
 }

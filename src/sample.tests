@@ -8,7 +8,7 @@ pub type Id = Size
 pub const script_id: Id = 0
 
 // An action takes a number and returns one, and a maker takes a number and returns an action.
-pub type Sort = number | action | maker
+pub type Sort = number | truth | action | maker
 
 // A variable or a function. `at` is where a variable's name is, or a function's `fn`.
 pub data Entity {
@@ -35,9 +35,13 @@ pub type Step =
 pub data Guarded { condition: Term, body: Block, at: Size }
 
 pub type Term =
+  | nil
+  | bool(Bool)
   | int(Int)
+  | string(Text)
   | name(Id)
   | lambda(Id)
+  | unary(symbol: Text, operand: Term, at: Size)
   | binary(symbol: Text, left: Term, right: Term, at: Size)
   | call(callee: Term, arguments: List<Term>, at: Size)
 
@@ -47,3 +51,5 @@ pub type Role = called | value | assigned
 pub data Mention { inside: Id, target: Id, role: Role, at: Size }
 
 pub data Script { text: Text, entities: List<Entity>, mentions: List<Mention> }
+
+pub fn Script.line_at(self, at: Size) -> Int { @text[..at].count("\n") + 1 }
