@@ -2,7 +2,7 @@ import ./compare
 import ./generator { generate }
 import ./machine
 import ./model { Model }
-import ./reference { Outcome }
+import ./reference { Event, Outcome }
 import ./sample { Script, script_id }
 
 fn expect_both_print(source: Str, output: Str) {
@@ -113,13 +113,15 @@ fn check_generated(seed: Int) -> Outcome? {
 
 test "generated scripts get the model's refusals and choices, and both versions do as they should" {
   set_time_limit(120s)
-  var endings = Map<Text, Int>()
-  for seed in 0..3000 {
+  var endings = Map<Text, Int>(), events = Map<Event, Int>()
+  for seed in 0..3500 {
     outcome = check_generated(seed) else continue
     endings.increment(outcome.failure?.message else "finished")
+    for event in outcome.events { events.increment(event) }
   }
 
-  // The generator has to go on reaching each way that a run can end.
+  // The generator has to go on reaching each feature, and each way that a run can end.
+  for event in Event.all { expect events[event] >= 100 }
   expect endings["finished"] >= 1200
   for error in ["wrong type", "neither true", "isn't a function", "by zero", "64 bits"] {
     expect endings.any((message, count) => message.contains(error) and count >= 10)

@@ -22,7 +22,8 @@ type Generator {
   mentions: List<Mention> = [],
   current: Id = script_id,
   fuel: Id = 0,
-  slip_rate: F64 = 0.0,  // How often a term is of the wrong sort, so that the run may fail.
+  returns: Sort = :number,  // What the current function returns.
+  slip_rate: F64 = 0.0,     // How often a term is of the wrong sort, so that the run may fail.
 }
 
 pub fn generate(seed: Int) -> Script {
@@ -36,7 +37,7 @@ fn Generator.script(edit self) {
   _ = @new_entity("main", :action, is_function: true)
   @fuel = @new_entity("fuel", :number)
   start = @constant_declaration(@fuel, 4)
-  body = @block(3, returns: :number)
+  body = @block(3, is_body: true)
   @entities[script_id].body = Block { declared: [@fuel], steps: [start, :block(body)] }
 }
 
@@ -54,8 +55,8 @@ fn Generator.value_sort(edit self) -> Sort {
   if @rng.chance(0.55) { :number } else if @rng.chance(0.7) { :action } else { :truth }
 }
 
-// `taken` is the name of a parameter, which the block can't declare again.
-fn Generator.block(edit self, depth: Int, returns: Sort? = none, taken: Str = "") -> Block {
+// A function's body ends with a `return`, and can't declare its parameter's name, `taken`, again.
+fn Generator.block(edit self, depth: Int, is_body: Bool = false, taken: Str = "") -> Block {
   var block = Block {}
   for name in @rng.sample(pool, 1 + @rng.below(max(depth, 0) + 2)) {
     if name == taken { continue }
@@ -67,13 +68,30 @@ fn Generator.block(edit self, depth: Int, returns: Sort? = none, taken: Str = ""
 
   @visible.extend(block.declared)
   for id in block.declared {
-    if @entities[id].is_function { @function(id, depth) } else { block.steps.push(@variable(id)) }
+    if @rng.chance(0.03) { block.steps.push(@statement(depth - 1)) }
+    if @entities[id].is_function {
+      @definition(id, depth)
+    } else {
+      block.steps.push(@variable(id, depth))
+    }
   }
 
   for _ in 0..=@rng.below(max(depth, 0) + 2) { block.steps.push(@statement(depth)) }
-  if returns is some(sort) { block.steps.push(:leave(@line("return ", sort, depth, ";"))) }
+  for step in copy block.steps {
+    if step is :set(id, :lambda(_)) and not @is_assigned(id) {
+      // Otherwise this `let` would declare a function, and not a variable.
+      _ = @name(id, :assigned)
+      block.steps.push(:set(id, @line(" = ", :action, depth - 1, ";")))
+    }
+  }
+
+  if is_body and not @rng.chance(@slip_rate) { block.steps.push(@leave(depth)) }
   @visible.truncate(@visible.size - block.declared.size)
   block
+}
+
+fn Generator.is_assigned(self, id: Id) -> Bool {
+  @mentions.any(mention => mention.target == id and mention.role == :assigned)
 }
 
 fn Generator.introduce(edit self, before: Str, id: Id, after: Str) {
@@ -96,19 +114,34 @@ fn Generator.constant_declaration(edit self, id: Id, value: Int) -> Step {
   :set(id, :int(value))
 }
 
-fn Generator.variable(edit self, id: Id) -> Step {
+fn Generator.variable(edit self, id: Id, depth: Int) -> Step {
   @introduce("let ", id, " = ")
+  sort = @entities[id].sort
+  if sort == :action and depth > 0 and @rng.chance(0.5) {
+    // The function may use the variable that it's about to be stored in.
+    @entities[id].ready_at = @text.size
+    function = @lambda(:value, depth)
+    @text.add(";\n")
+    return :set(id, function)
+  }
 
-  // At depth 0 the value is never a `fn`, which would make this a function's name.
-  value = @line("", @entities[id].sort, 0, ";")
+  value = @line("", sort, if sort != :action and @rng.chance(0.1) { depth } else { 0 }, ";")
   @entities[id].ready_at = @text.size
   :set(id, value)
+}
+
+fn Generator.definition(edit self, id: Id, depth: Int) {
+  is_let = @rng.chance(0.3)
+  @entities[id].is_let = is_let
+  if is_let { @text.add("let {@entities[id].name} = ") }
+  @function(id, depth)
+  if is_let { @text.add(";\n") }
 }
 
 // Writes a function up to its parameters, and returns the function that it's in.
 fn Generator.begin_function(edit self, id: Id) -> Id {
   @entities[id].at = @text.size
-  @text.add("fn {@entities[id].name}(")
+  @text.add(if @entities[id].is_let { "fn(" } else { "fn {@entities[id].name}(" })
   replace(edit @current, id)
 }
 
@@ -126,23 +159,25 @@ fn Generator.function(edit self, id: Id, depth: Int) {
   @visible.push(@parameter("", name, ") \{\n"))
 
   returns: Sort = if @entities[id].sort == :maker { :action } else { :number }
-  guard = @out_of_fuel(returns)
-  var body = @block(depth - 1, returns, taken: name)
+  outer_returns = replace(edit @returns, returns)
+  guard = @out_of_fuel()
+  var body = @block(depth - 1, is_body: true, taken: name)
   body.steps.insert(0, guard)
 
   _ = @visible.pop()
   @fuel = outer_fuel
+  @returns = outer_returns
   @end_function(body, outer)
 }
 
-fn Generator.out_of_fuel(edit self, returns: Sort) -> Step {
+fn Generator.out_of_fuel(edit self) -> Step {
   @text.add("if ")
   at = @text.size
   condition = @with_constant(@fuel, "<=", 0)
   @text.add(" \{ return ")
-  value = if returns == :number { @int(1) } else { @successor(:value) }
+  value = if @returns == :number { @int(1) } else { @successor(:value) }
   @text.add("; }\n")
-  :choose(Guarded { condition, body: Block { steps: [:leave(value)] }, at }, Block {})
+  :choose([Guarded { condition, body: Block { steps: [:leave(value)] }, at }], Block {})
 }
 
 // Writes an action that names nothing outside it.
@@ -175,9 +210,20 @@ fn Generator.statement(edit self, depth: Int) -> Step {
     return :set(id, @line(" = ", sort, depth, ";"))
   }
 
-  if depth > 0 and @rng.chance(0.15) { return @choice(depth) }
-  if depth > 0 and @rng.chance(0.15) { return @two_turns(depth) }
+  if depth > 0 {
+    if @rng.chance(0.15) { return @choice(depth) }
+    if @rng.chance(0.15) { return @two_turns(depth) }
+    if @rng.chance(0.03) { return :block(@braces(depth - 1)) }
+  }
+
+  if @rng.chance(0.1) { return :evaluate(@line("(", :number, depth + 1, ");")) }
   @print(depth)
+}
+
+fn Generator.leave(edit self, depth: Int) -> Step {
+  if not @rng.chance(@slip_rate) { return :leave(@line("return ", @returns, depth, ";")) }
+  @text.add("return;\n")
+  :leave(:nil)
 }
 
 fn Generator.print(edit self, depth: Int) -> Step {
@@ -192,15 +238,36 @@ fn Generator.print(edit self, depth: Int) -> Step {
   :print(terms)
 }
 
+fn Generator.braces(edit self, depth: Int) -> Block {
+  @text.add("\{\n")
+  block = @block(depth)
+  @text.add("} ")
+  block
+}
+
 fn Generator.choice(edit self, depth: Int) -> Step {
-  at = @text.size + "if ".size
-  condition = @line("if ", :truth, depth + 1, "")
-  @text.add(" \{\n")
-  body = @block(depth - 1)
-  @text.add("} else \{\n")
-  otherwise = @block(depth - 1)
+  var branches = List<Guarded>()
+  while branches.is_empty() or @rng.chance(0.4) {
+    @text.add(if branches.is_empty() { "if " } else { "else if " })
+    at = @text.size
+    condition = @line("", :truth, depth + 1, "")
+    branches.push(Guarded { condition, body: @braces(depth - 1), at })
+  }
+
+  if @rng.chance(0.3) { return :choose(branches, Block {}) }
+  @text.add("else ")
+  :choose(branches, @braces(depth - 1))
+}
+
+// Writes an `if` that returns from inside a loop.
+fn Generator.early_return(edit self, turn: Id, depth: Int) -> Step {
+  @text.add("if ")
+  at = @text.size
+  condition = @with_constant(turn, "==", 1 + @rng.below(3))
+  @text.add(" \{ ")
+  body = Block { steps: [@leave(depth)] }
   @text.add("}\n")
-  :choose(Guarded { condition, body, at }, otherwise)
+  :choose([Guarded { condition, body, at }], Block {})
 }
 
 fn Generator.two_turns(edit self, depth: Int) -> Step {
@@ -218,6 +285,9 @@ fn Generator.two_turns(edit self, depth: Int) -> Step {
   @text.add(";\n")
   var body = @block(depth - 1)
   body.steps.insert(0, count)
+  @visible.extend(body.declared)
+  if @rng.chance(0.4) { body.steps.push(@early_return(turn, depth - 1)) }
+  @visible.truncate(@visible.size - body.declared.size)
   @text.add("} }\n")
   :block(Block { declared: [turn], steps: [start, :repeat(Guarded { condition, body, at })] })
 }
@@ -362,17 +432,18 @@ fn Generator.bool(edit self, value: Bool) -> Term {
 
 fn Generator.action(edit self, depth: Int, role: Role) -> Term {
   at = @text.size
-  if depth > 0 and @rng.chance(0.25) {
-    id = @anonymous(:action, role)
-    @function(id, depth - 1)
-    return :lambda(id)
-  }
-
+  if depth > 0 and @rng.chance(0.25) { return @lambda(role, depth - 1) }
   if depth > 0 and @rng.chance(0.5) and @mention(:maker, :called) is some(maker) {
     return @call(maker, at, depth - 1)
   }
 
   @mention(:action, role) else @made_successor()
+}
+
+fn Generator.lambda(edit self, role: Role, depth: Int) -> Term {
+  id = @anonymous(:action, role)
+  @function(id, depth)
+  :lambda(id)
 }
 
 fn Generator.made_successor(edit self) -> Term {

@@ -5,24 +5,33 @@ import ./sample { Block, Guarded, Id, Script, Step, Term, script_id }
 // `scope` is a position in the Walker's scopes.
 type Value = nil | bool(Bool) | int(Int) | string(Text) | function(Id, scope: Size)
 
+// Things that a run may do, which are noted so that a test can tell that they're being tried.
+pub type Event =
+  | let_fn_called
+  | reassigned_let_fn
+  | else_if_taken
+  | short_circuit
+  | return_from_loop
+
 // A scope says which of the slots each name has. A slot holds none until its `let` has run.
 type Walker {
   script: read Script,
   scopes: List<Map<Id, Size>>,
   slots: List<Value?> = [],
   output: Text = "",
+  events: Set<Event> = Set(),
 }
 
 pub data Failure { message: Text, at: Size }
-pub data Outcome { output: Text, failure: Failure? }
+pub data Outcome { output: Text, failure: Failure?, events: Set<Event> }
 
 pub fn run(script: Script) -> Outcome {
   var walker = Walker { script, scopes: [Map()] }
   _ = walker.block(script.entities[script_id].body, 0) catch failure {
-    return Outcome { output: walker.output, failure }
+    return Outcome { output: walker.output, failure, events: walker.events }
   }
 
-  Outcome { output: walker.output, failure: none }
+  Outcome { output: walker.output, failure: none, events: walker.events }
 }
 
 fn Walker.open(edit self, declared: [Id], outer: Size) -> Size {
@@ -51,20 +60,29 @@ fn Walker.step(edit self, step: Step, scope: Size) -> Value? {
   match step {
     :set(id, term) => {
       value = @value(term, scope)
-      @slots[@scopes[scope][id]] = value
+      edit slot = @slots[@scopes[scope][id]]
+      if slot is none and term is :lambda(_) { @events.add(:reassigned_let_fn) }
+      slot = value
     }
+    :evaluate(term) => _ = @value(term, scope)
     :print(terms) => {
       words = terms.map(term => shown(@value(term, scope)))
       @output.add(words.join(" ") + "\n")
     }
     :leave(term) => return @value(term, scope)
-    :choose(first, otherwise) => return if @holds(first, scope) {
-      @block(first.body, scope)
-    } else {
-      @block(otherwise, scope)
+    :choose(branches, otherwise) => {
+      for index, branch in branches {
+        if not @holds(branch, scope) { continue }
+        if index > 0 { @events.add(:else_if_taken) }
+        return @block(branch.body, scope)
+      }
+
+      return @block(otherwise, scope)
     }
     :repeat(turn) => while @holds(turn, scope) {
-      if @block(turn.body, scope) is some(returned) { return returned }
+      returned = @block(turn.body, scope) else continue
+      @events.add(:return_from_loop)
+      return returned
     }
     :block(inner) => return @block(inner, scope)
   }
@@ -89,7 +107,11 @@ fn Walker.value(edit self, term: Term, scope: Size) -> Value {
     :unary(symbol, operand, at) => operate(symbol, :int(0), @value(operand, scope), at)
     :binary(symbol, left, right, at) if symbol is "&&" | "||" => {
       first = truth_of(@value(left, scope), at)
-      if first == (symbol == "||") { return :bool(first) }
+      if first == (symbol == "||") {
+        @events.add(:short_circuit)
+        return :bool(first)
+      }
+
       :bool(truth_of(@value(right, scope), at))
     }
     :binary(symbol, left, right, at) => {
@@ -108,6 +130,7 @@ fn Walker.call(edit self, callee: Value, arguments: [Value], at: Size) -> Value 
     else fail Failure { message: "a value that isn't a function was called", at }
 
   function = @script.entities[id]
+  if function.is_let { @events.add(:let_fn_called) }
   scope = @open(function.parameters, outer)
   for index, parameter in function.parameters {
     @slots[@scopes[scope][parameter]] = arguments[index]

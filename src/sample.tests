@@ -16,8 +16,9 @@ pub data Entity {
   sort: Sort,
   owner: Id,
   is_function: Bool,
+  is_let: Bool = false,  // Whether a function is declared as `let f = fn…`.
   at: Size = 0,
-  ready_at: Size? = none,  // Where a variable's `let` ends.
+  ready_at: Size? = none,  // A variable's owner may use it from here on.
   parameters: List<Id> = [],
   body: Block = Block {},
 }
@@ -26,9 +27,10 @@ pub data Block { declared: List<Id> = [], steps: List<Step> = [] }
 
 pub type Step =
   | set(Id, Term)
+  | evaluate(Term)
   | print(List<Term>)
   | leave(Term)
-  | choose(Guarded, otherwise: Block)
+  | choose(branches: List<Guarded>, otherwise: Block)
   | repeat(Guarded)
   | block(Block)
 
