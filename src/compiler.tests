@@ -3,7 +3,7 @@ import ./generator { generate }
 import ./machine
 import ./model { Model }
 import ./reference { Event, Outcome }
-import ./sample { Script, script_id }
+import ./sample { Problem, Script, script_id }
 
 fn expect_both_print(source: Str, output: Str) {
   compiled = compile(source)
@@ -95,35 +95,52 @@ fn expect_outcome(script: Script, compiled: Compiled, outcome: Outcome) {
   expect flat.ending == original.ending
 }
 
-// Returns none if the script was refused. One may use a variable above its `let`.
-fn check_generated(seed: Int) -> Outcome? {
+// What became of a script, in the words that the user is given, and what its run did.
+data Checked { ending: Text, events: Set<Event> = Set() }
+
+fn check_generated(seed: Int) -> Checked {
   script = generate(seed)
   model = Model(script)
   compiled = compile(script.text) catch e {
-    expect model.mistakes().has((e.at, e.message))
-    return none
+    expect model.mistakes().has(Problem { message: e.message, at: e.at })
+    return Checked { ending: e.message }
   }
 
   expect model.mistakes().is_empty()
   expect_model_choices(model, compiled)
   outcome = reference.run(script)
   expect_outcome(script, compiled, outcome)
-  outcome
+  Checked { ending: outcome.failure?.message else "finished", events: outcome.events }
 }
+
+// A part of each reason for a refusal, and of each error.
+const bad_endings: List<Text> = [
+  "is used before",
+  "this function needs",
+  "isn't declared",
+  "declared twice",
+  "can't be assigned to",
+  "but is given",
+  "wrong type",
+  "neither true",
+  "isn't a function",
+  "but was given",
+  "by zero",
+  "64 bits",
+]
 
 test "generated scripts get the model's refusals and choices, and both versions do as they should" {
   set_time_limit(120s)
-  var endings = Map<Text, Int>(), events = Map<Event, Int>()
-  for seed in 0..3500 {
-    outcome = check_generated(seed) else continue
-    endings.increment(outcome.failure?.message else "finished")
-    for event in outcome.events { events.increment(event) }
-  }
+  var checked = List<Checked>()
+  for seed in 0..4000 { checked.push(check_generated(seed)) }
 
-  // The generator has to go on reaching each feature, and each way that a run can end.
-  for event in Event.all { expect events[event] >= 100 }
-  expect endings["finished"] >= 1200
-  for error in ["wrong type", "neither true", "isn't a function", "by zero", "64 bits"] {
-    expect endings.any((message, count) => message.contains(error) and count >= 10)
+  // The generator has to go on reaching each feature, and each way that a script can end.
+  expect checked.count(each => each.ending == "finished") >= 1200
+  for event in Event.all { expect checked.count(each => each.events.has(event)) >= 100 }
+  for part in bad_endings {
+    expect checked.count(each => each.ending.contains(part)) >= 10
   }
 }
+
+// This one gets new seeds from `stet test --for`.
+test "any generated script does too" (seed: Int) { _ = check_generated(seed) }

@@ -1,7 +1,9 @@
 // Writes random scripts, and notes what each part was meant to be. It calls none of the pass's
 // code.
 import random
-import ./sample { Block, Entity, Guarded, Id, Mention, Role, Script, Sort, Step, Term, script_id }
+import ./sample {
+  Block, Entity, Guarded, Id, Mention, Problem, Role, Script, Sort, Step, Term, script_id,
+}
 
 // Few names, so that they often hide each other, and ones that the pass is likely to want.
 const pool: List<Text> = ["a", "b", "c", "a_2", "a_b", "env", "main", "lambda"]
@@ -20,17 +22,23 @@ type Generator {
   entities: List<Entity> = [],
   visible: List<Id> = [],
   mentions: List<Mention> = [],
+  misuses: List<Problem> = [],
   current: Id = script_id,
   fuel: Id = 0,
   returns: Sort = :number,  // What the current function returns.
-  slip_rate: F64 = 0.0,     // How often a term is of the wrong sort, so that the run may fail.
+  slip_rate: F64 = 0.0,     // How often it makes a mistake on purpose.
 }
 
 pub fn generate(seed: Int) -> Script {
   var generator = Generator { rng: random.new(seed) }
   if generator.rng.chance(0.3) { generator.slip_rate = 0.02 }
   generator.script()
-  Script { text: generator.text, entities: generator.entities, mentions: generator.mentions }
+  Script {
+    text: generator.text,
+    entities: generator.entities,
+    mentions: generator.mentions,
+    misuses: generator.misuses,
+  }
 }
 
 fn Generator.script(edit self) {
@@ -63,7 +71,9 @@ fn Generator.block(edit self, depth: Int, is_body: Bool = false, taken: Str = ""
     is_function = depth > 0 and @rng.chance(0.5)
     function_sort: Sort = if @rng.chance(0.4) { :action } else { :maker }
     sort = if is_function { function_sort } else { @value_sort() }
-    block.declared.push(@new_entity(name, sort, is_function))
+    id = @new_entity(name, sort, is_function)
+    @entities[id].is_let = is_function and @rng.chance(0.3)
+    block.declared.push(id)
   }
 
   @visible.extend(block.declared)
@@ -77,6 +87,7 @@ fn Generator.block(edit self, depth: Int, is_body: Bool = false, taken: Str = ""
   }
 
   for _ in 0..=@rng.below(max(depth, 0) + 2) { block.steps.push(@statement(depth)) }
+  if @rng.chance(@slip_rate) { @misuse(block.declared, taken) }
   for step in copy block.steps {
     if step is :set(id, :lambda(_)) and not @is_assigned(id) {
       // Otherwise this `let` would declare a function, and not a variable.
@@ -88,6 +99,22 @@ fn Generator.block(edit self, depth: Int, is_body: Bool = false, taken: Str = ""
   if is_body and not @rng.chance(@slip_rate) { block.steps.push(@leave(depth)) }
   @visible.truncate(@visible.size - block.declared.size)
   block
+}
+
+// Misuses one of the pool's names, if the names in scope allow that.
+fn Generator.misuse(edit self, declared: [Id], taken: Str) {
+  name = pool[@rng.below(pool.size)]
+  id = @in_scope().get(name) else return @plant("", name, ";", "isn't declared")
+  if @entities[id].is_function and not @entities[id].is_let {
+    @plant("", name, " = 0;", "is a function, so it can't be assigned to")
+  } else if declared.has(id) or name == taken {
+    @plant("let ", name, " = 0;", "is declared twice in this block")
+  }
+}
+
+fn Generator.plant(edit self, before: Str, name: Str, after: Str, complaint: Str) {
+  @misuses.push(Problem { message: "`{name}` {complaint}", at: @text.size + before.size })
+  @text.add("{before}{name}{after}\n")
 }
 
 fn Generator.is_assigned(self, id: Id) -> Bool {
@@ -131,8 +158,7 @@ fn Generator.variable(edit self, id: Id, depth: Int) -> Step {
 }
 
 fn Generator.definition(edit self, id: Id, depth: Int) {
-  is_let = @rng.chance(0.3)
-  @entities[id].is_let = is_let
+  is_let = @entities[id].is_let
   if is_let { @text.add("let {@entities[id].name} = ") }
   @function(id, depth)
   if is_let { @text.add(";\n") }
@@ -292,12 +318,12 @@ fn Generator.two_turns(edit self, depth: Int) -> Step {
   :block(Block { declared: [turn], steps: [start, :repeat(Guarded { condition, body, at })] })
 }
 
+fn Generator.in_scope(self) -> Map<Text, Id> { Map.of(@visible, id => (@entities[id].name, id)) }
+
 // Writes the name of something of this sort that's in scope, if there is one.
 fn Generator.mention(edit self, sort: Sort, role: Role) -> Term? {
-  var innermost = Map<Text, Id>()
-  for id in @visible { innermost[@entities[id].name] = id }
   may_be_early = @rng.chance(0.005)
-  usable = innermost.values().filter(id => {
+  usable = @in_scope().values().filter(id => {
     entity = @entities[id]
     is_usable = if entity.is_function {
       role != :assigned
@@ -346,7 +372,8 @@ fn level_of(symbol: Str) -> Int {
 
 // A term that binds more loosely than the level `needed` is put in parentheses.
 fn Generator.term(edit self, sort: Sort, depth: Int, needed: Int = 0) -> Term {
-  if @rng.chance(@slip_rate) { return @slip() }
+  // Truths are rare, so they slip more often.
+  if @rng.chance(if sort == :truth { @slip_rate * 3.0 } else { @slip_rate }) { return @slip() }
   match sort {
     :number => @number(depth, needed)
     :truth => @truth(depth, needed)
@@ -397,7 +424,17 @@ fn Generator.continued(edit self, take left: Term, symbol: Str, sort: Sort, dept
 fn Generator.call(edit self, take callee: Term, at: Size, depth: Int) -> Term {
   @text.add("(")
   fuel = @with_constant(@fuel, "-", 1)
-  :call(callee, [fuel, @line(", ", :number, depth, ")")], at)
+  if not @rng.chance(@slip_rate) {
+    return :call(callee, [fuel, @line(", ", :number, depth, ")")], at)
+  }
+
+  // With an argument missing, a direct call is refused, and any other fails as it runs.
+  @text.add(")")
+  if callee is :name(id) | :lambda(id) and @entities[id].is_function {
+    @misuses.push(Problem { message: "this function takes 2 arguments, but is given 1", at })
+  }
+
+  :call(callee, [fuel], at)
 }
 
 fn Generator.number(edit self, depth: Int, needed: Int) -> Term {

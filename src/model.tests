@@ -1,6 +1,6 @@
 // A slow model of what the pass should make of a generated script. It reads only the generator's
 // notes, and calls none of the pass's code.
-import ./sample { Id, Mention, Role, Script }
+import ./sample { Id, Mention, Problem, Role, Script }
 
 // `needs` holds pairs of a function and an outer variable.
 pub data Model { script: read Script, needs: Set<(Id, Id)> }
@@ -48,9 +48,9 @@ pub fn Model.is_cell(self, variable: Id) -> Bool {
   @is_captured(variable) and not @mentions(variable, :assigned).is_empty()
 }
 
-// Every reason to refuse the script, as an offset and a message.
-pub fn Model.mistakes(self) -> List<(Size, Text)> {
-  var mistakes = List<(Size, Text)>()
+// Every reason to refuse the script.
+pub fn Model.mistakes(self) -> List<Problem> {
+  var mistakes = copy @script.misuses
   for mention in @script.mentions {
     for id in @wanted_by(mention) {
       variable = @script.entities[id]
@@ -62,7 +62,7 @@ pub fn Model.mistakes(self) -> List<(Size, Text)> {
         "this function needs `{variable.name}`, whose `let` hasn't run yet"
       }
 
-      mistakes.push((mention.at, message))
+      mistakes.push(Problem { message, at: mention.at })
     }
   }
 

@@ -1,6 +1,6 @@
 // Works out what a generated script should do, from the generator's own tree. It shares no code
 // with the parser or the machine, and finds each name by its Id.
-import ./sample { Block, Guarded, Id, Script, Step, Term, script_id }
+import ./sample { Block, Guarded, Id, Problem, Script, Step, Term, script_id }
 
 // `scope` is a position in the Walker's scopes.
 type Value = nil | bool(Bool) | int(Int) | string(Text) | function(Id, scope: Size)
@@ -22,8 +22,7 @@ type Walker {
   events: Set<Event> = Set(),
 }
 
-pub data Failure { message: Text, at: Size }
-pub data Outcome { output: Text, failure: Failure?, events: Set<Event> }
+pub data Outcome { output: Text, failure: Problem?, events: Set<Event> }
 
 pub fn run(script: Script) -> Outcome {
   var walker = Walker { script, scopes: [Map()] }
@@ -127,9 +126,15 @@ fn Walker.value(edit self, term: Term, scope: Size) -> Value {
 
 fn Walker.call(edit self, callee: Value, arguments: [Value], at: Size) -> Value {
   :function(id, outer) = callee
-    else fail Failure { message: "a value that isn't a function was called", at }
+    else fail Problem { message: "a value that isn't a function was called", at }
 
   function = @script.entities[id]
+  if arguments.size != function.parameters.size {
+    message =
+      "a function takes {function.parameters.size} arguments, but was given {arguments.size}"
+    fail Problem { message, at }
+  }
+
   if function.is_let { @events.add(:let_fn_called) }
   scope = @open(function.parameters, outer)
   for index, parameter in function.parameters {
@@ -140,7 +145,7 @@ fn Walker.call(edit self, callee: Value, arguments: [Value], at: Size) -> Value 
 }
 
 fn truth_of(value: Value, at: Size) -> Bool {
-  :bool(truth) = value else fail Failure { message: "a condition is neither true nor false", at }
+  :bool(truth) = value else fail Problem { message: "a condition is neither true nor false", at }
   truth
 }
 
@@ -155,9 +160,9 @@ fn operate(symbol: Str, left: Value, right: Value, at: Size) -> Value {
   }
 
   (:int(a), :int(b)) = (left, right)
-    else fail Failure { message: "`{symbol}` was given the wrong type of value", at }
+    else fail Problem { message: "`{symbol}` was given the wrong type of value", at }
 
-  if symbol is "/" | "%" and b == 0 { fail Failure { message: "division by zero", at } }
+  if symbol is "/" | "%" and b == 0 { fail Problem { message: "division by zero", at } }
   exact = match symbol {
     "<" => return :bool(a < b)
     "<=" => return :bool(a <= b)
@@ -171,7 +176,7 @@ fn operate(symbol: Str, left: Value, right: Value, at: Size) -> Value {
     else => panic("the generator writes no other operator")
   }
 
-  :int(exact else fail Failure { message: "a number doesn't fit in 64 bits", at })
+  :int(exact else fail Problem { message: "a number doesn't fit in 64 bits", at })
 }
 
 fn shown(value: Value) -> Text {

@@ -52,6 +52,15 @@ pub type Role = called | value | assigned
 // A use of a name, or the place where an anonymous function is written.
 pub data Mention { inside: Id, target: Id, role: Role, at: Size }
 
-pub data Script { text: Text, entities: List<Entity>, mentions: List<Mention> }
+// A reason to refuse a script, or the error that ends its run.
+pub data Problem { message: Text, at: Size }
+
+// `misuses` were written on purpose. A script that has any is never run, so its tree lacks them.
+pub data Script {
+  text: Text,
+  entities: List<Entity>,
+  mentions: List<Mention>,
+  misuses: List<Problem>,
+}
 
 pub fn Script.line_at(self, at: Size) -> Int { @text[..at].count("\n") + 1 }
