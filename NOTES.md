@@ -26,7 +26,8 @@
 - A function that's passed around takes a record even if it's empty, and even in its direct calls.
   The record is built at each use, unless the user's own record has the same fields.
 - Each run of a block, such as a turn of a loop, has new variables.
-- A nested function's flat name begins with its parent's. A name that would clash gets a number.
+- A nested function's flat name begins with the name that its parent has in the script, and an
+  anonymous one is called `lambda`. A name that would clash gets a number.
 - These are refused before anything runs: an undeclared name, a name declared twice in a block
   (parameters are in the body's block), assigning to a `fn`'s name, and a direct call with the wrong
   number of arguments. Only one mistake is reported.

@@ -1,4 +1,5 @@
 import ./compare
+import ./flat_model { expect_flat_program }
 import ./generator { generate }
 import ./machine
 import ./model { Model }
@@ -108,6 +109,7 @@ fn check_generated(seed: Int) -> Checked {
 
   expect model.mistakes().is_empty()
   expect_model_choices(model, compiled)
+  _ = expect_flat_program(model, compiled.flat)
   outcome = reference.run(script)
   expect_outcome(script, compiled, outcome)
   Checked { ending: outcome.failure?.message else "finished", events: outcome.events }

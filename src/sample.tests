@@ -23,6 +23,10 @@ pub data Entity {
   body: Block = Block {},
 }
 
+pub fn Entity.name_or(self, anonymous: Str) -> Text {
+  if @name.is_empty() { anonymous } else { @name }
+}
+
 pub data Block { declared: List<Id> = [], steps: List<Step> = [] }
 
 pub type Step =
@@ -64,3 +68,16 @@ pub data Script {
 }
 
 pub fn Script.line_at(self, at: Size) -> Int { @text[..at].count("\n") + 1 }
+
+// Both of these are in source order.
+pub fn Script.functions(self) -> List<Id> { @ids_where(entity => entity.is_function) }
+pub fn Script.variables(self) -> List<Id> { @ids_where(entity => not entity.is_function) }
+
+fn Script.ids_where(self, is_wanted: fn(Entity) -> Bool) -> List<Id> {
+  var ids = List<Id>()
+  for id, entity in @entities {
+    if is_wanted(entity) { ids.push(id) }
+  }
+
+  ids.sorted_by(id => @entities[id].at)
+}

@@ -1,0 +1,74 @@
+// Checks the flat program of a generated script against the model. It reads the program that the
+// user is shown, and not the plan or the names that the pass chose.
+import ./model { Model }
+import ./outline { Outline, Passed, outlines }
+import ./sample { Id, script_id }
+import ./syntax { Statement }
+
+// Returns the name that each of the script's entities has in the flat program.
+pub fn expect_flat_program(model: Model, program: [Statement]) -> Map<Id, Text> {
+  // The functions are in source order, except that the script's own code is last.
+  functions = model.script.functions()[1..] + [script_id]
+  flat = outlines(program)
+  expect flat.size == functions.size
+
+  var names = Map<Id, Text>()
+  for index, id in functions {
+    names[id] = flat[index].name
+    expect_own_variables(model, id, flat[index], edit names)
+  }
+
+  for id, name in names { expect is_numbered(name, preferred_name(model, id)) }
+  for index, id in functions { expect_captures(model, id, flat[index], names) }
+  names
+}
+
+fn expect_own_variables(model: Model, function: Id, flat: Outline, edit names: Map<Id, Text>) {
+  extra_count = if model.has_record(function) { 1 } else { model.captures(function).size }
+  expect flat.parameters.size == extra_count + model.script.entities[function].parameters.size
+
+  declared = flat.parameters[extra_count..] + flat.locals
+  owned = model.script.variables().filter(id => model.script.entities[id].owner == function)
+  expect declared.size == owned.size
+  for index, id in owned { names[id] = declared[index] }
+  expect flat.cells == Set.of(owned.filter(id => model.is_cell(id)).map(id => names[id]))
+}
+
+fn preferred_name(model: Model, id: Id) -> Text {
+  entity = model.script.entities[id]
+  if not entity.is_function or entity.owner == script_id { return entity.name_or("lambda") }
+  "{model.script.entities[entity.owner].name_or("lambda")}_{entity.name_or("lambda")}"
+}
+
+fn is_numbered(name: Str, preferred: Str) -> Bool {
+  name == preferred or name.strip_prefix("{preferred}_")?.to_int() is not none
+}
+
+// A function takes just what it needs, and gives just that to each function that it names.
+fn expect_captures(model: Model, function: Id, flat: Outline, names: Map<Id, Text>) {
+  held = model.captures(function).map(id => names[id])
+  expect Set.of(held).size == held.size
+  if model.has_record(function) {
+    expect flat.parameters[0] == "env"
+  } else {
+    expect flat.parameters[..held.size] == held
+  }
+
+  callees = model.script.mentions
+    .filter(mention => mention.inside == function)
+    .map(mention => mention.target)
+    .filter(id => model.script.entities[id].is_function)
+  expect flat.handovers.map(each => each.callee).sorted() == callees.map(id => names[id]).sorted()
+
+  for handover in flat.handovers {
+    callee = callees.first_where(id => names[id] == handover.callee) else panic("it was just found")
+    wanted = model.captures(callee).map(id => names[id])
+    if not model.has_record(callee) {
+      expect handover.passed[..wanted.size] == wanted.map(name => Passed.variable(name))
+    } else if model.has_record(function) and model.captures(callee) == model.captures(function) {
+      expect handover.passed[0] == :variable("env")
+    } else {
+      expect handover.passed[0] == :record(wanted)
+    }
+  }
+}

@@ -1,0 +1,85 @@
+// Lists what each function of a flat program declares and hands over, from its syntax alone.
+import ./syntax { Branch, Expr, Statement }
+
+// A direct call with its arguments, or a closure with its record.
+pub data Handover { callee: Text, passed: List<Passed> }
+
+pub type Passed = variable(Text) | record(fields: List<Text>) | other
+
+// `locals` leaves out the parameters, and `cells` has those of both that are put in a new cell.
+pub data Outline {
+  name: Text,
+  parameters: List<Text>,
+  locals: List<Text> = [],
+  cells: Set<Text> = Set(),
+  handovers: List<Handover> = [],
+}
+
+pub fn outlines(program: [Statement]) -> List<Outline> {
+  program.map(statement => {
+    :define(name, function) = statement else panic("a flat program has only definitions")
+    var outline = Outline {
+      name: name.text,
+      parameters: function.parameters.map(each => each.text),
+    }
+
+    outline.block(function.body)
+    outline
+  })
+}
+
+fn Outline.block(edit self, body: [Statement]) {
+  for statement in body {
+    match statement {
+      :declare(name, value) | :assign(name, value) => {
+        if statement is :declare(_, _) { @locals.push(name.text) }
+        if value is :flat(:new_cell(_)) { @cells.add(name.text) }
+        @expression(value)
+      }
+      :define(_, _) => panic("a flat program has no nested functions")
+      :store(_, value) | :evaluate(value) | :leave(value) => @expression(value)
+      :print(values) => for value in values { @expression(value) }
+      :choose(branches, otherwise) => {
+        for branch in branches { @branch(branch) }
+        @block(otherwise)
+      }
+      :repeat(branch) => @branch(branch)
+      :block(inner) => @block(inner)
+    }
+  }
+}
+
+fn Outline.branch(edit self, branch: Branch) {
+  @expression(branch.condition)
+  @block(branch.body)
+}
+
+fn Outline.expression(edit self, expr: Expr) {
+  match expr {
+    :prefix(_, operand, _) | :flat(:new_cell(operand)) => @expression(operand)
+    :chain(first, links) => {
+      @expression(first)
+      for link in links { @expression(link.operand) }
+    }
+    :call(callee, arguments, _) => {
+      if callee is :name(name) and not (@parameters + @locals).has(name.text) {
+        @handovers.push(Handover { callee: name.text, passed: arguments.map(passed) })
+      }
+
+      @expression(callee)
+      for argument in arguments { @expression(argument) }
+    }
+    :flat(:closure(name, record)) =>
+      @handovers.push(Handover { callee: name.text, passed: [passed(record)] })
+    :literal(_) | :name(_) | :function(_) | :flat(:load(_) | :field(_, _) | :record(_)) => {}
+  }
+}
+
+fn passed(expr: Expr) -> Passed {
+  match expr {
+    :name(name) => :variable(name.text)
+    :flat(:field(_, name)) => :variable(name)
+    :flat(:record(fields)) => :record(fields.map(field => field.name))
+    else => :other
+  }
+}
