@@ -1,4 +1,6 @@
 import ./compare
+import ./explain { explain }
+import ./explain_model { expect_true_explanation }
 import ./flat_model { expect_flat_program }
 import ./generator { generate }
 import ./machine
@@ -109,7 +111,9 @@ fn check_generated(seed: Int) -> Checked {
 
   expect model.mistakes().is_empty()
   expect_model_choices(model, compiled)
-  _ = expect_flat_program(model, compiled.flat)
+  flat_names = expect_flat_program(model, compiled.flat)
+  expect_true_explanation(model, flat_names, explain(script.text, compiled))
+
   outcome = reference.run(script)
   expect_outcome(script, compiled, outcome)
   Checked { ending: outcome.failure?.message else "finished", events: outcome.events }

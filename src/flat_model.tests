@@ -54,10 +54,7 @@ fn expect_captures(model: Model, function: Id, flat: Outline, names: Map<Id, Tex
     expect flat.parameters[..held.size] == held
   }
 
-  callees = model.script.mentions
-    .filter(mention => mention.inside == function)
-    .map(mention => mention.target)
-    .filter(id => model.script.entities[id].is_function)
+  callees = model.named_in(function).filter(id => model.script.entities[id].is_function)
   expect flat.handovers.map(each => each.callee).sorted() == callees.map(id => names[id]).sorted()
 
   for handover in flat.handovers {

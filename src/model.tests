@@ -41,6 +41,11 @@ pub fn Model.mentions(self, target: Id, role: Role) -> List<Mention> {
   @script.mentions.filter(mention => mention.target == target and mention.role == role)
 }
 
+// What a function's own code names, once for each mention.
+pub fn Model.named_in(self, function: Id) -> List<Id> {
+  @script.mentions.filter(mention => mention.inside == function).map(mention => mention.target)
+}
+
 pub fn Model.has_record(self, function: Id) -> Bool { not @mentions(function, :value).is_empty() }
 pub fn Model.is_captured(self, variable: Id) -> Bool { @needs.any(pair => pair.1 == variable) }
 

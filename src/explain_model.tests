@@ -1,0 +1,106 @@
+// Checks every line of a generated script's explanation against the model. Where several reasons
+// are true, any one of them will do.
+import ./model { Model }
+import ./sample { Id, script_id }
+
+// `names` are those in the flat program. `passes_to` has each function that was said to get a
+// variable for another, and says which.
+type Reader {
+  model: read Model,
+  names: read Map<Id, Text>,
+  lines: List<Str>,
+  done: Size = 0,
+  passes_to: Map<(Id, Id), Id> = Map(),
+}
+
+pub fn expect_true_explanation(model: Model, names: Map<Id, Text>, explanation: Str) {
+  var reader = Reader { model, names, lines: explanation.lines() }
+  for function in model.script.functions() {
+    _ = reader.expect_one_of(reader.function_lines(function))
+    for variable in model.captures(function) { reader.expect_capture(function, variable) }
+  }
+
+  for variable in model.script.variables() {
+    _ = reader.expect_one_of(reader.variable_lines(variable))
+  }
+
+  expect reader.done == reader.lines.size
+
+  // Following the reasons has to end at a function that uses the variable, and not go in a circle.
+  for (start, variable) in model.needs {
+    var function = start
+    for _ in 0..reader.passes_to.size {
+      function = reader.passes_to.get((function, variable)) else break
+    }
+
+    expect not reader.passes_to.has((function, variable))
+  }
+}
+
+// Reads the next line, and returns which of the true ones it is.
+fn Reader.expect_one_of(edit self, true_lines: [Text]) -> Size {
+  expect @done < @lines.size
+  line: Text = @lines[@done]
+  @done += 1
+  expect true_lines.has(line)
+  true_lines.find(line) else panic("it was just found")
+}
+
+fn Reader.origin(self, id: Id) -> Text {
+  entity = @model.script.entities[id]
+  line = "line {@model.script.line_at(entity.at)}"
+  if @names[id] == entity.name { line } else { "`{entity.name_or("fn")}` on {line}" }
+}
+
+fn Reader.function_lines(self, id: Id) -> List<Text> {
+  if id == script_id {
+    return ["function {@names[id]}: the script's own statements"]
+  }
+
+  start = "function {@names[id]} ({@origin(id)})"
+  is_empty = @model.captures(id).is_empty()
+  if @model.has_record(id) {
+    record = if is_empty { "an empty record" } else { "a record" }
+    lines = @model.mentions(id, :value).map(mention => @model.script.line_at(mention.at))
+    return lines.map(line => "{start}: {record}, as it's used as a value on line {line}")
+  }
+
+  how = if @model.mentions(id, :called).is_empty() { "never used" } else { "only called directly" }
+  if is_empty {
+    return ["{start}: no extra arguments, as it's {how} and captures nothing"]
+  }
+
+  ["{start}: extra arguments, as it's {how}"]
+}
+
+fn Reader.expect_capture(edit self, function: Id, variable: Id) {
+  what = if @model.is_cell(variable) { "the cell" } else { "a copy" }
+  start = "  gets {what} of {@names[@model.script.entities[variable].owner]}'s {@names[variable]}"
+  causes =
+    @model.named_in(function).filter(id => id == variable or @model.needs.has((id, variable)))
+  true_lines = causes.map(id => {
+    if id == variable { "{start}, which it uses" } else { "{start}, to pass on to {@names[id]}" }
+  })
+
+  cause = causes[@expect_one_of(true_lines)]
+  if cause != variable { @passes_to[(function, variable)] = cause }
+}
+
+fn Reader.variable_lines(self, id: Id) -> List<Text> {
+  script = @model.script
+  owner = script.entities[id].owner
+  start = "variable {@names[id]} in {@names[owner]} ({@origin(id)})"
+  captors = script.mentions
+    .filter(mention => mention.target == id and mention.inside != owner)
+    .map(mention => "{@names[mention.inside]} captures it")
+  if captors.is_empty() { return ["{start}: stays local, as nothing captures it"] }
+
+  writes = @model.mentions(id, :assigned).map(mention => script.line_at(mention.at))
+  if writes.is_empty() {
+    return captors.map(captor => "{start}: copied, as {captor} but it's never reassigned")
+  }
+
+  captors.flat_map(captor => {
+    writes.map(line => "{start}: a shared cell, as {captor} and line {line} reassigns it")
+  })
+}
