@@ -3,7 +3,7 @@ import ./explain { explain }
 import ./explain_model { expect_true_explanation }
 import ./flat_model { expect_flat_program }
 import ./generator { generate }
-import ./machine
+import ./machine { Budget }
 import ./model { Model }
 import ./reference { Event, Outcome }
 import ./sample { Problem, Script, script_id }
@@ -98,6 +98,23 @@ fn expect_outcome(script: Script, compiled: Compiled, outcome: Outcome) {
   expect flat.ending == original.ending
 }
 
+// With just enough of a limit both versions run to their end, and with less, neither does.
+fn expect_exact_limits(compiled: Compiled, outcome: Outcome) {
+  enough = Budget { steps: outcome.steps, depth: outcome.depth }
+  expect verdict(compiled, enough) == :same
+  if outcome.steps > 0 {
+    expect verdict(compiled, Budget { steps: outcome.steps - 1 }) == :undecided
+  }
+
+  if outcome.depth > 0 {
+    expect verdict(compiled, Budget { depth: outcome.depth - 1 }) == :undecided
+  }
+}
+
+fn verdict(compiled: Compiled, budget: Budget) -> compare.Verdict {
+  compare.judge(machine.run(compiled.script, budget), machine.run_flat(compiled.flat, budget))
+}
+
 // What became of a script, in the words that the user is given, and what its run did.
 data Checked { ending: Text, events: Set<Event> = Set() }
 
@@ -116,6 +133,7 @@ fn check_generated(seed: Int) -> Checked {
 
   outcome = reference.run(script)
   expect_outcome(script, compiled, outcome)
+  if seed % 4 == 0 { expect_exact_limits(compiled, outcome) }  // It takes six more runs.
   Checked { ending: outcome.failure?.message else "finished", events: outcome.events }
 }
 

@@ -44,6 +44,19 @@ fn report(source: Str, compiled: Compiled, options: Options) -> u8 {
 }
 
 fn report_runs(source: Str, compiled: Compiled, budget: Budget) -> u8 {
+  // Success is only reported if the script and its flat version both ended, and did the same.
+  claim if succeeds and result == 0 {
+    any machine.run(script, _) returned first {
+      any machine.run_flat(program, _) returned second {
+        identical(script, compiled.script[..])
+          and identical(program, compiled.flat[..])
+          and first.output == second.output
+          and first.ending == second.ending
+          and first.ending is :finished | :faulted(_)
+      }
+    }
+  }
+
   original = machine.run(compiled.script, budget)
   io.write_stdout("== Original run ==\n{compare.describe(original, source)}\n")
   flat = machine.run_flat(compiled.flat, budget)

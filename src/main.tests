@@ -39,6 +39,19 @@ test "a script that's stopped is undecided" with scenarios {
   })
 }
 
+// No script is known to be flattened wrongly, so this puts another's flat program in its place.
+test "a flat program that does something else is reported" with scenarios {
+  source = "print(1);"
+  other =
+    each("print(2);", "", "print(1); print(1);", "print(1); 1 / 0;", "print(1); while true \{}")
+  broken = Compiled { ..compiler.compile(source), flat: compiler.compile(other).flat }
+  scenarios.run(() => report_runs(source, broken, Budget { steps: 10 }), autostart: false, () => {
+    done = run_command("")
+    expect done.exit_code == 4
+    expect done.stdout.ends_with("]\n\nThe two versions DIFFER, which is a bug in this compiler.\n")
+  })
+}
+
 test "bad input and lost output each have an exit code" with scenarios {
   with_tool(() => {
     expect run_command("", input: "\nprint(x);")

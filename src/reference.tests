@@ -18,19 +18,26 @@ type Walker {
   script: read Script,
   scopes: List<Map<Id, Size>>,
   slots: List<Value?> = [],
-  output: Text = "",
-  events: Set<Event> = Set(),
+  unfinished_calls: Int = 0,
+  outcome: Outcome = Outcome {},
 }
 
-pub data Outcome { output: Text, failure: Problem?, events: Set<Event> }
+// `steps` counts the calls and the turns of loops, and `depth` is the most calls at once.
+pub data Outcome {
+  output: Text = "",
+  failure: Problem? = none,
+  events: Set<Event> = Set(),
+  steps: Size = 0,
+  depth: Size = 0,
+}
 
 pub fn run(script: Script) -> Outcome {
   var walker = Walker { script, scopes: [Map()] }
   _ = walker.block(script.entities[script_id].body, 0) catch failure {
-    return Outcome { output: walker.output, failure, events: walker.events }
+    walker.outcome.failure = failure
   }
 
-  Outcome { output: walker.output, failure: none, events: walker.events }
+  walker.outcome
 }
 
 fn Walker.open(edit self, declared: [Id], outer: Size) -> Size {
@@ -60,27 +67,28 @@ fn Walker.step(edit self, step: Step, scope: Size) -> Value? {
     :set(id, term) => {
       value = @value(term, scope)
       edit slot = @slots[@scopes[scope][id]]
-      if slot is none and term is :lambda(_) { @events.add(:reassigned_let_fn) }
+      if slot is none and term is :lambda(_) { @outcome.events.add(:reassigned_let_fn) }
       slot = value
     }
     :evaluate(term) => _ = @value(term, scope)
     :print(terms) => {
       words = terms.map(term => shown(@value(term, scope)))
-      @output.add(words.join(" ") + "\n")
+      @outcome.output.add(words.join(" ") + "\n")
     }
     :leave(term) => return @value(term, scope)
     :choose(branches, otherwise) => {
       for index, branch in branches {
         if not @holds(branch, scope) { continue }
-        if index > 0 { @events.add(:else_if_taken) }
+        if index > 0 { @outcome.events.add(:else_if_taken) }
         return @block(branch.body, scope)
       }
 
       return @block(otherwise, scope)
     }
     :repeat(turn) => while @holds(turn, scope) {
+      @outcome.steps += 1
       returned = @block(turn.body, scope) else continue
-      @events.add(:return_from_loop)
+      @outcome.events.add(:return_from_loop)
       return returned
     }
     :block(inner) => return @block(inner, scope)
@@ -107,7 +115,7 @@ fn Walker.value(edit self, term: Term, scope: Size) -> Value {
     :binary(symbol, left, right, at) if symbol is "&&" | "||" => {
       first = truth_of(@value(left, scope), at)
       if first == (symbol == "||") {
-        @events.add(:short_circuit)
+        @outcome.events.add(:short_circuit)
         return :bool(first)
       }
 
@@ -135,13 +143,18 @@ fn Walker.call(edit self, callee: Value, arguments: [Value], at: Size) -> Value 
     fail Problem { message, at }
   }
 
-  if function.is_let { @events.add(:let_fn_called) }
+  if function.is_let { @outcome.events.add(:let_fn_called) }
   scope = @open(function.parameters, outer)
   for index, parameter in function.parameters {
     @slots[@scopes[scope][parameter]] = arguments[index]
   }
 
-  @block(function.body, scope) else :nil
+  @outcome.steps += 1
+  @unfinished_calls += 1
+  @outcome.depth = max(@outcome.depth, @unfinished_calls)
+  returned = @block(function.body, scope)
+  @unfinished_calls -= 1
+  returned else :nil
 }
 
 fn truth_of(value: Value, at: Size) -> Bool {
