@@ -34,9 +34,6 @@ pub fn choose(found: Usage, made: Plan) -> FlatNames {
 
   var functions = List<Text>()
   for id in 0..found.functions.size {
-    invariant are_distinct(functions) and not functions.has(record_name)
-    invariant namer.global.has(record_name) and every name in functions { namer.global.has(name) }
-
     name = namer.free_name(preferred_name(found.functions, id), holders: [])
     namer.global.add(name)
     functions.push(name)
@@ -47,7 +44,8 @@ pub fn choose(found: Usage, made: Plan) -> FlatNames {
   var variables = List<Text>()
   for id, variable in found.variables {
     invariant namer.global.has(record_name) and every name in functions { namer.global.has(name) }
-    invariant every name in variables { name != record_name and not functions.has(name) }
+
+    // Each name so far is taken in every function that holds its variable.
     invariant every function: FunctionId, a: VariableId {
       if a < id and holds(function, a, found, made) {
         is_taken(namer.locals, function, variables[a])
@@ -93,12 +91,6 @@ fn find_holders(found: Usage, made: Plan) -> List<List<FunctionId>> {
 
   var holders = found.variables.map(variable => List.filled(1, variable.owner))
   for id, function in made.functions {
-    invariant every other: FunctionId, each: VariableId {
-      if holds(other, each, found, made) and (other < id or other == found.variables[each].owner) {
-        holders[each].has(other)
-      }
-    }
-
     for variable, _ in function.captures {
       invariant every other: FunctionId, each: VariableId {
         is_done = other < id or (other == id and not _rest.has(each))

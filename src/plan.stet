@@ -86,11 +86,6 @@ pub fn decide(found: Usage) -> Plan {
         == (other < id and needs(function, found.variables[other], found.functions))
     }
 
-    invariant has_true_reasons(found, functions)
-    invariant every earlier in 0..id {
-      not is_needed_early(found.variables[earlier], found.functions)
-    }
-
     receivers = find_receivers(variable, found.functions)
     refuse_early_use(variable, receivers, found.functions)
     add_captures(edit functions, id, receivers)
@@ -216,7 +211,6 @@ fn add_captures(edit plans: List<FunctionPlan>, id: VariableId, receivers: [Rece
 
   for at, receiver in receivers {
     invariant is_extended(old plans, plans, id, receivers[..at])
-    invariant takes_reasons(old plans, plans, id, receivers)
 
     plans[receiver.function].captures[id] = receiver.reason
   }
@@ -294,6 +288,7 @@ fn find_receivers(variable: Variable, functions: [Routine]) -> List<Receiver> {
     done += 1
   }
 
+  // Every function that was found needs the variable.
   prove every at in 0..search.found.size { is_justified(search.found, at, variable, functions) }
   prove every at in 0..search.found.size {
     needs(search.found[at].function, variable, functions)
@@ -301,6 +296,7 @@ fn find_receivers(variable: Variable, functions: [Routine]) -> List<Receiver> {
     justified_is_needed(search.found, at, at, variable, functions)
   }
 
+  // Every function that needs it was found.
   prove every function: Int, hops: Hops {
     if needs_within(hops.count, function, variable, functions) { lists(search.found, function) }
   } by {
@@ -324,14 +320,11 @@ proof fn justified_is_needed(
   claim needs(receivers[at].function, variable, functions)
   decreases at
 
-  prove is_justified(receivers, at, variable, functions)
   prove every earlier in 0..at {
     needs_within(hops - 1, receivers[earlier].function, variable, functions)
   } by {
     justified_is_needed(receivers, earlier, hops - 1, variable, functions)
   }
-
-  prove needs_within(Hops { count: hops }.count, receivers[at].function, variable, functions)
 }
 
 // A list that has the variable's users, and the users of all that it lists, leaves nobody out.
