@@ -41,6 +41,12 @@ test "a budget stops a loop and a recursion" {
   expect recursed.ending == :out_of_stack and recursed.output == "1\n1\n"
 }
 
+test "a loop that fails or is stopped says where its condition is" {
+  text = `let go = true; while go { go = 1 + 1; }`
+  expect run(parse(text)) == Run { output: "", ending: :faulted(:not_a_condition), stopped_at: 21 }
+  expect run(parse(text), Budget { steps: 0 }).stopped_at == 21
+}
+
 test "dead closures are collected, while those in variables and half-done calls survive" {
   script = parse(
     `fn box(n) { return fn() { return n; }; } let kept = box(7); fn first(a, b) { return a; }`

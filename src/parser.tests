@@ -33,6 +33,16 @@ test "endless nesting is refused" {
   expect mistake_in(opening.repeat(20_000)).ends_with("this is nested over 5000 levels deep")
 }
 
+test "5,000 levels are accepted, and one more isn't" {
+  expect mistake_in("\{".repeat(5000) + "}".repeat(5000)) == "accepted"
+  expect mistake_in("\{".repeat(5001) + "}".repeat(5001))
+    == "5000: this is nested over 5000 levels deep"
+
+  // The operand is a level too.
+  expect mistake_in("-".repeat(4999) + "1;") == "accepted"
+  expect mistake_in("-".repeat(5000) + "1;") == "5000: this is nested over 5000 levels deep"
+}
+
 test "the calls inside and outside parentheses add up to one depth" {
   text = "(".repeat(100) + "f" + ("()".repeat(100) + ")").repeat(100) + ";"
   expect mistake_in(text).ends_with("this is nested over 5000 levels deep")
