@@ -17,11 +17,14 @@
 6. A function receives every outer variable that it needs and no others, and the reason given for
    each is true.
 7. I'm never told that the two versions agree unless both ran to their end and did the same.
+8. My script is refused only for a mistake that it really has.
 
 ## Other rules
 - A script's top-level variables are locals of `main`, and are captured like any others.
 - `let f = fn…` is the same as `fn f…` if `f` is never assigned to. Storing a function in any other
   way, even by `let g = f;`, counts as passing it around.
+- A variable has no value until its whole `let` has run, except that the function in
+  `let f = fn…` may use `f`.
 - Captures and assignments count wherever they're written, even in code that never runs.
 - A function that's passed around takes a record even if it's empty, and even in its direct calls.
   The record is built at each use, unless the user's own record has the same fields.

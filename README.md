@@ -71,23 +71,46 @@ the whole report.
   called or passed around above the `let` of a variable that it needs.
 
 ## What's proved, checked and tested
-**Proved** of the choices for an accepted script, given the list of each name's uses:
+A function *needs* another's variable if it uses it, or if it calls directly or passes around a
+function that needs it.
+
+**Proved of the choices.** These proofs start from the list of each name's uses and of where each
+`let` ends. They stop at the plan that the rewrite and the explanations are given.
 - A variable gets a cell exactly when it's both captured and reassigned. One that a function writes
   and another uses always gets a cell.
 - A function gets a record exactly when it has a use that isn't a direct call.
-- A function owns or receives every variable that it uses, and every one that's received by a
-  function which it calls directly or passes around.
-- The search for a variable's receivers finds only functions that use it, or that lead to one which
-  does.
+- A function receives every variable that it needs, and no others.
+- The reason that the plan keeps for each is true: the function uses the variable, or it calls or
+  passes around the function named, which needs it.
+- Choosing refuses a script exactly when a variable's own function uses it, or uses a function that
+  needs it, before the variable has a value.
 
-It's also proved that two runs are judged the same exactly when both ran to their end, with the same
-output and the same error, if any.
+**Proved of the flat names,** as they're chosen: no two functions share one, no variable has a
+function's, and none is `env`. Two variables that one function owns or receives never share one.
+
+**Proved of the comparison:** two runs are judged the same exactly when both ran to their end, with
+the same output and the same error, if any. The code that runs both versions returns exit code 0
+only if that's so of the script and its flat program.
 
 **Checked on every run,** before anything is printed: the flat text is parsed again, and has to hold
 only top-level functions that use only their own variables. That's the version which is run.
 
-**Only tested:** parsing, finding the uses, which scripts are refused, naming, rewriting the script
-to follow the choices, the explanations and the interpreter. So it's tested, and not proved, that the
-flat program behaves like the original and that its functions see each other's writes. The tests
-generate 2,000 scripts, and for each that's accepted, compare the two runs and check the choices
-against a slow model.
+**Only tested:** parsing, finding the uses, the other reasons to refuse a script, the place and words
+of a refusal, rewriting the script to follow the choices, the printed explanations and the
+interpreter. So it's tested, and not proved, that the flat program behaves like the original and
+that its functions see each other's writes.
+
+Most of that is tested on 4,000 generated scripts, of which over 1,200 run to their end without an
+error. They have every kind of statement and operator, and some have mistakes on purpose. What each
+should do is worked out from the generator's own tree, with none of the command's code.
+
+| What's compared | With what, in src/ |
+|-|-|
+| Whether a script is refused, where and why, and the plan | A slow model, in model.tests |
+| The flat program's parameters, cells, records and names | The same model, by flat_model.tests |
+| Every line of the explanation, and that no reasons go in a circle | The same model and the flat program, by explain_model.tests |
+| Both runs' output and error, and the original's error line | A second interpreter, in reference.tests |
+| For a quarter of the scripts, just when each limit stops the runs | That interpreter's counts |
+
+Syntax errors, very large scripts and the flat run's line numbers are only tried on fixed examples.
+`stet test src/compiler.tests --only "any generated" --for 5m` tries new scripts.

@@ -12,7 +12,7 @@ const pool: List<Text> = ["a", "b", "c", "a_2", "a_b", "env", "main", "lambda"]
 const levels: List<Text> = ["||", "&&", "== !=", "< <= > >=", "+ -", "* / %"]
 const prefix_level = 6
 
-// What may come after an operator or a comma.
+// What may come after an operator.
 const gaps: List<Text> = [" ", " ", " ", "", "\t", "\n", "\r\n", " // a(\"; }\n"]
 
 // Each function gets some `fuel`, and passes less on to those that it calls, so recursion ends.
