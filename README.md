@@ -83,7 +83,7 @@ function that needs it.
 - The reason that the plan keeps for each is true: the function uses the variable, or it calls or
   passes around the function named, which needs it.
 - Choosing refuses a script exactly when a variable's own function uses it, or uses a function that
-  needs it, before the variable has a value.
+  needs it, above the place in the text where the variable gets its value.
 
 **Proved of the flat names,** as they're chosen: no two functions share one, no variable has a
 function's, and none is `env`. Two variables that one function owns or receives never share one.
@@ -95,8 +95,8 @@ only if that's so of the script and its flat program.
 **Checked on every run,** before anything is printed: the flat text is parsed again, and has to hold
 only top-level functions that use only their own variables. That's the version which is run.
 
-**Only tested:** parsing, finding the uses, the other reasons to refuse a script, the place and words
-of a refusal, rewriting the script to follow the choices, the printed explanations and the
+**Only tested:** parsing, finding the uses, the other reasons to refuse a script, the place and
+words of a refusal, rewriting the script to follow the choices, the printed explanations and the
 interpreter. So it's tested, and not proved, that the flat program behaves like the original and
 that its functions see each other's writes.
 
