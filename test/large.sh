@@ -14,9 +14,9 @@ repeat() {
   }'
 }
 
-# Checks that both versions of the script on standard input print this line.
+# Checks that both versions of the script on standard input print this line, within a minute.
 expect_both_print() {
-  "$PROGRAM" > out || { echo "$1: exit code $?"; exit 1; }
+  timeout 60 "$PROGRAM" > out || { echo "$1: exit code $?"; exit 1; }
   [ "$(grep -cx -- "$2" out)" = 2 ] || { echo "$1: expected $2, but got: $(tail out)"; exit 1; }
 }
 
@@ -64,4 +64,14 @@ while i < 999999 {
   i = i + 1;
 }
 print(chain());
+SCRIPT
+
+expect_both_print 'a string of 300,000 numbers' false <<'SCRIPT'
+let list = "";
+let i = 0;
+while i < 300000 {
+  list = list + i + ",";
+  i = i + 1;
+}
+print(list == "");
 SCRIPT
