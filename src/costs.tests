@@ -24,3 +24,44 @@ test "a recursion that builds a string doesn't keep a copy for each call" {
     "*".repeat(30_000) + "\n",
   )
 }
+
+// What one step adds to each end of the string `s`.
+table Growth | expression: Str  | before: Str | after: Str {
+  append     | `s + "ab"`       | ""          | "ab"
+  prepend    | `"ab" + s`       | "ab"        | ""
+  wrap       | `"(" + s + ")"`  | "("         | ")"
+  values     | `nil + (s + 12)` | "nil"       | "12"
+  nothing    | `"" + s + ""`    | ""          | ""
+}
+
+// Each of these applies `step` to `start`, `count` times, and leaves the old strings somewhere
+// else.
+const string_builders: List<Text> = [
+  `let s = start; while count > 0 { s = step(s); count = count - 1; } print(s);`,
+  `fn up(n) { if n == 0 { return start; } let s = up(n - 1); return step(s); } print(up(count));`,
+  `fn down(n, s) { if n == 0 { return s; } return down(n - 1, step(s)); }`
+    + `print(down(count, start));`,
+  `let get = fn() { return start; }; while count > 0 { count = count - 1;`
+    + `let earlier = get; let s = step(get()); get = fn() { earlier; return s; }; } print(get());`,
+]
+
+test "a join costs no more for a long string, however it's built and wherever it's kept" {
+  growth = each(Growth.all)
+  source = `let start = "x"; let count = 0; while count < 22 { start = start + start;`
+    + `count = count + 1; } count = 10000; fn step(s) { return `
+    + growth.expression
+    + `; }`
+    + each(string_builders)
+  expect_cheap(
+    source,
+    "{growth.before.repeat(10_000)}{"x".repeat(1 << 22)}{growth.after.repeat(10_000)}\n",
+  )
+}
+
+test "a long literal costs no more for being in many calls at once" {
+  literal = "x".repeat(50_000)
+  expect_cheap(
+    "fn f(n) \{ let s = \"{literal}\"; if n > 0 \{ f(n - 1); } return s; } print(f(10000));",
+    "{literal}\n",
+  )
+}
