@@ -36,7 +36,8 @@
   number of arguments. Only one mistake is reported.
 - Nesting over 5,000 levels deep is refused, so that the pass can't overflow its stack.
 - These are errors as a script runs: overflow, division by zero, an operand of the wrong type, a
-  condition that isn't `true` or `false`, a bad call through a value, and comparing two functions.
+  condition that isn't `true` or `false`, a bad call through a value, comparing two functions, and
+  a string of over 2^56 bytes.
 - Division rounds toward zero. A function that doesn't return a value gives `nil`, and a `return` at
   the top level ends the script.
 - A run's output is shown when it ends. Line numbers in the flat run are the flat program's.

@@ -34,6 +34,17 @@ test "a fault keeps the output so far, and says where it was" {
   expect run(parse(each("x;", "x; let x = 1;"))).ending == :faulted(:malformed)
 }
 
+test "long strings are equal if their texts are, however they were joined" {
+  text =
+    `let a = ""; let b = ""; let i = 0; while i < 300 { a = a + "xy"; b = "yx" + b; i = i + 1; }`
+      + `print(a + "x" == "x" + b, a == b, a != b, a + "x" != "x" + b);`
+  expect output_of(text) == "true false true false\n"
+}
+
+test "a string that keeps doubling is an error" {
+  expect run(parse(`let s = "x"; while true { s = s + s; }`)).ending == :faulted(:string_too_long)
+}
+
 test "a budget stops a loop and a recursion" {
   looped = run(parse(`while true { print(1); }`), Budget { steps: 2 })
   expect looped.ending == :out_of_steps and looped.output == "1\n1\n"

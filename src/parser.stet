@@ -1,5 +1,6 @@
 // Reads a program's text into a syntax tree, by recursive descent.
 import scan
+import ./rope { Rope }
 import ./syntax {
   Branch, Expr, Field, FlatExpr, Function, Link, Mistake, Name, Operator, Statement,
 }
@@ -216,7 +217,7 @@ fn Parser.atom(edit self) -> Expr {
   if @eat_keyword("true") { return :literal(:bool(true)) }
   if @eat_keyword("false") { return :literal(:bool(false)) }
   if @eat_keyword("fn") { return :function(@function(at)) }
-  if @eat("\"") { return :literal(:string(@rest_of_string(at))) }
+  if @eat("\"") { return :literal(:string(Rope(@rest_of_string(at)))) }
   if @is_flat and @eat("@") { return :flat(@constructor()) }
   if @eat("(") {
     inner = @expression()

@@ -157,7 +157,8 @@ fn literal_text(literal: Literal) -> Text {
     :nil => "nil"
     :bool(truth) => "{truth}"
     :int(number) => "{number}"
-    :string(text) => {
+    :string(rope) => {
+      text = rope.text()
       escaped = text.replace(`\`, `\\`).replace(`"`, `\"`).replace("\n", `\n`).replace("\t", `\t`)
       "\"{escaped}\""
     }

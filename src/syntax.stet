@@ -1,11 +1,13 @@
 // The syntax tree. Each `at` is a byte offset in the text that was parsed.
+import ./rope { Rope }
 
 // A flat program is a list of definitions, and it's run by calling this one.
 pub const entry_name = "main"
 
 pub data Name { text: Text, at: Size }
 
-pub type Literal = nil | bool(Bool) | int(Int) | string(Text)
+// A string is a Rope here too, so that a run doesn't copy it each time that it's evaluated.
+pub type Literal = nil | bool(Bool) | int(Int) | string(Rope)
 
 pub type Prefix = negate | invert
 

@@ -1,4 +1,5 @@
 // The values of a running program, and what the operators do with them.
+import ./rope { Rope }
 import ./syntax { Literal, Operator, Prefix }
 
 // A position in the heap.
@@ -8,7 +9,7 @@ pub type Value =
   | nil
   | bool(Bool)
   | int(Int)
-  | string(Frozen<Text>)
+  | string(Rope)
   | function(Address)
   | cell(Address)
   | record(Address)
@@ -22,6 +23,7 @@ pub type Fault =
   | wrong_argument_count(wanted: Int, given: Int)
   | division_by_zero
   | overflow
+  | string_too_long
   | malformed  // Only a program that the compiler would refuse can do this.
 
 pub fn Fault.message(self) -> Text {
@@ -33,6 +35,7 @@ pub fn Fault.message(self) -> Text {
       "a function takes {wanted.with_noun("argument", "arguments")}, but was given {given}"
     :division_by_zero => "division by zero"
     :overflow => "a number doesn't fit in 64 bits"
+    :string_too_long => "a string is too long"
     :malformed => "the program refers to something that isn't there"
   }
 }
@@ -42,7 +45,7 @@ pub fn Value.from_literal(literal: Literal) -> Value {
     :nil => :nil
     :bool(truth) => :bool(truth)
     :int(number) => :int(number)
-    :string(text) => :string(Frozen.of(text))
+    :string(string) => :string(string)
   }
 }
 
@@ -51,11 +54,15 @@ pub fn Value.printed(self) -> Text {
     :nil => "nil"
     :bool(truth) => "{truth}"
     :int(number) => "{number}"
-    :string(text) => text.value
+    :string(string) => string.text()
     :function(_) => "<function>"
     :cell(_) => "<cell>"
     :record(_) => "<record>"
   }
+}
+
+fn Value.to_rope(self) -> Rope {
+  if self is :string(string) { string } else { Rope(@printed()) }
 }
 
 pub fn Value.address(self) -> Address? {
@@ -91,7 +98,7 @@ pub fn apply(operator: Operator, left: Value, right: Value) -> Value {
     (:equal, _, _) => :bool(left == right)
     (:unequal, _, _) => :bool(left != right)
     (:add, :string(_), _) | (:add, _, :string(_)) =>
-      :string(Frozen.of(left.printed() + right.printed()))
+      :string(rope.join(left.to_rope(), right.to_rope()) else fail Fault.string_too_long)
     (:at_most, :int(a), :int(b)) => :bool(a <= b)
     (:at_least, :int(a), :int(b)) => :bool(a >= b)
     (:less, :int(a), :int(b)) => :bool(a < b)
@@ -127,8 +134,8 @@ test "numbers are ordered" {
 }
 
 test "anything joins a string, and two functions can't be compared" {
-  expect apply(:add, :string(Frozen.of("n=")), :int(1)).printed() == "n=1"
-  expect apply(:equal, :string(Frozen.of("a")), :string(Frozen.of("a"))) == :bool(true)
+  expect apply(:add, :string(Rope("n=")), :int(1)).printed() == "n=1"
+  expect apply(:equal, :string(Rope("a")), :string(Rope("a"))) == :bool(true)
   expect apply(:unequal, :function(0), :nil) == :bool(true)
   expect apply(:equal, :function(0), :function(0)) fails :wrong_operands("==")
   expect apply(:both, :bool(true), :int(1)) fails :not_a_condition
