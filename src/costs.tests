@@ -65,3 +65,20 @@ test "a long literal costs no more for being in many calls at once" {
     "{literal}\n",
   )
 }
+
+// Writes a text `count` times, with each # replaced by the count so far.
+fn numbered(text: Str, count: Size) -> Text {
+  List.filled_by(count, number => text.replace("#", "{number}")).join("")
+}
+
+// This makes 10,000 closures that are all still in use, so collections are far apart.
+const long_list = `fn cons(rest) { return fn() { return rest; }; } let list = nil;`
+  + `let size = 0; while size < 10000 { list = cons(list); size = size + 1; }`
+
+test "calls that have returned don't pile up beside a long list" {
+  expect_cheap(
+    "{long_list} fn work() \{ {numbered("let v# = 1;", 500)} }"
+      + `let i = 0; while i < 3000 { work(); i = i + 1; } print(i);`,
+    "3000\n",
+  )
+}
