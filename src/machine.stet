@@ -306,6 +306,5 @@ fn Machine.open_scope(edit self, body: [Statement], parent: Address?) {
 fn Machine.declare(edit self, name: Str, take value: Value?) {
   from name
 
-  scope = @scope()
-  @memory.scope(scope).variables[name] = value
+  @memory.declare(@scope(), name, value)
 }

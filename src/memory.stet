@@ -8,9 +8,18 @@ pub data Scope { parent: Address?, variables: Map<Str, Value?> }
 // A closure that a flat program builds has a record, which a call passes as the first argument.
 pub data Closure { code: read Function, scope: Address, record: Value? = none }
 
-pub type Object = scope(Scope) | closure(Closure) | cell(Value) | record(Map<Str, Value>)
+pub type Object = scope(Scope) | closure(Closure) | cell(Value) | record(Map<Str, Value>) | vacant
 
-// The fewest allocations between two collections.
+// Roughly what an object costs to keep, and to trace.
+fn Object.weight(self) -> Int {
+  match self {
+    :scope(scope) => 1 + scope.variables.size
+    :record(fields) => 1 + fields.size
+    :closure(_) | :cell(_) | :vacant => 1
+  }
+}
+
+// The least weight that's allocated between two collections.
 const collection_interval = 64
 
 pub type Memory {
@@ -22,7 +31,7 @@ pub type Memory {
 pub fn Memory.new() -> Memory { Memory { objects: [] } }
 
 pub fn Memory.allocate(edit self, take object: Object) -> Address {
-  @until_collection -= 1
+  @until_collection -= object.weight()
   if @free.pop() is some(address) {
     @objects[address] = object
     return address
@@ -35,7 +44,7 @@ pub fn Memory.allocate(edit self, take object: Object) -> Address {
 pub fn Memory.capacity(self) -> Size { @objects.size }
 pub fn Memory.wants_collection(self) -> Bool { @until_collection <= 0 }
 
-// Lets `allocate` reuse the address of every object that can't be reached from the roots.
+// Frees every object that can't be reached from the roots, and lets `allocate` reuse its address.
 pub fn Memory.collect(edit self, roots: [Address]) {
   var is_live = List.filled(@objects.size, false), pending = copy roots
   while pending.pop() is some(address) {
@@ -46,11 +55,14 @@ pub fn Memory.collect(edit self, roots: [Address]) {
 
   @free.clear()
   for address, live in is_live {
-    if not live { @free.push(address) }
+    if live { continue }
+    @objects[address] = :vacant
+    @free.push(address)
   }
 
   // Waiting in proportion to the work just done keeps the total cost linear.
-  @until_collection = max(collection_interval, (@objects.size + roots.size) / 2)
+  work = @objects.sum(object => object.weight()) + roots.size
+  @until_collection = max(collection_interval, work / 2)
 }
 
 fn Object.add_references(self, edit found: List<Address>) {
@@ -65,6 +77,7 @@ fn Object.add_references(self, edit found: List<Address>) {
     }
     :cell(value) => add_address(edit found, value.address())
     :record(fields) => for _, value in fields { add_address(edit found, value.address()) }
+    :vacant => panic("nothing in use refers to a freed object")
   }
 }
 
@@ -72,7 +85,7 @@ fn add_address(edit found: List<Address>, address: Address?) {
   if address is some(present) { found.push(present) }
 }
 
-pub fn Memory.scope(self, address: Address) -> edit Scope {
+fn Memory.scope(self, address: Address) -> edit Scope {
   :scope(scope) = edit @objects[address] else panic("a scope's address holds a scope")
   scope
 }
@@ -92,6 +105,13 @@ pub fn Memory.field(self, record: Value, name: Str) -> Value {
   :record(address) = record else fail Fault.malformed
   :record(fields) = @objects[address] else panic("a record's address holds a record")
   fields.get(name) else fail Fault.malformed
+}
+
+pub fn Memory.declare(edit self, scope: Address, name: Str, take value: Value?) {
+  from name
+
+  @until_collection -= 1
+  @scope(scope).variables[name] = value
 }
 
 // Returns the innermost scope that declares a name, from `start` outward.
