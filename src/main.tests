@@ -20,6 +20,13 @@ test "the whole report is its three parts" with scenarios {
   })
 }
 
+test "a comment ends at a lone CR" with scenarios {
+  with_tool(() => {
+    expect run_command("--only flat", input: "// a comment\rprint(1);\r")
+      == CommandResult { stdout: "fn main() \{\n  print(1);\n}\n" }
+  })
+}
+
 test "a script that fails the same way in both versions is the same" with scenarios {
   with_tool(() => {
     stdout = "== Original run ==\n1\n[error on line 1: division by zero]\n\n"
