@@ -1,5 +1,6 @@
 // These tests run the real main on a simulated machine.
 import server/scenarios { CommandResult, run_command, start_command }
+import ./generator { generate }
 
 const counter: Str = embed "../examples/counter.nest"
 const counter_report: Str = embed "../examples/counter.out"
@@ -24,6 +25,18 @@ test "a comment ends at a lone CR" with scenarios {
   with_tool(() => {
     expect run_command("--only flat", input: "// a comment\rprint(1);\r")
       == CommandResult { stdout: "fn main() \{\n  print(1);\n}\n" }
+  })
+}
+
+test "a report or a refusal is the same however the script's lines end" with scenarios {
+  with_tool(() => {
+    for seed in 0..30 {
+      lines = generate(seed).text.lines()
+      expected = run_command("", input: lines.join("\n"))
+      for line_end in ["\r\n", "\r"] {
+        expect run_command("", input: lines.join(line_end)) == expected
+      }
+    }
   })
 }
 
