@@ -34,6 +34,7 @@
 - These are refused before anything runs: an undeclared name, a name declared twice in a block
   (parameters are in the body's block), assigning to a `fn`'s name, and a direct call with the wrong
   number of arguments. Only one mistake is reported.
+- A line ends at LF, CR LF or a lone CR.
 - Nesting over 5,000 levels deep is refused, so that the pass can't overflow its stack.
 - These are errors as a script runs: overflow, division by zero, an operand of the wrong type, a
   condition that isn't `true` or `false`, a bad call through a value, comparing two functions, and

@@ -74,7 +74,9 @@ fn main() -> u8 {
   }
 
   text = bytes.utf8() else return report_error(1, "the script isn't UTF-8")
-  source = text.trim_prefix("\u{feff}")
+
+  // Comments and line numbers only know of LF. A string can't hold a line end, so none changes.
+  source = text.trim_prefix("\u{feff}").replace("\r\n", "\n").replace("\r", "\n")
   compiled = compiler.compile(source) catch mistake {
     place = scan.position(source, mistake.at)
     return report_error(1, "line {place.line}, column {place.column}: {mistake.message}")
