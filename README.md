@@ -77,7 +77,7 @@ function that needs it.
 **Proved of the choices.** These proofs start from the list of each name's uses and of where each
 `let` ends. They stop at the plan that the rewrite and the explanations are given.
 - A variable gets a cell exactly when it's both captured and reassigned. One that a function writes
-  and another uses always gets a cell.
+  and another uses always gets a cell. It stays local exactly when nothing captures it.
 - A function gets a record exactly when it has a use that isn't a direct call.
 - A function receives every variable that it needs, and no others.
 - The reason that the plan keeps for each is true: the function uses the variable, or it calls or

@@ -105,7 +105,9 @@ spec fn is_stored_well(variable: Variable, chosen: Storage) -> Bool {
     }
   }
 
-  hides_no_write and (chosen == :cell) == (is_captured and is_reassigned)
+  hides_no_write
+    and (chosen == :cell) == (is_captured and is_reassigned)
+    and (chosen == :local) == (not is_captured)
 }
 
 spec data Hops { count: Int }
