@@ -5,7 +5,15 @@
   its own, with JavaScript's block scopes.
 - **May a function be passed around before a variable that it uses has a value?** There's no value
   to copy yet, and a variable that's never reassigned may not go into a cell. So such a program is
-  refused, even if the function is only called later.
+  refused, even if the function is only called later, as in `let fib = memo(fn(n) { … fib … });`.
+  It's refused too where the variable is reassigned, and so has a cell, as when two `let` functions
+  call each other and both are wrapped later. To accept these, the flat program would need cells
+  that start empty and are checked when read, and the first would need an exception to rule 4.
+- **Should a run's output be shown as it's printed?** It's kept until the run ends, so an endless
+  loop that prints shows nothing and fills memory, unless `--max-steps` is given. There's no default
+  for that, since any would stop some honest script.
+- **Should `-9223372036854775808` be a literal?** It's refused as too large, since `-` is an
+  operator. `-9223372036854775807 - 1` works.
 
 ## Rules that must always hold
 1. The flat program prints what my program prints, and ends the same way.

@@ -18,6 +18,7 @@ program, explains each choice, and runs both versions to compare them.
 | 2, 3 | A wrong option or unreadable input; lost output |
 | 4 | The two versions differ, which would be a bug in the pass |
 | 5 | The runs matched until a limit stopped them |
+| 102 | Memory ran out |
 
 ## What it does
 This script
@@ -68,7 +69,8 @@ the whole report.
 - Operators, loosest first: `||`, `&&`, `== !=`, `< <= > >=`, `+ -`, `* / %`, prefix `- !`, calls.
   `+` also joins a string to any value.
 - A name covers its whole block, so functions can call each other in any order. A function can't be
-  called or passed around above the `let` of a variable that it needs.
+  called or passed around above the `let` of a variable that it needs. So for
+  `let fib = memo(fn(n) { … fib(n - 1) … });`, write `let fib = nil; fib = memo(…);`.
 
 ## What's proved, checked and tested
 A function *needs* another's variable if it uses it, or if it calls directly or passes around a
@@ -112,5 +114,6 @@ should do is worked out from the generator's own tree, with none of the command'
 | Both runs' output and error, and the original's error line | A second interpreter, in reference.tests |
 | For a quarter of the scripts, just when each limit stops the runs | That interpreter's counts |
 
-Syntax errors, very large scripts and the flat run's line numbers are only tried on fixed examples.
+Syntax errors, very large scripts, a run's time and memory, and the flat run's line numbers are only
+tried on fixed examples. Long strings and the collector's costs also have random tests of their own.
 `stet test src/compiler.tests --only "any generated" --for 5m` tries new scripts.
