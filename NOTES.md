@@ -1,19 +1,7 @@
 # Notes
 
 ## Open questions
-- **Which scripting language?** SPEC.md gives no syntax, so the command reads a small language of
-  its own, with JavaScript's block scopes.
-- **May a function be passed around before a variable that it uses has a value?** There's no value
-  to copy yet, and a variable that's never reassigned may not go into a cell. So such a program is
-  refused, even if the function is only called later, as in `let fib = memo(fn(n) { … fib … });`.
-  It's refused too where the variable is reassigned, and so has a cell, as when two `let` functions
-  call each other and both are wrapped later. To accept these, the flat program would need cells
-  that start empty and are checked when read, and the first would need an exception to rule 4.
-- **Should a run's output be shown as it's printed?** It's kept until the run ends, so an endless
-  loop that prints shows nothing and fills memory, unless `--max-steps` is given. There's no default
-  for that, since any would stop some honest script.
-- **Should `-9223372036854775808` be a literal?** It's refused as too large, since `-` is an
-  operator. `-9223372036854775807 - 1` works.
+None.
 
 ## Rules that must always hold
 1. The flat program prints what my program prints, and ends the same way.
@@ -26,22 +14,37 @@
    each is true.
 7. I'm never told that the two versions agree unless both ran to their end and did the same.
 8. My script is refused only for a mistake that it really has.
+9. Neither version ever reads or assigns a variable before its `let` has run: both stop there with
+   the same error. After it has run, neither gives that error.
 
 ## Other rules
+- The scripting language is the project's own, with JavaScript's block scopes.
 - A script's top-level variables are locals of `main`, and are captured like any others.
 - `let f = fn…` is the same as `fn f…` if `f` is never assigned to. Storing a function in any other
   way, even by `let g = f;`, counts as passing it around.
 - A variable has no value until its whole `let` has run, except that the function in
-  `let f = fn…` may use `f`.
+  `let f = fn…` may use `f`. `nil` is a value like any other.
+- A function may be passed around, or called directly, above the `let` of a variable that it needs,
+  or inside that `let`. Once the `let` has run, every function sees the value, whenever and wherever
+  its record was built.
+- If such a function reads or assigns the variable before then, both versions stop with "`x` is used
+  before its `let` has run", under the script's name for it. An assignment works out its right side
+  first. Only handing the variable on is no error.
+- A variable that's needed before its `let` has a cell that starts empty if it's reassigned.
+  Otherwise it has no cell, and its `let` fills in, once, the records that were built earlier.
+- The choices list each such variable, with the line of a use that makes it so and how its value
+  arrives. That goes by the text, even if the use never runs. No other variable pays for any of this.
 - Captures and assignments count wherever they're written, even in code that never runs.
 - A function that's passed around takes a record even if it's empty, and even in its direct calls.
   The record is built at each use, unless the user's own record has the same fields.
-- Each run of a block, such as a turn of a loop, has new variables.
+- Each run of a block, such as a turn of a loop, has new variables, which have no value yet.
 - A nested function's flat name begins with the name that its parent has in the script, and an
   anonymous one is called `lambda`. A name that would clash gets a number.
 - These are refused before anything runs: an undeclared name, a name declared twice in a block
-  (parameters are in the body's block), assigning to a `fn`'s name, and a direct call with the wrong
-  number of arguments. Only one mistake is reported.
+  (parameters are in the body's block), assigning to a `fn`'s name, a direct call with the wrong
+  number of arguments, and a variable that its own function reads or assigns above its `let` or
+  inside it. Only one mistake is reported.
+- `-9223372036854775808` isn't a literal, since `-` is an operator. `-9223372036854775807 - 1` works.
 - A line ends at LF, CR LF or a lone CR.
 - Nesting over 5,000 levels deep is refused, so that the pass can't overflow its stack.
 - These are errors as a script runs: overflow, division by zero, an operand of the wrong type, a
@@ -49,4 +52,6 @@
   a string of over 2^56 bytes.
 - Division rounds toward zero. A function that doesn't return a value gives `nil`, and a `return` at
   the top level ends the script.
-- A run's output is shown when it ends. Line numbers in the flat run are the flat program's.
+- A run's output is shown when it ends, and `--max-steps` has no default. So without it, an endless
+  loop that prints shows nothing and fills memory.
+- Line numbers in the flat run are the flat program's.
