@@ -3,6 +3,7 @@
 import ./memory { Closure, Memory, Scope }
 import ./syntax { Branch, Expr, FlatExpr, Link, Name, Prefix, Statement }
 import ./values { Address, Fault, Value }
+import ./writes
 
 // A runaway recursion stops here, and not when it has taken all of the memory.
 pub const default_depth = 1_000_000
@@ -23,7 +24,8 @@ type Task =
   | continue_chain([Link])
   | apply(read Link)
   | call(argument_count: Size, at: Size)
-  | assign(Str)
+  | initialize(Str)
+  | assign(read Name)
   | store
   | apply_flat(read FlatExpr)
   | discard
@@ -38,6 +40,7 @@ type Frame { tasks: Size, scopes: Size }
 
 type Machine {
   budget: Budget,
+  reassigned: Set<Size> = Set(),  // The declarations that the script assigns to, by their offsets.
   memory: Memory = Memory(),
   tasks: List<Task> = [],
   operands: List<Value> = [],
@@ -49,7 +52,7 @@ type Machine {
 }
 
 pub fn run(script: [Statement], budget: Budget = Budget {}) -> Run {
-  var machine = Machine { budget }
+  var machine = Machine { budget, reassigned: writes.find_reassigned(script) }
   machine.enter_function(script, parent: none, parameters: [])
   machine.finish()
 }
@@ -146,7 +149,13 @@ fn Machine.perform(edit self, take task: Task) {
       @at = at
       @call(argument_count)
     }
-    :assign(name) => @memory.set_variable(@scope(), name, @pop())
+    :initialize(name) => @memory.initialize(@scope(), name, @pop())
+    :assign(name) => {
+      @at = name.at
+      value = @pop()
+      scope = @scope()
+      @memory.variable(scope, name.text) = value
+    }
     :store => {
       value = @pop()
       cell = @pop()
@@ -183,7 +192,8 @@ fn Machine.start(edit self, statement: read Statement) {
   from statement
 
   match statement {
-    :declare(name, value) | :assign(name, value) => @after(value, :assign(name.text))
+    :declare(name, value) => @after(value, :initialize(name.text))
+    :assign(name, value) => @after(value, :assign(name))
     :define(_, _) => {}  // It was made when its block was entered.
     :store(cell, value) => {
       @after(value, :store)
@@ -203,7 +213,10 @@ fn Machine.evaluate(edit self, expr: read Expr) {
 
   match expr {
     :literal(literal) => @operands.push(Value.from_literal(literal))
-    :name(name) => @operands.push(@memory.variable(@scope(), name.text))
+    :name(name) => {
+      @at = name.at
+      @operands.push(@memory.variable(@scope(), name.text))
+    }
     :prefix(operator, operand, at) => @after(operand, :apply_prefix(operator, at))
     :chain(first, links) => @after(first, :continue_chain(links))
     :call(callee, arguments, at) => {
@@ -295,6 +308,7 @@ fn Machine.open_scope(edit self, body: [Statement], parent: Address?) {
   @tasks.push(:run(body))
   for statement in body {
     match statement {
+      :declare(name, :function(_)) if @reassigned.has(name.at) => @declare(name.text, none)
       :define(name, code) | :declare(name, :function(code)) =>
         @declare(name.text, @new_function(Closure { code, scope }))
       :declare(name, _) => @declare(name.text, none)

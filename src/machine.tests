@@ -31,7 +31,26 @@ test "a fault keeps the output so far, and says where it was" {
   expect run(parse("1();")).ending == :faulted(:not_a_function)
   expect run(parse(`if 1 {}`)).ending == :faulted(:not_a_condition)
   expect run(parse(`(fn(a) {})();`)).ending == :faulted(:wrong_argument_count(1, 0))
-  expect run(parse(each("x;", "x; let x = 1;"))).ending == :faulted(:malformed)
+  expect run(parse("x;")).ending == :faulted(:malformed)
+}
+
+test "a variable can't be read or assigned before its `let` has run" {
+  early = Ending.faulted(:used_before_let("x"))
+  expect run(parse("x; let x = 1;")).ending == early
+  expect run(parse(`fn f() { 1 + x; } let x = f();`))
+    == Run { output: "", ending: early, stopped_at: 13 }
+  expect run(parse(`fn f() { x = g(); } fn g() { print(1); } f(); let x = 1;`))
+    == Run { output: "1\n", ending: early, stopped_at: 9 }
+  expect output_of(`fn f() { print(x); x = 1; } let x = nil; f(); print(x);`) == "nil\n1\n"
+}
+
+test "`let f = fn…` is there from the start of its block only if nothing assigns to it" {
+  early = Ending.faulted(:used_before_let("f"))
+  start = `fn g() { f(); } g(); let f = fn() { print(1); };`
+  expect output_of(start) == "1\n"
+  expect output_of(start + `fn h(f) { f = nil; }`) == "1\n"
+  expect run(parse(start + `if false { f = nil; }`)).ending == early
+  expect run(parse(`fn g() { f = nil; } g(); let f = fn() {};`)).ending == early
 }
 
 test "long strings are equal if their texts are, however they were joined" {

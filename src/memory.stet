@@ -124,13 +124,16 @@ fn Memory.declaring(self, start: Address, name: Str) -> Address {
   address
 }
 
-pub fn Memory.variable(self, start: Address, name: Str) -> Value {
-  @scope(@declaring(start, name)).variables[name] else fail Fault.malformed
+// The one way to read or assign a variable, so neither can happen before its `let` has run.
+pub fn Memory.variable(self, start: Address, name: Str) -> edit Value fails Fault {
+  address = @declaring(start, name)
+  some(value) = edit @scope(address).variables[name] else fail Fault.used_before_let(name)
+  value
 }
 
-pub fn Memory.set_variable(edit self, start: Address, name: Str, take value: Value) {
+// Runs the `let` of a variable that `scope` declares.
+pub fn Memory.initialize(edit self, scope: Address, name: Str, take value: Value) {
   from name
 
-  address = @declaring(start, name)
-  @scope(address).variables[name] = value
+  @scope(scope).variables[name] = value
 }

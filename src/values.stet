@@ -14,8 +14,8 @@ pub type Value =
   | cell(Address)
   | record(Address)
 
-// An error in the program that's being run. No case names a variable or a function, so that a
-// program and its flat version fail with equal faults.
+// An error in the program that's being run. No case has a name that flattening may change, so that
+// a program and its flat version fail with equal faults.
 pub type Fault =
   | wrong_operands(symbol: Text)
   | not_a_condition
@@ -24,6 +24,7 @@ pub type Fault =
   | division_by_zero
   | overflow
   | string_too_long
+  | used_before_let(script_name: Text)
   | malformed  // Only a program that the compiler would refuse can do this.
 
 pub fn Fault.message(self) -> Text {
@@ -36,6 +37,7 @@ pub fn Fault.message(self) -> Text {
     :division_by_zero => "division by zero"
     :overflow => "a number doesn't fit in 64 bits"
     :string_too_long => "a string is too long"
+    :used_before_let(name) => "`{name}` is used before its `let` has run"
     :malformed => "the program refers to something that isn't there"
   }
 }
