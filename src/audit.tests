@@ -16,6 +16,7 @@ test "another function's variable is found wherever it's used" {
     `*x;`,
     `x.a;`,
     `@cell(x);`,
+    `@ready(x, "y");`,
     `@record(a: x);`,
     `@closure(f, x);`,
     `if x {}`,

@@ -157,9 +157,8 @@ fn Machine.perform(edit self, take task: Task) {
       @memory.variable(scope, name.text) = value
     }
     :store => {
-      value = @pop()
       cell = @pop()
-      @memory.cell(cell) = value
+      @memory.store(cell, @pop())
     }
     :apply_flat(flat) => @operands.push(@apply_flat(flat))
     :discard => _ = @pop()
@@ -196,8 +195,9 @@ fn Machine.start(edit self, statement: read Statement) {
     :assign(name, value) => @after(value, :assign(name))
     :define(_, _) => {}  // It was made when its block was entered.
     :store(cell, value) => {
-      @after(value, :store)
-      @tasks.push(:evaluate(cell))
+      // The right side comes first, as in any assignment, since the left may fail a `@ready`.
+      @after(cell, :store)
+      @tasks.push(:evaluate(value))
     }
     :evaluate(value) => @after(value, :discard)
     :print(arguments) => @after_all(arguments, :print(arguments.size))
@@ -227,8 +227,12 @@ fn Machine.evaluate(edit self, expr: read Expr) {
     :flat(flat) => {
       @tasks.push(:apply_flat(flat))
       match flat {
-        :new_cell(operand) | :load(operand) | :field(operand, _) | :closure(_, operand) =>
-          @tasks.push(:evaluate(operand))
+        :empty_cell => {}
+        :new_cell(operand)
+          | :load(operand)
+          | :field(operand, _)
+          | :closure(_, operand)
+          | :ready(operand, _, _) => @tasks.push(:evaluate(operand))
         :record(fields) => for field in reverse fields { @tasks.push(:evaluate(field.value)) }
       }
     }
@@ -240,7 +244,8 @@ fn Machine.apply_flat(edit self, flat: read FlatExpr) -> Value {
 
   match flat {
     :new_cell(_) => :cell(@memory.allocate(:cell(@pop())))
-    :load(_) => @memory.cell(@pop())
+    :empty_cell => :cell(@memory.allocate(:cell(none)))
+    :load(_) => @memory.load(@pop()) else fail Fault.malformed
     :record(fields) => {
       var record = Map<Str, Value>()
       for field in reverse fields { record[field.name] = @pop() }
@@ -251,6 +256,12 @@ fn Machine.apply_flat(edit self, flat: read FlatExpr) -> Value {
       record = @pop()
       :function(address) = @memory.variable(@scope(), name.text) else fail Fault.malformed
       @new_function(Closure { ..@memory.closure(address), record })
+    }
+    :ready(_, script_name, at) => {
+      @at = at
+      held = @pop()
+      if not @memory.is_ready(held) { fail Fault.used_before_let(script_name) }
+      held
     }
   }
 }

@@ -115,3 +115,14 @@ test "a flat function can't see its caller's variables" {
   done = run_flat(parse_flat(`fn f() { x; } fn main() { let x = 1; f(); }`))
   expect done.ending == :faulted(:malformed)
 }
+
+test "an empty cell fails a check, after the right side has run, until something is stored in it" {
+  functions = `fn set(c) { *@ready(c, "n") = say(); } fn say() { print(1); }`
+  early = run_flat(parse_flat(functions + `fn main() { set(@cell()); }`))
+  expect early == Run { output: "1\n", ending: :faulted(:used_before_let("n")), stopped_at: 14 }
+
+  main = `fn main() { let c = @cell(); *c = nil; set(c); print(*@ready(c, "n")); }`
+  late = run_flat(parse_flat(functions + main))
+  expect late.output == "1\nnil\n" and late.ending == :finished
+  expect run_flat(parse_flat(`fn main() { *@cell(); }`)).ending == :faulted(:malformed)
+}

@@ -8,7 +8,7 @@ pub data Scope { parent: Address?, variables: Map<Str, Value?> }
 // A closure that a flat program builds has a record, which a call passes as the first argument.
 pub data Closure { code: read Function, scope: Address, record: Value? = none }
 
-pub type Object = scope(Scope) | closure(Closure) | cell(Value) | record(Map<Str, Value>) | vacant
+pub type Object = scope(Scope) | closure(Closure) | cell(Value?) | record(Map<Str, Value>) | vacant
 
 // Roughly what an object costs to keep, and to trace.
 fn Object.weight(self) -> Int {
@@ -75,7 +75,7 @@ fn Object.add_references(self, edit found: List<Address>) {
       found.push(closure.scope)
       add_address(edit found, closure.record?.address())
     }
-    :cell(value) => add_address(edit found, value.address())
+    :cell(value) => add_address(edit found, value?.address())
     :record(fields) => for _, value in fields { add_address(edit found, value.address()) }
     :vacant => panic("nothing in use refers to a freed object")
   }
@@ -95,10 +95,22 @@ pub fn Memory.closure(self, address: Address) -> edit Closure {
   closure
 }
 
-pub fn Memory.cell(self, cell: Value) -> edit Value fails Fault {
+// Returns none if the cell is still empty.
+pub fn Memory.load(self, cell: Value) -> Value? {
   :cell(address) = cell else fail Fault.malformed
-  :cell(value) = edit @objects[address] else panic("a cell's address holds a cell")
+  :cell(value) = @objects[address] else panic("a cell's address holds a cell")
   value
+}
+
+pub fn Memory.store(edit self, cell: Value, take value: Value) {
+  :cell(address) = cell else fail Fault.malformed
+  :cell(content) = edit @objects[address] else panic("a cell's address holds a cell")
+  content = value
+}
+
+// Whether the `let` has run, given what a flat function holds for the variable.
+pub fn Memory.is_ready(self, held: Value) -> Bool {
+  held is not :cell(_) or @load(held) is not none
 }
 
 pub fn Memory.field(self, record: Value, name: Str) -> Value {

@@ -72,6 +72,7 @@ fn Outline.expression(edit self, expr: Expr) {
     :flat(:closure(name, record)) =>
       @handovers.push(Handover { callee: name.text, passed: [passed(record)] })
     :literal(_) | :name(_) | :function(_) | :flat(:load(_) | :field(_, _) | :record(_)) => {}
+    :flat(:empty_cell | :ready(_, _, _)) => {}
   }
 }
 

@@ -218,7 +218,7 @@ fn Parser.atom(edit self) -> Expr {
   if @eat_keyword("false") { return :literal(:bool(false)) }
   if @eat_keyword("fn") { return :function(@function(at)) }
   if @eat("\"") { return :literal(:string(Rope(@rest_of_string(at)))) }
-  if @is_flat and @eat("@") { return :flat(@constructor()) }
+  if @is_flat and @eat("@") { return :flat(@operation()) }
   if @eat("(") {
     inner = @expression()
     @need(")")
@@ -235,7 +235,7 @@ fn Parser.variable(edit self) -> Expr {
   if @is_flat and @eat(".") { :flat(:field(name, @name().text)) } else { name }
 }
 
-fn Parser.constructor(edit self) -> FlatExpr {
+fn Parser.operation(edit self) -> FlatExpr {
   if @eat("record(") {
     var fields = List<Field>()
     while @has_next_item(fields.size) {
@@ -250,12 +250,13 @@ fn Parser.constructor(edit self) -> FlatExpr {
   kind = @name()
   @need("(")
   arguments = @arguments()
-  if kind.text == "cell" and arguments is [value] { return :new_cell(value) }
-  if kind.text == "closure" and arguments is [:name(function), record] {
-    return :closure(function, record)
+  match (kind.text[..], arguments[..]) {
+    ("cell", [value]) => :new_cell(value)
+    ("cell", []) => :empty_cell
+    ("closure", [:name(function), record]) => :closure(function, record)
+    ("ready", [operand, :literal(:string(name))]) => :ready(operand, name.text(), kind.at)
+    else => fail Mistake { message: "expected one of the flat program's operations", at: kind.at }
   }
-
-  fail Mistake { message: "expected a cell, a record or a closure", at: kind.at }
 }
 
 fn Parser.rest_of_string(edit self, start: Size) -> Text {

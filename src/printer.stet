@@ -133,6 +133,7 @@ fn Printer.expression(edit self, expr: Expr) {
 fn Printer.flat_expression(edit self, expr: FlatExpr) {
   match expr {
     :new_cell(value) => @between("@cell(", value, ")")
+    :empty_cell => @text.add("@cell()")
     :load(cell) => @load(cell)
     :record(fields) => {
       @text.add("@record(")
@@ -144,6 +145,7 @@ fn Printer.flat_expression(edit self, expr: FlatExpr) {
     }
     :field(record, name) => @between("", record, ".{name}")
     :closure(function, record) => @between("@closure({function.text}, ", record, ")")
+    :ready(operand, script_name, _) => @between("@ready(", operand, ", \"{script_name}\")")
   }
 }
 

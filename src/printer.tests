@@ -37,8 +37,12 @@ test "every kind of statement is printed as it was read" {
 }
 
 test "cells, records and closures are read back, but only in a flat program" {
-  line =
-    each("*env.n = *a * *b;", "(*f)(*g());", "@closure(f, @record(a: @cell(1), b: @record()));")
+  line = each(
+    "*env.n = *a * *b;",
+    "(*f)(*g());",
+    "@closure(f, @record(a: @cell(1), b: @record()));",
+    `*@ready(env.n_2, "n") = @cell();`,
+  )
   expect print(parse_flat(line)) == "{line}\n"
   expect parse(line) fails syntax.Mistake { .. }
 }

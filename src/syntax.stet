@@ -41,10 +41,13 @@ pub type Expr =
 // What only a flat program may contain.
 pub type FlatExpr =
   | new_cell(Expr)
+  | empty_cell
   | load(cell: Expr)
   | record(List<Field>)
   | field(record: Expr, name: Text)
   | closure(function: Name, record: Expr)
+  // Gives its operand, unless that shows that the variable's `let` hasn't run.
+  | ready(operand: Expr, script_name: Text, at: Size)
 
 pub data Field { name: Text, value: Expr }
 
