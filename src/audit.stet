@@ -54,7 +54,7 @@ fn Audit.branch(edit self, branch: Branch) -> Bool {
 
 fn Audit.expression(self, expr: Expr) -> Bool {
   match expr {
-    :literal(_) | :flat(:empty_cell) => true
+    :literal(_) | :flat(:empty_cell | :pending) => true
     :name(name) => @locals.has(name.text)
     :prefix(_, operand, _) | :flat(:new_cell(operand) | :load(operand) | :field(operand, _)) =>
       @expression(operand)
@@ -64,6 +64,7 @@ fn Audit.expression(self, expr: Expr) -> Bool {
       (is_direct or @expression(callee)) and arguments.all(argument => @expression(argument))
     }
     :function(_) => false
+    :flat(:fill(placeholder, value)) => @expression(placeholder) and @expression(value)
     :flat(:ready(operand, _, _)) => @expression(operand)
     :flat(:record(fields)) => fields.all(field => @expression(field.value))
     :flat(:closure(function, record)) => @functions.has(function.text) and @expression(record)

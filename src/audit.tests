@@ -17,6 +17,9 @@ test "another function's variable is found wherever it's used" {
     `x.a;`,
     `@cell(x);`,
     `@ready(x, "y");`,
+    `@fill(x, y);`,
+    `@fill(y, x);`,
+    `@record(a?: x);`,
     `@record(a: x);`,
     `@closure(f, x);`,
     `if x {}`,

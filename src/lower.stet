@@ -142,7 +142,11 @@ fn Lowerer.record_for(self, id: FunctionId) -> Expr {
     return :name(generated(record_name))
   }
 
-  :flat(:record(wanted.map(each => Field { name: @names.variables[each], value: @slot(each) })))
+  :flat(:record(wanted.map(each => @field(each))))
+}
+
+fn Lowerer.field(self, id: VariableId) -> Field {
+  Field { name: @names.variables[id], value: @slot(id), may_wait: false }
 }
 
 fn Lowerer.closure(self, id: FunctionId) -> Expr {

@@ -227,7 +227,11 @@ fn Machine.evaluate(edit self, expr: read Expr) {
     :flat(flat) => {
       @tasks.push(:apply_flat(flat))
       match flat {
-        :empty_cell => {}
+        :empty_cell | :pending => {}
+        :fill(placeholder, value) => {
+          @tasks.push(:evaluate(value))
+          @tasks.push(:evaluate(placeholder))
+        }
         :new_cell(operand)
           | :load(operand)
           | :field(operand, _)
@@ -249,13 +253,24 @@ fn Machine.apply_flat(edit self, flat: read FlatExpr) -> Value {
     :record(fields) => {
       var record = Map<Str, Value>()
       for field in reverse fields { record[field.name] = @pop() }
-      :record(@memory.allocate(:record(record)))
+      address = @memory.allocate(:record(record))
+      for field in fields {
+        if field.may_wait { @memory.note_gap(address, field.name) }
+      }
+
+      :record(address)
     }
     :field(_, name) => @memory.field(@pop(), name)
     :closure(name, _) => {
       record = @pop()
       :function(address) = @memory.variable(@scope(), name.text) else fail Fault.malformed
       @new_function(Closure { ..@memory.closure(address), record })
+    }
+    :pending => :placeholder(@memory.allocate(:placeholder([])))
+    :fill(_, _) => {
+      value = @pop()
+      @memory.fill(@pop(), value)
+      value
     }
     :ready(_, script_name, at) => {
       @at = at

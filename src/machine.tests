@@ -126,3 +126,32 @@ test "an empty cell fails a check, after the right side has run, until something
   expect late.output == "1\nnil\n" and late.ending == :finished
   expect run_flat(parse_flat(`fn main() { *@cell(); }`)).ending == :faulted(:malformed)
 }
+
+fn flat_output_of(main: Str) -> Text {
+  done = run_flat(parse_flat("fn main() \{ {main} }"))
+  if done.ending is :faulted(fault) { "{done.output}{fault.message()}" } else { done.output }
+}
+
+test "a placeholder fails a check, until it's replaced in every record that waits for it" {
+  start = `let x = @pending(); let y = @pending(); let a = @record(x?: x, y?: y);`
+    + `let b = @record(x?: a.x); let c = @record(x: x);`
+  expect flat_output_of(start + each(`@ready(x, "x");`, `@ready(b.x, "x");`))
+    == "`x` is used before its `let` has run"
+  expect flat_output_of(start + `x = @fill(x, nil); print(x, @ready(a.x, "x"), b.x, a.y, c.x);`)
+    == "nil nil nil <pending> <pending>\n"
+  expect flat_output_of(start + `x = @fill(x, 1); x = @fill(x, 2);`) == Fault.malformed.message()
+}
+
+test "a waiting record is collected like any other, and what takes its address isn't filled in" {
+  program = parse_flat(
+    `let x = @pending(); let kept = @record(x?: x); let i = 0;`
+      + `while i < 5000 { @record(x?: x); i = i + 1; }`
+      + `let list = nil; while i < 5100 { list = @record(x: 1, rest: list); i = i + 1; }`
+      + `x = @fill(x, 7); let sum = 0; while list != nil { sum = sum + list.x; list = list.rest; }`
+      + `print(kept.x, sum);`
+  )
+  var machine = Machine { budget: Budget {} }
+  machine.enter_function(program, parent: none, parameters: [])
+  expect machine.finish().output == "7 100\n"
+  expect machine.memory.capacity() < 500
+}

@@ -8,13 +8,23 @@ pub data Scope { parent: Address?, variables: Map<Str, Value?> }
 // A closure that a flat program builds has a record, which a call passes as the first argument.
 pub data Closure { code: read Function, scope: Address, record: Value? = none }
 
-pub type Object = scope(Scope) | closure(Closure) | cell(Value?) | record(Map<Str, Value>) | vacant
+// A record's field that holds a placeholder.
+pub data Gap { record: Address, field: Str }
+
+pub type Object =
+  | scope(Scope)
+  | closure(Closure)
+  | cell(Value?)
+  | record(Map<Str, Value>)
+  | placeholder(gaps: List<Gap>)
+  | vacant
 
 // Roughly what an object costs to keep, and to trace.
 fn Object.weight(self) -> Int {
   match self {
     :scope(scope) => 1 + scope.variables.size
     :record(fields) => 1 + fields.size
+    :placeholder(_) => 1  // Each gap is counted as a field of its record.
     :closure(_) | :cell(_) | :vacant => 1
   }
 }
@@ -55,9 +65,12 @@ pub fn Memory.collect(edit self, roots: [Address]) {
 
   @free.clear()
   for address, live in is_live {
-    if live { continue }
-    @objects[address] = :vacant
-    @free.push(address)
+    if not live {
+      @objects[address] = :vacant
+      @free.push(address)
+    } else if edit @objects[address] is :placeholder(gaps) {
+      gaps.retain(gap => is_live[gap.record])
+    }
   }
 
   // Waiting in proportion to the work just done keeps the total cost linear.
@@ -77,6 +90,7 @@ fn Object.add_references(self, edit found: List<Address>) {
     }
     :cell(value) => add_address(edit found, value?.address())
     :record(fields) => for _, value in fields { add_address(edit found, value.address()) }
+    :placeholder(_) => {}  // A record isn't kept just to be filled in.
     :vacant => panic("nothing in use refers to a freed object")
   }
 }
@@ -110,13 +124,35 @@ pub fn Memory.store(edit self, cell: Value, take value: Value) {
 
 // Whether the `let` has run, given what a flat function holds for the variable.
 pub fn Memory.is_ready(self, held: Value) -> Bool {
-  held is not :cell(_) or @load(held) is not none
+  if held is :cell(_) { @load(held) is not none } else { held is not :placeholder(_) }
+}
+
+fn Memory.gaps(self, placeholder: Value) -> edit List<Gap> fails Fault {
+  :placeholder(address) = placeholder else fail Fault.malformed
+  :placeholder(gaps) = edit @objects[address] else panic("a placeholder's address holds one")
+  gaps
+}
+
+// If a new record's field was given a placeholder, notes it for `fill`.
+pub fn Memory.note_gap(edit self, record: Address, field: Str) {
+  from field
+
+  held = @record(record)[field]
+  if held is :placeholder(_) { @gaps(held).push(Gap { record, field }) }
+}
+
+pub fn Memory.fill(edit self, placeholder: Value, value: Value) {
+  for gap in replace(edit @gaps(placeholder), []) { @record(gap.record)[gap.field] = value }
+}
+
+fn Memory.record(self, address: Address) -> edit Map<Str, Value> {
+  :record(fields) = edit @objects[address] else panic("a record's address holds a record")
+  fields
 }
 
 pub fn Memory.field(self, record: Value, name: Str) -> Value {
   :record(address) = record else fail Fault.malformed
-  :record(fields) = @objects[address] else panic("a record's address holds a record")
-  fields.get(name) else fail Fault.malformed
+  @record(address).get(name) else fail Fault.malformed
 }
 
 pub fn Memory.declare(edit self, scope: Address, name: Str, take value: Value?) {

@@ -56,7 +56,7 @@ fn Outline.branch(edit self, branch: Branch) {
 
 fn Outline.expression(edit self, expr: Expr) {
   match expr {
-    :prefix(_, operand, _) | :flat(:new_cell(operand)) => @expression(operand)
+    :prefix(_, operand, _) | :flat(:new_cell(operand) | :fill(_, operand)) => @expression(operand)
     :chain(first, links) => {
       @expression(first)
       for link in links { @expression(link.operand) }
@@ -72,7 +72,7 @@ fn Outline.expression(edit self, expr: Expr) {
     :flat(:closure(name, record)) =>
       @handovers.push(Handover { callee: name.text, passed: [passed(record)] })
     :literal(_) | :name(_) | :function(_) | :flat(:load(_) | :field(_, _) | :record(_)) => {}
-    :flat(:empty_cell | :ready(_, _, _)) => {}
+    :flat(:empty_cell | :pending | :ready(_, _, _)) => {}
   }
 }
 

@@ -240,8 +240,9 @@ fn Parser.operation(edit self) -> FlatExpr {
     var fields = List<Field>()
     while @has_next_item(fields.size) {
       name = @name().text
+      may_wait = @eat("?")
       @need(":")
-      fields.push(Field { name, value: @expression() })
+      fields.push(Field { name, value: @expression(), may_wait })
     }
 
     return :record(fields)
@@ -254,6 +255,8 @@ fn Parser.operation(edit self) -> FlatExpr {
     ("cell", [value]) => :new_cell(value)
     ("cell", []) => :empty_cell
     ("closure", [:name(function), record]) => :closure(function, record)
+    ("pending", []) => :pending
+    ("fill", [placeholder, value]) => :fill(placeholder, value)
     ("ready", [operand, :literal(:string(name))]) => :ready(operand, name.text(), kind.at)
     else => fail Mistake { message: "expected one of the flat program's operations", at: kind.at }
   }

@@ -138,13 +138,19 @@ fn Printer.flat_expression(edit self, expr: FlatExpr) {
     :record(fields) => {
       @text.add("@record(")
       for index, field in fields {
-        @between("{field.name}: ", field.value, if index + 1 < fields.size { ", " } else { "" })
+        label = if field.may_wait { "{field.name}?: " } else { "{field.name}: " }
+        @between(label, field.value, if index + 1 < fields.size { ", " } else { "" })
       }
 
       @text.add(")")
     }
     :field(record, name) => @between("", record, ".{name}")
     :closure(function, record) => @between("@closure({function.text}, ", record, ")")
+    :pending => @text.add("@pending()")
+    :fill(placeholder, value) => {
+      @between("@fill(", placeholder, ", ")
+      @between("", value, ")")
+    }
     :ready(operand, script_name, _) => @between("@ready(", operand, ", \"{script_name}\")")
   }
 }

@@ -42,6 +42,7 @@ test "cells, records and closures are read back, but only in a flat program" {
     "(*f)(*g());",
     "@closure(f, @record(a: @cell(1), b: @record()));",
     `*@ready(env.n_2, "n") = @cell();`,
+    "x = @fill(x, @record(a?: @pending(), b: 1));",
   )
   expect print(parse_flat(line)) == "{line}\n"
   expect parse(line) fails syntax.Mistake { .. }

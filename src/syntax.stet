@@ -46,10 +46,15 @@ pub type FlatExpr =
   | record(List<Field>)
   | field(record: Expr, name: Text)
   | closure(function: Name, record: Expr)
+  // A placeholder, which stands for a variable without a cell until its `let` has run.
+  | pending
+  // Gives the value, and puts it in each record's field that was built from the placeholder.
+  | fill(placeholder: Expr, value: Expr)
   // Gives its operand, unless that shows that the variable's `let` hasn't run.
   | ready(operand: Expr, script_name: Text, at: Size)
 
-pub data Field { name: Text, value: Expr }
+// Only a field that `may_wait` can be given a placeholder and filled in later.
+pub data Field { name: Text, value: Expr, may_wait: Bool }
 
 pub data Link { operator: Operator, operand: Expr, at: Size }
 

@@ -13,6 +13,7 @@ pub type Value =
   | function(Address)
   | cell(Address)
   | record(Address)
+  | placeholder(Address)
 
 // An error in the program that's being run. No case has a name that flattening may change, so that
 // a program and its flat version fail with equal faults.
@@ -60,6 +61,7 @@ pub fn Value.printed(self) -> Text {
     :function(_) => "<function>"
     :cell(_) => "<cell>"
     :record(_) => "<record>"
+    :placeholder(_) => "<pending>"
   }
 }
 
@@ -70,7 +72,7 @@ fn Value.to_rope(self) -> Rope {
 pub fn Value.address(self) -> Address? {
   match self {
     :nil | :bool(_) | :int(_) | :string(_) => none
-    :function(address) | :cell(address) | :record(address) => address
+    :function(address) | :cell(address) | :record(address) | :placeholder(address) => address
   }
 }
 
