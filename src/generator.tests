@@ -89,10 +89,11 @@ fn Generator.block(edit self, depth: Int, is_body: Bool = false, taken: Str = ""
   for _ in 0..=@rng.below(max(depth, 0) + 2) { block.steps.push(@statement(depth)) }
   if @rng.chance(@slip_rate) { @misuse(block.declared, taken) }
   for step in copy block.steps {
-    if step is :set(id, :lambda(_)) and not @is_assigned(id) {
+    if step is :declare(id, :lambda(_)) and not @is_assigned(id) {
       // Otherwise this `let` would declare a function, and not a variable.
+      at = @text.size
       _ = @name(id, :assigned)
-      block.steps.push(:set(id, @line(" = ", :action, depth - 1, ";")))
+      block.steps.push(:assign(id, @line(" = ", :action, depth - 1, ";"), at))
     }
   }
 
@@ -138,7 +139,7 @@ fn Generator.parameter(edit self, before: Str, name: Str, after: Str) -> Id {
 fn Generator.constant_declaration(edit self, id: Id, value: Int) -> Step {
   @introduce("let ", id, " = {value};\n")
   @entities[id].ready_at = @text.size
-  :set(id, :int(value))
+  :declare(id, :int(value))
 }
 
 fn Generator.variable(edit self, id: Id, depth: Int) -> Step {
@@ -149,12 +150,12 @@ fn Generator.variable(edit self, id: Id, depth: Int) -> Step {
     @entities[id].ready_at = @text.size
     function = @lambda(:value, depth)
     @text.add(";\n")
-    return :set(id, function)
+    return :declare(id, function)
   }
 
   value = @line("", sort, if sort != :action and @rng.chance(0.1) { depth } else { 0 }, ";")
   @entities[id].ready_at = @text.size
-  :set(id, value)
+  :declare(id, value)
 }
 
 fn Generator.definition(edit self, id: Id, depth: Int) {
@@ -232,8 +233,8 @@ fn Generator.line(edit self, before: Str, sort: Sort, depth: Int, after: Str) ->
 
 fn Generator.statement(edit self, depth: Int) -> Step {
   sort = @value_sort()
-  if @rng.chance(0.25) and @mention(sort, :assigned) is some(:name(id)) {
-    return :set(id, @line(" = ", sort, depth, ";"))
+  if @rng.chance(0.25) and @mention(sort, :assigned) is some(:name(id, at)) {
+    return :assign(id, @line(" = ", sort, depth, ";"), at)
   }
 
   if depth > 0 {
@@ -305,9 +306,10 @@ fn Generator.two_turns(edit self, depth: Int) -> Step {
   condition = @with_constant(turn, "<", 2)
 
   @text.add(" \{ ")
+  count_at = @text.size
   _ = @name(turn, :assigned)
   @text.add(" = ")
-  count = Step.set(turn, @with_constant(turn, "+", 1))
+  count = Step.assign(turn, @with_constant(turn, "+", 1), count_at)
   @text.add(";\n")
   var body = @block(depth - 1)
   body.steps.insert(0, count)
@@ -342,9 +344,10 @@ fn Generator.note(edit self, target: Id, role: Role) {
 }
 
 fn Generator.name(edit self, id: Id, role: Role) -> Term {
+  at = @text.size
   @note(id, role)
   @text.add(@entities[id].name)
-  :name(id)
+  :name(id, at)
 }
 
 fn Generator.int(edit self, value: Int) -> Term {
@@ -430,7 +433,7 @@ fn Generator.call(edit self, take callee: Term, at: Size, depth: Int) -> Term {
 
   // With an argument missing, a direct call is refused, and any other fails as it runs.
   @text.add(")")
-  if callee is :name(id) | :lambda(id) and @entities[id].is_function {
+  if callee is :name(id, _) | :lambda(id) and @entities[id].is_function {
     @misuses.push(Problem { message: "this function takes 2 arguments, but is given 1", at })
   }
 

@@ -64,11 +64,15 @@ fn Walker.block(edit self, block: Block, outer: Size) -> Value? {
 
 fn Walker.step(edit self, step: Step, scope: Size) -> Value? {
   match step {
-    :set(id, term) => {
+    :declare(id, term) => {
       value = @value(term, scope)
-      edit slot = @slots[@scopes[scope][id]]
-      if slot is none and term is :lambda(_) { @outcome.events.add(:reassigned_let_fn) }
-      slot = value
+      if term is :lambda(_) { @outcome.events.add(:reassigned_let_fn) }
+      @slots[@scopes[scope][id]] = value
+    }
+    :assign(id, term, at) => {
+      value = @value(term, scope)
+      _ = @current_value(id, scope, at)
+      @slots[@scopes[scope][id]] = value
     }
     :evaluate(term) => _ = @value(term, scope)
     :print(terms) => {
@@ -97,6 +101,13 @@ fn Walker.step(edit self, step: Step, scope: Size) -> Value? {
   none
 }
 
+fn Walker.current_value(self, id: Id, scope: Size, at: Size) -> Value {
+  @slots[@scopes[scope][id]] else fail Problem {
+    message: "`{@script.entities[id].name}` is used before its `let` has run",
+    at,
+  }
+}
+
 fn Walker.holds(edit self, guarded: Guarded, scope: Size) -> Bool {
   truth_of(@value(guarded.condition, scope), guarded.at)
 }
@@ -107,8 +118,7 @@ fn Walker.value(edit self, term: Term, scope: Size) -> Value {
     :bool(truth) => :bool(truth)
     :int(number) => :int(number)
     :string(text) => :string(text)
-    :name(id) =>
-      @slots[@scopes[scope][id]] else panic("an accepted script reads no variable too early")
+    :name(id, at) => @current_value(id, scope, at)
     :lambda(id) => :function(id, scope)
     :unary("!", operand, at) => :bool(not truth_of(@value(operand, scope), at))
     :unary(symbol, operand, at) => operate(symbol, :int(0), @value(operand, scope), at)

@@ -30,7 +30,8 @@ pub fn Entity.name_or(self, anonymous: Str) -> Text {
 pub data Block { declared: List<Id> = [], steps: List<Step> = [] }
 
 pub type Step =
-  | set(Id, Term)
+  | declare(Id, Term)
+  | assign(Id, Term, at: Size)
   | evaluate(Term)
   | print(List<Term>)
   | leave(Term)
@@ -45,7 +46,7 @@ pub type Term =
   | bool(Bool)
   | int(Int)
   | string(Text)
-  | name(Id)
+  | name(Id, at: Size)
   | lambda(Id)
   | unary(symbol: Text, operand: Term, at: Size)
   | binary(symbol: Text, left: Term, right: Term, at: Size)
