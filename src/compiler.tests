@@ -64,6 +64,42 @@ test "a recursive function that's wrapped calls its wrapper" {
   )
 }
 
+test "a function that's called above a `let` may hand the variable on without using it" {
+  expect_both_print(
+    `fn show(go) { if go { print(x, y); y = 3; } } fn pass(go) { show(go); }`
+      + `pass(false); let x = 1; let y = 2; pass(true); print(y);`,
+    "1 2\n3\n",
+  )
+}
+
+test "a record that's built after the `let`, from one that was built before it, has the value" {
+  expect_both_print(
+    `fn outer() { return fn(k) { return fn() { return x + k; }; }; } let make = outer();`
+      + `let before = make(1); let x = 10; let after = make(2); print(before(), after());`,
+    "11 12\n",
+  )
+}
+
+test "each unfinished call fills in only its own records" {
+  expect_both_print(
+    `fn f(n) { let get = id(fn() { return x; }); if n > 0 { f(n - 1); } let x = n; print(get()); }`
+      + `fn id(g) { return g; } f(2);`,
+    "0\n1\n2\n",
+  )
+}
+
+test "a variable never gets a value if its function returns above its `let`" {
+  source = each(
+    `fn f() { return fn() { x; }; let x = 1; } f()();`,
+    `fn f() { return fn() { x = 2; }; let x = 1; } f()();`,
+    `fn f() { return fn() { x(); }; let x = fn() {}; x = nil; } f()();`,
+  )
+  compiled = compile(source)
+  for run in [machine.run(compiled.script), machine.run_flat(compiled.flat)] {
+    expect run.ending == :faulted(:used_before_let("x"))
+  }
+}
+
 fn expect_model_choices(model: Model, compiled: Compiled) {
   entities = model.script.entities
   for id, entity in entities {
@@ -72,6 +108,7 @@ fn expect_model_choices(model: Model, compiled: Compiled) {
       :variable(variable) => {
         expect not entity.is_function
         expect (compiled.made.storage[variable] == :cell) == model.is_cell(id)
+        expect (compiled.made.early_needs[variable] is not none) == model.is_needed_early(id)
       }
       :function(function) => {
         chosen = compiled.made.functions[function]
@@ -140,7 +177,6 @@ fn check_generated(seed: Int) -> Checked {
 // A part of each reason for a refusal, and of each error.
 const bad_endings: List<Text> = [
   "is used before",
-  "this function needs",
   "isn't declared",
   "declared twice",
   "can't be assigned to",

@@ -30,8 +30,17 @@ fn expect_own_variables(model: Model, function: Id, flat: Outline, edit names: M
   declared = flat.parameters[extra_count..] + flat.locals
   owned = model.script.variables().filter(id => model.script.entities[id].owner == function)
   expect declared.size == owned.size
-  for index, id in owned { names[id] = declared[index] }
+  for index, id in owned.sorted_by(id => declaration_order(model, id)) {
+    names[id] = declared[index]
+  }
+
   expect flat.cells == Set.of(owned.filter(id => model.is_cell(id)).map(id => names[id]))
+}
+
+// A variable that's needed early is declared at the start of its block.
+fn declaration_order(model: Model, id: Id) -> (Size, Size) {
+  variable = model.script.entities[id]
+  (if model.is_needed_early(id) { variable.block_at } else { variable.at }, variable.at)
 }
 
 fn preferred_name(model: Model, id: Id) -> Text {

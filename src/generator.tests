@@ -46,6 +46,7 @@ fn Generator.script(edit self) {
   @fuel = @new_entity("fuel", :number)
   start = @constant_declaration(@fuel, 4)
   body = @block(3, is_body: true)
+  for id in body.declared { @entities[id].block_at = 0 }  // In the text, `fuel` is in this block.
   @entities[script_id].body = Block { declared: [@fuel], steps: [start, :block(body)] }
 }
 
@@ -73,6 +74,7 @@ fn Generator.block(edit self, depth: Int, is_body: Bool = false, taken: Str = ""
     sort = if is_function { function_sort } else { @value_sort() }
     id = @new_entity(name, sort, is_function)
     @entities[id].is_let = is_function and @rng.chance(0.3)
+    @entities[id].block_at = @text.size
     block.declared.push(id)
   }
 

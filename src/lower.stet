@@ -44,6 +44,7 @@ fn Lowerer.captures(self, id: FunctionId) -> List<VariableId> {
 }
 
 fn Lowerer.is_cell(self, id: VariableId) -> Bool { @made.storage[id] == :cell }
+fn Lowerer.is_needed_early(self, id: VariableId) -> Bool { @made.early_needs[id] is not none }
 
 fn Lowerer.variable(self, name: Name) -> VariableId {
   :variable(id) = @found.meanings[name.at] else panic("this name was resolved to a variable")
@@ -80,6 +81,16 @@ fn Lowerer.define(edit self, id: FunctionId, parameters: [Name], body: [Statemen
 
 fn Lowerer.block(edit self, body: [Statement]) -> List<Statement> {
   var flat = List<Statement>()
+
+  // A variable that's needed before its `let` starts each run of its block without a value.
+  for statement in body {
+    :declare(name, _) = statement else continue
+    if @found.meanings[name.at] is :variable(id) and @is_needed_early(id) {
+      start: Expr = if @is_cell(id) { :flat(:empty_cell) } else { :flat(:pending) }
+      flat.push(:declare(@variable_name(id), start))
+    }
+  }
+
   for statement in body { @statement(statement, edit flat) }
   flat
 }
@@ -108,7 +119,11 @@ fn Lowerer.branch(edit self, branch: Branch) -> Branch {
 
 fn Lowerer.declare(edit self, id: VariableId, value: Expr, edit flat: List<Statement>) {
   name = @variable_name(id)
-  if not @is_cell(id) {
+  if @is_needed_early(id) and @is_cell(id) {
+    flat.push(@assign(id, value))
+  } else if @is_needed_early(id) {
+    flat.push(:assign(name, :flat(:fill(:name(name), @expression(value)))))
+  } else if not @is_cell(id) {
     flat.push(:declare(name, @expression(value)))
   } else if value is :function(_) {
     // The function may capture this same cell, so the cell has to be made first.
@@ -121,7 +136,7 @@ fn Lowerer.declare(edit self, id: VariableId, value: Expr, edit flat: List<State
 
 fn Lowerer.assign(edit self, id: VariableId, value: Expr) -> Statement {
   flat = @expression(value)
-  if @is_cell(id) { :store(@slot(id), flat) } else { :assign(@variable_name(id), flat) }
+  if @is_cell(id) { :store(@ready_slot(id), flat) } else { :assign(@variable_name(id), flat) }
 }
 
 // What the current function holds for a variable: its cell if it has one, or else its value.
@@ -131,6 +146,13 @@ fn Lowerer.slot(self, id: VariableId) -> Expr {
   } else {
     :name(@variable_name(id))
   }
+}
+
+// The slot, for a read or an assignment. An owner needs no check, as its early uses are refused.
+fn Lowerer.ready_slot(self, id: VariableId) -> Expr {
+  variable = @found.variables[id]
+  if variable.owner == @current or not @is_needed_early(id) { return @slot(id) }
+  :flat(:ready(@slot(id), variable.name.text, 0))
 }
 
 // Records are built where they're needed and hold only variables, so mutual recursion needs no
@@ -146,7 +168,8 @@ fn Lowerer.record_for(self, id: FunctionId) -> Expr {
 }
 
 fn Lowerer.field(self, id: VariableId) -> Field {
-  Field { name: @names.variables[id], value: @slot(id), may_wait: false }
+  may_wait = @is_needed_early(id) and not @is_cell(id)
+  Field { name: @names.variables[id], value: @slot(id), may_wait }
 }
 
 fn Lowerer.closure(self, id: FunctionId) -> Expr {
@@ -161,7 +184,7 @@ fn Lowerer.expression(edit self, expr: Expr) -> Expr {
   match expr {
     :literal(_) => expr
     :name(name) => match @found.meanings[name.at] {
-      :variable(id) => if @is_cell(id) { :flat(:load(@slot(id))) } else { @slot(id) }
+      :variable(id) => if @is_cell(id) { :flat(:load(@ready_slot(id))) } else { @ready_slot(id) }
       :function(id) => @closure(id)
     }
     :prefix(operator, operand, at) => :prefix(operator, @expression(operand), at)

@@ -37,3 +37,19 @@ test "a function can capture the cell that it's stored in" {
     `fn main() { let f = @cell(nil); *f = @closure(lambda, @record(f: f)); *f = nil; }`,
   ]
 }
+
+test "a variable that's needed early and never reassigned is filled in, and has no cell" {
+  expect flat(`let k = 1; fn f() { k; x; } fn g() { return f; } let h = g(); let x = 2; x;`) == [
+    `fn f(env) { env.k; @ready(env.x, "x"); }`,
+    `fn g(k, x) { return @closure(f, @record(k: k, x?: x)); }`,
+    `fn main() { let x = @pending(); let k = 1; let h = g(k, x); x = @fill(x, 2); x; }`,
+  ]
+}
+
+test "a variable that's needed early and reassigned has a cell that starts empty" {
+  expect flat(`{ print(fn() { env = env + 1; }); let env = 1; env = env; }`) == [
+    `fn lambda(env) { *@ready(env.env_2, "env") = *@ready(env.env_2, "env") + 1; }`,
+    `fn main() { { let env_2 = @cell(); print(@closure(lambda, @record(env_2: env_2)));`
+      + ` *env_2 = 1; *env_2 = *env_2; } }`,
+  ]
+}

@@ -53,20 +53,29 @@ pub fn Model.is_cell(self, variable: Id) -> Bool {
   @is_captured(variable) and not @mentions(variable, :assigned).is_empty()
 }
 
+// Whether a mention is in a variable's owner, where the variable has no value yet.
+fn Model.is_before_let(self, mention: Mention, id: Id) -> Bool {
+  variable = @script.entities[id]
+  ready_at = variable.ready_at else panic("every variable was declared")
+  mention.inside == variable.owner and mention.at < ready_at
+}
+
+// The places where a function that needs the variable is named before the variable has a value.
+pub fn Model.early_needs(self, variable: Id) -> List<Mention> {
+  @script.mentions.filter(mention => {
+    @is_before_let(mention, variable) and @needs.has((mention.target, variable))
+  })
+}
+
+pub fn Model.is_needed_early(self, variable: Id) -> Bool { not @early_needs(variable).is_empty() }
+
 // Every reason to refuse the script.
 pub fn Model.mistakes(self) -> List<Problem> {
   var mistakes = copy @script.misuses
   for mention in @script.mentions {
-    for id in @wanted_by(mention) {
-      variable = @script.entities[id]
-      ready_at = variable.ready_at else panic("every variable was declared")
-      if variable.owner != mention.inside or mention.at >= ready_at { continue }
-      message = if id == mention.target {
-        "`{variable.name}` is used before its `let` has run"
-      } else {
-        "this function needs `{variable.name}`, whose `let` hasn't run yet"
-      }
-
+    target = @script.entities[mention.target]
+    if not target.is_function and @is_before_let(mention, mention.target) {
+      message = "`{target.name}` is used before its `let` has run"
       mistakes.push(Problem { message, at: mention.at })
     }
   }

@@ -33,7 +33,7 @@ fn Outline.block(edit self, body: [Statement]) {
     match statement {
       :declare(name, value) | :assign(name, value) => {
         if statement is :declare(_, _) { @locals.push(name.text) }
-        if value is :flat(:new_cell(_)) { @cells.add(name.text) }
+        if value is :flat(:new_cell(_) | :empty_cell) { @cells.add(name.text) }
         @expression(value)
       }
       :define(_, _) => panic("a flat program has no nested functions")

@@ -13,18 +13,32 @@ pub data Receiver { function: FunctionId, reason: Reason }
 // `captures` is in the order of the variables' declarations.
 pub data FunctionPlan { convention: Convention, captures: Map<VariableId, Reason> = Map() }
 
-// The lists line up with the Usage's.
-pub data Plan { storage: List<Storage>, functions: List<FunctionPlan> }
+// Where a variable's owner calls or passes around a function that needs it, before it has a value.
+pub data EarlyNeed { function: FunctionId, at: Size }
+
+// The lists line up with the Usage's. `storage` and `early_needs` are for its variables.
+pub data Plan {
+  storage: List<Storage>,
+  early_needs: List<EarlyNeed?>,
+  functions: List<FunctionPlan>,
+}
 
 pub fn decide(found: Usage) -> Plan {
-  // A script is refused exactly if it needs a variable above that variable's `let`.
-  claim fails == any variable in found.variables { is_needed_early(variable, found.functions) }
+  // A script is refused exactly if a variable's own function uses it before it has a value.
+  claim fails == any variable in found.variables { has_early_use(variable.uses, variable) }
 
-  // The harm: the flat program hands a function a variable that has no value yet.
+  claim if succeeds { result.early_needs.size == found.variables.size }
+  claim if succeeds {
+    every id, variable in found.variables {
+      is_listed_well(variable, result.early_needs[id], found.functions)
+    }
+  }
+
+  // The harm: a function is handed a variable that has no value yet, and won't check it.
   claim if succeeds {
     every id, variable in found.variables {
       every function, routine in found.functions {
-        if receives(result.functions, function, id) {
+        if receives(result.functions, function, id) and result.early_needs[id] is none {
           every use in routine.uses { use.inside != variable.owner or use.at >= variable.ready_at }
         }
       }
@@ -72,7 +86,12 @@ pub fn decide(found: Usage) -> Plan {
   claim if succeeds { has_true_reasons(found, result.functions) }
 
   var functions = found.functions.map(function => FunctionPlan { convention: convention(function) })
+  var early_needs = List<EarlyNeed?>()
   for id, variable in found.variables {
+    invariant early_needs.size == id and every earlier in 0..id {
+      is_listed_well(found.variables[earlier], early_needs[earlier], found.functions)
+    }
+
     invariant every earlier in 0..id {
       all_hold(functions, found.variables[earlier].uses, earlier, found.variables[earlier].owner)
     }
@@ -86,12 +105,13 @@ pub fn decide(found: Usage) -> Plan {
         == (other < id and needs(function, found.variables[other], found.functions))
     }
 
+    refuse_early_use(variable)
     receivers = find_receivers(variable, found.functions)
-    refuse_early_use(variable, receivers, found.functions)
+    early_needs.push(find_early_need(variable, receivers, found.functions))
     add_captures(edit functions, id, receivers)
   }
 
-  Plan { storage: found.variables.map(storage), functions }
+  Plan { storage: found.variables.map(storage), early_needs, functions }
 }
 
 spec fn is_stored_well(variable: Variable, chosen: Storage) -> Bool {
@@ -128,11 +148,22 @@ spec fn needs_within(hops: Int, function: Int, variable: Variable, functions: [R
   }
 }
 
-// Whether the owner's code uses the variable, or a function that needs it, before it has a value.
+// Whether the owner's code uses a function that needs the variable before it has a value.
 spec fn is_needed_early(variable: Variable, functions: [Routine]) -> Bool {
-  has_early_use(variable.uses, variable) or any function, routine in functions {
+  any function, routine in functions {
     needs(function, variable, functions) and has_early_use(routine.uses, variable)
   }
+}
+
+// A variable is listed exactly if it's needed early, and with a use that really makes it so.
+spec fn is_listed_well(variable: Variable, listed: EarlyNeed?, functions: [Routine]) -> Bool {
+  need = listed else return not is_needed_early(variable, functions)
+  need.function < functions.size
+    and needs(need.function, variable, functions)
+    and need.at < variable.ready_at
+    and any use in functions[need.function].uses {
+      use.inside == variable.owner and use.at == need.at
+    }
 }
 
 spec fn has_early_use(uses: [Use], variable: Variable) -> Bool {
@@ -386,27 +417,28 @@ spec fn adds_only_users(
     }
 }
 
+fn refuse_early_use(variable: Variable) {
+  claim fails == has_early_use(variable.uses, variable)
+
+  early = variable.uses.first_where(use => is_early(use, variable)) else return
+  fail Mistake { message: "`{variable.name.text}` is used before its `let` has run", at: early.at }
+}
+
 // Every route to a variable begins in its owner, so only the owner's code can be too early.
-fn refuse_early_use(variable: Variable, receivers: [Receiver], functions: [Routine]) {
+fn find_early_need(variable: Variable, receivers: [Receiver], functions: [Routine]) -> EarlyNeed? {
   proved require every function: Int {
     lists(receivers, function) == needs(function, variable, functions)
   }
 
-  claim fails == is_needed_early(variable, functions)
-
-  name = variable.name.text
-  if variable.uses.first_where(use => is_early(use, variable)) is some(early) {
-    fail Mistake { message: "`{name}` is used before its `let` has run", at: early.at }
-  }
+  claim is_listed_well(variable, result, functions)
 
   for receiver in receivers {
     early =
       functions[receiver.function].uses.first_where(use => is_early(use, variable)) else continue
-    fail Mistake {
-      message: "this function needs `{name}`, whose `let` hasn't run yet",
-      at: early.at,
-    }
+    return EarlyNeed { function: receiver.function, at: early.at }
   }
+
+  none
 }
 
 fn is_early(use: Use, variable: Variable) -> Bool {

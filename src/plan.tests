@@ -24,11 +24,19 @@ test "a function doesn't receive its own variable when its helper calls it back"
   expect made.functions[1].captures.is_empty() and made.functions[2].captures.keys() == [0]
 }
 
-test "a variable can't be needed before it has a value" {
+test "a variable's own function can't use it before it has a value" {
   expect plan_of(`let x = x + 1;`) fails Mistake { at: 8, .. }
   expect plan_of(`x = 2; let x = 1;`) fails Mistake { at: 0, .. }
-  expect plan_of(`f(); let x = 1; fn f() { g(); } fn g() { x; }`) fails Mistake { at: 0, .. }
-  expect plan_of(`let x = (fn() { return x; })();`) fails Mistake { at: 9, .. }
+  expect plan_of(`fn f() { x; } f(); x; let x = 1;`) fails Mistake { at: 19, .. }
   expect plan_of(`fn f() { x; } let x = 1;f();`).storage == [:copied]
   expect plan_of(`let f = fn() { f(); }; f = nil;`).storage == [:cell]
+}
+
+test "a variable is listed if a function that needs it is used before it has a value" {
+  above = plan_of(`f(); let x = 1; fn f() { g(); } fn g() { x; }`)
+  expect above.early_needs[0] == EarlyNeed { function: 1, at: 0 } and above.storage == [:copied]
+  inside = plan_of(`let x = (fn() { x = 1; })();`)
+  expect inside.early_needs[0] == EarlyNeed { function: 1, at: 9 } and inside.storage == [:cell]
+  in_time = each(`fn f() { x; } let x = 1;f();`, `let f = fn() { f(); }; f = nil;`)
+  expect plan_of(in_time).early_needs[0] is none
 }

@@ -18,6 +18,7 @@ pub data Entity {
   is_function: Bool,
   is_let: Bool = false,  // Whether a function is declared as `let f = fn…`.
   at: Size = 0,
+  block_at: Size = 0,      // Where the statements of the block that declares it begin.
   ready_at: Size? = none,  // A variable's owner may use it from here on.
   parameters: List<Id> = [],
   body: Block = Block {},
