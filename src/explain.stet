@@ -1,7 +1,7 @@
 // Puts a plan's choices, and the reasons for them, into words.
 import scan
 import ./compiler { Compiled }
-import ./plan { Reason }
+import ./plan { EarlyNeed, Reason }
 import ./usage { FunctionId, Use, VariableId, script_id }
 
 type Explainer { compiled: read Compiled, lines: scan.LineIndex }
@@ -16,7 +16,13 @@ pub fn explain(source: Str, compiled: Compiled) -> Text {
     }
   }
 
-  for id in 0..compiled.found.variables.size { text.add("variable {explainer.variable(id)}\n") }
+  for id in 0..compiled.found.variables.size {
+    text.add("variable {explainer.variable(id)}\n")
+    if compiled.made.early_needs[id] is some(need) {
+      text.add("  {explainer.early_need(id, need)}\n")
+    }
+  }
+
   text
 }
 
@@ -88,6 +94,17 @@ fn Explainer.storage(self, id: VariableId) -> Text {
       "a shared cell, as {@captor(id)} captures it and line {line} reassigns it"
     }
   }
+}
+
+fn Explainer.early_need(self, id: VariableId, need: EarlyNeed) -> Text {
+  why = "line {@lines.line_at(need.at)} uses {@function_name(need.function)}"
+  how = if @compiled.made.storage[id] == :cell {
+    "its cell starts empty, and the `let` fills it"
+  } else {
+    "the `let` fills in any record that was built earlier"
+  }
+
+  "needed before its `let`, as {why}, so {how}"
 }
 
 fn Explainer.captor(self, id: VariableId) -> Str {

@@ -23,3 +23,24 @@ test "each kind of choice is explained" {
 
     """
 }
+
+test "a variable that's needed before its `let` says where, and how its value arrives" {
+  source = [
+    `fn add() { total = total + step; }`,
+    `let later = add;`,
+    `let total = 0;`,
+    `let step = 2;`,
+  ].join("\n")
+  expect explain(source, compiler.compile(source)) == """
+    function main: the script's own statements
+    function add (line 1): a record, as it's used as a value on line 2
+      gets the cell of main's total, which it uses
+      gets a copy of main's step, which it uses
+    variable later in main (line 2): stays local, as nothing captures it
+    variable total in main (line 3): a shared cell, as add captures it and line 1 reassigns it
+      needed before its `let`, as line 2 uses add, so its cell starts empty, and the `let` fills it
+    variable step in main (line 4): copied, as add captures it but it's never reassigned
+      needed before its `let`, as line 2 uses add, so the `let` fills in any record that was built earlier
+
+    """
+}

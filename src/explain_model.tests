@@ -22,6 +22,7 @@ pub fn expect_true_explanation(model: Model, names: Map<Id, Text>, explanation: 
 
   for variable in model.script.variables() {
     _ = reader.expect_one_of(reader.variable_lines(variable))
+    if model.is_needed_early(variable) { _ = reader.expect_one_of(reader.early_lines(variable)) }
   }
 
   expect reader.done == reader.lines.size
@@ -102,5 +103,18 @@ fn Reader.variable_lines(self, id: Id) -> List<Text> {
 
   captors.flat_map(captor => {
     writes.map(line => "{start}: a shared cell, as {captor} and line {line} reassigns it")
+  })
+}
+
+fn Reader.early_lines(self, id: Id) -> List<Text> {
+  how = if @model.is_cell(id) {
+    "its cell starts empty, and the `let` fills it"
+  } else {
+    "the `let` fills in any record that was built earlier"
+  }
+
+  @model.early_needs(id).map(mention => {
+    line = @model.script.line_at(mention.at)
+    "  needed before its `let`, as line {line} uses {@names[mention.target]}, so {how}"
   })
 }
