@@ -113,7 +113,7 @@ fn Reader.early_lines(self, id: Id) -> List<Text> {
     "the `let` fills in any record that was built earlier"
   }
 
-  @model.early_needs(id).map(mention => {
+  @model.early_needs[id].map(mention => {
     line = @model.script.line_at(mention.at)
     "  needed before its `let`, as line {line} uses {@names[mention.target]}, so {how}"
   })

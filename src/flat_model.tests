@@ -1,7 +1,7 @@
 // Checks the flat program of a generated script against the model. It reads the program that the
 // user is shown, and not the plan or the names that the pass chose.
 import ./model { Model }
-import ./outline { Outline, Passed, outlines }
+import ./outline { Extra, Outline, Passed, outlines }
 import ./sample { Id, script_id }
 import ./syntax { Statement }
 
@@ -19,7 +19,11 @@ pub fn expect_flat_program(model: Model, program: [Statement]) -> Map<Id, Text> 
   }
 
   for id, name in names { expect is_numbered(name, preferred_name(model, id)) }
-  for index, id in functions { expect_captures(model, id, flat[index], names) }
+  for index, id in functions {
+    expect_captures(model, id, flat[index], names)
+    expect_extras(model, id, flat[index], names)
+  }
+
   names
 }
 
@@ -74,7 +78,38 @@ fn expect_captures(model: Model, function: Id, flat: Outline, names: Map<Id, Tex
     } else if model.has_record(function) and model.captures(callee) == model.captures(function) {
       expect handover.passed[0] == :variable("env")
     } else {
-      expect handover.passed[0] == :record(wanted)
+      expect handover.passed[0]
+        == :record(model.captures(callee).map(id => field(model, id, names)))
     }
   }
+}
+
+fn field(model: Model, id: Id, names: Map<Id, Text>) -> Text {
+  if model.is_needed_early(id) and not model.is_cell(id) { "{names[id]}?" } else { names[id] }
+}
+
+// Only a variable that's needed early starts without a value, and each use of one is checked,
+// unless it's in the variable's owner.
+fn expect_extras(model: Model, function: Id, flat: Outline, names: Map<Id, Text>) {
+  var wanted = List<Extra>()
+  for id, variable in model.script.entities {
+    if variable.is_function or variable.owner != function or not model.is_needed_early(id) {
+      continue
+    }
+
+    if model.is_cell(id) {
+      wanted.push(:empty_cell(names[id]))
+    } else {
+      wanted.push(:placeholder(names[id]))
+      wanted.push(:fill(names[id]))
+    }
+  }
+
+  for id in model.named_in(function) {
+    if model.needs.has((function, id)) and model.is_needed_early(id) {
+      wanted.push(:check(:variable(names[id]), model.script.entities[id].name))
+    }
+  }
+
+  expect flat.extras.map(each => "{each}").sorted() == wanted.map(each => "{each}").sorted()
 }

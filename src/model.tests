@@ -2,13 +2,14 @@
 // notes, and calls none of the pass's code.
 import ./sample { Id, Mention, Problem, Role, Script }
 
-// `needs` holds pairs of a function and an outer variable.
-pub data Model { script: read Script, needs: Set<(Id, Id)> }
+// `needs` holds pairs of a function and an outer variable. `early_needs` has the places where a
+// function that needs a variable is named before the variable has a value.
+pub data Model { script: read Script, needs: Set<(Id, Id)>, early_needs: Map<Id, List<Mention>> }
 
 // A function needs the outer variables that it names, and those that the functions which it names
 // need.
 pub fn Model.new(script: Script) -> Model {
-  var model = Model { script, needs: Set() }
+  var model = Model { script, needs: Set(), early_needs: Map() }
   loop {
     known = model.needs.size
     for mention in script.mentions {
@@ -19,8 +20,18 @@ pub fn Model.new(script: Script) -> Model {
       }
     }
 
-    if model.needs.size == known { return model }
+    if model.needs.size == known { break }
   }
+
+  for mention in script.mentions {
+    for variable in model.captures(mention.target) {
+      if model.is_before_let(mention, variable) {
+        model.early_needs.get_or_insert(variable, []).push(mention)
+      }
+    }
+  }
+
+  model
 }
 
 // The variables that have to be at hand where something is named.
@@ -60,14 +71,7 @@ fn Model.is_before_let(self, mention: Mention, id: Id) -> Bool {
   mention.inside == variable.owner and mention.at < ready_at
 }
 
-// The places where a function that needs the variable is named before the variable has a value.
-pub fn Model.early_needs(self, variable: Id) -> List<Mention> {
-  @script.mentions.filter(mention => {
-    @is_before_let(mention, variable) and @needs.has((mention.target, variable))
-  })
-}
-
-pub fn Model.is_needed_early(self, variable: Id) -> Bool { not @early_needs(variable).is_empty() }
+pub fn Model.is_needed_early(self, variable: Id) -> Bool { @early_needs.has(variable) }
 
 // Every reason to refuse the script.
 pub fn Model.mistakes(self) -> List<Problem> {

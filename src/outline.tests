@@ -4,7 +4,15 @@ import ./syntax { Branch, Expr, Statement }
 // A direct call with its arguments, or a closure with its record.
 pub data Handover { callee: Text, passed: List<Passed> }
 
+// A field's name ends in ? if it may be filled in later.
 pub type Passed = variable(Text) | record(fields: List<Text>) | other
+
+// What's only done for a variable that's needed before its `let`.
+pub type Extra =
+  | empty_cell(Text)
+  | placeholder(Text)
+  | fill(Text)
+  | check(Passed, script_name: Text)
 
 // `locals` leaves out the parameters, and `cells` has those of both that are put in a new cell.
 pub data Outline {
@@ -13,6 +21,7 @@ pub data Outline {
   locals: List<Text> = [],
   cells: Set<Text> = Set(),
   handovers: List<Handover> = [],
+  extras: List<Extra> = [],
 }
 
 pub fn outlines(program: [Statement]) -> List<Outline> {
@@ -34,10 +43,17 @@ fn Outline.block(edit self, body: [Statement]) {
       :declare(name, value) | :assign(name, value) => {
         if statement is :declare(_, _) { @locals.push(name.text) }
         if value is :flat(:new_cell(_) | :empty_cell) { @cells.add(name.text) }
+        if value is :flat(:empty_cell) { @extras.push(:empty_cell(name.text)) }
+        if value is :flat(:pending) { @extras.push(:placeholder(name.text)) }
+        if value is :flat(:fill(_, _)) { @extras.push(:fill(name.text)) }
         @expression(value)
       }
       :define(_, _) => panic("a flat program has no nested functions")
-      :store(_, value) | :evaluate(value) | :leave(value) => @expression(value)
+      :store(cell, value) => {
+        @expression(cell)
+        @expression(value)
+      }
+      :evaluate(value) | :leave(value) => @expression(value)
       :print(values) => for value in values { @expression(value) }
       :choose(branches, otherwise) => {
         for branch in branches { @branch(branch) }
@@ -56,7 +72,8 @@ fn Outline.branch(edit self, branch: Branch) {
 
 fn Outline.expression(edit self, expr: Expr) {
   match expr {
-    :prefix(_, operand, _) | :flat(:new_cell(operand) | :fill(_, operand)) => @expression(operand)
+    :prefix(_, operand, _) | :flat(:new_cell(operand) | :load(operand) | :fill(_, operand)) =>
+      @expression(operand)
     :chain(first, links) => {
       @expression(first)
       for link in links { @expression(link.operand) }
@@ -71,8 +88,9 @@ fn Outline.expression(edit self, expr: Expr) {
     }
     :flat(:closure(name, record)) =>
       @handovers.push(Handover { callee: name.text, passed: [passed(record)] })
-    :literal(_) | :name(_) | :function(_) | :flat(:load(_) | :field(_, _) | :record(_)) => {}
-    :flat(:empty_cell | :pending | :ready(_, _, _)) => {}
+    :flat(:ready(operand, script_name, _)) => @extras.push(:check(passed(operand), script_name))
+    :literal(_) | :name(_) | :function(_) => {}
+    :flat(:empty_cell | :pending | :field(_, _) | :record(_)) => {}
   }
 }
 
@@ -80,7 +98,8 @@ fn passed(expr: Expr) -> Passed {
   match expr {
     :name(name) => :variable(name.text)
     :flat(:field(_, name)) => :variable(name)
-    :flat(:record(fields)) => :record(fields.map(field => field.name))
+    :flat(:record(fields)) =>
+      :record(fields.map(field => if field.may_wait { "{field.name}?" } else { field.name }))
     else => :other
   }
 }
