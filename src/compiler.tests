@@ -153,14 +153,14 @@ fn verdict(compiled: Compiled, budget: Budget) -> compare.Verdict {
 }
 
 // What became of a script, in the words that the user is given, and what its run did.
-data Checked { ending: Text, events: Set<Event> = Set() }
+data Checked { ending: Text, is_refused: Bool = false, events: Set<Event> = Set() }
 
 fn check_generated(seed: Int) -> Checked {
   script = generate(seed)
   model = Model(script)
   compiled = compile(script.text) catch e {
     expect model.mistakes().has(Problem { message: e.message, at: e.at })
-    return Checked { ending: e.message }
+    return Checked { ending: e.message, is_refused: true }
   }
 
   expect model.mistakes().is_empty()
@@ -189,6 +189,14 @@ const bad_endings: List<Text> = [
   "64 bits",
 ]
 
+const late_events: List<Event> = [
+  :late_read_of_copy,
+  :late_read_of_cell,
+  :late_read_of_nil,
+  :late_write,
+  :late_use_from_helper,
+]
+
 test "generated scripts get the model's refusals and choices, and both versions do as they should" {
   set_time_limit(120s)
   var checked = List<Checked>()
@@ -197,6 +205,12 @@ test "generated scripts get the model's refusals and choices, and both versions 
   // The generator has to go on reaching each feature, and each way that a script can end.
   expect checked.count(each => each.ending == "finished") >= 1200
   for event in Event.all { expect checked.count(each => each.events.has(event)) >= 100 }
+  for event in late_events {
+    expect checked.count(each => each.events.has(event) and each.ending == "finished") >= 50
+  }
+
+  // A refusal and an error have the same words here.
+  expect checked.count(each => each.is_refused and each.ending.contains("is used before")) >= 10
   for part in bad_endings {
     expect checked.count(each => each.ending.contains(part)) >= 10
   }

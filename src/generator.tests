@@ -26,12 +26,14 @@ type Generator {
   current: Id = script_id,
   fuel: Id = 0,
   returns: Sort = :number,  // What the current function returns.
-  slip_rate: F64 = 0.0,     // How often it makes a mistake on purpose.
+  slip_rate: F64 = 0.0,  // How often it makes a mistake on purpose.
+  hook_rate: F64 = 0.0,  // How often a block begins by storing a function, above its other `let`s.
 }
 
 pub fn generate(seed: Int) -> Script {
   var generator = Generator { rng: random.new(seed) }
   if generator.rng.chance(0.3) { generator.slip_rate = 0.02 }
+  if generator.rng.chance(0.4) { generator.hook_rate = 0.7 }
   generator.script()
   Script {
     text: generator.text,
@@ -61,6 +63,7 @@ fn Generator.pick(edit self, words: Str) -> Text {
 }
 
 fn Generator.value_sort(edit self) -> Sort {
+  if @rng.chance(@hook_rate / 2.0) { return :nothing }
   if @rng.chance(0.55) { :number } else if @rng.chance(0.7) { :action } else { :truth }
 }
 
@@ -74,20 +77,34 @@ fn Generator.block(edit self, depth: Int, is_body: Bool = false, taken: Str = ""
     sort = if is_function { function_sort } else { @value_sort() }
     id = @new_entity(name, sort, is_function)
     @entities[id].is_let = is_function and @rng.chance(0.3)
-    @entities[id].block_at = @text.size
     block.declared.push(id)
   }
 
+  hook: Id? = if depth > 0 and @rng.chance(@hook_rate) {
+    @new_entity("hook", :action)
+  } else {
+    none
+  }
+
+  if hook is some(id) { block.declared.insert(0, id) }
+  for id in block.declared { @entities[id].block_at = @text.size }
+
   @visible.extend(block.declared)
+  if is_body and @rng.chance(@hook_rate) and @use_ahead() is some(step) { block.steps.push(step) }
   for id in block.declared {
     if @rng.chance(0.03) { block.steps.push(@statement(depth - 1)) }
     if @entities[id].is_function {
       @definition(id, depth)
+    } else if id == hook {
+      block.steps.push(@hook(id, depth))
     } else {
       block.steps.push(@variable(id, depth))
     }
+
+    if hook is some(stored) and @rng.chance(0.2) { block.steps.push(@call_hook(stored)) }
   }
 
+  if hook is some(stored) { block.steps.push(@call_hook(stored)) }
   for _ in 0..=@rng.below(max(depth, 0) + 2) { block.steps.push(@statement(depth)) }
   if @rng.chance(@slip_rate) { @misuse(block.declared, taken) }
   for step in copy block.steps {
@@ -158,6 +175,65 @@ fn Generator.variable(edit self, id: Id, depth: Int) -> Step {
   value = @line("", sort, if sort != :action and @rng.chance(0.1) { depth } else { 0 }, ";")
   @entities[id].ready_at = @text.size
   :declare(id, value)
+}
+
+// Stores a function that may need any variable of the block, and that a helper may have made.
+fn Generator.hook(edit self, id: Id, depth: Int) -> Step {
+  @introduce("let ", id, " = ")
+  value = @through_helper(depth)
+  @text.add(";\n")
+  @entities[id].ready_at = @text.size
+  :declare(id, value)
+}
+
+fn Generator.through_helper(edit self, depth: Int) -> Term {
+  at = @text.size
+  if @rng.chance(0.5) and @mention(:maker, :called) is some(maker) { return @call(maker, at, 0) }
+  if @rng.chance(0.5) { return @made(maker => maker.lambda(:value, depth - 1)) }
+
+  // This is `(fn(z) { return z; })(fn …)`, which has the shape of `memo(fn …)`.
+  id = @anonymous(:maker, :called)
+  outer = @begin_function(id)
+  same = @name(@parameter("", "z", ") \{ return "), :value)
+  @text.add("; ")
+  @end_function(Block { steps: [:leave(same)] }, outer)
+  @text.add("(")
+  function = @lambda(:value, depth - 1)
+  @text.add(")")
+  :call(:lambda(id), [function], at)
+}
+
+// Reads or assigns an outer variable whose `let` is further down, if there is one.
+fn Generator.use_ahead(edit self) -> Step? {
+  ahead = @in_scope().values().filter(id => {
+    entity = @entities[id]
+    not entity.is_function and entity.ready_at is none and entity.owner != @current
+  })
+
+  id = try @rng.choice(ahead)
+  if @rng.chance(0.4) {
+    at = @text.size
+    _ = @name(id, :assigned)
+
+    // With no name in scope, the right side can't be the first to fail.
+    visible = replace(edit @visible, [])
+    value = @line(" = ", @entities[id].sort, 0, ";")
+    @visible = visible
+    return Step.assign(id, value, at)
+  }
+
+  @text.add("print(")
+  value = @name(id, :value)
+  @text.add(");\n")
+  Step.print([value])
+}
+
+fn Generator.call_hook(edit self, id: Id) -> Step {
+  @text.add("print(")
+  at = @text.size
+  call = @call(@name(id, :called), at, 0)
+  @text.add(");\n")
+  :print([call])
 }
 
 fn Generator.definition(edit self, id: Id, depth: Int) {
@@ -382,6 +458,7 @@ fn Generator.term(edit self, sort: Sort, depth: Int, needed: Int = 0) -> Term {
   match sort {
     :number => @number(depth, needed)
     :truth => @truth(depth, needed)
+    :nothing => @mention(:nothing, :value) else @nil()
     :action | :maker => @action(depth, :value)
   }
 }
@@ -393,11 +470,13 @@ fn Generator.slip(edit self) -> Term {
     1 => @int(Int.max_value())
     2 => @bool(true)
     3 => @action(0, :value)
-    else => {
-      @text.add("nil")
-      :nil
-    }
+    else => @nil()
   }
+}
+
+fn Generator.nil(edit self) -> Term {
+  @text.add("nil")
+  :nil
 }
 
 fn Generator.unary(edit self, symbol: Str, sort: Sort, depth: Int) -> Term {
@@ -479,7 +558,7 @@ fn Generator.action(edit self, depth: Int, role: Role) -> Term {
     return @call(maker, at, depth - 1)
   }
 
-  @mention(:action, role) else @made_successor()
+  @mention(:action, role) else @made(maker => maker.successor(:value))
 }
 
 fn Generator.lambda(edit self, role: Role, depth: Int) -> Term {
@@ -488,12 +567,13 @@ fn Generator.lambda(edit self, role: Role, depth: Int) -> Term {
   :lambda(id)
 }
 
-fn Generator.made_successor(edit self) -> Term {
+// Writes a direct call of a function that returns the action which `write` writes.
+fn Generator.made(edit self, write: fn(edit Generator) -> Term) -> Term {
   at = @text.size
   id = @anonymous(:maker, :called)
   outer = @begin_function(id)
   @text.add(") \{ return ")
-  made = @successor(:value)
+  made = write(edit self)
   @text.add("; ")
   @end_function(Block { steps: [:leave(made)] }, outer)
   @text.add("()")

@@ -3,7 +3,10 @@
 import ./sample { Block, Guarded, Id, Problem, Script, Step, Term, script_id }
 
 // `scope` is a position in the Walker's scopes.
-type Value = nil | bool(Bool) | int(Int) | string(Text) | function(Id, scope: Size)
+type Value = nil | bool(Bool) | int(Int) | string(Text) | function(Id, scope: Size, Origin)
+
+// Which function's code made a function's value, and how many `let`s had run by then.
+data Origin { maker: Id = script_id, lets_run: Int = 0 }
 
 // Things that a run may do, which are noted so that a test can tell that they're being tried.
 pub type Event =
@@ -12,12 +15,25 @@ pub type Event =
   | else_if_taken
   | short_circuit
   | return_from_loop
+  // A function whose value was made before a variable's `let` uses the variable afterward.
+  | late_read_of_copy
+  | late_read_of_cell
+  | late_read_of_nil
+  | late_write
+  | late_use_from_helper  // The value wasn't made by the variable's owner.
+  // These end the run.
+  | early_read_of_copy
+  | early_read_of_cell
+  | early_write
+  | early_use_of_let_fn
 
 // A scope says which of the slots each name has. A slot holds none until its `let` has run.
 type Walker {
   script: read Script,
   scopes: List<Map<Id, Size>>,
   slots: List<Value?> = [],
+  lets: Map<Size, Int> = Map(),  // For each slot whose `let` has run, how many had run before it.
+  running: (Id, Origin) = (script_id, Origin {}),
   unfinished_calls: Int = 0,
   outcome: Outcome = Outcome {},
 }
@@ -45,7 +61,7 @@ fn Walker.open(edit self, declared: [Id], outer: Size) -> Size {
   for id in declared {
     scope[id] = @slots.size
     is_function = @script.entities[id].is_function
-    @slots.push(if is_function { Value.function(id, @scopes.size) } else { none })
+    @slots.push(if is_function { Value.function(id, @scopes.size, Origin {}) } else { none })
   }
 
   @scopes.push(scope)
@@ -67,10 +83,12 @@ fn Walker.step(edit self, step: Step, scope: Size) -> Value? {
     :declare(id, term) => {
       value = @value(term, scope)
       if term is :lambda(_) { @outcome.events.add(:reassigned_let_fn) }
+      @lets[@scopes[scope][id]] = @lets.size
       @slots[@scopes[scope][id]] = value
     }
     :assign(id, term, at) => {
       value = @value(term, scope)
+      @note_use(id, scope, is_write: true)
       _ = @current_value(id, scope, at)
       @slots[@scopes[scope][id]] = value
     }
@@ -108,6 +126,41 @@ fn Walker.current_value(self, id: Id, scope: Size, at: Size) -> Value {
   }
 }
 
+fn Walker.new_function(self, id: Id, scope: Size) -> Value {
+  :function(id, scope, Origin { maker: @running.0, lets_run: @lets.size })
+}
+
+// Only notes events, and has no effect on the run.
+fn Walker.note_use(edit self, id: Id, scope: Size, is_write: Bool) {
+  variable = @script.entities[id]
+  slot = @scopes[scope][id]
+  (function, origin) = @running
+  is_late = @lets.get(slot) is some(earlier) and earlier >= origin.lets_run
+  if variable.owner == function or (@slots[slot] is not none and not is_late) { return }
+
+  is_cell = @script.mentions.any(each => each.target == id and each.role == :assigned)
+  is_let_fn = variable.ready_at is some(at) and @script.text[at..].starts_with("fn")
+  edit events = @outcome.events
+  if not is_late {
+    events.add(
+      if is_write {
+        :early_write
+      } else if is_cell {
+        :early_read_of_cell
+      } else {
+        :early_read_of_copy
+      }
+    )
+    if is_let_fn { events.add(:early_use_of_let_fn) }
+  } else if not is_let_fn {  // Such a function could always use its own variable.
+    events.add(
+      if is_write { :late_write } else if is_cell { :late_read_of_cell } else { :late_read_of_copy }
+    )
+    if not is_write and @slots[slot] == Value.nil { events.add(:late_read_of_nil) }
+    if origin.maker != variable.owner { events.add(:late_use_from_helper) }
+  }
+}
+
 fn Walker.holds(edit self, guarded: Guarded, scope: Size) -> Bool {
   truth_of(@value(guarded.condition, scope), guarded.at)
 }
@@ -118,8 +171,15 @@ fn Walker.value(edit self, term: Term, scope: Size) -> Value {
     :bool(truth) => :bool(truth)
     :int(number) => :int(number)
     :string(text) => :string(text)
-    :name(id, at) => @current_value(id, scope, at)
-    :lambda(id) => :function(id, scope)
+    :name(id, at) if @script.entities[id].is_function => {
+      :function(_, outer, _) = @current_value(id, scope, at) else panic("it's never reassigned")
+      @new_function(id, outer)
+    }
+    :name(id, at) => {
+      @note_use(id, scope, is_write: false)
+      @current_value(id, scope, at)
+    }
+    :lambda(id) => @new_function(id, scope)
     :unary("!", operand, at) => :bool(not truth_of(@value(operand, scope), at))
     :unary(symbol, operand, at) => operate(symbol, :int(0), @value(operand, scope), at)
     :binary(symbol, left, right, at) if symbol is "&&" | "||" => {
@@ -143,7 +203,7 @@ fn Walker.value(edit self, term: Term, scope: Size) -> Value {
 }
 
 fn Walker.call(edit self, callee: Value, arguments: [Value], at: Size) -> Value {
-  :function(id, outer) = callee
+  :function(id, outer, origin) = callee
     else fail Problem { message: "a value that isn't a function was called", at }
 
   function = @script.entities[id]
@@ -162,7 +222,9 @@ fn Walker.call(edit self, callee: Value, arguments: [Value], at: Size) -> Value 
   @outcome.steps += 1
   @unfinished_calls += 1
   @outcome.depth = max(@outcome.depth, @unfinished_calls)
+  caller = replace(edit @running, (id, origin))
   returned = @block(function.body, scope)
+  @running = caller
   @unfinished_calls -= 1
   returned else :nil
 }
@@ -173,7 +235,7 @@ fn truth_of(value: Value, at: Size) -> Bool {
 }
 
 fn operate(symbol: Str, left: Value, right: Value, at: Size) -> Value {
-  are_functions = left is :function(_, _) and right is :function(_, _)
+  are_functions = left is :function(_, _, _) and right is :function(_, _, _)
   if symbol is "==" | "!=" and not are_functions {
     return :bool((left == right) == (symbol == "=="))
   }
@@ -208,6 +270,6 @@ fn shown(value: Value) -> Text {
     :bool(truth) => if truth { "true" } else { "false" }
     :int(number) => "{number}"
     :string(text) => text
-    :function(_, _) => "<function>"
+    :function(_, _, _) => "<function>"
   }
 }

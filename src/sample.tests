@@ -8,7 +8,8 @@ pub type Id = Size
 pub const script_id: Id = 0
 
 // An action takes a number and returns one, and a maker takes a number and returns an action.
-pub type Sort = number | truth | action | maker
+// The only value of the sort `nothing` is `nil`.
+pub type Sort = number | truth | nothing | action | maker
 
 // A variable or a function. `at` is where a variable's name is, or a function's `fn`.
 pub data Entity {
