@@ -101,7 +101,7 @@ fn Explainer.early_need(self, id: VariableId, need: EarlyNeed) -> Text {
   how = if @compiled.made.storage[id] == :cell {
     "its cell starts empty, and the `let` fills it"
   } else {
-    "the `let` fills in any record that was built earlier"
+    "it starts as a placeholder, and the `let` fills in any earlier records"
   }
 
   "needed before its `let`, as {why}, so {how}"

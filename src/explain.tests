@@ -40,7 +40,7 @@ test "a variable that's needed before its `let` says where, and how its value ar
     variable total in main (line 3): a shared cell, as add captures it and line 1 reassigns it
       needed before its `let`, as line 2 uses add, so its cell starts empty, and the `let` fills it
     variable step in main (line 4): copied, as add captures it but it's never reassigned
-      needed before its `let`, as line 2 uses add, so the `let` fills in any record that was built earlier
+      needed before its `let`, as line 2 uses add, so it starts as a placeholder, and the `let` fills in any earlier records
 
     """
 }

@@ -110,7 +110,7 @@ fn Reader.early_lines(self, id: Id) -> List<Text> {
   how = if @model.is_cell(id) {
     "its cell starts empty, and the `let` fills it"
   } else {
-    "the `let` fills in any record that was built earlier"
+    "it starts as a placeholder, and the `let` fills in any earlier records"
   }
 
   @model.early_needs[id].map(mention => {
