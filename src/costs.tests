@@ -82,3 +82,11 @@ test "calls that have returned don't pile up beside a long list" {
     "3000\n",
   )
 }
+
+test "dead records don't pile up while they wait for a `let`" {
+  expect_cheap(
+    "fn get() \{ {numbered("v#;", 200)} return v0; } let f = nil; let i = 0;"
+      + "while i < 10000 \{ f = get; i = i + 1; } {numbered("let v# = 1;", 200)} print(f());",
+    "1\n",
+  )
+}

@@ -75,3 +75,31 @@ while i < 300000 {
 }
 print(list == "");
 SCRIPT
+
+{
+  echo 'fn sum() { return'
+  repeat 100000 'v# +'
+  echo '0; } let passed = sum;'
+  repeat 100000 'let v# = 1;'
+  echo 'print(passed());'
+} | expect_both_print 'a wide record that is filled in a field at a time' 100000
+
+{
+  echo 'fn id(f) { return f; }'
+  repeat 1666 'let v# = id(fn() { v#;'
+  echo 'return 7;'
+  repeat 1665 '}); return 7;'
+  echo '}); print(v0());'
+} | expect_both_print 'the deepest functions that are inside their own lets' 7
+
+expect_both_print 'a million records that wait for one let' 1999998 <<'SCRIPT'
+let chain = fn() { return 0; };
+let i = 0;
+while i < 999999 {
+  let rest = chain;
+  chain = fn() { return rest() + step; };
+  i = i + 1;
+}
+let step = 2;
+print(chain());
+SCRIPT
