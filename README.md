@@ -61,6 +61,42 @@ the whole report.
 - `count` is both captured and reassigned, so it lives in a **cell**, which `*` reads and writes.
   `step` is just copied.
 
+## A variable that's needed before its `let`
+In [examples/fib.nest](examples/fib.nest), a function is passed on while `fib` has no value yet:
+
+    let fib = memo(fn(n) { if n < 2 { return n; } return fib(n - 1) + fib(n - 2); });
+    print(fib(10), fib(80));
+
+`fib` is never reassigned, so it gets no cell. Its `let` fills in the record instead.
+[examples/fib.out](examples/fib.out) is the whole report.
+
+    fn lambda(env, n) {
+      if n < 2 {
+        return n;
+      }
+      return @ready(env.fib, "fib")(n - 1) + @ready(env.fib, "fib")(n - 2);
+    }
+
+    fn main() {
+      let fib = @pending();
+      fib = @fill(fib, memo(@closure(lambda, @record(fib?: fib))));
+      print(fib(10), fib(80));
+    }
+
+- `@pending()` makes a **placeholder** at the start of the variable's block. It's handed on just as
+  the value would be, and it never holds the value.
+- If a field marked `?` is given a placeholder, the placeholder notes that field, wherever the
+  record is built. `@fill` writes the value into each noted field, once, and gives the value.
+  Records that are built after that copy it as usual. An extra argument needs no filling in, since
+  its call returns before the `let` can finish.
+- A variable that's also reassigned starts as an **empty cell**, `let n = @cell();`, and its `let`
+  becomes `*n = …;`.
+- `@ready(x, "name")` gives `x`, but stops the run if that's a placeholder or an empty cell. Other
+  functions read such a cell as `*@ready(env.n, "n")`. In `*@ready(env.n, "n") = …;`, the right side
+  is worked out first.
+
+The choices list these variables, and no others get any of this.
+
 ## The language
 - Statements: `let x = e;`, `x = e;`, `fn f(a, b) { … }`, `return e;`, `return;`, `print(a, b);`,
   `if e { … } else if e { … } else { … }`, `while e { … }`, `{ … }` and `e;`. `//` starts a comment.
@@ -68,9 +104,10 @@ the whole report.
   which may be anonymous: `fn(a) { … }`.
 - Operators, loosest first: `||`, `&&`, `== !=`, `< <= > >=`, `+ -`, `* / %`, prefix `- !`, calls.
   `+` also joins a string to any value.
-- A name covers its whole block, so functions can call each other in any order. A function can't be
-  called or passed around above the `let` of a variable that it needs. So for
-  `let fib = memo(fn(n) { … fib(n - 1) … });`, write `let fib = nil; fib = memo(…);`.
+- A name covers its whole block, so functions can call each other in any order. A function may be
+  called or passed around above the `let` of a variable that it needs. If it really reads or assigns
+  the variable before that `let` has run, the run stops with an error. A script is refused if the
+  variable's own function does so above the `let` or inside it.
 
 ## What's proved, checked and tested
 A function *needs* another's variable if it uses it, or if it calls directly or passes around a
@@ -84,8 +121,12 @@ function that needs it.
 - A function receives every variable that it needs, and no others.
 - The reason that the plan keeps for each is true: the function uses the variable, or it calls or
   passes around the function named, which needs it.
-- Choosing refuses a script exactly when a variable's own function uses it, or uses a function that
-  needs it, above the place in the text where the variable gets its value.
+- Choosing refuses a script exactly when a variable's own function reads or assigns it above the
+  place in the text where the variable gets its value.
+- A variable is listed as needed before its `let` exactly when its own function calls or passes
+  around a function that needs it above that place. The use that the plan keeps is one of those.
+- No function is handed an unlisted variable without a value: the variable's own function never
+  calls or passes around a function that receives it above that place.
 
 **Proved of the flat names,** as they're chosen: no two functions share one, no variable has a
 function's, and none is `env`. Two variables that one function owns or receives never share one.
@@ -100,16 +141,19 @@ only top-level functions that use only their own variables. That's the version w
 **Only tested:** parsing, finding the uses, the other reasons to refuse a script, the place and
 words of a refusal, rewriting the script to follow the choices, the printed explanations and the
 interpreter. So it's tested, and not proved, that the flat program behaves like the original and
-that its functions see each other's writes.
+that its functions see each other's writes. The same goes for filling in records, and for both
+versions stopping exactly when a variable is used before its `let` has run.
 
 Most of that is tested on 4,000 generated scripts, of which over 1,200 run to their end without an
-error. They have every kind of statement and operator, and some have mistakes on purpose. What each
-should do is worked out from the generator's own tree, with none of the command's code.
+error. They have every kind of statement and operator, and some have mistakes on purpose. Hundreds
+use a variable through a function that was made before its `let`, and hundreds stop for using one
+too soon. What each should do is worked out from the generator's own tree, with none of the
+command's code.
 
 | What's compared | With what, in src/ |
 |-|-|
 | Whether a script is refused, where and why, and the plan | A slow model, in model.tests |
-| The flat program's parameters, cells, records and names | The same model, by flat_model.tests |
+| The flat program's parameters, cells, records, placeholders, checks and names | The same model, by flat_model.tests |
 | Every line of the explanation, and that no reasons go in a circle | The same model and the flat program, by explain_model.tests |
 | Both runs' output and error, and the original's error line | A second interpreter, in reference.tests |
 | For a quarter of the scripts, just when each limit stops the runs | That interpreter's counts |

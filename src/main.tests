@@ -4,6 +4,8 @@ import ./generator { generate }
 
 const counter: Str = embed "../examples/counter.nest"
 const counter_report: Str = embed "../examples/counter.out"
+const fib: Str = embed "../examples/fib.nest"
+const fib_report: Str = embed "../examples/fib.out"
 
 fn with_tool(scene: fn()) {
   scenarios.run(main, autostart: false, files: [("counter", counter)], scene)
@@ -137,22 +139,8 @@ fn expect_too_early(script: [Text], output: Str, name: Str, line: Int, flat_line
 
 test "a function that's wrapped inside its own `let` calls its wrapper" with scenarios {
   with_tool(() => {
-    script: List<Text> = [
-      `fn memo(f) {`,
-      `  let lookup = fn(n) { return nil; };`,
-      `  return fn(n) {`,
-      `    let known = lookup(n);`,
-      `    if known != nil { return known; }`,
-      `    let value = f(n);`,
-      `    let older = lookup;`,
-      `    lookup = fn(m) { if m == n { return value; } return older(m); };`,
-      `    return value;`,
-      `  };`,
-      `}`,
-      `let fib = memo(fn(n) { if n < 2 { return n; } return fib(n - 1) + fib(n - 2); });`,
-      `print(fib(10), fib(80));`,
-    ]
-    expect_finishes(script, "55 23416728348467685\n")
+    expect_finishes([fib], "55 23416728348467685\n")
+    expect run_command("", input: fib) == CommandResult { stdout: fib_report }
   })
 }
 
