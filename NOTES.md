@@ -33,7 +33,7 @@ None.
 - A variable that's needed before its `let` has a cell that starts empty if it's reassigned.
   Otherwise it has no cell, and its `let` fills in, once, the records that were built earlier.
 - The choices list each such variable, with the line of a use that makes it so and how its value
-  arrives. That goes by the text, even if the use never runs. No other variable pays for any of this.
+  arrives. That goes by the text, even if the use never runs. No other variable pays for this.
 - Captures and assignments count wherever they're written, even in code that never runs.
 - A function that's passed around takes a record even if it's empty, and even in its direct calls.
   The record is built at each use, unless the user's own record has the same fields.
@@ -44,7 +44,7 @@ None.
   (parameters are in the body's block), assigning to a `fn`'s name, a direct call with the wrong
   number of arguments, and a variable that its own function reads or assigns above its `let` or
   inside it. Only one mistake is reported.
-- `-9223372036854775808` isn't a literal, since `-` is an operator. `-9223372036854775807 - 1` works.
+- `-9223372036854775808` isn't a literal, as `-` is an operator. `-9223372036854775807 - 1` works.
 - A line ends at LF, CR LF or a lone CR.
 - Nesting over 5,000 levels deep is refused, so that the pass can't overflow its stack.
 - These are errors as a script runs: overflow, division by zero, an operand of the wrong type, a
