@@ -16,12 +16,15 @@ None.
 8. My script is refused only for a mistake that it really has.
 9. Neither version ever reads or assigns a variable before its `let` has run: both stop there with
    the same error. After it has run, neither gives that error.
+10. In both versions, everything that holds a list sees every change to it, and no variable gets a
+    cell just because its list changes.
+11. Functions made in one turn of a `for` share that turn's variable, and never another turn's.
 
 ## Other rules
 - The scripting language is the project's own, with JavaScript's block scopes.
 - A script's top-level variables are locals of `main`, and are captured like any others.
 - `let f = fn…` is the same as `fn f…` if `f` is never assigned to. Storing a function in any other
-  way, even by `let g = f;`, counts as passing it around.
+  way, even by `let g = f;` or in a list, counts as passing it around.
 - A variable has no value until its whole `let` has run, except that the function in
   `let f = fn…` may use `f`. `nil` is a value like any other.
 - A function may be passed around, or called directly, above the `let` of a variable that it needs,
@@ -38,18 +41,39 @@ None.
 - A function that's passed around takes a record even if it's empty, and even in its direct calls.
   The record is built at each use, unless the user's own record has the same fields.
 - Each run of a block, such as a turn of a loop, has new variables, which have no value yet.
+- A list's items are worked out from left to right. `xs[i] = e;` works out the list, the index and
+  `e`, in that order, and only then checks them. It doesn't reassign `xs`.
+- `print` works out all its arguments before showing any. `+` joins a string to a list's text as it
+  is once both operands have been worked out.
+- A list equals only itself. `!`, `&&` and `||` fail on one as on a number, with the error for a
+  condition. Other operators say that it's the wrong type.
+- A script's own `len`, `push` or `pop` hides the built-in in its whole block, and only there. The
+  flat program writes the built-ins with `@`, so the script's own keep their names.
+- `for x in e` works out `e` once, where this `x` isn't visible. It takes items by rising index
+  until that reaches the list's current length.
+- Each turn's `x` belongs to the body's block, as a parameter does. Moving on doesn't reassign it,
+  and assigning to it leaves the list alone.
+- A `let` that `break` or `continue` skips hasn't run.
+- Each turn of a loop is one step. A built-in is neither a step nor an unfinished call.
 - A nested function's flat name begins with the name that its parent has in the script, and an
   anonymous one is called `lambda`. A name that would clash gets a number.
 - These are refused before anything runs: an undeclared name, a name declared twice in a block
   (parameters are in the body's block), assigning to a `fn`'s name, a direct call with the wrong
-  number of arguments, and a variable that its own function reads or assigns above its `let` or
-  inside it. Only one mistake is reported.
+  number of arguments, a built-in that isn't called directly, `break` or `continue` with no loop
+  around it in its own function, and a variable that its own function reads or assigns above its
+  `let` or inside it. Only one mistake is reported.
+- `for`, `in`, `break` and `continue` are reserved words.
 - `-9223372036854775808` isn't a literal, as `-` is an operator. `-9223372036854775807 - 1` works.
 - A line ends at LF, CR LF or a lone CR.
-- Nesting over 5,000 levels deep is refused, so that the pass can't overflow its stack.
+- Nesting over 5,000 levels deep in the text is refused, so that the pass can't overflow its stack.
+  That includes `[[…]]` and `xs[0][0]…`.
+- A list that a run builds may have a million items, or be nested a million deep, and is still
+  built, printed and compared in seconds. Lists that nothing can reach are freed.
 - These are errors as a script runs: overflow, division by zero, an operand of the wrong type, a
-  condition that isn't `true` or `false`, a bad call through a value, comparing two functions, and
-  a string of over 2^56 bytes.
+  condition that isn't `true` or `false`, a bad call through a value, comparing two functions, a
+  string of over 2^56 bytes, an index outside its list, even a negative one, and `pop` of an empty
+  list. `[]`, `len`, `push`, `pop` and `for` take only lists, so a string is the wrong type.
+- An error in `xs[i]` is on the line where `xs` begins, as a call's is where its callee begins.
 - Division rounds toward zero. A function that doesn't return a value gives `nil`, and a `return` at
   the top level ends the script.
 - A run's output is shown when it ends, and `--max-steps` has no default. So without it, an endless
