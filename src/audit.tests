@@ -13,6 +13,12 @@ test "another function's variable is found wherever it's used" {
     `1 + x;`,
     `x();`,
     `f(x);`,
+    `[1, x];`,
+    `x[0];`,
+    `y[x];`,
+    `x[0] = 1;`,
+    `y[x] = 1;`,
+    `y[0] = x;`,
     `*x;`,
     `x.a;`,
     `@cell(x);`,

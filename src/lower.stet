@@ -102,6 +102,8 @@ fn Lowerer.statement(edit self, statement: Statement, edit flat: List<Statement>
       _ = @lift(function)
     :declare(name, value) => @declare(@variable(name), value, edit flat)
     :assign(name, value) => flat.push(@assign(@variable(name), value))
+    :set_item(list, index, value, at) =>
+      flat.push(:set_item(@expression(list), @expression(index), @expression(value), at))
     :store(_, _) => panic("a source program has no cells")
     :evaluate(value) => flat.push(:evaluate(@expression(value)))
     :print(values) => flat.push(:print(@expressions(values)))
@@ -190,6 +192,8 @@ fn Lowerer.expression(edit self, expr: Expr) -> Expr {
     :prefix(operator, operand, at) => :prefix(operator, @expression(operand), at)
     :chain(first, links) => :chain(@expression(first), links.map(link => @link(link)))
     :call(callee, arguments, at) => @call(callee, arguments, at)
+    :list(items) => :list(@expressions(items))
+    :item(list, index, at) => :item(@expression(list), @expression(index), at)
     :function(function) => @closure(@lift(function))
     :flat(_) => panic("a source program has no cells or records")
   }

@@ -53,3 +53,10 @@ test "a variable that's needed early and reassigned has a cell that starts empty
       + ` *env_2 = 1; *env_2 = *env_2; } }`,
   ]
 }
+
+test "changing a list gives its variable no cell, and a function in a list gets a record" {
+  expect flat(`let xs = [f]; fn f() { xs[0] = 1; }`) == [
+    `fn f(env) { @ready(env.xs, "xs")[0] = 1; }`,
+    `fn main() { let xs = @pending(); xs = @fill(xs, [@closure(f, @record(xs?: xs))]); }`,
+  ]
+}

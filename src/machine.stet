@@ -1,5 +1,6 @@
 // Runs a program. It looks names up as it goes, and uses nothing that the pass works out, so it can
 // judge the pass. Its stacks are lists, so a program's recursion can't overflow the real one.
+import ./lists
 import ./memory { Closure, Memory, Scope }
 import ./syntax { Branch, Expr, FlatExpr, Link, Name, Prefix, Statement }
 import ./values { Address, Fault, Value }
@@ -24,6 +25,9 @@ type Task =
   | continue_chain([Link])
   | apply(read Link)
   | call(argument_count: Size, at: Size)
+  | new_list(size: Size)
+  | get_item(at: Size)
+  | set_item(at: Size)
   | initialize(Str)
   | assign(read Name)
   | store
@@ -143,11 +147,26 @@ fn Machine.perform(edit self, take task: Task) {
     :apply(link) => {
       @at = link.at
       right = @pop()
-      @operands.push(values.apply(link.operator, @pop(), right))
+      left = @pop()
+      @operands.push(lists.apply(edit @memory, link.operator, left, right))
     }
     :call(argument_count, at) => {
       @at = at
       @call(argument_count)
+    }
+    :new_list(size) => @operands.push(:list(@memory.allocate(:list(@pop_many(size)))))
+    :get_item(at) => {
+      @at = at
+      index = @pop()
+      list = @pop()
+      @operands.push(lists.item(@memory, list, index))
+    }
+    :set_item(at) => {
+      @at = at
+      value = @pop()
+      index = @pop()
+      list = @pop()
+      lists.item(edit @memory, list, index) = value
     }
     :initialize(name) => @memory.initialize(@scope(), name, @pop())
     :assign(name) => {
@@ -162,7 +181,10 @@ fn Machine.perform(edit self, take task: Task) {
     }
     :apply_flat(flat) => @operands.push(@apply_flat(flat))
     :discard => _ = @pop()
-    :print(count) => @output.add(@pop_many(count).map(value => value.printed()).join(" ") + "\n")
+    :print(count) => {
+      shown = @pop_many(count)
+      @output.add(shown.map(value => lists.printed(@memory, value)).join(" ") + "\n")
+    }
     :choose(branches, otherwise) => {
       @at = branches[0].at
       if @pop().is_true() {
@@ -194,6 +216,11 @@ fn Machine.start(edit self, statement: read Statement) {
     :declare(name, value) => @after(value, :initialize(name.text))
     :assign(name, value) => @after(value, :assign(name))
     :define(_, _) => {}  // It was made when its block was entered.
+    :set_item(list, index, value, at) => {
+      @after(value, :set_item(at))
+      @tasks.push(:evaluate(index))
+      @tasks.push(:evaluate(list))
+    }
     :store(cell, value) => {
       // The right side comes first, as in any assignment, since the left may fail a `@ready`.
       @after(cell, :store)
@@ -222,6 +249,11 @@ fn Machine.evaluate(edit self, expr: read Expr) {
     :call(callee, arguments, at) => {
       @after_all(arguments, :call(arguments.size, at))
       @tasks.push(:evaluate(callee))
+    }
+    :list(items) => @after_all(items, :new_list(items.size))
+    :item(list, index, at) => {
+      @after(index, :get_item(at))
+      @tasks.push(:evaluate(list))
     }
     :function(code) => @operands.push(@new_function(Closure { code, scope: @scope() }))
     :flat(flat) => {

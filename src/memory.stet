@@ -14,6 +14,7 @@ pub data Gap { record: Address, field: Str }
 pub type Object =
   | scope(Scope)
   | closure(Closure)
+  | list(List<Value>)
   | cell(Value?)
   | record(Map<Str, Value>)
   | placeholder(gaps: List<Gap>)
@@ -23,6 +24,7 @@ pub type Object =
 fn Object.weight(self) -> Int {
   match self {
     :scope(scope) => 1 + scope.variables.size
+    :list(items) => 1 + items.size
     :record(fields) => 1 + fields.size
     :placeholder(_) => 1  // Each gap is counted as a field of its record.
     :closure(_) | :cell(_) | :vacant => 1
@@ -50,6 +52,9 @@ pub fn Memory.allocate(edit self, take object: Object) -> Address {
   @objects.push(object)
   @objects.size - 1
 }
+
+// Counts memory that was taken without making an object, toward the next collection.
+pub fn Memory.charge(edit self, weight: Size) { @until_collection -= weight }
 
 pub fn Memory.capacity(self) -> Size { @objects.size }
 pub fn Memory.wants_collection(self) -> Bool { @until_collection <= 0 }
@@ -88,6 +93,7 @@ fn Object.add_references(self, edit found: List<Address>) {
       found.push(closure.scope)
       add_address(edit found, closure.record?.address())
     }
+    :list(items) => for item in items { add_address(edit found, item.address()) }
     :cell(value) => add_address(edit found, value?.address())
     :record(fields) => for _, value in fields { add_address(edit found, value.address()) }
     :placeholder(_) => {}  // A record isn't kept just to be filled in.
@@ -107,6 +113,11 @@ fn Memory.scope(self, address: Address) -> edit Scope {
 pub fn Memory.closure(self, address: Address) -> edit Closure {
   :closure(closure) = edit @objects[address] else panic("a function's address holds a closure")
   closure
+}
+
+pub fn Memory.items(self, list: Address) -> edit List<Value> {
+  :list(items) = edit @objects[list] else panic("a list's address holds a list")
+  items
 }
 
 // Returns none if the cell is still empty.

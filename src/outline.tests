@@ -49,6 +49,11 @@ fn Outline.block(edit self, body: [Statement]) {
         @expression(value)
       }
       :define(_, _) => panic("a flat program has no nested functions")
+      :set_item(list, index, value, _) => {
+        @expression(list)
+        @expression(index)
+        @expression(value)
+      }
       :store(cell, value) => {
         @expression(cell)
         @expression(value)
@@ -85,6 +90,11 @@ fn Outline.expression(edit self, expr: Expr) {
 
       @expression(callee)
       for argument in arguments { @expression(argument) }
+    }
+    :list(items) => for item in items { @expression(item) }
+    :item(list, index, _) => {
+      @expression(list)
+      @expression(index)
     }
     :flat(:closure(name, record)) =>
       @handovers.push(Handover { callee: name.text, passed: [passed(record)] })

@@ -68,10 +68,10 @@ fn Parser.name(edit self, expected: Str = "a name") -> Name {
   Name { text: word, at }
 }
 
-// In a list in parentheses that has `count` items so far, moves to the next or past the `)`.
-fn Parser.has_next_item(edit self, count: Size) -> Bool {
-  if @eat(")") { return false }
-  if count > 0 and not @eat(",") { fail @mistake("expected `,` or `)`") }
+// In a list that has `count` items so far, moves to the next or past the `closer`.
+fn Parser.has_next_item(edit self, count: Size, closer: Str = ")") -> Bool {
+  if @eat(closer) { return false }
+  if count > 0 and not @eat(",") { fail @mistake("expected `,` or `{closer}`") }
   true
 }
 
@@ -109,7 +109,7 @@ fn Parser.simple_statement(edit self) -> Statement {
 
   if @eat_keyword("print") {
     @need("(")
-    return :print(@arguments())
+    return :print(@expressions(")"))
   }
 
   if @eat_keyword("return") {
@@ -122,8 +122,9 @@ fn Parser.simple_statement(edit self) -> Statement {
 
   match target {
     :name(name) => :assign(name, @expression())
+    :item(list, index, _) => :set_item(list, index, @expression(), at)
     :flat(:load(cell)) => :store(cell, @expression())
-    else => fail Mistake { message: "only a variable can be assigned to", at }
+    else => fail Mistake { message: "only a variable or a list's item can be assigned to", at }
   }
 }
 
@@ -149,10 +150,10 @@ fn Parser.function(edit self, at: Size) -> Function {
   Function { parameters, body: @block(), at }
 }
 
-fn Parser.arguments(edit self) -> List<Expr> {
-  var arguments = List<Expr>()
-  while @has_next_item(arguments.size) { arguments.push(@expression()) }
-  arguments
+fn Parser.expressions(edit self, closer: Str) -> List<Expr> {
+  var exprs = List<Expr>()
+  while @has_next_item(exprs.size, closer) { exprs.push(@expression()) }
+  exprs
 }
 
 fn Parser.next_operator(edit self) -> Operator? {
@@ -192,23 +193,31 @@ fn Parser.operand(edit self) -> Expr {
   } else if @is_flat and @eat("*") {
     :flat(:load(@operand()))
   } else {
-    @calls(at)
+    @postfixes(at)
   }
 
   @depth = outer_depth
   operand
 }
 
-fn Parser.calls(edit self, at: Size) -> Expr {
+// Reads an atom, and the calls and indexes that follow it.
+fn Parser.postfixes(edit self, at: Size) -> Expr {
   deepest_before = replace(edit @deepest, @depth)
-  var callee = @atom()
-  while @eat("(") {
-    @reach(@deepest + 1)  // A call moves all of its callee down a level in the tree.
-    callee = :call(callee, @arguments(), at)
+  var left = @atom()
+  loop {
+    is_call = @eat("(")
+    if not is_call and not @eat("[") { break }
+    @reach(@deepest + 1)  // Each moves all that came before it down a level in the tree.
+    if is_call {
+      left = :call(left, @expressions(")"), at)
+    } else {
+      left = :item(left, @expression(), at)
+      @need("]")
+    }
   }
 
   @reach(deepest_before)
-  callee
+  left
 }
 
 fn Parser.atom(edit self) -> Expr {
@@ -218,6 +227,7 @@ fn Parser.atom(edit self) -> Expr {
   if @eat_keyword("false") { return :literal(:bool(false)) }
   if @eat_keyword("fn") { return :function(@function(at)) }
   if @eat("\"") { return :literal(:string(Rope(@rest_of_string(at)))) }
+  if @eat("[") { return :list(@expressions("]")) }
   if @is_flat and @eat("@") { return :flat(@operation()) }
   if @eat("(") {
     inner = @expression()
@@ -250,7 +260,7 @@ fn Parser.operation(edit self) -> FlatExpr {
 
   kind = @name()
   @need("(")
-  arguments = @arguments()
+  arguments = @expressions(")")
   match (kind.text[..], arguments[..]) {
     ("cell", [value]) => :new_cell(value)
     ("cell", []) => :empty_cell

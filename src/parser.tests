@@ -21,15 +21,18 @@ test "a mistake says what's wrong and where" {
   expect mistake_in("let if = 1;") == "4: expected a name"
   expect mistake_in("print(1 2);") == "8: expected `,` or `)`"
   expect mistake_in("f(1,);") == "4: expected an expression"
+  expect mistake_in("[1 2];") == "3: expected `,` or `]`"
+  expect mistake_in("xs[1, 2];") == "4: expected `]`"
+  expect mistake_in("xs[];") == "3: expected an expression"
   expect mistake_in("fn f() \{ ") == "9: expected `}`"
-  expect mistake_in("f() = 1;") == "0: only a variable can be assigned to"
+  expect mistake_in("f() = 1;") == "0: only a variable or a list's item can be assigned to"
   expect mistake_in("9223372036854775808;") == "0: this number is too large"
   expect mistake_in("f(\"a\n\");") == "2: this string isn't closed"
   expect mistake_in(`"\q";`) == `1: expected n, t, " or \ after the backslash`
 }
 
 test "endless nesting is refused" {
-  opening = each("(", "\{", "-", "f(", "fn f() \{", "(1)")
+  opening = each("(", "\{", "-", "f(", "fn f() \{", "(1)", "[", "x[", "[0]")
   expect mistake_in(opening.repeat(20_000)).ends_with("this is nested over 5000 levels deep")
 }
 

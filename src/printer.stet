@@ -31,16 +31,16 @@ fn Printer.statement(edit self, statement: Statement) {
     :declare(name, value) => @between("let {name.text} = ", value, ";")
     :define(name, function) => @function("fn {name.text}", function)
     :assign(name, value) => @between("{name.text} = ", value, ";")
+    :set_item(list, index, value, _) => {
+      @item(list, index)
+      @between(" = ", value, ";")
+    }
     :store(cell, value) => {
       @load(cell)
       @between(" = ", value, ";")
     }
     :evaluate(value) => @between("", value, ";")
-    :print(values) => {
-      @text.add("print")
-      @arguments(values)
-      @text.add(";")
-    }
+    :print(values) => @all_between("print(", values, ");")
     :leave(:literal(:nil)) => @text.add("return;")
     :leave(value) => @between("return ", value, ";")
     :choose(branches, otherwise) => {
@@ -70,13 +70,13 @@ fn Printer.function(edit self, head: Str, function: Function) {
   @block(function.body)
 }
 
-fn Printer.arguments(edit self, arguments: [Expr]) {
-  @text.add("(")
-  for index, argument in arguments {
-    @between(if index == 0 { "" } else { ", " }, argument, "")
+fn Printer.all_between(edit self, before: Str, exprs: [Expr], after: Str) {
+  @text.add(before)
+  for index, expr in exprs {
+    @between(if index == 0 { "" } else { ", " }, expr, "")
   }
 
-  @text.add(")")
+  @text.add(after)
 }
 
 fn Printer.between(edit self, before: Str, expr: Expr, after: Str) {
@@ -119,8 +119,10 @@ fn Printer.expression(edit self, expr: Expr) {
     }
     :call(callee, arguments, _) => {
       @operand(callee, postfix_precedence)
-      @arguments(arguments)
+      @all_between("(", arguments, ")")
     }
+    :list(items) => @all_between("[", items, "]")
+    :item(list, index, _) => @item(list, index)
     :function(function) => {
       // Without parentheses, one that began a statement would be read as a definition.
       @function("(fn", function)
@@ -155,6 +157,11 @@ fn Printer.flat_expression(edit self, expr: FlatExpr) {
   }
 }
 
+fn Printer.item(edit self, list: Expr, index: Expr) {
+  @operand(list, postfix_precedence)
+  @between("[", index, "]")
+}
+
 fn Printer.load(edit self, cell: Expr) {
   @text.add("*")
   @operand(cell, prefix_precedence)
@@ -165,10 +172,6 @@ fn literal_text(literal: Literal) -> Text {
     :nil => "nil"
     :bool(truth) => "{truth}"
     :int(number) => "{number}"
-    :string(rope) => {
-      text = rope.text()
-      escaped = text.replace(`\`, `\\`).replace(`"`, `\"`).replace("\n", `\n`).replace("\t", `\t`)
-      "\"{escaped}\""
-    }
+    :string(rope) => syntax.quoted(rope.text())
   }
 }

@@ -5,6 +5,7 @@ test "the parentheses and escapes that matter are kept" {
     "a - (b - c) * -(d + 1);",
     "!(a || b) && c <= d == true;",
     "(a || b)(1, nil)(2);",
+    "(a + b)[0](1)[-c[2]] = [[], (-d)[3]];",
     `print("a\n\t\"é\\n");`,
   )
   expect print(parse(line)) == "{line}\n"
@@ -40,6 +41,7 @@ test "cells, records and closures are read back, but only in a flat program" {
   line = each(
     "*env.n = *a * *b;",
     "(*f)(*g());",
+    "(*env.xs)[*i] = env.ys[0];",
     "@closure(f, @record(a: @cell(1), b: @record()));",
     `*@ready(env.n_2, "n") = @cell();`,
     "x = @fill(x, @record(a?: @pending(), b: 1));",

@@ -9,6 +9,12 @@ pub data Name { text: Text, at: Size }
 // A string is a Rope here too, so that a run doesn't copy it each time that it's evaluated.
 pub type Literal = nil | bool(Bool) | int(Int) | string(Rope)
 
+// Writes a string as a script would.
+pub fn quoted(text: Str) -> Text {
+  escaped = text.replace(`\`, `\\`).replace(`"`, `\"`).replace("\n", `\n`).replace("\t", `\t`)
+  "\"{escaped}\""
+}
+
 pub type Prefix = negate | invert
 
 // A higher precedence binds tighter. The parser tries the rows in order, so `<=` is before `<`.
@@ -35,6 +41,8 @@ pub type Expr =
   // Operators of one precedence, from left to right. As a list, a long sum isn't a deep tree.
   | chain(first: Expr, links: List<Link>)
   | call(callee: Expr, arguments: List<Expr>, at: Size)
+  | list(items: List<Expr>)
+  | item(list: Expr, index: Expr, at: Size)
   | function(Function)
   | flat(FlatExpr)
 
@@ -62,6 +70,7 @@ pub type Statement =
   | declare(Name, Expr)
   | define(Name, Function)
   | assign(Name, Expr)
+  | set_item(list: Expr, index: Expr, value: Expr, at: Size)
   | store(cell: Expr, value: Expr)  // Only in a flat program.
   | evaluate(Expr)
   | print(List<Expr>)

@@ -165,6 +165,12 @@ fn Resolver.statement(edit self, statement: Statement) {
       @use_name(name, :write)
       @expression(value)
     }
+    // This only reads the variable that holds the list, so it's no reason for a cell.
+    :set_item(list, index, value, _) => {
+      @expression(list)
+      @expression(index)
+      @expression(value)
+    }
     :store(_, _) => panic("a source program has no cells")
     :evaluate(value) | :leave(value) => @expression(value)
     :print(values) => for value in values { @expression(value) }
@@ -205,6 +211,11 @@ fn Resolver.expression(edit self, expr: Expr, access: Access = :value) {
     :call(callee, arguments, _) => {
       @expression(callee, :call(arguments.size))
       for argument in arguments { @expression(argument) }
+    }
+    :list(items) => for item in items { @expression(item) }
+    :item(list, index, _) => {
+      @expression(list)
+      @expression(index)
     }
     :function(function) => {
       use = @new_use(access, function.at)

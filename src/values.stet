@@ -10,6 +10,7 @@ pub type Value =
   | bool(Bool)
   | int(Int)
   | string(Rope)
+  | list(Address)
   | function(Address)
   | cell(Address)
   | record(Address)
@@ -25,6 +26,7 @@ pub type Fault =
   | division_by_zero
   | overflow
   | string_too_long
+  | outside_list(index: Int, length: Size)
   | used_before_let(script_name: Text)
   | malformed  // Only a program that the compiler would refuse can do this.
 
@@ -38,6 +40,7 @@ pub fn Fault.message(self) -> Text {
     :division_by_zero => "division by zero"
     :overflow => "a number doesn't fit in 64 bits"
     :string_too_long => "a string is too long"
+    :outside_list(index, length) => "index {index} is outside a list of length {length}"
     :used_before_let(name) => "`{name}` is used before its `let` has run"
     :malformed => "the program refers to something that isn't there"
   }
@@ -58,6 +61,7 @@ pub fn Value.printed(self) -> Text {
     :bool(truth) => "{truth}"
     :int(number) => "{number}"
     :string(string) => string.text()
+    :list(_) => panic("a list's text comes from the memory that holds its items")
     :function(_) => "<function>"
     :cell(_) => "<cell>"
     :record(_) => "<record>"
@@ -72,7 +76,11 @@ fn Value.to_rope(self) -> Rope {
 pub fn Value.address(self) -> Address? {
   match self {
     :nil | :bool(_) | :int(_) | :string(_) => none
-    :function(address) | :cell(address) | :record(address) | :placeholder(address) => address
+    :list(address)
+      | :function(address)
+      | :cell(address)
+      | :record(address)
+      | :placeholder(address) => address
   }
 }
 

@@ -33,6 +33,11 @@ fn Finder.statement(edit self, statement: Statement) {
       if @declarations.get(name.text)?.last() is some(at) { @reassigned.add(at) }
       @expression(value)
     }
+    :set_item(list, index, value, _) => {
+      @expression(list)
+      @expression(index)
+      @expression(value)
+    }
     :store(_, _) => panic("a source program has no cells")
     :print(values) => for value in values { @expression(value) }
     :choose(branches, otherwise) => {
@@ -60,6 +65,11 @@ fn Finder.expression(edit self, expr: Expr) {
     :call(callee, arguments, _) => {
       @expression(callee)
       for argument in arguments { @expression(argument) }
+    }
+    :list(items) => for item in items { @expression(item) }
+    :item(list, index, _) => {
+      @expression(list)
+      @expression(index)
     }
     :function(function) => @block(function.body, function.parameters)
     :flat(_) => panic("a source program has no cells or records")

@@ -15,6 +15,11 @@ test "an assignment is found wherever it's written, even if it never runs" {
     `print(1 + fn() { f = 1; });`,
     `(fn() { f = 1; })() + 1;`,
     `f(fn() { f = 1; });`,
+    `[fn() { f = 1; }][0];`,
+    `f[fn() { f = 1; }];`,
+    `(fn() { f = 1; })[0] = 0;`,
+    `f[fn() { f = 1; }] = 0;`,
+    `f[0] = fn() { f = 1; };`,
   )
   expect find_reassigned(parse("let f = fn() \{}; {place}")) == Set.of([Size(4)])
 }

@@ -1,0 +1,74 @@
+import ./compiler
+import ./machine
+
+// What both versions of a script print, and then their error, if any.
+fn outcome(source: Str) -> Text {
+  compiled = compiler.compile(source)
+  original = machine.run(compiled.script)
+  flat = machine.run_flat(compiled.flat)
+  expect flat.output == original.output and flat.ending == original.ending
+  if flat.ending is :faulted(fault) { flat.output + fault.message() } else { flat.output }
+}
+
+const say = `fn say(x) { print(x); return x; }`
+
+test "a list is new each time, and is never copied after that" {
+  source = `fn new() { return [0]; } let a = new(); let b = new(); let holder = [a];`
+    + `fn same(xs) { return xs; } let get = same(fn() { return a; }); same(a)[0] = 1;`
+    + `print(a, b, holder, get(), get() == a, a == b, a != b, a == get, a == "[1]");`
+  expect outcome(source) == "[1] [0] [[1]] [1] true false true false false\n"
+}
+
+test "the parts of a list or of an assignment run from left to right, before any check" {
+  expect outcome(say + `[say(1), say(2)][say(0)];`) == "1\n2\n0\n"
+  expect outcome(say + `say([])[say(0)] = say(2);`)
+    == "[]\n0\n2\nindex 0 is outside a list of length 0"
+  expect outcome(say + `say(1)[say(nil)] = say(2);`)
+    == "1\nnil\n2\n`[]` was given the wrong type of value"
+}
+
+test "a list that's needed before its `let` fails before the index and the right side run" {
+  expect outcome(say + `fn f() { xs[say(0)] = say(1); } f(); let xs = [0];`)
+    == "`xs` is used before its `let` has run"
+}
+
+test "an index has to be a number inside the list" {
+  ending = each(";", " = 0;")
+  index = each("-1", "2", "9223372036854775807")
+  expect outcome("[1, 2][{index}]{ending}") == "index {index} is outside a list of length 2"
+  wrong = each(`"ab"[0]`, `[1]["0"]`, `[1][[0]]`, `nil[-1]`)
+  expect outcome(wrong + ending) == "`[]` was given the wrong type of value"
+}
+
+test "a list prints its strings quoted, and is cut short only inside itself" {
+  expect outcome(`print([1, "é\t\"\\\n", nil, fn() {}, [true], []], "\"");`)
+    == `[1, "é\t\"\\\n", nil, <function>, [true], []] "` + "\n"
+  expect outcome(`let a = [0]; let b = [a, a]; a[0] = b; print(a, b, [b, b]);`)
+    == "[[[...], [...]]] [[[...]], [[...]]] [[[[...]], [[...]]], [[[...]], [[...]]]]\n"
+}
+
+test "`print` shows a list as it is at the end, and `+` as it is when it's joined" {
+  source = `let xs = [0]; fn bump() { xs[0] = xs[0] + 1; return ";"; }`
+    + `print(xs, "" + xs + bump(), xs + bump());`
+  expect outcome(source) == "[2] [0]; [2];\n"
+}
+
+test "to any other operator, a list is the wrong type" {
+  symbol = each("+", "-", "*", "/", "%", "<", "<=", ">", ">=")
+  expect outcome(each("[] {symbol} [];", "[] {symbol} 1;", "1 {symbol} [];"))
+    == "`{symbol}` was given the wrong type of value"
+}
+
+test "a list is neither a condition nor a function" {
+  expect outcome(each(`![];`, `[] || true;`, `true && [];`, `if [] {}`))
+    == "a condition is neither true nor false"
+  expect outcome(`[]();`) == "a value that isn't a function was called"
+}
+
+test "what only a list holds isn't collected, even while the list is being built" {
+  source = `fn box(n) { return fn() { return n; }; }`
+    + `fn churn() { let i = 0; while i < 500 { [box(i)]; i = i + 1; } return 0; }`
+    + `let xs = [[box(1)], churn()]; xs[churn() + 1] = [box(2), churn()];`
+    + `print(xs[churn()][0](), xs[1][churn()]());`
+  expect outcome(source) == "1 2\n"
+}
