@@ -56,7 +56,7 @@ fn Audit.branch(edit self, branch: Branch) -> Bool {
 
 fn Audit.expression(self, expr: Expr) -> Bool {
   match expr {
-    :literal(_) | :flat(:empty_cell | :pending) => true
+    :literal(_) | :flat(:builtin(_) | :empty_cell | :pending) => true
     :name(name) => @locals.has(name.text)
     :prefix(_, operand, _) | :flat(:new_cell(operand) | :load(operand) | :field(operand, _)) =>
       @expression(operand)

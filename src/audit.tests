@@ -14,6 +14,7 @@ test "another function's variable is found wherever it's used" {
     `x();`,
     `f(x);`,
     `[1, x];`,
+    `@len(x);`,
     `x[0];`,
     `y[x];`,
     `x[0] = 1;`,

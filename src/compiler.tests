@@ -117,6 +117,7 @@ fn expect_model_choices(model: Model, compiled: Compiled) {
         expect chosen.captures.keys().map(each => compiled.found.variables[each].name.at)
           == model.captures(id).map(each => entities[each].at)
       }
+      :builtin(_) => panic("a declaration isn't a built-in")
     }
   }
 }

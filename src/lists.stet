@@ -2,7 +2,7 @@
 // sees every change to it.
 import ./memory { Memory }
 import ./rope { Rope }
-import ./syntax { Operator }
+import ./syntax { Builtin, Operator }
 import ./values { Address, Fault, Value }
 
 // `symbol` names the operation that needs a list.
@@ -19,6 +19,20 @@ pub fn item(memory: Memory, list: Value, index: Value) -> edit Value fails Fault
   :int(position) = index else fail Fault.wrong_operands("[]")
   if not (0 <= position < items.size) { fail Fault.outside_list(position, items.size) }
   items[position]
+}
+
+pub fn call(edit memory: Memory, builtin: Builtin, arguments: [Value]) -> Value {
+  if arguments.size != builtin.parameter_count { fail Fault.malformed }
+  list = address_of(arguments[0], builtin.name)
+  match builtin {
+    :len => :int(memory.items(list).size)
+    :push => {
+      memory.charge(1)
+      memory.items(list).push(arguments[1])
+      :nil
+    }
+    :pop => memory.items(list).pop() else fail Fault.nothing_to_pop
+  }
 }
 
 // Applies an operator to any two values. Only `+` looks inside a list, to join it to a string.

@@ -72,3 +72,19 @@ test "what only a list holds isn't collected, even while the list is being built
     + `print(xs[churn()][0](), xs[1][churn()]());`
   expect outcome(source) == "1 2\n"
 }
+
+test "`push` and `pop` work at the end of a list, and `pop` needs an item" {
+  expect outcome(`let xs = [1]; print(push(xs, 2), len(xs), pop(xs), pop(xs), len(xs)); pop(xs);`)
+    == "nil 2 2 1 0\n`pop` was given an empty list"
+}
+
+test "a built-in takes only a list, and checks that after its arguments have run" {
+  expect outcome(`len("abc");`) == "`len` was given the wrong type of value"
+  expect outcome(`pop(nil);`) == "`pop` was given the wrong type of value"
+  expect outcome(say + `push(1, say([]));`) == "[]\n`push` was given the wrong type of value"
+}
+
+test "a script's own name hides a built-in from the start of its block" {
+  expect outcome(`fn f() { return len([]); } f(); let len = 1;`)
+    == "`len` is used before its `let` has run"
+}

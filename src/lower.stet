@@ -188,6 +188,7 @@ fn Lowerer.expression(edit self, expr: Expr) -> Expr {
     :name(name) => match @found.meanings[name.at] {
       :variable(id) => if @is_cell(id) { :flat(:load(@ready_slot(id))) } else { @ready_slot(id) }
       :function(id) => @closure(id)
+      :builtin(builtin) => :flat(:builtin(builtin))
     }
     :prefix(operator, operand, at) => :prefix(operator, @expression(operand), at)
     :chain(first, links) => :chain(@expression(first), links.map(link => @link(link)))

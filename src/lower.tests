@@ -60,3 +60,11 @@ test "changing a list gives its variable no cell, and a function in a list gets 
     `fn main() { let xs = @pending(); xs = @fill(xs, [@closure(f, @record(xs?: xs))]); }`,
   ]
 }
+
+test "a script's own `len` keeps its name, beside the built-in" {
+  expect flat(`{ fn len() {} len(); } let xs = []; fn f() { push(xs, len(xs)); }`) == [
+    `fn len() { }`,
+    `fn f(xs) { @push(xs, @len(xs)); }`,
+    `fn main() { { len(); } let xs = []; }`,
+  ]
+}

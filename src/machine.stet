@@ -2,7 +2,7 @@
 // judge the pass. Its stacks are lists, so a program's recursion can't overflow the real one.
 import ./lists
 import ./memory { Closure, Memory, Scope }
-import ./syntax { Branch, Expr, FlatExpr, Link, Name, Prefix, Statement }
+import ./syntax { Branch, Builtin, Expr, FlatExpr, Link, Name, Prefix, Statement }
 import ./values { Address, Fault, Value }
 import ./writes
 
@@ -57,7 +57,9 @@ type Machine {
 
 pub fn run(script: [Statement], budget: Budget = Budget {}) -> Run {
   var machine = Machine { budget, reassigned: writes.find_reassigned(script) }
-  machine.enter_function(script, parent: none, parameters: [])
+  machine.open_scope([], parent: none)  // The script's own names hide those in this outer scope.
+  for builtin in Builtin.all { machine.declare(builtin.name, Value.builtin(builtin)) }
+  machine.enter_function(script, machine.scope(), parameters: [])
   machine.finish()
 }
 
@@ -259,7 +261,7 @@ fn Machine.evaluate(edit self, expr: read Expr) {
     :flat(flat) => {
       @tasks.push(:apply_flat(flat))
       match flat {
-        :empty_cell | :pending => {}
+        :builtin(_) | :empty_cell | :pending => {}
         :fill(placeholder, value) => {
           @tasks.push(:evaluate(value))
           @tasks.push(:evaluate(placeholder))
@@ -279,6 +281,7 @@ fn Machine.apply_flat(edit self, flat: read FlatExpr) -> Value {
   from flat
 
   match flat {
+    :builtin(builtin) => :builtin(builtin)
     :new_cell(_) => :cell(@memory.allocate(:cell(@pop())))
     :empty_cell => :cell(@memory.allocate(:cell(none)))
     :load(_) => @memory.load(@pop()) else fail Fault.malformed
@@ -328,7 +331,13 @@ fn Machine.choose(edit self, branches: [Branch], otherwise: [Statement]) {
 }
 
 fn Machine.call(edit self, given: Size) {
-  :function(address) = @operands.remove(@operands.size - given - 1) else fail Fault.not_a_function
+  callee = @operands.remove(@operands.size - given - 1)
+  if callee is :builtin(builtin) {
+    arguments = @pop_many(given)
+    return @operands.push(lists.call(edit @memory, builtin, arguments))
+  }
+
+  :function(address) = callee else fail Fault.not_a_function
   closure = @memory.closure(address)
   wanted = closure.code.parameters.size - if closure.record is none { 0 } else { 1 }
   if wanted != given { fail Fault.wrong_argument_count(wanted, given) }

@@ -155,3 +155,9 @@ test "a waiting record is collected like any other, and what takes its address i
   expect machine.finish().output == "7 100\n"
   expect machine.memory.capacity() < 500
 }
+
+test "a built-in is neither a step nor an unfinished call" {
+  done =
+    run(parse(`let xs = []; push(xs, 7); print(len(xs), pop(xs));`), Budget { steps: 0, depth: 0 })
+  expect done.output == "1 7\n" and done.ending == :finished
+}

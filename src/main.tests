@@ -268,3 +268,44 @@ test "variables that aren't needed early have no checks and no empty cells" with
     expect run_command("--only flat", input: script.join("\n")) == CommandResult { stdout }
   })
 }
+
+test "a list may hold another twice, and itself" with scenarios {
+  with_tool(() => {
+    script: List<Text> = [
+      `let one = [1];`,
+      `let all = [one, one, "a\"b\n", true, []];`,
+      `push(all, all);`,
+      `print(all);`,
+      `print(all[2] == "a\"b\n", -all[0][0], all[5][5] == all);`,
+    ]
+    expect_finishes(script, "[[1], [1], \"a\\\"b\\n\", true, [], [...]]\ntrue -1 true\n")
+  })
+}
+
+test "a script's own `len` or `pop` hides the built-in in that block alone" with scenarios {
+  with_tool(() => {
+    script: List<Text> = [
+      `{`,
+      `  fn len(x) { return "mine"; }`,
+      `  print(len([1]));`,
+      `}`,
+      `fn drop(xs) { return pop(xs); }`,
+      `fn outer(pop) { let xs = [1, 2, 3]; return drop(xs) + pop + len(xs); }`,
+      `print(len([1, 2]), outer(10));`,
+    ]
+    expect_finishes(script, "mine\n2 15\n")
+  })
+}
+
+test "an index is checked after the right side has shortened the list" with scenarios {
+  with_tool(() => {
+    script: List<Text> = [
+      `let xs = [4, 5, 6];`,
+      `print(xs[2]);`,
+      `xs[2] = pop(xs);`,
+      `print("not reached");`,
+    ]
+    error = "index 2 is outside a list of length 2"
+    expect_runs(script, "6\n", "error on line 3: {error}", "error on line 4: {error}")
+  })
+}

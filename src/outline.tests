@@ -100,7 +100,7 @@ fn Outline.expression(edit self, expr: Expr) {
       @handovers.push(Handover { callee: name.text, passed: [passed(record)] })
     :flat(:ready(operand, script_name, _)) => @extras.push(:check(passed(operand), script_name))
     :literal(_) | :name(_) | :function(_) => {}
-    :flat(:empty_cell | :pending | :field(_, _) | :record(_)) => {}
+    :flat(:builtin(_) | :empty_cell | :pending | :field(_, _) | :record(_)) => {}
   }
 }
 

@@ -2,7 +2,7 @@
 import scan
 import ./rope { Rope }
 import ./syntax {
-  Branch, Expr, Field, FlatExpr, Function, Link, Mistake, Name, Operator, Statement,
+  Branch, Builtin, Expr, Field, FlatExpr, Function, Link, Mistake, Name, Operator, Statement,
 }
 
 // Every pass recurses over the tree, so a much deeper one would overflow the stack.
@@ -259,6 +259,7 @@ fn Parser.operation(edit self) -> FlatExpr {
   }
 
   kind = @name()
+  if Builtin.from_name(kind.text) is some(builtin) { return :builtin(builtin) }
   @need("(")
   arguments = @expressions(")")
   match (kind.text[..], arguments[..]) {

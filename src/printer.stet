@@ -134,6 +134,7 @@ fn Printer.expression(edit self, expr: Expr) {
 
 fn Printer.flat_expression(edit self, expr: FlatExpr) {
   match expr {
+    :builtin(builtin) => @text.add("@{builtin.name}")
     :new_cell(value) => @between("@cell(", value, ")")
     :empty_cell => @text.add("@cell()")
     :load(cell) => @load(cell)

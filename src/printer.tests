@@ -41,6 +41,7 @@ test "cells, records and closures are read back, but only in a flat program" {
   line = each(
     "*env.n = *a * *b;",
     "(*f)(*g());",
+    "@push(xs, @pop(xs)[@len(xs)]);",
     "(*env.xs)[*i] = env.ys[0];",
     "@closure(f, @record(a: @cell(1), b: @record()));",
     `*@ready(env.n_2, "n") = @cell();`,

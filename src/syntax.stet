@@ -34,6 +34,13 @@ pub table Operator | symbol: Str | precedence: Int {
   remainder        | "%"         | 6
 }
 
+// The functions that a script may call without declaring them.
+pub table Builtin | parameter_count: Size {
+  len             | 1
+  push            | 2
+  pop             | 1
+}
+
 pub type Expr =
   | literal(Literal)
   | name(Name)
@@ -48,6 +55,8 @@ pub type Expr =
 
 // What only a flat program may contain.
 pub type FlatExpr =
+  // A built-in is written with `@`, so none of the script's names can hide it after being moved.
+  | builtin(Builtin)
   | new_cell(Expr)
   | empty_cell
   | load(cell: Expr)

@@ -1,5 +1,5 @@
 // Finds what each name means, and lists every use of each variable and function.
-import ./syntax { Branch, Expr, Function, Mistake, Name, Statement }
+import ./syntax { Branch, Builtin, Expr, Function, Mistake, Name, Statement }
 
 // Positions in a Usage's lists.
 pub type FunctionId = Size
@@ -25,7 +25,7 @@ pub data Routine {
   uses: List<Use> = [],
 }
 
-pub type Meaning = variable(VariableId) | function(FunctionId)
+pub type Meaning = variable(VariableId) | function(FunctionId) | builtin(Builtin)
 
 // Both lists are in source order. `meanings` has the offset of every name and every `fn`.
 pub data Usage { functions: List<Routine>, variables: List<Variable>, meanings: Map<Size, Meaning> }
@@ -43,6 +43,7 @@ type Resolver {
   functions: List<Routine>,
   variables: List<Variable> = [],
   bindings: Map<Text, List<Binding>> = Map(),  // The innermost is last.
+  builtin_calls: Map<Size, Builtin> = Map(),   // By the offsets of their names.
   current: FunctionId = script_id,
   depth: Int = 0,
   latest_use_at: Size = 0,
@@ -54,7 +55,9 @@ pub fn resolve(script: [Statement]) -> Usage {
 
   functions = resolver.functions
   variables = resolver.variables.sorted_by(variable => variable.name.at)
-  Usage { meanings: index_meanings(functions, variables), functions, variables }
+  var meanings = index_meanings(functions, variables)
+  for at, builtin in resolver.builtin_calls { meanings[at] = :builtin(builtin) }
+  Usage { functions, variables, meanings }
 }
 
 fn index_meanings(functions: [Routine], variables: [Variable]) -> Map<Size, Meaning> {
@@ -131,18 +134,34 @@ fn Resolver.new_use(edit self, access: Access, at: Size) -> Use {
 
 fn Resolver.use_name(edit self, name: Name, access: Access) {
   use = @new_use(access, name.at)
-  @binding(name).variable.uses.push(use)
+  is_declared = @bindings.get(name.text)?.last() is not none
+  if not is_declared and Builtin.from_name(name.text) is some(builtin) {
+    @use_builtin(builtin, use)
+  } else {
+    @binding(name).variable.uses.push(use)
+  }
+}
+
+fn Resolver.use_builtin(edit self, builtin: Builtin, use: Use) {
+  if use.access is not :call(_) {
+    fail Mistake { message: "`{builtin.name}` is built in, so it can only be called", at: use.at }
+  }
+
+  check_argument_count(use, builtin.parameter_count)
+  @builtin_calls[use.at] = builtin
 }
 
 fn Resolver.use_function(edit self, id: FunctionId, use: Use) {
-  wanted = @functions[id].parameter_count
+  check_argument_count(use, @functions[id].parameter_count)
+  @functions[id].uses.push(use)
+}
+
+fn check_argument_count(use: Use, wanted: Size) {
   if use.access is :call(given) and given != wanted {
     message =
       "this function takes {wanted.with_noun("argument", "arguments")}, but is given {given}"
     fail Mistake { message, at: use.at }
   }
-
-  @functions[id].uses.push(use)
 }
 
 fn Resolver.statement(edit self, statement: Statement) {

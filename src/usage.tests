@@ -34,3 +34,12 @@ test "a misused name is refused" {
   expect mistake_in(`f = 1; fn f() {}`) == "0: `f` is a function, so it can't be assigned to"
   expect mistake_in(`fn f(a) {} f();`) == "11: this function takes 1 argument, but is given 0"
 }
+
+test "a built-in has to be called directly, with the right number of arguments" {
+  expect mistake_in(each(`let f = len;`, `let f = len[0];`, `        len = 1;`))
+    == "8: `len` is built in, so it can only be called"
+  expect mistake_in(`{ let pop = 1; } pop;`) == "17: `pop` is built in, so it can only be called"
+  expect mistake_in(`push([]);`) == "0: this function takes 2 arguments, but is given 1"
+  expect mistake_in(`pop([], 1);`) == "0: this function takes 1 argument, but is given 2"
+  expect mistake_in(`let f = len; fn len() {}`) == "accepted"
+}

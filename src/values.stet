@@ -1,6 +1,6 @@
 // The values of a running program, and what the operators do with them.
 import ./rope { Rope }
-import ./syntax { Literal, Operator, Prefix }
+import ./syntax { Builtin, Literal, Operator, Prefix }
 
 // A position in the heap.
 pub type Address = Size
@@ -12,6 +12,7 @@ pub type Value =
   | string(Rope)
   | list(Address)
   | function(Address)
+  | builtin(Builtin)  // Only ever a callee.
   | cell(Address)
   | record(Address)
   | placeholder(Address)
@@ -27,6 +28,7 @@ pub type Fault =
   | overflow
   | string_too_long
   | outside_list(index: Int, length: Size)
+  | nothing_to_pop
   | used_before_let(script_name: Text)
   | malformed  // Only a program that the compiler would refuse can do this.
 
@@ -41,6 +43,7 @@ pub fn Fault.message(self) -> Text {
     :overflow => "a number doesn't fit in 64 bits"
     :string_too_long => "a string is too long"
     :outside_list(index, length) => "index {index} is outside a list of length {length}"
+    :nothing_to_pop => "`pop` was given an empty list"
     :used_before_let(name) => "`{name}` is used before its `let` has run"
     :malformed => "the program refers to something that isn't there"
   }
@@ -62,7 +65,7 @@ pub fn Value.printed(self) -> Text {
     :int(number) => "{number}"
     :string(string) => string.text()
     :list(_) => panic("a list's text comes from the memory that holds its items")
-    :function(_) => "<function>"
+    :function(_) | :builtin(_) => "<function>"
     :cell(_) => "<cell>"
     :record(_) => "<record>"
     :placeholder(_) => "<pending>"
@@ -75,7 +78,7 @@ fn Value.to_rope(self) -> Rope {
 
 pub fn Value.address(self) -> Address? {
   match self {
-    :nil | :bool(_) | :int(_) | :string(_) => none
+    :nil | :bool(_) | :int(_) | :string(_) | :builtin(_) => none
     :list(address)
       | :function(address)
       | :cell(address)
