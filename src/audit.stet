@@ -46,6 +46,7 @@ fn Audit.statement(edit self, statement: Statement) -> Bool {
     :print(values) => values.all(value => @expression(value))
     :choose(branches, otherwise) => branches.all(branch => @branch(branch)) and @block(otherwise)
     :repeat(branch) => @branch(branch)
+    :walk(walk) => @expression(walk.list) and @block(walk.body, [walk.variable])
     :block(body) => @block(body)
   }
 }

@@ -34,6 +34,8 @@ test "another function's variable is found wherever it's used" {
     `if y {} else { x; }`,
     `while x {}`,
     `while y { x; }`,
+    `for z in x {}`,
+    `for z in y { x; }`,
     `{ x; }`,
   )
   expect is_flat(parse_flat("fn main() \{ let x = 1; } fn f(x, y) \{ {use} }"))
@@ -51,6 +53,9 @@ test "nesting, hiding and uses outside a variable's life are rejected" {
     `fn main() { let x = x; }`,
     `fn main() { { let x = 1; } x; }`,
     `fn main() { let x = 1; { let x = 2; } }`,
+    `fn main() { for x in x {} }`,
+    `fn main() { for x in [] {} x; }`,
+    `fn main() { let x = []; for x in x {} }`,
     `fn main() { let main = 1; }`,
     `fn main() { print(main); }`,
     `fn main() { let x = 1; @closure(x, x); }`,

@@ -6,7 +6,7 @@ import ./syntax { Builtin, Operator }
 import ./values { Address, Fault, Value }
 
 // `symbol` names the operation that needs a list.
-fn address_of(list: Value, symbol: Str) -> Address {
+pub fn address_of(list: Value, symbol: Str) -> Address {
   :list(address) = list else fail Fault.wrong_operands(symbol)
   address
 }

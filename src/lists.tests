@@ -88,3 +88,23 @@ test "a script's own name hides a built-in from the start of its block" {
   expect outcome(`fn f() { return len([]); } f(); let len = 1;`)
     == "`len` is used before its `let` has run"
 }
+
+test "a `for` works out its list once, and sees it grow, shrink and change" {
+  expect outcome(say + `for x in say([1, 2]) { print(x); } for x in [] { print(x); }`)
+    == "[1, 2]\n1\n2\n"
+  expect outcome(`let xs = [1, 0]; for x in xs { print(x); xs[1] = 2; if x == 2 { push(xs, 3); } }`)
+    == "1\n2\n3\n"
+  expect outcome(`let xs = [1, 2, 3]; for x in xs { print(x); pop(xs); pop(xs); }`) == "1\n"
+  expect outcome(`for x in "ab" {}`) == "`for` was given the wrong type of value"
+}
+
+test "a `return` ends the loops of its own function, and no others" {
+  source = `fn first(xs) { for x in xs { for y in x { return y; } } }`
+    + `for n in [1, 2] { print(n, first([[], [n * 10, 0], [0]])); } for n in [3] { return; } 1();`
+  expect outcome(source) == "1 10\n2 20\n"
+}
+
+test "a list that only a `for` holds isn't collected" {
+  source = `for x in [[1], [2]] { let i = 0; while i < 500 { [i]; i = i + 1; } print(x); }`
+  expect outcome(source) == "[1]\n[2]\n"
+}

@@ -1,7 +1,7 @@
 // Rewrites a script as top-level functions, following a plan.
 import ./names { FlatNames, record_name }
 import ./plan { Plan }
-import ./syntax { Branch, Expr, Field, Function, Link, Name, Statement }
+import ./syntax { Branch, Expr, Field, Function, Link, Name, Statement, Walk }
 import ./usage { FunctionId, Usage, VariableId, script_id }
 
 type Lowerer {
@@ -67,20 +67,20 @@ fn Lowerer.define(edit self, id: FunctionId, parameters: [Name], body: [Statemen
     for variable in @captures(id) { flat.parameters.push(@variable_name(variable)) }
   }
 
-  for parameter in parameters {
-    variable = @variable(parameter)
-    name = @variable_name(variable)
-    flat.parameters.push(name)
-    if @is_cell(variable) { flat.body.push(:assign(name, :flat(:new_cell(:name(name))))) }
-  }
-
-  flat.body.append(@block(body))
+  for parameter in parameters { flat.parameters.push(@variable_name(@variable(parameter))) }
+  flat.body = @block(body, parameters)
   @definitions[id] = Statement.define(@function_name(id), flat)
   @current = outer
 }
 
-fn Lowerer.block(edit self, body: [Statement]) -> List<Statement> {
+// A parameter arrives as a plain value, so each run of the block makes any cell for it anew.
+fn Lowerer.block(edit self, body: [Statement], parameters: [Name] = []) -> List<Statement> {
   var flat = List<Statement>()
+  for parameter in parameters {
+    variable = @variable(parameter)
+    name = @variable_name(variable)
+    if @is_cell(variable) { flat.push(:assign(name, :flat(:new_cell(:name(name))))) }
+  }
 
   // A variable that's needed before its `let` starts each run of its block without a value.
   for statement in body {
@@ -111,12 +111,22 @@ fn Lowerer.statement(edit self, statement: Statement, edit flat: List<Statement>
     :choose(branches, otherwise) =>
       flat.push(:choose(branches.map(branch => @branch(branch)), @block(otherwise)))
     :repeat(branch) => flat.push(:repeat(@branch(branch)))
+    :walk(walk) => flat.push(:walk(@walk(walk)))
     :block(body) => flat.push(:block(@block(body)))
   }
 }
 
 fn Lowerer.branch(edit self, branch: Branch) -> Branch {
   Branch { condition: @expression(branch.condition), body: @block(branch.body), at: branch.at }
+}
+
+fn Lowerer.walk(edit self, walk: Walk) -> Walk {
+  Walk {
+    variable: @variable_name(@variable(walk.variable)),
+    list: @expression(walk.list),
+    body: @block(walk.body, [walk.variable]),
+    at: walk.at,
+  }
 }
 
 fn Lowerer.declare(edit self, id: VariableId, value: Expr, edit flat: List<Statement>) {

@@ -68,3 +68,11 @@ test "a script's own `len` keeps its name, beside the built-in" {
     `fn main() { { len(); } let xs = []; }`,
   ]
 }
+
+test "a `for`'s variable gets a new cell in each turn, and only if the script assigns to it" {
+  expect flat(`for a in [] { for b in a { print(fn() { b = a; }); } }`) == [
+    `fn lambda(env) { *env.b = env.a; }`,
+    `fn main() { for a in [] { for b in a { b = @cell(b);`
+      + ` print(@closure(lambda, @record(a: a, b: b))); } } }`,
+  ]
+}

@@ -2,7 +2,7 @@
 // judge the pass. Its stacks are lists, so a program's recursion can't overflow the real one.
 import ./lists
 import ./memory { Closure, Memory, Scope }
-import ./syntax { Branch, Builtin, Expr, FlatExpr, Link, Name, Prefix, Statement }
+import ./syntax { Branch, Builtin, Expr, FlatExpr, Link, Name, Prefix, Statement, Walk }
 import ./values { Address, Fault, Value }
 import ./writes
 
@@ -36,11 +36,16 @@ type Task =
   | print(count: Size)
   | choose(branches: [Branch], otherwise: [Statement])
   | repeat(read Branch)
+  | begin_walk(read Walk)
+  | continue_walk(read Walk)
   | leave_block
   | leave_function
 
-// The sizes that two of the stacks go back to when a call returns.
-type Frame { tasks: Size, scopes: Size }
+// The sizes that three of the stacks go back to when a call returns.
+type Frame { tasks: Size, scopes: Size, cursors: Size }
+
+// Where an unfinished `for` has got to.
+type Cursor { list: Address, next: Size = 0 }
 
 type Machine {
   budget: Budget,
@@ -49,6 +54,7 @@ type Machine {
   tasks: List<Task> = [],
   operands: List<Value> = [],
   scopes: List<Address> = [],
+  cursors: List<Cursor> = [],
   frames: List<Frame> = [],
   output: Text = "",
   steps: Int = 0,
@@ -98,7 +104,8 @@ fn Machine.finish(edit self) -> Run {
 
 // This is only safe between tasks, when every value in use is on one of the stacks.
 fn Machine.collect(edit self) {
-  @memory.collect(@scopes + @operands.filter_map(value => value.address()))
+  walked = @cursors.map(cursor => cursor.list)
+  @memory.collect(@scopes + walked + @operands.filter_map(value => value.address()))
 }
 
 fn Machine.pop(edit self) -> Value { @operands.pop() else panic("an operand was evaluated") }
@@ -202,11 +209,18 @@ fn Machine.perform(edit self, take task: Task) {
       @after(branch.condition, :repeat(branch))
       @enter_block(branch.body)
     }
+    :begin_walk(walk) => {
+      @at = walk.at
+      @cursors.push(Cursor { list: lists.address_of(@pop(), "for") })
+      @continue_walk(walk)
+    }
+    :continue_walk(walk) => @continue_walk(walk)
     :leave_block => _ = @scopes.pop()
     :leave_function => {
       frame = @frames.pop() else panic("a function was entered")
       @tasks.truncate(frame.tasks)
       @scopes.truncate(frame.scopes)
+      @cursors.truncate(frame.cursors)
     }
   }
 }
@@ -233,6 +247,7 @@ fn Machine.start(edit self, statement: read Statement) {
     :leave(value) => @after(value, :leave_function)
     :choose(branches, otherwise) => @choose(branches, otherwise)
     :repeat(branch) => @after(branch.condition, :repeat(branch))
+    :walk(walk) => @after(walk.list, :begin_walk(walk))
     :block(body) => @enter_block(body)
   }
 }
@@ -330,6 +345,20 @@ fn Machine.choose(edit self, branches: [Branch], otherwise: [Statement]) {
   }
 }
 
+// Begins the next turn of the innermost `for`, or ends the loop if its list has no more items.
+fn Machine.continue_walk(edit self, walk: read Walk) {
+  from walk
+
+  @at = walk.at
+  cursor = @cursors.pop() else panic("a `for` was begun")
+  item: Value = @memory.items(cursor.list).get(cursor.next) else return
+  @count_step()
+  @cursors.push(Cursor { ..cursor, next: cursor.next + 1 })
+  @tasks.push(:continue_walk(walk))
+  @enter_block(walk.body)
+  @declare(walk.variable.text, item)
+}
+
 fn Machine.call(edit self, given: Size) {
   callee = @operands.remove(@operands.size - given - 1)
   if callee is :builtin(builtin) {
@@ -353,7 +382,7 @@ const implicit_result = Expr.literal(:nil)
 fn Machine.enter_function(edit self, body: [Statement], parent: Address?, parameters: [Name]) {
   from body, parameters
 
-  @frames.push(Frame { tasks: @tasks.size, scopes: @scopes.size })
+  @frames.push(Frame { tasks: @tasks.size, scopes: @scopes.size, cursors: @cursors.size })
   @after(implicit_result, :leave_function)
   @open_scope(body, parent)
   for name in reverse parameters { @declare(name.text, @pop()) }

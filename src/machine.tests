@@ -161,3 +161,11 @@ test "a built-in is neither a step nor an unfinished call" {
     run(parse(`let xs = []; push(xs, 7); print(len(xs), pop(xs));`), Budget { steps: 0, depth: 0 })
   expect done.output == "1 7\n" and done.ending == :finished
 }
+
+test "each turn of a `for` is a step, and one that fails or is stopped says where its list is" {
+  script = parse(`for x in [1, 2] { print(x); }`)
+  expect run(script, Budget { steps: 2 }).ending == :finished
+  expect run(script, Budget { steps: 1 })
+    == Run { output: "1\n", ending: :out_of_steps, stopped_at: 9 }
+  expect run(parse(`for x in 1 + 1 {}`)).stopped_at == 9
+}

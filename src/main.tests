@@ -309,3 +309,71 @@ test "an index is checked after the right side has shortened the list" with scen
     expect_runs(script, "6\n", "error on line 3: {error}", "error on line 4: {error}")
   })
 }
+
+test "functions made in one turn of a `for` share its variable, and no other turn's"
+    with scenarios {
+  with_tool(() => {
+    script: List<Text> = [
+      `let handlers = [];`,
+      `for n in [1, 2, 3] {`,
+      `  push(handlers, [fn() { n = n * 10; }, fn() { return n; }]);`,
+      `}`,
+      `handlers[1][0]();`,
+      `handlers[1][0]();`,
+      `handlers[2][0]();`,
+      `for pair in handlers { print(pair[1]()); }`,
+      `print(len(handlers), handlers[0]);`,
+    ]
+    expect_finishes(script, "1\n200\n30\n3 [<function>, <function>]\n")
+  })
+}
+
+test "a list is held on to while its variable is given another" with scenarios {
+  with_tool(() => {
+    script: List<Text> = [
+      `let xs = [1, 2];`,
+      `let old = xs;`,
+      `fn swap() { xs = [7, 8]; return 0; }`,
+      `fn grow() { push(xs, 9); return 5; }`,
+      `xs[swap()] = grow();`,
+      `print(old, xs, old == xs, old == old, [] == [], xs != 1);`,
+      `xs[3] = grow();`,
+      `let text = "was " + xs;`,
+      `print(xs, pop(xs), push(old, nil), text, old);`,
+      `for x in xs { xs = []; x = x + 1; print(x); }`,
+    ]
+    expect_finishes(
+      script,
+      "[5, 2] [7, 8, 9] false true false true\n[7, 8, 9] 5 nil was [7, 8, 9, 5] [5, 2, nil]\n8\n9\n10\n",
+    )
+  })
+}
+
+test "the choices list a `for`'s variable, and give no cell for a list that changes"
+    with scenarios {
+  with_tool(() => {
+    script: List<Text> = [
+      `let log = [0];`,
+      `fn note(v) { push(log, v); log[0] = v; }`,
+      `for n in [1, 2] { push(log, fn() { return n; }); }`,
+      `for m in [3] { fn bump() { m = m + 1; } bump(); note(m); }`,
+      `for k in log { print(k); }`,
+    ]
+    stdout = """
+      function main: the script's own statements
+      function note (line 2): extra arguments, as it's only called directly
+        gets a copy of main's log, which it uses
+      function lambda (`fn` on line 3): a record, as it's used as a value on line 3
+        gets a copy of main's n, which it uses
+      function bump (line 4): extra arguments, as it's only called directly
+        gets the cell of main's m, which it uses
+      variable log in main (line 1): copied, as note captures it but it's never reassigned
+      variable v in note (line 2): stays local, as nothing captures it
+      variable n in main (line 3): copied, as lambda captures it but it's never reassigned
+      variable m in main (line 4): a shared cell, as bump captures it and line 4 reassigns it
+      variable k in main (line 5): stays local, as nothing captures it
+
+      """
+    expect run_command("--only choices", input: script.join("\n")) == CommandResult { stdout }
+  })
+}

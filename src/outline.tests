@@ -65,6 +65,11 @@ fn Outline.block(edit self, body: [Statement]) {
         @block(otherwise)
       }
       :repeat(branch) => @branch(branch)
+      :walk(walk) => {
+        @locals.push(walk.variable.text)
+        @expression(walk.list)
+        @block(walk.body)
+      }
       :block(inner) => @block(inner)
     }
   }

@@ -2,7 +2,7 @@
 import scan
 import ./rope { Rope }
 import ./syntax {
-  Branch, Builtin, Expr, Field, FlatExpr, Function, Link, Mistake, Name, Operator, Statement,
+  Branch, Builtin, Expr, Field, FlatExpr, Function, Link, Mistake, Name, Operator, Statement, Walk,
 }
 
 // Every pass recurses over the tree, so a much deeper one would overflow the stack.
@@ -28,6 +28,7 @@ fn parse_dialect(text: Str, is_flat: Bool) -> List<Statement> {
 
 fn is_keyword(word: Str) -> Bool {
   word is "fn" | "let" | "if" | "else" | "while" | "return" | "print" | "true" | "false" | "nil"
+    or word is "for" | "in"
 }
 
 // Returns where the next token starts.
@@ -94,6 +95,7 @@ fn Parser.statement(edit self) -> Statement {
   if @eat_keyword("fn") { return :define(@name(), @function(at)) }
   if @eat_keyword("if") { return @choice() }
   if @eat_keyword("while") { return :repeat(@branch()) }
+  if @eat_keyword("for") { return :walk(@walk()) }
 
   statement = @simple_statement()
   @need(";")
@@ -131,6 +133,13 @@ fn Parser.simple_statement(edit self) -> Statement {
 fn Parser.branch(edit self) -> Branch {
   at = @here()
   Branch { condition: @expression(), body: @block(), at }
+}
+
+fn Parser.walk(edit self) -> Walk {
+  variable = @name()
+  if not @eat_keyword("in") { fail @mistake("expected `in`") }
+  at = @here()
+  Walk { variable, list: @expression(), body: @block(), at }
 }
 
 fn Parser.choice(edit self) -> Statement {

@@ -19,6 +19,8 @@ test "a name may begin with a keyword" {
 test "a mistake says what's wrong and where" {
   expect mistake_in("let x = 1") == "9: expected `;`"
   expect mistake_in("let if = 1;") == "4: expected a name"
+  expect mistake_in("let {each("for", "in")} = 1;") == "4: expected a name"
+  expect mistake_in("for x inxs \{}") == "6: expected `in`"
   expect mistake_in("print(1 2);") == "8: expected `,` or `)`"
   expect mistake_in("f(1,);") == "4: expected an expression"
   expect mistake_in("[1 2];") == "3: expected `,` or `]`"
@@ -32,7 +34,7 @@ test "a mistake says what's wrong and where" {
 }
 
 test "endless nesting is refused" {
-  opening = each("(", "\{", "-", "f(", "fn f() \{", "(1)", "[", "x[", "[0]")
+  opening = each("(", "\{", "-", "f(", "fn f() \{", "(1)", "for x in x \{", "[", "x[", "[0]")
   expect mistake_in(opening.repeat(20_000)).ends_with("this is nested over 5000 levels deep")
 }
 

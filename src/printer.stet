@@ -58,6 +58,10 @@ fn Printer.statement(edit self, statement: Statement) {
       @between("while ", branch.condition, " ")
       @block(branch.body)
     }
+    :walk(walk) => {
+      @between("for {walk.variable.text} in ", walk.list, " ")
+      @block(walk.body)
+    }
     :block(body) => @block(body)
   }
 

@@ -21,7 +21,9 @@ test "every kind of statement is printed as it was read" {
       if a \{
         return;
       } else if b \{
-        x = 2;
+        for y in [a, b] \{
+          x = 2;
+        }
       } else \{
         while x \{
           \{

@@ -86,10 +86,14 @@ pub type Statement =
   | leave(Expr)
   | choose(branches: List<Branch>, otherwise: List<Statement>)
   | repeat(Branch)
+  | walk(Walk)
   | block(List<Statement>)
 
 // A condition and the block that it guards, in an `if` or a `while`.
 pub data Branch { condition: Expr, body: List<Statement>, at: Size }
+
+// A `for` loop. Its variable belongs to the body's block, as a function's parameter does.
+pub data Walk { variable: Name, list: Expr, body: List<Statement>, at: Size }
 
 pub data Function { parameters: List<Name>, body: List<Statement>, at: Size }
 

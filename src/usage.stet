@@ -198,6 +198,10 @@ fn Resolver.statement(edit self, statement: Statement) {
       @block(otherwise)
     }
     :repeat(branch) => @branch(branch)
+    :walk(walk) => {
+      @expression(walk.list)
+      @block(walk.body, [walk.variable])
+    }
     :block(body) => @block(body)
   }
 }

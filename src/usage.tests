@@ -43,3 +43,9 @@ test "a built-in has to be called directly, with the right number of arguments" 
   expect mistake_in(`pop([], 1);`) == "0: this function takes 1 argument, but is given 2"
   expect mistake_in(`let f = len; fn len() {}`) == "accepted"
 }
+
+test "a `for`'s variable is in the body's block, and nowhere else" {
+  expect mistake_in(`for x in x {}`) == "9: `x` isn't declared"
+  expect mistake_in(`for x in [] {} x;`) == "15: `x` isn't declared"
+  expect mistake_in(`for x in [] { let x = 1; }`) == "18: `x` is declared twice in this block"
+}

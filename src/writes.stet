@@ -45,6 +45,10 @@ fn Finder.statement(edit self, statement: Statement) {
       @block(otherwise)
     }
     :repeat(branch) => @branch(branch)
+    :walk(walk) => {
+      @expression(walk.list)
+      @block(walk.body, [walk.variable])
+    }
     :block(body) => @block(body)
   }
 }

@@ -8,6 +8,8 @@ test "an assignment is found wherever it's written, even if it never runs" {
     `if true {} else { f = 1; }`,
     `while false { f = 1; }`,
     `while fn() { f = 1; } {}`,
+    `for x in [] { f = 1; }`,
+    `for f in fn() { f = 1; } {}`,
     `fn g() { f = 1; }`,
     `let g = fn() { f = 1; };`,
     `f = fn() {};`,
@@ -27,5 +29,6 @@ test "an assignment is found wherever it's written, even if it never runs" {
 test "an assignment belongs to the innermost declaration of its name" {
   expect find_reassigned(parse(`let f = 1; { f = 2; let f = 3; }`)) == Set.of([Size(24)])
   expect find_reassigned(parse(`let f = 1; fn g(f) { f = 2; }`)) == Set.of([Size(16)])
+  expect find_reassigned(parse(`let f = 1; for f in [] { f = 2; }`)) == Set.of([Size(15)])
   expect find_reassigned(parse(`let f = 1; { let f = 3; } f = 2;`)) == Set.of([Size(4)])
 }
