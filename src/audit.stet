@@ -47,6 +47,7 @@ fn Audit.statement(edit self, statement: Statement) -> Bool {
     :choose(branches, otherwise) => branches.all(branch => @branch(branch)) and @block(otherwise)
     :repeat(branch) => @branch(branch)
     :walk(walk) => @expression(walk.list) and @block(walk.body, [walk.variable])
+    :jump(_) => true
     :block(body) => @block(body)
   }
 }

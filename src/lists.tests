@@ -108,3 +108,24 @@ test "a list that only a `for` holds isn't collected" {
   source = `for x in [[1], [2]] { let i = 0; while i < 500 { [i]; i = i + 1; } print(x); }`
   expect outcome(source) == "[1]\n[2]\n"
 }
+
+test "`break` and `continue` act on the innermost loop, of either kind" {
+  loops: List<Text> = [`for N in [1, 2, 3] {`, `let N = 0; while N < 3 { N = N + 1;`]
+  source = `let x = "outer";`
+    + each(loops).replace("N", "a")
+    + each(loops).replace("N", "b")
+    + `let x = b; if b == 1 { { continue; } } print(a, b); if a < 3 {} else { break; } }`
+    + `if a == 1 { continue; } print(x); if a == 3 { let x = 0; break; } } print(x);`
+  expect outcome(source) == "1 2\n1 3\n2 2\n2 3\nouter\n3 2\nouter\nouter\n"
+}
+
+test "a `let` that's skipped hasn't run, even if another turn's has" {
+  jump = each("break;", "continue;")
+  ending = each("}", "y = y; }")  // With the assignment, `y` has a cell.
+  source = `let fs = []; for x in [1, 2, 3] { push(fs, fn() { return y; }); if x == 2 { `
+    + jump
+    + `} let y = x; `
+    + ending
+    + `for f in fs { print(f()); }`
+  expect outcome(source) == "1\n`y` is used before its `let` has run"
+}

@@ -112,6 +112,7 @@ fn Lowerer.statement(edit self, statement: Statement, edit flat: List<Statement>
       flat.push(:choose(branches.map(branch => @branch(branch)), @block(otherwise)))
     :repeat(branch) => flat.push(:repeat(@branch(branch)))
     :walk(walk) => flat.push(:walk(@walk(walk)))
+    :jump(_) => flat.push(statement)
     :block(body) => flat.push(:block(@block(body)))
   }
 }

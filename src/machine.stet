@@ -248,7 +248,31 @@ fn Machine.start(edit self, statement: read Statement) {
     :choose(branches, otherwise) => @choose(branches, otherwise)
     :repeat(branch) => @after(branch.condition, :repeat(branch))
     :walk(walk) => @after(walk.list, :begin_walk(walk))
+    :jump(:next_turn) => @abandon_turn()
+    :jump(:leave_loop) => {
+      @abandon_turn()
+      @abandon_loop()
+    }
     :block(body) => @enter_block(body)
+  }
+}
+
+// Leaves the blocks of the innermost loop's turn. Their tasks are all that's above the loop's own.
+fn Machine.abandon_turn(edit self) {
+  while @tasks.last() is some(:run(_) | :leave_block) {
+    if @tasks.pop() is some(:leave_block) { _ = @scopes.pop() }
+  }
+}
+
+// Between turns, a `for` has one task waiting. A `while` has two, as its condition comes first.
+fn Machine.abandon_loop(edit self) {
+  match @tasks[..] {
+    [.., :continue_walk(_)] => {
+      _ = @tasks.pop()
+      _ = @cursors.pop()
+    }
+    [.., :repeat(_), :evaluate(_)] => @tasks.truncate(@tasks.size - 2)
+    else => panic("a `break` is inside a loop")
   }
 }
 

@@ -377,3 +377,35 @@ test "the choices list a `for`'s variable, and give no cell for a list that chan
     expect run_command("--only choices", input: script.join("\n")) == CommandResult { stdout }
   })
 }
+
+test "a loop may grow its list, skip turns and be left early" with scenarios {
+  with_tool(() => {
+    script: List<Text> = [
+      `let work = [1];`,
+      `let fs = [];`,
+      `for work in work {`,
+      `  print(work);`,
+      `}`,
+      `for w in work {`,
+      `  if w < 6 { push(work, w + 1); }`,
+      `  if w == 2 { continue; }`,
+      `  if w == 4 { break; }`,
+      `  push(fs, fn() { return label; });`,
+      `  let i = 0;`,
+      `  while true { i = i + 1; if i < w { continue; } break; }`,
+      `  let label = "turn " + i;`,
+      `}`,
+      `for f in fs { print(f()); }`,
+      `print(work);`,
+    ]
+    expect_finishes(script, "1\nturn 1\nturn 3\n[1, 2, 3, 4, 5]\n")
+  })
+}
+
+test "a function can't `break` out of the loop that it's written in" with scenarios {
+  with_tool(() => {
+    script: List<Text> = [`for x in [1] {`, `  fn stop() { break; }`, `  stop();`, `}`]
+    stderr = "flatten: line 2, column 15: `break` has no loop around it in its own function\n"
+    expect run_command("", input: script.join("\n")) == CommandResult { exit_code: 1, stderr }
+  })
+}

@@ -70,6 +70,7 @@ fn Outline.block(edit self, body: [Statement]) {
         @expression(walk.list)
         @block(walk.body)
       }
+      :jump(_) => {}
       :block(inner) => @block(inner)
     }
   }

@@ -2,7 +2,8 @@
 import scan
 import ./rope { Rope }
 import ./syntax {
-  Branch, Builtin, Expr, Field, FlatExpr, Function, Link, Mistake, Name, Operator, Statement, Walk,
+  Branch, Builtin, Expr, Field, FlatExpr, Function, Jump, Link, Mistake, Name, Operator, Statement,
+  Walk,
 }
 
 // Every pass recurses over the tree, so a much deeper one would overflow the stack.
@@ -22,13 +23,16 @@ pub fn parse_flat(text: Str) -> List<Statement> { parse_dialect(text, is_flat: t
 fn parse_dialect(text: Str, is_flat: Bool) -> List<Statement> {
   var parser = Parser { input: scan.new(text, scan.Comments { line: "//" }), is_flat }
   var script = List<Statement>()
-  while parser.input.skip_to_token() is not none { script.push(parser.statement()) }
+  while parser.input.skip_to_token() is not none {
+    script.push(parser.statement(is_in_loop: false))
+  }
+
   script
 }
 
 fn is_keyword(word: Str) -> Bool {
   word is "fn" | "let" | "if" | "else" | "while" | "return" | "print" | "true" | "false" | "nil"
-    or word is "for" | "in"
+    or word is "for" | "in" | "break" | "continue"
 }
 
 // Returns where the next token starts.
@@ -76,30 +80,42 @@ fn Parser.has_next_item(edit self, count: Size, closer: Str = ")") -> Bool {
   true
 }
 
-fn Parser.block(edit self) -> List<Statement> {
+// `is_in_loop` says whether the innermost function has a loop around what's being read.
+fn Parser.block(edit self, is_in_loop: Bool) -> List<Statement> {
   @descend()
   @need("\{")
   var body = List<Statement>()
   while not @eat("}") {
     if @input.is_at_end() { fail @mistake("expected `}`") }
-    body.push(@statement())
+    body.push(@statement(is_in_loop))
   }
 
   @depth -= 1
   body
 }
 
-fn Parser.statement(edit self) -> Statement {
+fn Parser.statement(edit self, is_in_loop: Bool) -> Statement {
   at = @here()
-  if @input.peek_byte() == '{' { return :block(@block()) }
+  if @input.peek_byte() == '{' { return :block(@block(is_in_loop)) }
   if @eat_keyword("fn") { return :define(@name(), @function(at)) }
-  if @eat_keyword("if") { return @choice() }
-  if @eat_keyword("while") { return :repeat(@branch()) }
+  if @eat_keyword("if") { return @choice(is_in_loop) }
+  if @eat_keyword("while") { return :repeat(@branch(is_in_loop: true)) }
   if @eat_keyword("for") { return :walk(@walk()) }
 
-  statement = @simple_statement()
+  statement = @jump(is_in_loop) else @simple_statement()
   @need(";")
   statement
+}
+
+fn Parser.jump(edit self, is_in_loop: Bool) -> Statement? {
+  at = @here()
+  for jump in Jump.all {
+    if not @eat_keyword(jump.keyword) { continue }
+    if is_in_loop { return Statement.jump(jump) }
+    fail Mistake { message: "`{jump.keyword}` has no loop around it in its own function", at }
+  }
+
+  none
 }
 
 fn Parser.simple_statement(edit self) -> Statement {
@@ -130,23 +146,23 @@ fn Parser.simple_statement(edit self) -> Statement {
   }
 }
 
-fn Parser.branch(edit self) -> Branch {
+fn Parser.branch(edit self, is_in_loop: Bool) -> Branch {
   at = @here()
-  Branch { condition: @expression(), body: @block(), at }
+  Branch { condition: @expression(), body: @block(is_in_loop), at }
 }
 
 fn Parser.walk(edit self) -> Walk {
   variable = @name()
   if not @eat_keyword("in") { fail @mistake("expected `in`") }
   at = @here()
-  Walk { variable, list: @expression(), body: @block(), at }
+  Walk { variable, list: @expression(), body: @block(is_in_loop: true), at }
 }
 
-fn Parser.choice(edit self) -> Statement {
-  var branches: List<Branch> = [@branch()]
+fn Parser.choice(edit self, is_in_loop: Bool) -> Statement {
+  var branches: List<Branch> = [@branch(is_in_loop)]
   while @eat_keyword("else") {
-    if not @eat_keyword("if") { return :choose(branches, @block()) }
-    branches.push(@branch())
+    if not @eat_keyword("if") { return :choose(branches, @block(is_in_loop)) }
+    branches.push(@branch(is_in_loop))
   }
 
   :choose(branches, [])
@@ -156,7 +172,7 @@ fn Parser.function(edit self, at: Size) -> Function {
   @need("(")
   var parameters = List<Name>()
   while @has_next_item(parameters.size) { parameters.push(@name()) }
-  Function { parameters, body: @block(), at }
+  Function { parameters, body: @block(is_in_loop: false), at }
 }
 
 fn Parser.expressions(edit self, closer: Str) -> List<Expr> {

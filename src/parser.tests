@@ -19,7 +19,7 @@ test "a name may begin with a keyword" {
 test "a mistake says what's wrong and where" {
   expect mistake_in("let x = 1") == "9: expected `;`"
   expect mistake_in("let if = 1;") == "4: expected a name"
-  expect mistake_in("let {each("for", "in")} = 1;") == "4: expected a name"
+  expect mistake_in("let {each("for", "in", "break", "continue")} = 1;") == "4: expected a name"
   expect mistake_in("for x inxs \{}") == "6: expected `in`"
   expect mistake_in("print(1 2);") == "8: expected `,` or `)`"
   expect mistake_in("f(1,);") == "4: expected an expression"
@@ -51,4 +51,19 @@ test "5,000 levels are accepted, and one more isn't" {
 test "the calls inside and outside parentheses add up to one depth" {
   text = "(".repeat(100) + "f" + ("()".repeat(100) + ")").repeat(100) + ";"
   expect mistake_in(text).ends_with("this is nested over 5000 levels deep")
+}
+
+test "`break` and `continue` need a loop around them in their own function" {
+  word = each("break", "continue")
+  (before, after) = each(
+    ("", ""),
+    (`if true { `, `}`),
+    (`while true {} `, ""),
+    (`while true { fn f() { `, `} }`),
+    (`for x in fn() { `, `} {}`),
+    (`for x in [] { while fn() { `, `} {} }`),
+  )
+  expect mistake_in("{before}{word};{after}")
+    == "{before.size}: `{word}` has no loop around it in its own function"
+  expect mistake_in("while true \{ fn f() \{} if a \{} else \{ \{ {word}; } } }") == "accepted"
 }

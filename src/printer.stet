@@ -62,6 +62,7 @@ fn Printer.statement(edit self, statement: Statement) {
       @between("for {walk.variable.text} in ", walk.list, " ")
       @block(walk.body)
     }
+    :jump(jump) => @text.add("{jump.keyword};")
     :block(body) => @block(body)
   }
 

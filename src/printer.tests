@@ -23,6 +23,7 @@ test "every kind of statement is printed as it was read" {
       } else if b \{
         for y in [a, b] \{
           x = 2;
+          continue;
         }
       } else \{
         while x \{
@@ -30,6 +31,7 @@ test "every kind of statement is printed as it was read" {
             (fn(c) \{
               return c;
             })(3);
+            break;
           }
         }
       }

@@ -87,7 +87,14 @@ pub type Statement =
   | choose(branches: List<Branch>, otherwise: List<Statement>)
   | repeat(Branch)
   | walk(Walk)
+  | jump(Jump)
   | block(List<Statement>)
+
+// The parser accepts these only inside a loop of their own function.
+pub table Jump | keyword: Str {
+  leave_loop   | "break"
+  next_turn    | "continue"
+}
 
 // A condition and the block that it guards, in an `if` or a `while`.
 pub data Branch { condition: Expr, body: List<Statement>, at: Size }

@@ -202,6 +202,7 @@ fn Resolver.statement(edit self, statement: Statement) {
       @expression(walk.list)
       @block(walk.body, [walk.variable])
     }
+    :jump(_) => {}
     :block(body) => @block(body)
   }
 }

@@ -49,6 +49,7 @@ fn Finder.statement(edit self, statement: Statement) {
       @expression(walk.list)
       @block(walk.body, [walk.variable])
     }
+    :jump(_) => {}
     :block(body) => @block(body)
   }
 }
