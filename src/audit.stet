@@ -39,8 +39,8 @@ fn Audit.statement(edit self, statement: Statement) -> Bool {
     :declare(name, value) => @expression(value) and @declare(name)
     :define(_, _) => false
     :assign(name, value) => @locals.has(name.text) and @expression(value)
-    :set_item(list, index, value, _) =>
-      @expression(list) and @expression(index) and @expression(value)
+    :set_item(item, value) =>
+      @expression(item.list) and @expression(item.index) and @expression(value)
     :store(cell, value) => @expression(cell) and @expression(value)
     :evaluate(value) | :leave(value) => @expression(value)
     :print(values) => values.all(value => @expression(value))
@@ -68,7 +68,7 @@ fn Audit.expression(self, expr: Expr) -> Bool {
       (is_direct or @expression(callee)) and arguments.all(argument => @expression(argument))
     }
     :list(items) => items.all(item => @expression(item))
-    :item(list, index, _) => @expression(list) and @expression(index)
+    :item(item) => @expression(item.list) and @expression(item.index)
     :function(_) => false
     :flat(:fill(placeholder, value)) => @expression(placeholder) and @expression(value)
     :flat(:ready(operand, _, _)) => @expression(operand)

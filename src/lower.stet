@@ -1,7 +1,7 @@
 // Rewrites a script as top-level functions, following a plan.
 import ./names { FlatNames, record_name }
 import ./plan { Plan }
-import ./syntax { Branch, Expr, Field, Function, Link, Name, Statement, Walk }
+import ./syntax { Branch, Expr, Field, Function, Item, Link, Name, Statement, Walk }
 import ./usage { FunctionId, Usage, VariableId, script_id }
 
 type Lowerer {
@@ -102,8 +102,7 @@ fn Lowerer.statement(edit self, statement: Statement, edit flat: List<Statement>
       _ = @lift(function)
     :declare(name, value) => @declare(@variable(name), value, edit flat)
     :assign(name, value) => flat.push(@assign(@variable(name), value))
-    :set_item(list, index, value, at) =>
-      flat.push(:set_item(@expression(list), @expression(index), @expression(value), at))
+    :set_item(item, value) => flat.push(:set_item(@item(item), @expression(value)))
     :store(_, _) => panic("a source program has no cells")
     :evaluate(value) => flat.push(:evaluate(@expression(value)))
     :print(values) => flat.push(:print(@expressions(values)))
@@ -205,10 +204,14 @@ fn Lowerer.expression(edit self, expr: Expr) -> Expr {
     :chain(first, links) => :chain(@expression(first), links.map(link => @link(link)))
     :call(callee, arguments, at) => @call(callee, arguments, at)
     :list(items) => :list(@expressions(items))
-    :item(list, index, at) => :item(@expression(list), @expression(index), at)
+    :item(item) => :item(@item(item))
     :function(function) => @closure(@lift(function))
     :flat(_) => panic("a source program has no cells or records")
   }
+}
+
+fn Lowerer.item(edit self, item: Item) -> Box<Item> {
+  Box.of(Item { list: @expression(item.list), index: @expression(item.index), at: item.at })
 }
 
 fn Lowerer.link(edit self, link: Link) -> Link {

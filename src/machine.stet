@@ -232,10 +232,10 @@ fn Machine.start(edit self, statement: read Statement) {
     :declare(name, value) => @after(value, :initialize(name.text))
     :assign(name, value) => @after(value, :assign(name))
     :define(_, _) => {}  // It was made when its block was entered.
-    :set_item(list, index, value, at) => {
-      @after(value, :set_item(at))
-      @tasks.push(:evaluate(index))
-      @tasks.push(:evaluate(list))
+    :set_item(item, value) => {
+      @after(value, :set_item(item.at))
+      @tasks.push(:evaluate(item.index))
+      @tasks.push(:evaluate(item.list))
     }
     :store(cell, value) => {
       // The right side comes first, as in any assignment, since the left may fail a `@ready`.
@@ -292,9 +292,9 @@ fn Machine.evaluate(edit self, expr: read Expr) {
       @tasks.push(:evaluate(callee))
     }
     :list(items) => @after_all(items, :new_list(items.size))
-    :item(list, index, at) => {
-      @after(index, :get_item(at))
-      @tasks.push(:evaluate(list))
+    :item(item) => {
+      @after(item.index, :get_item(item.at))
+      @tasks.push(:evaluate(item.list))
     }
     :function(code) => @operands.push(@new_function(Closure { code, scope: @scope() }))
     :flat(flat) => {

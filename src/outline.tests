@@ -49,9 +49,9 @@ fn Outline.block(edit self, body: [Statement]) {
         @expression(value)
       }
       :define(_, _) => panic("a flat program has no nested functions")
-      :set_item(list, index, value, _) => {
-        @expression(list)
-        @expression(index)
+      :set_item(item, value) => {
+        @expression(item.list)
+        @expression(item.index)
         @expression(value)
       }
       :store(cell, value) => {
@@ -98,9 +98,9 @@ fn Outline.expression(edit self, expr: Expr) {
       for argument in arguments { @expression(argument) }
     }
     :list(items) => for item in items { @expression(item) }
-    :item(list, index, _) => {
-      @expression(list)
-      @expression(index)
+    :item(item) => {
+      @expression(item.list)
+      @expression(item.index)
     }
     :flat(:closure(name, record)) =>
       @handovers.push(Handover { callee: name.text, passed: [passed(record)] })

@@ -2,8 +2,8 @@
 import scan
 import ./rope { Rope }
 import ./syntax {
-  Branch, Builtin, Expr, Field, FlatExpr, Function, Jump, Link, Mistake, Name, Operator, Statement,
-  Walk,
+  Branch, Builtin, Expr, Field, FlatExpr, Function, Item, Jump, Link, Mistake, Name, Operator,
+  Statement, Walk,
 }
 
 // Every pass recurses over the tree, so a much deeper one would overflow the stack.
@@ -140,7 +140,7 @@ fn Parser.simple_statement(edit self) -> Statement {
 
   match target {
     :name(name) => :assign(name, @expression())
-    :item(list, index, _) => :set_item(list, index, @expression(), at)
+    :item(item) => :set_item(item, @expression())
     :flat(:load(cell)) => :store(cell, @expression())
     else => fail Mistake { message: "only a variable or a list's item can be assigned to", at }
   }
@@ -236,7 +236,7 @@ fn Parser.postfixes(edit self, at: Size) -> Expr {
     if is_call {
       left = :call(left, @expressions(")"), at)
     } else {
-      left = :item(left, @expression(), at)
+      left = :item(Box.of(Item { list: left, index: @expression(), at }))
       @need("]")
     }
   }

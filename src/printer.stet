@@ -1,5 +1,5 @@
 // Writes a syntax tree as text that the parser reads back.
-import ./syntax { Expr, FlatExpr, Function, Literal, Statement }
+import ./syntax { Expr, FlatExpr, Function, Item, Literal, Statement }
 
 // These continue the precedences of the operators.
 const prefix_precedence = 7
@@ -31,8 +31,8 @@ fn Printer.statement(edit self, statement: Statement) {
     :declare(name, value) => @between("let {name.text} = ", value, ";")
     :define(name, function) => @function("fn {name.text}", function)
     :assign(name, value) => @between("{name.text} = ", value, ";")
-    :set_item(list, index, value, _) => {
-      @item(list, index)
+    :set_item(item, value) => {
+      @item(item)
       @between(" = ", value, ";")
     }
     :store(cell, value) => {
@@ -127,7 +127,7 @@ fn Printer.expression(edit self, expr: Expr) {
       @all_between("(", arguments, ")")
     }
     :list(items) => @all_between("[", items, "]")
-    :item(list, index, _) => @item(list, index)
+    :item(item) => @item(item)
     :function(function) => {
       // Without parentheses, one that began a statement would be read as a definition.
       @function("(fn", function)
@@ -163,9 +163,9 @@ fn Printer.flat_expression(edit self, expr: FlatExpr) {
   }
 }
 
-fn Printer.item(edit self, list: Expr, index: Expr) {
-  @operand(list, postfix_precedence)
-  @between("[", index, "]")
+fn Printer.item(edit self, item: Item) {
+  @operand(item.list, postfix_precedence)
+  @between("[", item.index, "]")
 }
 
 fn Printer.load(edit self, cell: Expr) {

@@ -49,7 +49,7 @@ pub type Expr =
   | chain(first: Expr, links: List<Link>)
   | call(callee: Expr, arguments: List<Expr>, at: Size)
   | list(items: List<Expr>)
-  | item(list: Expr, index: Expr, at: Size)
+  | item(Box<Item>)
   | function(Function)
   | flat(FlatExpr)
 
@@ -73,13 +73,16 @@ pub type FlatExpr =
 // Only a field that `may_wait` can be given a placeholder and filled in later.
 pub data Field { name: Text, value: Expr, may_wait: Bool }
 
+// `list[index]`. It's kept in a Box, so that it doesn't make every statement larger.
+pub data Item { list: Expr, index: Expr, at: Size }
+
 pub data Link { operator: Operator, operand: Expr, at: Size }
 
 pub type Statement =
   | declare(Name, Expr)
   | define(Name, Function)
   | assign(Name, Expr)
-  | set_item(list: Expr, index: Expr, value: Expr, at: Size)
+  | set_item(Box<Item>, value: Expr)
   | store(cell: Expr, value: Expr)  // Only in a flat program.
   | evaluate(Expr)
   | print(List<Expr>)

@@ -185,9 +185,9 @@ fn Resolver.statement(edit self, statement: Statement) {
       @expression(value)
     }
     // This only reads the variable that holds the list, so it's no reason for a cell.
-    :set_item(list, index, value, _) => {
-      @expression(list)
-      @expression(index)
+    :set_item(item, value) => {
+      @expression(item.list)
+      @expression(item.index)
       @expression(value)
     }
     :store(_, _) => panic("a source program has no cells")
@@ -237,9 +237,9 @@ fn Resolver.expression(edit self, expr: Expr, access: Access = :value) {
       for argument in arguments { @expression(argument) }
     }
     :list(items) => for item in items { @expression(item) }
-    :item(list, index, _) => {
-      @expression(list)
-      @expression(index)
+    :item(item) => {
+      @expression(item.list)
+      @expression(item.index)
     }
     :function(function) => {
       use = @new_use(access, function.at)

@@ -33,9 +33,9 @@ fn Finder.statement(edit self, statement: Statement) {
       if @declarations.get(name.text)?.last() is some(at) { @reassigned.add(at) }
       @expression(value)
     }
-    :set_item(list, index, value, _) => {
-      @expression(list)
-      @expression(index)
+    :set_item(item, value) => {
+      @expression(item.list)
+      @expression(item.index)
       @expression(value)
     }
     :store(_, _) => panic("a source program has no cells")
@@ -72,9 +72,9 @@ fn Finder.expression(edit self, expr: Expr) {
       for argument in arguments { @expression(argument) }
     }
     :list(items) => for item in items { @expression(item) }
-    :item(list, index, _) => {
-      @expression(list)
-      @expression(index)
+    :item(item) => {
+      @expression(item.list)
+      @expression(item.index)
     }
     :function(function) => @block(function.body, function.parameters)
     :flat(_) => panic("a source program has no cells or records")
