@@ -90,3 +90,20 @@ test "dead records don't pile up while they wait for a `let`" {
     "1\n",
   )
 }
+
+test "dead lists don't pile up, even if they hold themselves or a loop over them was left" {
+  use = each(`push(xs, xs);`, `for x in xs { break; }`, `for x in xs { return; }`)
+  work = "let xs = [{"0, ".repeat(1500)}0]; {use}"
+  expect_cheap(
+    "{long_list} fn work() \{ {work} } let i = 0; while i < 3000 \{ work(); i = i + 1; } print(i);",
+    "3000\n",
+  )
+}
+
+test "dead copies of a list's text don't pile up" {
+  expect_cheap(
+    "{long_list} let xs = [\"{"x".repeat(50_000)}\"];"
+      + `let i = 0; while i < 3000 { let text = "" + xs; i = i + 1; } print(i);`,
+    "3000\n",
+  )
+}

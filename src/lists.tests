@@ -73,6 +73,13 @@ test "what only a list holds isn't collected, even while the list is being built
   expect outcome(source) == "1 2\n"
 }
 
+test "pushing brings the next collection nearer, though it makes no object" {
+  var memory = Memory()
+  list = Value.list(memory.allocate(:list([])))
+  for _ in 0..1000 { _ = call(edit memory, :push, [list, Value.nil]) }
+  expect memory.wants_collection()
+}
+
 test "`push` and `pop` work at the end of a list, and `pop` needs an item" {
   expect outcome(`let xs = [1]; print(push(xs, 2), len(xs), pop(xs), pop(xs), len(xs)); pop(xs);`)
     == "nil 2 2 1 0\n`pop` was given an empty list"

@@ -103,3 +103,63 @@ while i < 999999 {
 let step = 2;
 print(chain());
 SCRIPT
+
+expect_both_print 'a million items, and a closure for each' '500000500000 true true' <<'SCRIPT'
+let xs = [];
+while len(xs) < 1000000 { push(xs, len(xs)); }
+let text = "[0";
+let bumps = [];
+for x in xs {
+  if x > 0 { text = text + ", " + x; }
+  push(bumps, fn() { x = x + 1; return x; });
+}
+let sum = 0;
+while len(bumps) > 0 { sum = sum + pop(bumps)(); }
+print(sum, xs == xs, "" + xs == text + "]");
+SCRIPT
+
+{
+  echo 'let xs = ['
+  repeat 999999 '#,'
+  echo '999999]; print(len(xs), xs[999999]);'
+} | expect_both_print 'a million items that are written out' '1000000 999999'
+
+expect_both_print 'a ring of lists that is a million deep' 'false true' <<'SCRIPT'
+let innermost = [];
+let xs = innermost;
+let text = "[[...]]";
+let i = 1;
+while i < 1000000 {
+  xs = [xs];
+  text = "[" + text + "]";
+  i = i + 1;
+}
+push(innermost, xs);
+print(xs);
+print(xs == xs[0], "" + xs == text);
+SCRIPT
+
+{
+  echo 'let xs ='
+  repeat 4999 '['
+  echo 7
+  repeat 4999 ']'
+  echo '; print(xs'
+  repeat 4999 '[0]'
+  echo ');'
+} | expect_both_print 'the deepest list and the most indexes that can be written' 7
+
+{
+  echo 'let xs = [0]; print('
+  repeat 4998 'xs['
+  echo 0
+  repeat 4998 ']'
+  echo ');'
+} | expect_both_print 'the deepest indexes' 0
+
+{
+  echo 'let xs = [7, 8];'
+  repeat 4999 'for x in xs {'
+  echo 'print(x);'
+  repeat 4999 'break; }'
+} | expect_both_print 'the deepest loops' 7
