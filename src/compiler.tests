@@ -5,7 +5,7 @@ import ./flat_model { expect_flat_program }
 import ./generator { generate }
 import ./machine { Budget }
 import ./model { Model }
-import ./reference { Event, Outcome }
+import ./reference { Event, ListEvent, Outcome }
 import ./sample { Problem, Script, script_id }
 
 fn expect_both_print(source: Str, output: Str) {
@@ -154,10 +154,15 @@ fn verdict(compiled: Compiled, budget: Budget) -> compare.Verdict {
 }
 
 // What became of a script, in the words that the user is given, and what its run did.
-data Checked { ending: Text, is_refused: Bool = false, events: Set<Event> = Set() }
+data Checked {
+  ending: Text,
+  is_refused: Bool = false,
+  events: Set<Event> = Set(),
+  list_events: Set<ListEvent> = Set(),
+}
 
-fn check_generated(seed: Int) -> Checked {
-  script = generate(seed)
+fn check_generated(seed: Int, has_lists: Bool = false) -> Checked {
+  script = generate(seed, has_lists)
   model = Model(script)
   compiled = compile(script.text) catch e {
     expect model.mistakes().has(Problem { message: e.message, at: e.at })
@@ -172,7 +177,11 @@ fn check_generated(seed: Int) -> Checked {
   outcome = reference.run(script)
   expect_outcome(script, compiled, outcome)
   if seed % 4 == 0 { expect_exact_limits(compiled, outcome) }  // It takes six more runs.
-  Checked { ending: outcome.failure?.message else "finished", events: outcome.events }
+  Checked {
+    ending: outcome.failure?.message else "finished",
+    events: outcome.events,
+    list_events: outcome.list_events,
+  }
 }
 
 // A part of each reason for a refusal, and of each error.
@@ -217,5 +226,33 @@ test "generated scripts get the model's refusals and choices, and both versions 
   }
 }
 
+// The refusals and errors that come with lists.
+const bad_list_endings: List<Text> = [
+  "is built in",
+  "but is given 0",
+  "is outside a list",
+  "index -",
+  "an empty list",
+  "`[]` was given the wrong",
+  "`len` was given the wrong",
+  "`push` was given the wrong",
+  "`pop` was given the wrong",
+]
+
+test "generated scripts with lists do too" {
+  set_time_limit(120s)
+  checked = List.filled_by(2000, seed => check_generated(seed, has_lists: true))
+  expect checked.count(each => each.ending == "finished") >= 500
+  for event in ListEvent.all {
+    expect checked.count(each => each.list_events.has(event)) >= 50
+  }
+
+  for part in bad_list_endings {
+    expect checked.count(each => each.ending.contains(part)) >= 3
+  }
+}
+
 // This one gets new seeds from `stet test --for`.
-test "any generated script does too" (seed: Int) { _ = check_generated(seed) }
+test "any generated script does too" (seed: Int, has_lists: Bool) {
+  _ = check_generated(seed, has_lists)
+}

@@ -8,6 +8,8 @@ import ./sample {
 // Few names, so that they often hide each other, and ones that the pass is likely to want.
 const pool: List<Text> = ["a", "b", "c", "a_2", "a_b", "env", "main", "lambda"]
 
+const builtins: List<Text> = ["len", "push", "pop"]
+
 // The operators, loosest first, as README.md lists them. The prefixes come next.
 const levels: List<Text> = ["||", "&&", "== !=", "< <= > >=", "+ -", "* / %"]
 const prefix_level = 6
@@ -18,6 +20,8 @@ const gaps: List<Text> = [" ", " ", " ", "", "\t", "\n", "\r\n", " // a(\"; }\n"
 // Each function gets some `fuel`, and passes less on to those that it calls, so recursion ends.
 type Generator {
   rng: random.Rng,
+  has_lists: Bool,
+  names: List<Text> = pool,
   text: Text = "",
   entities: List<Entity> = [],
   visible: List<Id> = [],
@@ -30,8 +34,9 @@ type Generator {
   hook_rate: F64 = 0.0,  // How often a block begins by storing a function, above its other `let`s.
 }
 
-pub fn generate(seed: Int) -> Script {
-  var generator = Generator { rng: random.new(seed) }
+pub fn generate(seed: Int, has_lists: Bool = false) -> Script {
+  var generator = Generator { rng: random.new(seed), has_lists }
+  if generator.with_lists(0.4) { generator.names.push(generator.pick(builtins.join(" "))) }
   if generator.rng.chance(0.3) { generator.slip_rate = 0.02 }
   if generator.rng.chance(0.4) { generator.hook_rate = 0.7 }
   generator.script()
@@ -57,12 +62,18 @@ fn Generator.new_entity(edit self, name: Str, sort: Sort, is_function: Bool = fa
   @entities.size - 1
 }
 
+fn Generator.any_name(edit self) -> Text { @names[@rng.below(@names.size)] }
+
 fn Generator.pick(edit self, words: Str) -> Text {
   choices = words.words().list()
   choices[@rng.below(choices.size)]
 }
 
+// A chance that only a script with lists has.
+fn Generator.with_lists(edit self, rate: F64) -> Bool { @has_lists and @rng.chance(rate) }
+
 fn Generator.value_sort(edit self) -> Sort {
+  if @with_lists(0.4) { return @list_sort() }
   if @rng.chance(@hook_rate / 2.0) { return :nothing }
   if @rng.chance(0.55) { :number } else if @rng.chance(0.7) { :action } else { :truth }
 }
@@ -70,7 +81,7 @@ fn Generator.value_sort(edit self) -> Sort {
 // A function's body ends with a `return`, and can't declare its parameter's name, `taken`, again.
 fn Generator.block(edit self, depth: Int, is_body: Bool = false, taken: Str = "") -> Block {
   var block = Block {}
-  for name in @rng.sample(pool, 1 + @rng.below(max(depth, 0) + 2)) {
+  for name in @rng.sample(@names, 1 + @rng.below(max(depth, 0) + 2)) {
     if name == taken { continue }
     is_function = depth > 0 and @rng.chance(0.5)
     function_sort: Sort = if @rng.chance(0.4) { :action } else { :maker }
@@ -78,6 +89,13 @@ fn Generator.block(edit self, depth: Int, is_body: Bool = false, taken: Str = ""
     id = @new_entity(name, sort, is_function)
     @entities[id].is_let = is_function and @rng.chance(0.3)
     block.declared.push(id)
+  }
+
+  // Lists in the outer blocks give the functions inside them something to share.
+  for sort in [Sort.numbers, :actions, :mixed] {
+    if depth > 1 and @with_lists(F64(depth) / 4.0) {
+      block.declared.insert(0, @new_entity(sort.name, sort))
+    }
   }
 
   hook: Id? = if depth > 0 and @rng.chance(@hook_rate) {
@@ -106,6 +124,10 @@ fn Generator.block(edit self, depth: Int, is_body: Bool = false, taken: Str = ""
 
   if hook is some(stored) { block.steps.push(@call_hook(stored)) }
   for _ in 0..=@rng.below(max(depth, 0) + 2) { block.steps.push(@statement(depth)) }
+  for id in block.declared {
+    if list_sorts.has(@entities[id].sort) { block.steps.push(@print_name(id)) }
+  }
+
   if @rng.chance(@slip_rate) { @misuse(block.declared, taken) }
   for step in copy block.steps {
     if step is :declare(id, :lambda(_)) and not @is_assigned(id) {
@@ -121,9 +143,10 @@ fn Generator.block(edit self, depth: Int, is_body: Bool = false, taken: Str = ""
   block
 }
 
-// Misuses one of the pool's names, if the names in scope allow that.
+// Misuses a name, if the names in scope allow that.
 fn Generator.misuse(edit self, declared: [Id], taken: Str) {
-  name = pool[@rng.below(pool.size)]
+  name = if @with_lists(0.4) { @pick(builtins.join(" ")) } else { @any_name() }
+  if @is_builtin(name) { return @misuse_builtin(name) }
   id = @in_scope().get(name) else return @plant("", name, ";", "isn't declared")
   if @entities[id].is_function and not @entities[id].is_let {
     @plant("", name, " = 0;", "is a function, so it can't be assigned to")
@@ -222,10 +245,14 @@ fn Generator.use_ahead(edit self) -> Step? {
     return Step.assign(id, value, at)
   }
 
+  @print_name(id)
+}
+
+fn Generator.print_name(edit self, id: Id) -> Step {
   @text.add("print(")
   value = @name(id, :value)
   @text.add(");\n")
-  Step.print([value])
+  :print([value])
 }
 
 fn Generator.call_hook(edit self, id: Id) -> Step {
@@ -260,7 +287,7 @@ fn Generator.function(edit self, id: Id, depth: Int) {
   outer = @begin_function(id)
   outer_fuel = @fuel
   @fuel = @parameter("", "fuel", ", ")
-  name = pool[@rng.below(pool.size)]
+  name = @any_name()
   @visible.push(@parameter("", name, ") \{\n"))
 
   returns: Sort = if @entities[id].sort == :maker { :action } else { :number }
@@ -310,6 +337,7 @@ fn Generator.line(edit self, before: Str, sort: Sort, depth: Int, after: Str) ->
 }
 
 fn Generator.statement(edit self, depth: Int) -> Step {
+  if @with_lists(0.3) and @change(depth) is some(step) { return step }
   sort = @value_sort()
   if @rng.chance(0.25) and @mention(sort, :assigned) is some(:name(id, at)) {
     return :assign(id, @line(" = ", sort, depth, ";"), at)
@@ -402,6 +430,7 @@ fn Generator.in_scope(self) -> Map<Text, Id> { Map.of(@visible, id => (@entities
 
 // Writes the name of something of this sort that's in scope, if there is one.
 fn Generator.mention(edit self, sort: Sort, role: Role) -> Term? {
+  if sort == :mixed and role == :assigned { return none }  // See `loose_item`.
   may_be_early = @rng.chance(0.005)
   usable = @in_scope().values().filter(id => {
     entity = @entities[id]
@@ -460,11 +489,14 @@ fn Generator.term(edit self, sort: Sort, depth: Int, needed: Int = 0) -> Term {
     :truth => @truth(depth, needed)
     :nothing => @mention(:nothing, :value) else @nil()
     :action | :maker => @action(depth, :value)
+    :anything => @anything(depth)
+    :numbers | :actions | :rows | :mixed => @list(sort, depth)
   }
 }
 
 // Writes a term without regard to the sort that's wanted.
 fn Generator.slip(edit self) -> Term {
+  if @with_lists(0.2) { return @new_list(:numbers, 0) }
   match @rng.below(5) {
     0 => @int(0)
     1 => @int(Int.max_value())
@@ -522,6 +554,11 @@ fn Generator.call(edit self, take callee: Term, at: Size, depth: Int) -> Term {
 }
 
 fn Generator.number(edit self, depth: Int, needed: Int) -> Term {
+  if depth > 0 and @with_lists(0.2) { return @from_list(:numbers, depth - 1) }
+  if depth > 0 and @with_lists(0.1) and @is_builtin("len") {
+    return @builtin("len", @list_sort(), depth - 1)
+  }
+
   at = @text.size
   if depth > 0 and @rng.chance(0.45) {
     callee = if @rng.chance(@slip_rate) { @stray_callee() } else { @action(depth - 1, :called) }
@@ -537,6 +574,7 @@ fn Generator.stray_callee(edit self) -> Term { @mention(:number, :called) else @
 
 fn Generator.truth(edit self, depth: Int, needed: Int) -> Term {
   if depth > 0 {
+    if @with_lists(0.25) { return @binary("== !=", @list_sort(), depth, needed) }
     if @rng.chance(0.4) { return @binary("|| && || && == !=", :truth, depth, needed) }
     if @rng.chance(0.7) { return @binary("< <= > >= == !=", :number, depth, needed) }
     if @rng.chance(@slip_rate * 10.0) { return @binary("== !=", :action, depth, needed) }
@@ -552,6 +590,7 @@ fn Generator.bool(edit self, value: Bool) -> Term {
 }
 
 fn Generator.action(edit self, depth: Int, role: Role) -> Term {
+  if depth > 0 and @with_lists(0.25) { return @from_list(:actions, depth - 1) }
   at = @text.size
   if depth > 0 and @rng.chance(0.25) { return @lambda(role, depth - 1) }
   if depth > 0 and @rng.chance(0.5) and @mention(:maker, :called) is some(maker) {
@@ -578,4 +617,144 @@ fn Generator.made(edit self, write: fn(edit Generator) -> Term) -> Term {
   @end_function(Block { steps: [:leave(made)] }, outer)
   @text.add("()")
   :call(:lambda(id), [], at)
+}
+
+const list_sorts: List<Sort> = [:numbers, :numbers, :actions, :actions, :rows, :mixed, :mixed]
+
+fn Generator.list_sort(edit self) -> Sort { list_sorts[@rng.below(list_sorts.size)] }
+
+table item_sort(list: Sort) -> Sort {
+  :numbers => :number
+  :actions => :action
+  :rows    => :numbers
+  else     => :anything
+}
+
+fn Generator.is_builtin(self, name: Str) -> Bool {
+  builtins.has(name) and not @in_scope().has(name)
+}
+
+fn Generator.misuse_builtin(edit self, name: Str) {
+  if @rng.chance(0.7) {
+    after = if @rng.chance(0.5) { ";" } else { " = 0;" }
+    return @plant("", name, after, "is built in, so it can only be called")
+  }
+
+  wanted = if name == "push" { "2 arguments" } else { "1 argument" }
+  @misuses.push(Problem { message: "this function takes {wanted}, but is given 0", at: @text.size })
+  @text.add("{name}();\n")
+}
+
+fn Generator.list(edit self, sort: Sort, depth: Int) -> Term {
+  if sort == :numbers and depth > 0 and @rng.chance(0.2) { return @from_list(:rows, depth - 1) }
+  if @rng.chance(0.8) and @mention(sort, :value) is some(list) { return list }
+  @new_list(sort, depth)
+}
+
+// Writes the list that an operation is given. A run often ends sooner, so these slip more often.
+fn Generator.list_operand(edit self, sort: Sort, depth: Int) -> Term {
+  if @rng.chance(@slip_rate * 3.0) { @int(1) } else { @list(sort, depth) }
+}
+
+fn Generator.new_list(edit self, sort: Sort, depth: Int) -> Term {
+  size = if @rng.chance(if sort == :mixed { 0.1 } else { 0.01 }) { 0 } else { 2 + @rng.below(3) }
+  var items = List<Term>()
+  @text.add("[")
+  for index in 0..size {
+    if index > 0 { _ = @symbol(",") }
+    items.push(
+      if sort == :mixed { @loose_item(depth - 1) } else { @term(item_sort(sort), depth - 1) }
+    )
+  }
+
+  @text.add("]")
+  :list(items)
+}
+
+// Writes anything but an old mixed list. With `a = [a, a];` in a loop, its text would keep
+// doubling.
+fn Generator.loose_item(edit self, depth: Int) -> Term {
+  if @rng.chance(0.3) {
+    @text.add(`"é\t\"\\\n]"`)
+    return :string("é\t\"\\\n]")
+  }
+
+  sort = @value_sort()
+  if sort == :mixed { @new_list(sort, depth) } else { @term(sort, depth) }
+}
+
+fn Generator.anything(edit self, depth: Int) -> Term {
+  if @rng.chance(0.6) and @mention(:mixed, :value) is some(list) { return list }
+  @loose_item(depth)
+}
+
+// Most indexes are kept inside a new list.
+fn Generator.index(edit self, depth: Int) -> Term {
+  @text.add("[")
+  index = if @rng.chance(@slip_rate) {
+    @slip()
+  } else if @rng.chance(0.02) {
+    @continued(@term(:number, depth, level_of("%")), "%", :number, 0)
+  } else {
+    @int(@rng.below(2))
+  }
+
+  @text.add("]")
+  index
+}
+
+// Writes a term that gives an item of a list of this sort.
+fn Generator.from_list(edit self, sort: Sort, depth: Int) -> Term {
+  if @rng.chance(0.08) and @is_builtin("pop") { return @builtin("pop", sort, depth) }
+  at = @text.size
+  list = @list_operand(sort, depth)
+  :item(list, @index(depth), at)
+}
+
+// Writes a call of `len` or `pop`.
+fn Generator.builtin(edit self, name: Str, sort: Sort, depth: Int) -> Term {
+  at = @text.size
+  @text.add("{name}(")
+  list = @list_operand(sort, depth)
+  @text.add(")")
+  :builtin(name, [list], at)
+}
+
+// Writes a statement that changes a list, if the names in scope allow that.
+fn Generator.change(edit self, depth: Int) -> Step? {
+  sort = @list_sort()
+  if @rng.chance(0.5) { return @bounded_push(sort, depth) }
+  if @rng.chance(0.1) and @is_builtin("pop") {
+    popped = @builtin("pop", sort, depth)
+    @text.add(";\n")
+    return Step.evaluate(popped)
+  }
+
+  at = @text.size
+  list = @list_operand(sort, depth)
+  index = @index(depth)
+  Step.set_item(list, index, @line(" = ", item_sort(sort), depth, ";"), at)
+}
+
+// Writes `if len(xs) < 5 { push(xs, …); }`, so that no list keeps growing.
+fn Generator.bounded_push(edit self, sort: Sort, depth: Int) -> Step? {
+  if not @is_builtin("len") or not @is_builtin("push") { return none }
+  start = @text.size
+  at = start + "if ".size
+  @text.add("if len(")
+  some(:name(id, name_at)) = @mention(sort, :value) else {
+    @text.truncate(start)
+    return none
+  }
+
+  @text.add(")")
+  less_at = @symbol("<")
+  condition = Term.binary("<", :builtin("len", [:name(id, name_at)], at), @int(5), less_at)
+
+  @text.add(" \{ ")
+  push_at = @text.size
+  @text.add("push(")
+  list = if @rng.chance(@slip_rate * 10.0) { @slip() } else { @name(id, :value) }
+  push = Term.builtin("push", [list, @line(", ", item_sort(sort), depth, "); }")], push_at)
+  Step.choose([Guarded { condition, body: Block { steps: [:evaluate(push)] }, at }], Block {})
 }

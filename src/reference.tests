@@ -2,8 +2,17 @@
 // with the parser or the machine, and finds each name by its Id.
 import ./sample { Block, Guarded, Id, Problem, Script, Step, Term, script_id }
 
-// `scope` is a position in the Walker's scopes.
-type Value = nil | bool(Bool) | int(Int) | string(Text) | function(Id, scope: Size, Origin)
+// `scope` is a position in the Walker's scopes, and a list is a position in its lists.
+type Value =
+  | nil
+  | bool(Bool)
+  | int(Int)
+  | string(Text)
+  | list(Size)
+  | function(Id, scope: Size, Origin)
+
+// `maker` is the function whose code made the list.
+data Items { values: List<Value>, maker: Id }
 
 // Which function's code made a function's value, and how many `let`s had run by then.
 data Origin { maker: Id = script_id, lets_run: Int = 0 }
@@ -27,11 +36,21 @@ pub type Event =
   | early_write
   | early_use_of_let_fn
 
+// The same, for what only a script with lists can do.
+pub type ListEvent =
+  | changed_by_another_function
+  | equal_to_itself
+  | joined_to_string
+  | shown_inside_itself
+  | function_from_list_called
+  | builtin_hidden
+
 // A scope says which of the slots each name has. A slot holds none until its `let` has run.
 type Walker {
   script: read Script,
   scopes: List<Map<Id, Size>>,
   slots: List<Value?> = [],
+  lists: List<Items> = [],
   lets: Map<Size, Int> = Map(),  // For each slot whose `let` has run, how many had run before it.
   running: (Id, Origin) = (script_id, Origin {}),
   unfinished_calls: Int = 0,
@@ -43,6 +62,7 @@ pub data Outcome {
   output: Text = "",
   failure: Problem? = none,
   events: Set<Event> = Set(),
+  list_events: Set<ListEvent> = Set(),
   steps: Size = 0,
   depth: Size = 0,
 }
@@ -92,9 +112,15 @@ fn Walker.step(edit self, step: Step, scope: Size) -> Value? {
       _ = @current_value(id, scope, at)
       @slots[@scopes[scope][id]] = value
     }
+    :set_item(list, index, term, at) => {
+      operands = [list, index, term].map(each => @value(each, scope))
+      (id, position) = @place(operands[0], operands[1], at)
+      @note_change(id)
+      @lists[id].values[position] = operands[2]
+    }
     :evaluate(term) => _ = @value(term, scope)
     :print(terms) => {
-      words = terms.map(term => shown(@value(term, scope)))
+      words = terms.map(term => @value(term, scope)).map(value => @shown(value))
       @outcome.output.add(words.join(" ") + "\n")
     }
     :leave(term) => return @value(term, scope)
@@ -119,7 +145,11 @@ fn Walker.step(edit self, step: Step, scope: Size) -> Value? {
   none
 }
 
-fn Walker.current_value(self, id: Id, scope: Size, at: Size) -> Value {
+fn Walker.current_value(edit self, id: Id, scope: Size, at: Size) -> Value {
+  if @script.entities[id].name is "len" | "push" | "pop" {
+    @outcome.list_events.add(:builtin_hidden)
+  }
+
   @slots[@scopes[scope][id]] else fail Problem {
     message: "`{@script.entities[id].name}` is used before its `let` has run",
     at,
@@ -193,13 +223,64 @@ fn Walker.value(edit self, term: Term, scope: Size) -> Value {
     }
     :binary(symbol, left, right, at) => {
       first = @value(left, scope)
-      operate(symbol, first, @value(right, scope), at)
+      second = @value(right, scope)
+      if symbol == "+" and (first is :string(_) or second is :string(_)) {
+        if first is :list(_) or second is :list(_) { @outcome.list_events.add(:joined_to_string) }
+        return :string(@shown(first) + @shown(second))
+      }
+
+      if first is :list(_) and first == second { @outcome.list_events.add(:equal_to_itself) }
+      operate(symbol, first, second, at)
     }
     :call(callee, arguments, at) => {
       function = @value(callee, scope)
+      if callee is :item(_, _, _) { @outcome.list_events.add(:function_from_list_called) }
       @call(function, arguments.map(argument => @value(argument, scope)), at)
     }
+    :list(terms) => {
+      values = terms.map(each => @value(each, scope))
+      @lists.push(Items { values, maker: @running.0 })
+      :list(@lists.size - 1)
+    }
+    :item(list, index, at) => {
+      operands = [list, index].map(each => @value(each, scope))
+      (id, position) = @place(operands[0], operands[1], at)
+      @lists[id].values[position]
+    }
+    :builtin(name, arguments, at) => @builtin(name, arguments.map(each => @value(each, scope)), at)
   }
+}
+
+fn wrong_type(symbol: Str, at: Size) -> Problem {
+  Problem { message: "`{symbol}` was given the wrong type of value", at }
+}
+
+fn Walker.place(self, list: Value, index: Value, at: Size) -> (Size, Int) {
+  (:list(id), :int(position)) = (list, index) else fail wrong_type("[]", at)
+  length = @lists[id].values.size
+  if position < 0 or position >= length {
+    fail Problem { message: "index {position} is outside a list of length {length}", at }
+  }
+
+  (id, position)
+}
+
+fn Walker.builtin(edit self, name: Str, arguments: [Value], at: Size) -> Value {
+  :list(id) = arguments[0] else fail wrong_type(name, at)
+  if name == "len" { return :int(@lists[id].values.size) }
+
+  @note_change(id)
+  if name == "pop" {
+    return @lists[id].values.pop()
+      else fail Problem { message: "`pop` was given an empty list", at }
+  }
+
+  @lists[id].values.push(arguments[1])
+  :nil
+}
+
+fn Walker.note_change(edit self, list: Size) {
+  if @lists[list].maker != @running.0 { @outcome.list_events.add(:changed_by_another_function) }
 }
 
 fn Walker.call(edit self, callee: Value, arguments: [Value], at: Size) -> Value {
@@ -240,12 +321,7 @@ fn operate(symbol: Str, left: Value, right: Value, at: Size) -> Value {
     return :bool((left == right) == (symbol == "=="))
   }
 
-  if symbol == "+" and (left is :string(_) or right is :string(_)) {
-    return :string(shown(left) + shown(right))
-  }
-
-  (:int(a), :int(b)) = (left, right)
-    else fail Problem { message: "`{symbol}` was given the wrong type of value", at }
+  (:int(a), :int(b)) = (left, right) else fail wrong_type(symbol, at)
 
   if symbol is "/" | "%" and b == 0 { fail Problem { message: "division by zero", at } }
   exact = match symbol {
@@ -264,12 +340,31 @@ fn operate(symbol: Str, left: Value, right: Value, at: Size) -> Value {
   :int(exact else fail Problem { message: "a number doesn't fit in 64 bits", at })
 }
 
-fn shown(value: Value) -> Text {
+// `around` has the lists that the value is being shown inside.
+fn Walker.shown(edit self, value: Value, around: [Size] = []) -> Text {
   match value {
     :nil => "nil"
     :bool(truth) => if truth { "true" } else { "false" }
     :int(number) => "{number}"
-    :string(text) => text
+    :string(text) if around.is_empty() => text
+    :string(text) => "\"{text.char_list().map(escaped).join("")}\""
+    :list(id) if around.has(id) => {
+      @outcome.list_events.add(:shown_inside_itself)
+      "[...]"
+    }
+    :list(id) => {
+      items = copy @lists[id].values
+      "[{items.map(item => @shown(item, around + [id])).join(", ")}]"
+    }
     :function(_, _, _) => "<function>"
+  }
+}
+
+fn escaped(character: Char) -> Text {
+  match character {
+    '\n' => `\n`
+    '\t' => `\t`
+    '"' | '\\' => "\\{character}"
+    else => "{character}"
   }
 }

@@ -9,7 +9,18 @@ pub const script_id: Id = 0
 
 // An action takes a number and returns one, and a maker takes a number and returns an action.
 // The only value of the sort `nothing` is `nil`.
-pub type Sort = number | truth | nothing | action | maker
+// The last four are lists, and a `mixed` one holds `anything`.
+pub type Sort =
+  | number
+  | truth
+  | nothing
+  | action
+  | maker
+  | anything
+  | numbers
+  | actions
+  | rows
+  | mixed
 
 // A variable or a function. `at` is where a variable's name is, or a function's `fn`.
 pub data Entity {
@@ -34,6 +45,7 @@ pub data Block { declared: List<Id> = [], steps: List<Step> = [] }
 pub type Step =
   | declare(Id, Term)
   | assign(Id, Term, at: Size)
+  | set_item(list: Term, index: Term, value: Term, at: Size)
   | evaluate(Term)
   | print(List<Term>)
   | leave(Term)
@@ -53,6 +65,9 @@ pub type Term =
   | unary(symbol: Text, operand: Term, at: Size)
   | binary(symbol: Text, left: Term, right: Term, at: Size)
   | call(callee: Term, arguments: List<Term>, at: Size)
+  | list(List<Term>)
+  | item(list: Term, index: Term, at: Size)
+  | builtin(name: Text, arguments: List<Term>, at: Size)
 
 pub type Role = called | value | assigned
 
