@@ -226,7 +226,7 @@ test "generated scripts get the model's refusals and choices, and both versions 
   }
 }
 
-// The refusals and errors that come with lists.
+// The refusals and errors that come with lists and loops.
 const bad_list_endings: List<Text> = [
   "is built in",
   "but is given 0",
@@ -237,12 +237,15 @@ const bad_list_endings: List<Text> = [
   "`len` was given the wrong",
   "`push` was given the wrong",
   "`pop` was given the wrong",
+  "`for` was given the wrong",
+  "`break` has no loop",
+  "`continue` has no loop",
 ]
 
-test "generated scripts with lists do too" {
+test "generated scripts with lists and loops do too" {
   set_time_limit(120s)
-  checked = List.filled_by(2000, seed => check_generated(seed, has_lists: true))
-  expect checked.count(each => each.ending == "finished") >= 500
+  checked = List.filled_by(3000, seed => check_generated(seed, has_lists: true))
+  expect checked.count(each => each.ending == "finished") >= 800
   for event in ListEvent.all {
     expect checked.count(each => each.list_events.has(event)) >= 50
   }

@@ -20,7 +20,7 @@ const gaps: List<Text> = [" ", " ", " ", "", "\t", "\n", "\r\n", " // a(\"; }\n"
 // Each function gets some `fuel`, and passes less on to those that it calls, so recursion ends.
 type Generator {
   rng: random.Rng,
-  has_lists: Bool,
+  has_lists: Bool,  // Only such a script has `for`, `break` and `continue` too.
   names: List<Text> = pool,
   text: Text = "",
   entities: List<Entity> = [],
@@ -30,6 +30,7 @@ type Generator {
   current: Id = script_id,
   fuel: Id = 0,
   returns: Sort = :number,  // What the current function returns.
+  is_in_loop: Bool = false,
   slip_rate: F64 = 0.0,  // How often it makes a mistake on purpose.
   hook_rate: F64 = 0.0,  // How often a block begins by storing a function, above its other `let`s.
 }
@@ -78,8 +79,15 @@ fn Generator.value_sort(edit self) -> Sort {
   if @rng.chance(0.55) { :number } else if @rng.chance(0.7) { :action } else { :truth }
 }
 
-// A function's body ends with a `return`, and can't declare its parameter's name, `taken`, again.
-fn Generator.block(edit self, depth: Int, is_body: Bool = false, taken: Str = "") -> Block {
+// A function's body ends with a `return`. It can't declare its parameter's name, `taken`, again,
+// and nor can a `for`'s body. Given the list `kept`, a block begins by pushing functions to it.
+fn Generator.block(
+  edit self,
+  depth: Int,
+  is_body: Bool = false,
+  taken: Str = "",
+  kept: Id? = none,
+) -> Block {
   var block = Block {}
   for name in @rng.sample(@names, 1 + @rng.below(max(depth, 0) + 2)) {
     if name == taken { continue }
@@ -109,7 +117,13 @@ fn Generator.block(edit self, depth: Int, is_body: Bool = false, taken: Str = ""
 
   @visible.extend(block.declared)
   if is_body and @rng.chance(@hook_rate) and @use_ahead() is some(step) { block.steps.push(step) }
+  if kept is some(list) {
+    for _ in 0..2 { block.steps.push(@keep(list, depth)) }
+  }
+
   for id in block.declared {
+    jump_rate = if kept is none { 0.15 } else { 0.5 }  // A kept function may find a `let` skipped.
+    if @is_in_loop and @with_lists(jump_rate) { block.steps.push(@jump(depth)) }
     if @rng.chance(0.03) { block.steps.push(@statement(depth - 1)) }
     if @entities[id].is_function {
       @definition(id, depth)
@@ -145,6 +159,10 @@ fn Generator.block(edit self, depth: Int, is_body: Bool = false, taken: Str = ""
 
 // Misuses a name, if the names in scope allow that.
 fn Generator.misuse(edit self, declared: [Id], taken: Str) {
+  if not @is_in_loop and @with_lists(0.2) {
+    return @plant("", @pick("break continue"), ";", "has no loop around it in its own function")
+  }
+
   name = if @with_lists(0.4) { @pick(builtins.join(" ")) } else { @any_name() }
   if @is_builtin(name) { return @misuse_builtin(name) }
   id = @in_scope().get(name) else return @plant("", name, ";", "isn't declared")
@@ -292,6 +310,7 @@ fn Generator.function(edit self, id: Id, depth: Int) {
 
   returns: Sort = if @entities[id].sort == :maker { :action } else { :number }
   outer_returns = replace(edit @returns, returns)
+  was_in_loop = replace(edit @is_in_loop, false)
   guard = @out_of_fuel()
   var body = @block(depth - 1, is_body: true, taken: name)
   body.steps.insert(0, guard)
@@ -299,6 +318,7 @@ fn Generator.function(edit self, id: Id, depth: Int) {
   _ = @visible.pop()
   @fuel = outer_fuel
   @returns = outer_returns
+  @is_in_loop = was_in_loop
   @end_function(body, outer)
 }
 
@@ -337,6 +357,9 @@ fn Generator.line(edit self, before: Str, sort: Sort, depth: Int, after: Str) ->
 }
 
 fn Generator.statement(edit self, depth: Int) -> Step {
+  if @is_in_loop and @with_lists(0.3) { return @jump(depth) }
+  if depth > 0 and @with_lists(0.1) { return @walk(depth) }
+  if depth > 1 and @with_lists(0.1) and @is_builtin("push") { return @callbacks(depth) }
   if @with_lists(0.3) and @change(depth) is some(step) { return step }
   sort = @value_sort()
   if @rng.chance(0.25) and @mention(sort, :assigned) is some(:name(id, at)) {
@@ -403,7 +426,7 @@ fn Generator.early_return(edit self, turn: Id, depth: Int) -> Step {
   :choose([Guarded { condition, body, at }], Block {})
 }
 
-fn Generator.two_turns(edit self, depth: Int) -> Step {
+fn Generator.two_turns(edit self, depth: Int, kept: Id? = none) -> Step {
   @text.add("\{ ")
   turn = @new_entity("turn", :number)
   start = @constant_declaration(turn, 0)
@@ -417,7 +440,7 @@ fn Generator.two_turns(edit self, depth: Int) -> Step {
   @text.add(" = ")
   count = Step.assign(turn, @with_constant(turn, "+", 1), count_at)
   @text.add(";\n")
-  var body = @block(depth - 1)
+  var body = @loop_body(depth - 1, taken: "", kept)
   body.steps.insert(0, count)
   @visible.extend(body.declared)
   if @rng.chance(0.4) { body.steps.push(@early_return(turn, depth - 1)) }
@@ -430,9 +453,13 @@ fn Generator.in_scope(self) -> Map<Text, Id> { Map.of(@visible, id => (@entities
 
 // Writes the name of something of this sort that's in scope, if there is one.
 fn Generator.mention(edit self, sort: Sort, role: Role) -> Term? {
+  @name(try @usable(sort, role), role)
+}
+
+fn Generator.usable(edit self, sort: Sort, role: Role) -> Id? {
   if sort == :mixed and role == :assigned { return none }  // See `loose_item`.
   may_be_early = @rng.chance(0.005)
-  usable = @in_scope().values().filter(id => {
+  choices = @in_scope().values().filter(id => {
     entity = @entities[id]
     is_usable = if entity.is_function {
       role != :assigned
@@ -443,7 +470,7 @@ fn Generator.mention(edit self, sort: Sort, role: Role) -> Term? {
     entity.sort == sort and is_usable
   })
 
-  @name(try @rng.choice(usable), role)
+  @rng.choice(choices)
 }
 
 fn Generator.note(edit self, target: Id, role: Role) {
@@ -693,6 +720,8 @@ fn Generator.index(edit self, depth: Int) -> Term {
   @text.add("[")
   index = if @rng.chance(@slip_rate) {
     @slip()
+  } else if @rng.chance(0.01) {
+    @unary("-", :number, depth)
   } else if @rng.chance(0.02) {
     @continued(@term(:number, depth, level_of("%")), "%", :number, 0)
   } else {
@@ -723,7 +752,7 @@ fn Generator.builtin(edit self, name: Str, sort: Sort, depth: Int) -> Term {
 // Writes a statement that changes a list, if the names in scope allow that.
 fn Generator.change(edit self, depth: Int) -> Step? {
   sort = @list_sort()
-  if @rng.chance(0.5) { return @bounded_push(sort, depth) }
+  if @rng.chance(0.5) { return @bounded_push(try @usable(sort, :value), depth) }
   if @rng.chance(0.1) and @is_builtin("pop") {
     popped = @builtin("pop", sort, depth)
     @text.add(";\n")
@@ -737,24 +766,124 @@ fn Generator.change(edit self, depth: Int) -> Step? {
 }
 
 // Writes `if len(xs) < 5 { push(xs, …); }`, so that no list keeps growing.
-fn Generator.bounded_push(edit self, sort: Sort, depth: Int) -> Step? {
+fn Generator.bounded_push(edit self, id: Id, depth: Int) -> Step? {
   if not @is_builtin("len") or not @is_builtin("push") { return none }
-  start = @text.size
-  at = start + "if ".size
+  at = @text.size + "if ".size
   @text.add("if len(")
-  some(:name(id, name_at)) = @mention(sort, :value) else {
-    @text.truncate(start)
-    return none
-  }
-
+  length = Term.builtin("len", [@name(id, :value)], at)
   @text.add(")")
   less_at = @symbol("<")
-  condition = Term.binary("<", :builtin("len", [:name(id, name_at)], at), @int(5), less_at)
+  condition = Term.binary("<", length, @int(5), less_at)
 
   @text.add(" \{ ")
   push_at = @text.size
   @text.add("push(")
   list = if @rng.chance(@slip_rate * 10.0) { @slip() } else { @name(id, :value) }
-  push = Term.builtin("push", [list, @line(", ", item_sort(sort), depth, "); }")], push_at)
+  item = @line(", ", item_sort(@entities[id].sort), depth, "); }")
+  push = Term.builtin("push", [list, item], push_at)
   Step.choose([Guarded { condition, body: Block { steps: [:evaluate(push)] }, at }], Block {})
+}
+
+fn Generator.loop_body(edit self, depth: Int, taken: Str, kept: Id?) -> Block {
+  was_in_loop = replace(edit @is_in_loop, true)
+  body = @block(depth, is_body: false, taken, kept)
+  @is_in_loop = was_in_loop
+  body
+}
+
+// Writes an `if` that leaves a turn of a loop early.
+fn Generator.jump(edit self, depth: Int) -> Step {
+  @text.add("if ")
+  at = @text.size
+  condition = @line("", :truth, min(depth, 0) + 1, " \{")
+  word = @pick("break break continue continue return")
+  step = if word == "return" { @leave(0) } else { Step.jump(word) }
+  @text.add(if word == "return" { "}\n" } else { "{word}; }\n" })
+  :choose([Guarded { condition, body: Block { steps: [step] }, at }], Block {})
+}
+
+// Writes `for x in `, and returns the variable, which isn't visible yet.
+fn Generator.begin_walk(edit self, name: Str, sort: Sort) -> Id {
+  id = @new_entity(name, item_sort(sort))
+  @introduce("for ", id, " in ")
+  @entities[id].ready_at = @text.size
+  id
+}
+
+fn Generator.walk(edit self, depth: Int, kept: Id? = none) -> Step {
+  sort: Sort = if kept is none { @list_sort() } else { :numbers }
+  name = @any_name()
+  id = @begin_walk(name, sort)
+  at = @text.size
+  list = @list_operand(sort, depth - 1)
+  @text.add(" \{\n")
+  first = @print_name(id)
+
+  @visible.push(id)
+  var body = @loop_body(depth - 1, taken: name, kept)
+  body.steps.insert(0, first)
+  @visible.extend(body.declared)
+  if list is :name(walked, _) and @in_scope().values().has(walked) and @rng.chance(0.3) {
+    if @bounded_push(walked, 0) is some(step) { body.steps.push(step) }
+  }
+
+  @visible.truncate(@visible.size - body.declared.size - 1)
+  @text.add("}\n")
+  :walk(id, list, body, at)
+}
+
+// Writes a loop whose turns put functions in a list, and then one that calls them all.
+fn Generator.callbacks(edit self, depth: Int) -> Step {
+  kept = @new_entity("kept", :actions)
+  @introduce("\{ let ", kept, " = [];\n")
+  @entities[kept].ready_at = @text.size
+  making = if @rng.chance(0.8) { @walk(depth, kept) } else { @two_turns(depth, kept) }
+
+  callback = @begin_walk("callback", :actions)
+  at = @text.size
+  list = @name(kept, :value)
+  @text.add(" \{ ")
+  calling = Step.walk(callback, list, Block { steps: [@call_hook(callback)] }, at)
+  @text.add("} }\n")
+  :block(Block { declared: [kept], steps: [:declare(kept, :list([])), making, calling] })
+}
+
+// Pushes a function to a list that nothing else can see, unless `push` is hidden.
+fn Generator.keep(edit self, kept: Id, depth: Int) -> Step {
+  if not @is_builtin("push") { return @print(0) }
+  at = @text.size
+  @text.add("push(")
+  list = @name(kept, :value)
+  @text.add(", ")
+  of_turn = @in_scope().values().filter(id => id > kept and @entities[id].sort == :number)
+  function = if @rng.chance(0.6) and @rng.choice(of_turn) is some(variable) {
+    @counter(variable)
+  } else {
+    @lambda(:value, depth - 1)
+  }
+
+  @text.add(");\n")
+  :evaluate(:builtin("push", [list, function], at))
+}
+
+// Writes an action that returns a variable, and that may add to it first.
+fn Generator.counter(edit self, variable: Id) -> Term {
+  id = @anonymous(:action, :value)
+  outer = @begin_function(id)
+  _ = @parameter("", "fuel", ", ")
+  _ = @parameter("", "z", ") \{ ")
+  var body = Block {}
+  if @rng.chance(0.5) {
+    at = @text.size
+    _ = @name(variable, :assigned)
+    @text.add(" = ")
+    body.steps.push(:assign(variable, @with_constant(variable, "+", 100), at))
+    @text.add("; ")
+  }
+
+  @text.add("return ")
+  body.steps.push(:leave(@name(variable, :value)))
+  @text.add("; ")
+  @end_function(body, outer)
+  :lambda(id)
 }

@@ -44,6 +44,19 @@ pub type ListEvent =
   | shown_inside_itself
   | function_from_list_called
   | builtin_hidden
+  | break_from_for
+  | break_from_while
+  | continue_in_for
+  | continue_in_while
+  | return_from_for
+  | resized_during_for
+  // A function uses a variable of a turn that has ended.
+  | read_of_ended_turn
+  | write_to_ended_turn
+  | use_of_skipped_let
+
+// How a statement may end, other than by going on to the next.
+type Exit = returned(Value) | jumped(keyword: Text)
 
 // A scope says which of the slots each name has. A slot holds none until its `let` has run.
 type Walker {
@@ -52,6 +65,9 @@ type Walker {
   slots: List<Value?> = [],
   lists: List<Items> = [],
   lets: Map<Size, Int> = Map(),  // For each slot whose `let` has run, how many had run before it.
+  // The slots of the variables that `for` loops have moved on from.
+  ended_turns: Set<Size> = Set(),
+  skipped_lets: Set<Size> = Set(),  // The slots that a `break` or `continue` left without a value.
   running: (Id, Origin) = (script_id, Origin {}),
   unfinished_calls: Int = 0,
   outcome: Outcome = Outcome {},
@@ -88,17 +104,22 @@ fn Walker.open(edit self, declared: [Id], outer: Size) -> Size {
   @scopes.size - 1
 }
 
-// This and `step` return the value of a `return`, if one was reached.
-fn Walker.block(edit self, block: Block, outer: Size) -> Value? {
+fn Walker.block(edit self, block: Block, outer: Size) -> Exit? {
   scope = @open(block.declared, outer)
   for step in block.steps {
-    if @step(step, scope) is some(returned) { return returned }
+    exit = @step(step, scope) else continue
+    for id in block.declared {
+      slot = @scopes[scope][id]
+      if exit is :jumped(_) and @slots[slot] is none { @skipped_lets.add(slot) }
+    }
+
+    return exit
   }
 
   none
 }
 
-fn Walker.step(edit self, step: Step, scope: Size) -> Value? {
+fn Walker.step(edit self, step: Step, scope: Size) -> Exit? {
   match step {
     :declare(id, term) => {
       value = @value(term, scope)
@@ -123,7 +144,7 @@ fn Walker.step(edit self, step: Step, scope: Size) -> Value? {
       words = terms.map(term => @value(term, scope)).map(value => @shown(value))
       @outcome.output.add(words.join(" ") + "\n")
     }
-    :leave(term) => return @value(term, scope)
+    :leave(term) => return Exit.returned(@value(term, scope))
     :choose(branches, otherwise) => {
       for index, branch in branches {
         if not @holds(branch, scope) { continue }
@@ -135,11 +156,55 @@ fn Walker.step(edit self, step: Step, scope: Size) -> Value? {
     }
     :repeat(turn) => while @holds(turn, scope) {
       @outcome.steps += 1
-      returned = @block(turn.body, scope) else continue
-      @outcome.events.add(:return_from_loop)
-      return returned
+      exit = @block(turn.body, scope) else continue
+      match exit {
+        :jumped("continue") => @outcome.list_events.add(:continue_in_while)
+        :jumped(_) => {
+          @outcome.list_events.add(:break_from_while)
+          break
+        }
+        :returned(_) => {
+          @outcome.events.add(:return_from_loop)
+          return exit
+        }
+      }
     }
+    :walk(variable, list, body, at) => {
+      :list(id) = @value(list, scope) else fail wrong_type("for", at)
+      return @walk(variable, id, body, scope)
+    }
+    :jump(keyword) => return Exit.jumped(keyword)
     :block(inner) => return @block(inner, scope)
+  }
+
+  none
+}
+
+fn Walker.walk(edit self, variable: Id, list: Size, body: Block, outer: Size) -> Exit? {
+  first_length = @lists[list].values.size
+  var index = 0
+  while index < @lists[list].values.size {
+    if @lists[list].values.size != first_length { @outcome.list_events.add(:resized_during_for) }
+    scope = @open([variable], outer)
+    slot = @scopes[scope][variable]
+    @slots[slot] = @lists[list].values[index]
+    index += 1
+    @outcome.steps += 1
+
+    exit = @block(body, scope)
+    @ended_turns.add(slot)
+    match exit {
+      none => {}
+      some(:jumped("continue")) => @outcome.list_events.add(:continue_in_for)
+      some(:jumped(_)) => {
+        @outcome.list_events.add(:break_from_for)
+        break
+      }
+      some(:returned(_)) => {
+        @outcome.list_events.add(:return_from_for)
+        return exit
+      }
+    }
   }
 
   none
@@ -164,6 +229,11 @@ fn Walker.new_function(self, id: Id, scope: Size) -> Value {
 fn Walker.note_use(edit self, id: Id, scope: Size, is_write: Bool) {
   variable = @script.entities[id]
   slot = @scopes[scope][id]
+  if @skipped_lets.has(slot) { @outcome.list_events.add(:use_of_skipped_let) }
+  if @ended_turns.has(slot) {
+    @outcome.list_events.add(if is_write { :write_to_ended_turn } else { :read_of_ended_turn })
+  }
+
   (function, origin) = @running
   is_late = @lets.get(slot) is some(earlier) and earlier >= origin.lets_run
   if variable.owner == function or (@slots[slot] is not none and not is_late) { return }
@@ -304,10 +374,10 @@ fn Walker.call(edit self, callee: Value, arguments: [Value], at: Size) -> Value 
   @unfinished_calls += 1
   @outcome.depth = max(@outcome.depth, @unfinished_calls)
   caller = replace(edit @running, (id, origin))
-  returned = @block(function.body, scope)
+  exit = @block(function.body, scope)
   @running = caller
   @unfinished_calls -= 1
-  returned else :nil
+  if exit is some(:returned(value)) { value } else { :nil }
 }
 
 fn truth_of(value: Value, at: Size) -> Bool {

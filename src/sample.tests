@@ -51,6 +51,8 @@ pub type Step =
   | leave(Term)
   | choose(branches: List<Guarded>, otherwise: Block)
   | repeat(Guarded)
+  | walk(variable: Id, list: Term, body: Block, at: Size)
+  | jump(keyword: Text)
   | block(Block)
 
 pub data Guarded { condition: Term, body: Block, at: Size }
