@@ -68,7 +68,9 @@ None.
 - Nesting over 5,000 levels deep in the text is refused, so that the pass can't overflow its stack.
   That includes `[[…]]` and `xs[0][0]…`.
 - A list that a run builds may have a million items, or be nested a million deep, and is still
-  built, printed and compared in seconds. Lists that nothing can reach are freed.
+  built, printed and compared in seconds. Lists that nothing can reach are freed. In the original
+  run, a function counts as reaching every variable of the blocks around it, used or not.
+- A list's text is written out in full, so one that's too long for memory ends the command with 102.
 - These are errors as a script runs: overflow, division by zero, an operand of the wrong type, a
   condition that isn't `true` or `false`, a bad call through a value, comparing two functions, a
   string of over 2^56 bytes, an index outside its list, even a negative one, and `pop` of an empty

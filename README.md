@@ -97,13 +97,52 @@ In [examples/fib.nest](examples/fib.nest), a function is passed on while `fib` h
 
 The choices list these variables, and no others get any of this.
 
+## Lists and loops
+The flat program keeps lists, `for`, `break` and `continue`. This script
+
+    let handlers = [];
+    fn on(f) { push(handlers, f); }
+    for n in [1, 2] { on(fn() { n = n * 10; return n; }); }
+    print(handlers[0](), handlers[1]());
+
+becomes
+
+    fn on(handlers, f) {
+      @push(handlers, f);
+    }
+
+    fn lambda(env) {
+      *env.n = *env.n * 10;
+      return *env.n;
+    }
+
+    fn main() {
+      let handlers = [];
+      for n in [1, 2] {
+        n = @cell(n);
+        on(handlers, @closure(lambda, @record(n: n)));
+      }
+      print(handlers[0](), handlers[1]());
+    }
+
+- `handlers` changes but is never reassigned, so it gets no cell. A copy of the variable is the same
+  list.
+- `n` is captured and reassigned, so each turn begins by putting its own `n` in a new cell.
+- The built-ins are written `@len`, `@push` and `@pop`, so they can't clash with the script's names.
+
 ## The language
-- Statements: `let x = e;`, `x = e;`, `fn f(a, b) { … }`, `return e;`, `return;`, `print(a, b);`,
-  `if e { … } else if e { … } else { … }`, `while e { … }`, `{ … }` and `e;`. `//` starts a comment.
-- Values: 64-bit integers, `"strings"` (with `\n \t \" \\`), `true`, `false`, `nil` and functions,
-  which may be anonymous: `fn(a) { … }`.
-- Operators, loosest first: `||`, `&&`, `== !=`, `< <= > >=`, `+ -`, `* / %`, prefix `- !`, calls.
-  `+` also joins a string to any value.
+- Statements: `let x = e;`, `x = e;`, `xs[i] = e;`, `fn f(a, b) { … }`, `return e;`, `return;`,
+  `print(a, b);`, `if e { … } else if e { … } else { … }`, `while e { … }`, `for x in e { … }`,
+  `break;`, `continue;`, `{ … }` and `e;`. `//` starts a comment.
+- Values: 64-bit integers, `"strings"` (with `\n \t \" \\`), `true`, `false`, `nil`, lists such as
+  `[a, b]`, and functions, which may be anonymous: `fn(a) { … }`.
+- Operators, loosest first: `||`, `&&`, `== !=`, `< <= > >=`, `+ -`, `* / %`, prefix `- !`, and
+  then calls and `xs[i]`, which counts from 0. `+` also joins a string to any value.
+- `[a, b]` makes a new list each time it runs, and nothing copies one. `len(xs)` gives its length,
+  `push(xs, e)` adds an item at the end and gives `nil`, and `pop(xs)` removes and gives the last.
+- A list prints as `[1, "a", nil, <function>, [2]]`, and as `[...]` where it's met inside itself.
+- Each turn of a `for` has a new variable, and the loop sees changes made to its list on the way.
+  `break` leaves the innermost `for` or `while`, and `continue` goes on to its next turn.
 - A name covers its whole block, so functions can call each other in any order. A function may be
   called or passed around above the `let` of a variable that it needs. If it really reads or assigns
   the variable before that `let` has run, the run stops with an error. A script is refused if the
@@ -142,13 +181,16 @@ only top-level functions that use only their own variables. That's the version w
 words of a refusal, rewriting the script to follow the choices, the printed explanations and the
 interpreter. So it's tested, and not proved, that the flat program behaves like the original and
 that its functions see each other's writes. The same goes for filling in records, and for both
-versions stopping exactly when a variable is used before its `let` has run.
+versions stopping exactly when a variable is used before its `let` has run. It's also only tested
+that whatever holds a list sees its changes, that changing a list or moving on to the next turn
+doesn't count as reassigning a variable, and that each turn's functions share just that turn's.
 
 Most of that is tested on 4,000 generated scripts, of which over 1,200 run to their end without an
-error. They have every kind of statement and operator, and some have mistakes on purpose. Hundreds
-use a variable through a function that was made before its `let`, and hundreds stop for using one
-too soon. What each should do is worked out from the generator's own tree, with none of the
-command's code.
+error. Hundreds use a variable through a function that was made before its `let`, and hundreds stop
+for using one too soon. Another 3,000, of which at least 800 run to their end, also have lists,
+`for`, `break` and `continue`, and call functions after the turn that made them. Together they have
+every kind of statement and operator, and some have mistakes on purpose. What each should do is
+worked out from the generator's own tree, with none of the command's code.
 
 | What's compared | With what, in src/ |
 |-|-|
