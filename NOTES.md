@@ -1,7 +1,10 @@
 # Notes
 
 ## Open questions
-None.
+- A helper that only reads a variable is meant to get its value, but on some scripts that would break
+  rules 1, 3 or 9. With `show(bump())`, for one, `show(*n, bump(n))` would load `n` before `bump`
+  changes it. Those rules win, so such a helper keeps the cell, in the three cases under "Other
+  rules". Is that what you want, and should the choices say why it's kept? Today they don't.
 
 ## Rules that must always hold
 1. The flat program prints what my program prints, and ends the same way.
@@ -19,6 +22,8 @@ None.
 10. In both versions, everything that holds a list sees every change to it, and no variable gets a
     cell just because its list changes.
 11. Functions made in one turn of a `for` share that turn's variable, and never another turn's.
+12. A function that assigns to another function's variable receives its cell.
+13. The choices say truly whether a function gets a copy, the value or the cell.
 
 ## Other rules
 - The scripting language is the project's own, with JavaScript's block scopes.
@@ -40,6 +45,19 @@ None.
 - Captures and assignments count wherever they're written, even in code that never runs.
 - A function that's passed around takes a record even if it's empty, and even in its direct calls.
   The record is built at each use, unless the user's own record has the same fields.
+- A function with extra arguments gets the value of a variable that lives in a cell, unless it
+  assigns to the variable, has to pass the cell on (as it does to any record), or one of these holds:
+  - The arguments of some call of it make a call that may assign to the variable.
+  - It reads the variable, or hands it on, after a call that may assign to it. That means further
+    down in its text than the call's `)`, or anywhere in a loop around the call.
+  - It may run before the variable's `let`: the variable's own function calls it or passes it around
+    above that `let` or inside it, or a function for which this holds does so anywhere.
+- A direct call may assign to a variable if the function called does, or makes a call that may. A
+  call through a value may if any function that's passed around may. A new call of the variable's
+  own function has a new variable, so only the calls through a value that it leads to count.
+- A function that gets the value has no `@ready` check for it, and nor has its caller's load.
+- "Gets the cell …, to pass on to f" names an `f` that gets the cell too. Only if there's none, or
+  the reasons would then go in a circle, does it name one that gets the value.
 - Each run of a block, such as a turn of a loop, has new variables, which have no value yet.
 - A list's items are worked out from left to right. `xs[i] = e;` works out the list, the index and
   `e`, in that order, and only then checks them. It doesn't reassign `xs`.
