@@ -16,19 +16,29 @@ pub data Use { access: Access, inside: FunctionId, at: Size }
 // In its owner's code, a variable has a value from the offset `ready_at` on.
 pub data Variable { name: Name, owner: FunctionId, ready_at: Size = 0, uses: List<Use> = [] }
 
-// An anonymous function has one use, which is where it's written.
+// A call in the code of the function `inside`. Its callee and arguments have the uses from `at` up
+// to `end`. The uses from `follows_at` on may run after it: those below it, or in a loop around it.
+pub data Call { inside: FunctionId, at: Size, end: Size, follows_at: Size }
+
+// An anonymous function has one use, which is where it's written. `calls` are its direct calls.
 pub data Routine {
   name: Name? = none,
   at: Size,
   parent: FunctionId,
   parameter_count: Size,
   uses: List<Use> = [],
+  calls: List<Call> = [],
 }
 
 pub type Meaning = variable(VariableId) | function(FunctionId) | builtin(Builtin)
 
-// Both lists are in source order. `meanings` has the offset of every name and every `fn`.
-pub data Usage { functions: List<Routine>, variables: List<Variable>, meanings: Map<Size, Meaning> }
+// The functions and the variables are in source order.
+pub data Usage {
+  functions: List<Routine>,
+  variables: List<Variable>,
+  meanings: Map<Size, Meaning>,  // For the offset of every name and every `fn`.
+  indirect_calls: List<Call>,    // The calls through a value.
+}
 
 // A name whose block is still open. Whether `let f = fn…` is a variable or just a function's name
 // isn't known until the block ends without having assigned to it.
@@ -43,8 +53,10 @@ type Resolver {
   functions: List<Routine>,
   variables: List<Variable> = [],
   bindings: Map<Text, List<Binding>> = Map(),  // The innermost is last.
-  builtin_calls: Map<Size, Builtin> = Map(),   // By the offsets of their names.
+  builtin_calls: Map<Size, Builtin> = Map(),  // By the offsets of their names.
+  calls: List<(Size?, Call)> = [],  // Each with its callee's offset, if that's a name or a `fn`.
   current: FunctionId = script_id,
+  loop_at: Size? = none,  // Where the current function's outermost loop begins to repeat.
   depth: Int = 0,
   latest_use_at: Size = 0,
 }
@@ -53,11 +65,21 @@ pub fn resolve(script: [Statement]) -> Usage {
   var resolver = Resolver { functions: [Routine { at: 0, parent: script_id, parameter_count: 0 }] }
   resolver.block(script, parameters: [])
 
-  functions = resolver.functions
+  var functions = take resolver.functions
   variables = resolver.variables.sorted_by(variable => variable.name.at)
   var meanings = index_meanings(functions, variables)
   for at, builtin in resolver.builtin_calls { meanings[at] = :builtin(builtin) }
-  Usage { functions, variables, meanings }
+
+  var indirect_calls = List<Call>()
+  for (callee_at, call) in resolver.calls {
+    match callee_at.map(at => meanings[at]) {
+      some(:function(id)) => functions[id].calls.push(call)
+      some(:variable(_)) | none => indirect_calls.push(call)
+      some(:builtin(_)) => {}
+    }
+  }
+
+  Usage { functions, variables, meanings, indirect_calls }
 }
 
 fn index_meanings(functions: [Routine], variables: [Variable]) -> Map<Size, Meaning> {
@@ -197,14 +219,27 @@ fn Resolver.statement(edit self, statement: Statement) {
       for branch in branches { @branch(branch) }
       @block(otherwise)
     }
-    :repeat(branch) => @branch(branch)
+    :repeat(branch) => {
+      outer = @begin_loop()
+      @branch(branch)
+      @loop_at = outer
+    }
     :walk(walk) => {
       @expression(walk.list)
+      outer = @begin_loop()
       @block(walk.body, [walk.variable])
+      @loop_at = outer
     }
     :jump(_) => {}
     :block(body) => @block(body)
   }
+}
+
+// Returns what `loop_at` goes back to after the loop.
+fn Resolver.begin_loop(edit self) -> Size? {
+  outer = @loop_at
+  if outer is none { @loop_at = @latest_use_at + 1 }
+  outer
 }
 
 fn Resolver.branch(edit self, branch: Branch) {
@@ -218,7 +253,9 @@ fn Resolver.function(edit self, function: Function) -> FunctionId {
   @functions.push(Routine { at: function.at, parent, parameter_count: function.parameters.size })
 
   @current = id
+  outer_loop = @loop_at.take()
   @block(function.body, function.parameters)
+  @loop_at = outer_loop
   @current = parent
   id
 }
@@ -232,9 +269,10 @@ fn Resolver.expression(edit self, expr: Expr, access: Access = :value) {
       @expression(first)
       for link in links { @expression(link.operand) }
     }
-    :call(callee, arguments, _) => {
+    :call(callee, arguments, at) => {
       @expression(callee, :call(arguments.size))
       for argument in arguments { @expression(argument) }
+      @end_call(callee, at)
     }
     :list(items) => for item in items { @expression(item) }
     :item(item) => {
@@ -247,4 +285,15 @@ fn Resolver.expression(edit self, expr: Expr, access: Access = :value) {
     }
     :flat(_) => panic("a source program has no cells or records")
   }
+}
+
+fn Resolver.end_call(edit self, callee: Expr, at: Size) {
+  callee_at: Size? = match callee {
+    :name(name) => name.at
+    :function(function) => function.at
+    else => none
+  }
+
+  end = max(at, @latest_use_at) + 1
+  @calls.push((callee_at, Call { inside: @current, at, end, follows_at: @loop_at else end }))
 }

@@ -49,3 +49,36 @@ test "a `for`'s variable is in the body's block, and nowhere else" {
   expect mistake_in(`for x in [] {} x;`) == "15: `x` isn't declared"
   expect mistake_in(`for x in [] { let x = 1; }`) == "18: `x` is declared twice in this block"
 }
+
+test "a call is listed with its function or as indirect, unless it's of a built-in" {
+  found = resolve(parse(`fn f(g) { g(); } f(1)(); (fn() {})(); len([]); [f][0](1);`))
+  expect found.functions.map(function => function.calls.map(call => call.at)) == [[], [17], [25]]
+  expect found.indirect_calls.map(call => (call.inside, call.at)) == [(1, 10), (0, 17), (0, 47)]
+}
+
+// Returns those of a, b and c that have a use which `is_wanted`, given the one call of f.
+fn names_near_call(body: Str, is_wanted: fn(Call, Size) -> Bool) -> Text {
+  found = resolve(parse("fn f(x) \{} let a = 1; let b = 2; let c = 3; {body}"))
+  call = found.functions[1].calls[0]
+  found.variables
+    .filter(each => each.uses.any(use => use.inside == call.inside and is_wanted(call, use.at)))
+    .map(each => each.name.text)
+    .join("")
+}
+
+test "a call covers the uses in its arguments" {
+  expect names_near_call(`a+f(1+b)+c;`, (call, at) => call.at <= at < call.end) == "b"
+}
+
+test "a use may follow a call if it's below the call, or in a loop around it" {
+  body = each(
+    `f(a) + b + c;`,
+    `a; while b { c; f(1); }`,
+    `for x in a { b; for y in c { f(1); } }`,
+    `while b { while c {} f(1); }`,
+    `while a {} for x in [] { a; } f(a); b; c;`,
+    `while a { print(fn() { a; f(1); b; c; }); }`,
+    `while b { print(c, fn() {}); f(1); }`,
+  )
+  expect names_near_call(body, (call, at) => at >= call.follows_at) == "bc"
+}
