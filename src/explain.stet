@@ -1,7 +1,7 @@
 // Puts a plan's choices, and the reasons for them, into words.
 import scan
 import ./compiler { Compiled }
-import ./plan { EarlyNeed, Reason }
+import ./plan { Capture, EarlyNeed }
 import ./usage { FunctionId, Use, VariableId, script_id }
 
 type Explainer { compiled: read Compiled, lines: scan.LineIndex }
@@ -11,8 +11,8 @@ pub fn explain(source: Str, compiled: Compiled) -> Text {
   var text = ""
   for id, function in compiled.made.functions {
     text.add("function {explainer.function(id)}\n")
-    for variable, reason in function.captures {
-      text.add("  {explainer.capture(variable, reason)}\n")
+    for variable, capture in function.captures {
+      text.add("  {explainer.capture(variable, capture)}\n")
     }
   }
 
@@ -66,10 +66,15 @@ fn Explainer.convention(self, id: FunctionId) -> Text {
   }
 }
 
-fn Explainer.capture(self, id: VariableId, reason: Reason) -> Text {
-  what = if @compiled.made.storage[id] == :cell { "the cell" } else { "a copy" }
+fn Explainer.capture(self, id: VariableId, capture: Capture) -> Text {
+  what = match capture.form {
+    :copied => "a copy"
+    :loaded => "the value"
+    :cell => "the cell"
+  }
+
   owner = @function_name(@compiled.found.variables[id].owner)
-  why = match reason {
+  why = match capture.reason {
     :uses_it => "which it uses"
     :passes_to(other) => "to pass on to {@function_name(other)}"
   }

@@ -75,7 +75,8 @@ fn Reader.function_lines(self, id: Id) -> List<Text> {
 }
 
 fn Reader.expect_capture(edit self, function: Id, variable: Id) {
-  what = if @model.is_cell(variable) { "the cell" } else { "a copy" }
+  var what = if @model.is_cell(variable) { "the cell" } else { "a copy" }
+  if @model.gets_value(function, variable) { what = "the value" }
   start = "  gets {what} of {@names[@model.script.entities[variable].owner]}'s {@names[variable]}"
   causes =
     @model.named_in(function).filter(id => id == variable or @model.needs.has((id, variable)))

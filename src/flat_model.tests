@@ -72,9 +72,13 @@ fn expect_captures(model: Model, function: Id, flat: Outline, names: Map<Id, Tex
 
   for handover in flat.handovers {
     callee = callees.first_where(id => names[id] == handover.callee) else panic("it was just found")
-    wanted = model.captures(callee).map(id => names[id])
     if not model.has_record(callee) {
-      expect handover.passed[..wanted.size] == wanted.map(name => Passed.variable(name))
+      wanted = model.captures(callee).map(id => {
+        must_load = model.gets_value(callee, id) and not model.gets_value(function, id)
+        if must_load { Passed.loaded(names[id]) } else { Passed.variable(names[id]) }
+      })
+
+      expect handover.passed[..wanted.size] == wanted
     } else if model.has_record(function) and model.captures(callee) == model.captures(function) {
       expect handover.passed[0] == :variable("env")
     } else {
@@ -89,7 +93,7 @@ fn field(model: Model, id: Id, names: Map<Id, Text>) -> Text {
 }
 
 // Only a variable that's needed early starts without a value, and each use of one is checked,
-// unless it's in the variable's owner.
+// unless it's in the variable's owner or in a function that gets its value.
 fn expect_extras(model: Model, function: Id, flat: Outline, names: Map<Id, Text>) {
   var wanted = List<Extra>()
   for id, variable in model.script.entities {
@@ -106,6 +110,7 @@ fn expect_extras(model: Model, function: Id, flat: Outline, names: Map<Id, Text>
   }
 
   for id in model.named_in(function) {
+    if model.gets_value(function, id) { continue }
     if model.needs.has((function, id)) and model.is_needed_early(id) {
       wanted.push(:check(:variable(names[id]), model.script.entities[id].name))
     }

@@ -46,6 +46,15 @@ fn Lowerer.captures(self, id: FunctionId) -> List<VariableId> {
 fn Lowerer.is_cell(self, id: VariableId) -> Bool { @made.storage[id] == :cell }
 fn Lowerer.is_needed_early(self, id: VariableId) -> Bool { @made.early_needs[id] is not none }
 
+// Whether a function is handed the value of a variable that lives in a cell.
+fn Lowerer.gets_value(self, function: FunctionId, id: VariableId) -> Bool {
+  @made.functions[function].captures.get(id)?.form is some(:loaded)
+}
+
+fn Lowerer.holds_cell(self, id: VariableId) -> Bool {
+  @is_cell(id) and not @gets_value(@current, id)
+}
+
 fn Lowerer.variable(self, name: Name) -> VariableId {
   :variable(id) = @found.meanings[name.at] else panic("this name was resolved to a variable")
   id
@@ -151,7 +160,7 @@ fn Lowerer.assign(edit self, id: VariableId, value: Expr) -> Statement {
   if @is_cell(id) { :store(@ready_slot(id), flat) } else { :assign(@variable_name(id), flat) }
 }
 
-// What the current function holds for a variable: its cell if it has one, or else its value.
+// What the current function holds for a variable: its cell or its value.
 fn Lowerer.slot(self, id: VariableId) -> Expr {
   if @found.variables[id].owner != @current and @has_record(@current) {
     :flat(:field(:name(generated(record_name)), @names.variables[id]))
@@ -161,9 +170,11 @@ fn Lowerer.slot(self, id: VariableId) -> Expr {
 }
 
 // The slot, for a read or an assignment. An owner needs no check, as its early uses are refused.
+// Nor does a function that gets the value, as it never runs before the `let`.
 fn Lowerer.ready_slot(self, id: VariableId) -> Expr {
   variable = @found.variables[id]
-  if variable.owner == @current or not @is_needed_early(id) { return @slot(id) }
+  is_safe = variable.owner == @current or not @is_needed_early(id) or @gets_value(@current, id)
+  if is_safe { return @slot(id) }
   :flat(:ready(@slot(id), variable.name.text, 0))
 }
 
@@ -196,7 +207,7 @@ fn Lowerer.expression(edit self, expr: Expr) -> Expr {
   match expr {
     :literal(_) => expr
     :name(name) => match @found.meanings[name.at] {
-      :variable(id) => if @is_cell(id) { :flat(:load(@ready_slot(id))) } else { @ready_slot(id) }
+      :variable(id) => if @holds_cell(id) { :flat(:load(@ready_slot(id))) } else { @ready_slot(id) }
       :function(id) => @closure(id)
       :builtin(builtin) => :flat(:builtin(builtin))
     }
@@ -228,8 +239,12 @@ fn Lowerer.call(edit self, callee: Expr, arguments: [Expr], at: Size) -> Expr {
   extra: List<Expr> = if @has_record(id) {
     [@record_for(id)]
   } else {
-    @captures(id).map(each => @slot(each))
+    @captures(id).map(each => @extra_argument(id, each))
   }
 
   :call(:name(@function_name(id)), extra + @expressions(arguments), at)
+}
+
+fn Lowerer.extra_argument(self, callee: FunctionId, id: VariableId) -> Expr {
+  if @holds_cell(id) and @gets_value(callee, id) { :flat(:load(@slot(id))) } else { @slot(id) }
 }

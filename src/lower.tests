@@ -76,3 +76,20 @@ test "a `for`'s variable gets a new cell in each turn, and only if the script as
       + ` print(@closure(lambda, @record(a: a, b: b))); } } }`,
   ]
 }
+
+test "a helper gets the value of a variable that it only reads, and the cell of one that it assigns" {
+  expect flat(`fn f(a, b) { fn g() { a = b; h(); } fn h() { a + b; } b = 1; g(); }`) == [
+    `fn f(a, b) { a = @cell(a); b = @cell(b); *b = 1; f_g(a, *b); }`,
+    `fn f_g(a, b) { *a = b; f_h(*a, b); }`,
+    `fn f_h(a, b) { a + b; }`,
+    `fn main() { }`,
+  ]
+}
+
+test "of a variable that's needed early, only the helpers that run after its `let` get the value" {
+  expect flat(`fn early() { n; } fn late() { n; } early(); let n = 1; n = 2; late();`) == [
+    `fn early(n) { *@ready(n, "n"); }`,
+    `fn late(n) { n; }`,
+    `fn main() { let n = @cell(); early(n); *n = 1; *n = 2; late(*n); }`,
+  ]
+}

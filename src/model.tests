@@ -1,10 +1,25 @@
 // A slow model of what the pass should make of a generated script. It reads only the generator's
 // notes, and calls none of the pass's code.
+import ./order { Callee, Order, order_of }
 import ./sample { Id, Mention, Problem, Role, Script }
+
+// Why a function has to get a variable's cell, and not its value.
+pub type Keep =
+  | assigns
+  | has_record
+  | passes_cell_on
+  | write_in_arguments
+  | write_before_use
+  | runs_early
 
 // `needs` holds pairs of a function and an outer variable. `early_needs` has the places where a
 // function that needs a variable is named before the variable has a value.
-pub data Model { script: read Script, needs: Set<(Id, Id)>, early_needs: Map<Id, List<Mention>> }
+pub data Model {
+  script: read Script,
+  needs: Set<(Id, Id)>,
+  early_needs: Map<Id, List<Mention>>,
+  keeps: Map<(Id, Id), Set<Keep>> = Map(),  // For those of `needs` that get the cell.
+}
 
 // A function needs the outer variables that it names, and those that the functions which it names
 // need.
@@ -31,7 +46,70 @@ pub fn Model.new(script: Script) -> Model {
     }
   }
 
+  order = order_of(script)
+  for variable in script.variables() {
+    if model.is_cell(variable) { model.find_keeps(variable, order) }
+  }
+
   model
+}
+
+fn Model.find_keeps(edit self, variable: Id, order: Order) {
+  for mention in @mentions(variable, :assigned) { @keep(mention.inside, variable, :assigns) }
+
+  writing = @writing_calls(variable, order)
+  for (function, call) in order.in_arguments {
+    if writing.has(call) { @keep(function, variable, :write_in_arguments) }
+  }
+
+  for (function, call, named) in order.later {
+    if writing.has(call) and (named == variable or @needs.has((named, variable))) {
+      @keep(function, variable, :write_before_use)
+    }
+  }
+
+  // A chain of functions can't have more links than this.
+  links = @script.mentions.filter(mention => @needs.has((mention.target, variable)))
+  for _ in links {
+    for link in links {
+      is_in_early = @keeps.get((link.inside, variable))?.has(:runs_early) else false
+      if is_in_early or @is_before_let(link, variable) { @keep(link.target, variable, :runs_early) }
+      if link.role == :value { @keep(link.target, variable, :has_record) }
+      if @keeps.has((link.target, variable)) { @keep(link.inside, variable, :passes_cell_on) }
+    }
+  }
+}
+
+fn Model.keep(edit self, function: Id, variable: Id, why: Keep) {
+  if @needs.has((function, variable)) { @keeps.get_or_insert((function, variable), Set()).add(why) }
+}
+
+// The calls that may assign to a variable that's already there.
+fn Model.writing_calls(self, variable: Id, order: Order) -> Set<Callee> {
+  owner = @script.entities[variable].owner
+  writes = @mentions(variable, :assigned).filter(mention => mention.inside != owner)
+  direct = leading_to(
+    writes.map(mention => Callee.direct(mention.inside)),
+    order.calls.filter(call => call.0 != owner),
+  )
+  if not direct.any(callee => callee is :direct(id) and @has_record(id)) { return direct }
+  direct.union(leading_to([:unknown], order.calls))
+}
+
+fn leading_to(ends: [Callee], calls: Set<(Id, Callee)>) -> Set<Callee> {
+  var found = Set.of(ends)
+  loop {
+    known = found.size
+    for (function, callee) in calls {
+      if found.has(callee) { found.add(:direct(function)) }
+    }
+
+    if found.size == known { return found }
+  }
+}
+
+pub fn Model.gets_value(self, function: Id, variable: Id) -> Bool {
+  @needs.has((function, variable)) and not @keeps.has((function, variable)) and @is_cell(variable)
 }
 
 // The variables that have to be at hand where something is named.

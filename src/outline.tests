@@ -5,7 +5,7 @@ import ./syntax { Branch, Expr, Statement }
 pub data Handover { callee: Text, passed: List<Passed> }
 
 // A field's name ends in ? if it may be filled in later.
-pub type Passed = variable(Text) | record(fields: List<Text>) | other
+pub type Passed = variable(Text) | loaded(Text) | record(fields: List<Text>) | other
 
 // What's only done for a variable that's needed before its `let`.
 pub type Extra =
@@ -114,6 +114,7 @@ fn passed(expr: Expr) -> Passed {
   match expr {
     :name(name) => :variable(name.text)
     :flat(:field(_, name)) => :variable(name)
+    :flat(:load(cell)) if passed(cell) is :variable(name) => :loaded(name)
     :flat(:record(fields)) =>
       :record(fields.map(field => if field.may_wait { "{field.name}?" } else { field.name }))
     else => :other

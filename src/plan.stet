@@ -1,4 +1,6 @@
 // Decides where each variable lives, which functions receive it, and how.
+import ./hazards { Hazards }
+import ./reach { spread }
 import ./syntax { Mistake }
 import ./usage { FunctionId, Routine, Usage, Use, Variable, VariableId }
 
@@ -10,8 +12,14 @@ pub type Reason = uses_it | passes_to(FunctionId)
 
 pub data Receiver { function: FunctionId, reason: Reason }
 
+// What a function receives: a copy of a variable that has no cell, the value that its caller loaded
+// from the cell, or the cell itself.
+pub type Form = copied | loaded | cell
+
+pub data Capture { form: Form, reason: Reason }
+
 // `captures` is in the order of the variables' declarations.
-pub data FunctionPlan { convention: Convention, captures: Map<VariableId, Reason> = Map() }
+pub data FunctionPlan { convention: Convention, captures: Map<VariableId, Capture> = Map() }
 
 // Where a variable's owner calls or passes around a function that needs it, before it has a value.
 pub data EarlyNeed { function: FunctionId, at: Size }
@@ -85,6 +93,7 @@ pub fn decide(found: Usage) -> Plan {
 
   claim if succeeds { has_true_reasons(found, result.functions) }
 
+  hazards = Hazards(found)
   var functions = found.functions.map(function => FunctionPlan { convention: convention(function) })
   var early_needs = List<EarlyNeed?>()
   for id, variable in found.variables {
@@ -108,7 +117,12 @@ pub fn decide(found: Usage) -> Plan {
     refuse_early_use(variable)
     receivers = find_receivers(variable, found.functions)
     early_needs.push(find_early_need(variable, receivers, found.functions))
-    add_captures(edit functions, id, receivers)
+    if storage(variable) == :cell {
+      holders = find_cell_holders(variable, receivers, found.functions, hazards)
+      add_captures(edit functions, id, receivers, holders, otherwise: :loaded)
+    } else {
+      add_captures(edit functions, id, receivers, holders: Set(), otherwise: :copied)
+    }
   }
 
   Plan { storage: found.variables.map(storage), early_needs, functions }
@@ -175,7 +189,7 @@ spec fn receives(plans: [FunctionPlan], function: Int, id: VariableId) -> Bool {
 }
 
 spec fn reason_for(plans: [FunctionPlan], function: Int, id: VariableId) -> Reason? {
-  if 0 <= function < plans.size { plans[function].captures.get(id) } else { none }
+  if 0 <= function < plans.size { plans[function].captures.get(id)?.reason } else { none }
 }
 
 spec fn has_true_reasons(found: Usage, plans: [FunctionPlan]) -> Bool {
@@ -238,14 +252,22 @@ spec fn is_user(function: Int, uses: [Use]) -> Bool {
   any use in uses { use.inside == function }
 }
 
-fn add_captures(edit plans: List<FunctionPlan>, id: VariableId, receivers: [Receiver]) {
+// `holders` get the variable's cell.
+fn add_captures(
+  edit plans: List<FunctionPlan>,
+  id: VariableId,
+  receivers: [Receiver],
+  holders: Set<FunctionId>,
+  otherwise: Form,
+) {
   claim is_extended(old plans, plans, id, receivers)
   claim takes_reasons(old plans, plans, id, receivers)
 
   for at, receiver in receivers {
     invariant is_extended(old plans, plans, id, receivers[..at])
 
-    plans[receiver.function].captures[id] = receiver.reason
+    form: Form = if holders.has(receiver.function) { :cell } else { otherwise }
+    plans[receiver.function].captures[id] = Capture { form, reason: receiver.reason }
   }
 }
 
@@ -285,6 +307,24 @@ fn storage(variable: Variable) -> Storage {
 
 fn convention(function: Routine) -> Convention {
   if function.uses.all(use => use.access is :call(_)) { :arguments } else { :record }
+}
+
+// The receivers that can't make do with the value: those that assign to the variable, have a record
+// or are at risk, and whoever has to pass the cell on to one of them.
+fn find_cell_holders(
+  variable: Variable,
+  receivers: [Receiver],
+  functions: [Routine],
+  hazards: Hazards,
+) -> Set<FunctionId> {
+  ids = receivers.map(receiver => receiver.function)
+  writers = variable.uses.filter(use => use.access == :write).map(use => use.inside)
+  records = ids.filter(id => convention(functions[id]) == :record)
+  spread(
+    writers + records + hazards.at_risk(variable, ids),
+    id => functions[id].uses.map(use => use.inside),
+    except: variable.owner,
+  )
 }
 
 // Whoever calls a function or builds its closure has to supply what it captures. So the need for a

@@ -14,8 +14,8 @@ test "one use as a value is enough for a record" {
 
 test "mutually recursive functions receive each other's variables" {
   made = plan_of(`let a = 1; let b = 2; fn f() { a; g(); } fn g() { b; f(); } fn h() {}`)
-  expect made.functions[1].captures.values() == [:uses_it, :passes_to(2)]
-  expect made.functions[2].captures.values() == [:passes_to(1), :uses_it]
+  expect made.functions[1].captures.values().map(each => each.reason) == [:uses_it, :passes_to(2)]
+  expect made.functions[2].captures.values().map(each => each.reason) == [:passes_to(1), :uses_it]
   expect made.functions[0].captures.is_empty() and made.functions[3].captures.is_empty()
 }
 
