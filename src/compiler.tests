@@ -35,6 +35,37 @@ test "a write while the arguments are evaluated is seen by the callee" {
   )
 }
 
+test "a helper sees a write by a callback, even one that another function runs for it" {
+  body = each(
+    `f(); print(n);`,
+    `run(f); show();`,
+    `for i in [1, 2] { if i == 2 { print(n); } f(); }`,
+    `(fn(a) { show(); })(f());`,
+  )
+  expect_both_print(
+    `let n = 1; fn bump() { n = n + 1; } fn run(g) { g(); } fn show() { print(n); }`
+      + "fn helper(f) \{ {body} } helper({each("bump", `fn() { bump(); }`)});",
+    "2\n",
+  )
+}
+
+test "a helper that's called above a `let` only stops the run when it reads the variable" {
+  compiled = compile(
+    `fn show(go) { print(go); if go { print(n); } } show(false); show(true); let n = 1; n = 2;`
+  )
+  for run in [machine.run(compiled.script), machine.run_flat(compiled.flat)] {
+    expect run.output == "false\ntrue\n"
+    expect run.ending == :faulted(:used_before_let("n"))
+  }
+}
+
+test "a closure that a helper makes sees later writes, though neither assigns" {
+  expect_both_print(
+    `let n = 1; fn make() { return fn() { return n; }; } let get = make(); n = 2; print(get());`,
+    "2\n",
+  )
+}
+
 test "each turn of a loop has its own variables, and shares those outside it" {
   expect_both_print(
     `let i = 0; let first = nil; while i < 3 { let own = i; i = i + 1;`
