@@ -36,6 +36,21 @@ pub fn expect_true_explanation(model: Model, names: Map<Id, Text>, explanation: 
 
     expect not reader.passes_to.has((function, variable))
   }
+
+  for (function, variable), cause in reader.passes_to {
+    if model.keeps.has((function, variable)) and model.gets_value(cause, variable) {
+      reader.expect_no_better_reason(function, variable)
+    }
+  }
+}
+
+// Any function that this one gives the cell to has reasons that lead back to it.
+fn Reader.expect_no_better_reason(self, function: Id, variable: Id) {
+  for taker in @model.named_in(function).filter(id => @model.keeps.has((id, variable))) {
+    var last = taker
+    while last != function and @passes_to.get((last, variable)) is some(next) { last = next }
+    expect last == function
+  }
 }
 
 // Reads the next line, and returns which of the true ones it is.

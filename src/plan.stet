@@ -1,4 +1,5 @@
 // Decides where each variable lives, which functions receive it, and how.
+import graph
 import ./hazards { Hazards }
 import ./reach { spread }
 import ./syntax { Mistake }
@@ -119,7 +120,8 @@ pub fn decide(found: Usage) -> Plan {
     early_needs.push(find_early_need(variable, receivers, found.functions))
     if storage(variable) == :cell {
       holders = find_cell_holders(variable, receivers, found.functions, hazards)
-      add_captures(edit functions, id, receivers, holders, otherwise: :loaded)
+      explained = point_to_holders(receivers, holders, found.functions)
+      add_captures(edit functions, id, explained, holders, otherwise: :loaded)
     } else {
       add_captures(edit functions, id, receivers, holders: Set(), otherwise: :copied)
     }
@@ -325,6 +327,40 @@ fn find_cell_holders(
     id => functions[id].uses.map(use => use.inside),
     except: variable.owner,
   )
+}
+
+// A function that gets the cell to pass it on should name one that takes the cell, and not one that
+// only takes the value. This changes each such reason, unless the reasons would go in a circle.
+fn point_to_holders(
+  receivers: [Receiver],
+  holders: Set<FunctionId>,
+  functions: [Routine],
+) -> List<Receiver> {
+  var positions = Map<FunctionId, Size>(), to_change = Set<FunctionId>()
+  var linked = graph.UnionFind()  // Joins the positions of holders if one's reason is the other.
+  for at, receiver in receivers {
+    if not holders.has(receiver.function) { continue }
+    positions[receiver.function] = at
+    :passes_to(other) = receiver.reason else continue
+    if holders.has(other) {
+      _ = linked.union(at, positions[other])
+    } else {
+      to_change.add(receiver.function)
+    }
+  }
+
+  var changed = Map<FunctionId, Reason>()
+  for at, receiver in receivers {
+    if not holders.has(receiver.function) { continue }
+    for use in functions[receiver.function].uses {
+      if to_change.has(use.inside) and linked.union(positions[use.inside], at) {
+        _ = to_change.swap_remove(use.inside)
+        changed[use.inside] = :passes_to(receiver.function)
+      }
+    }
+  }
+
+  receivers.map(each => Receiver { ..each, reason: changed.get(each.function) else each.reason })
 }
 
 // Whoever calls a function or builds its closure has to supply what it captures. So the need for a
