@@ -2,9 +2,9 @@ import ./compare
 import ./explain { explain }
 import ./explain_model { expect_true_explanation }
 import ./flat_model { expect_flat_program }
-import ./generator { generate }
+import ./generator { generate, generate_helpers }
 import ./machine { Budget }
-import ./model { Model }
+import ./model { Keep, Model }
 import ./reference { Event, ListEvent, Outcome }
 import ./sample { Problem, Script, script_id }
 
@@ -190,10 +190,15 @@ data Checked {
   is_refused: Bool = false,
   events: Set<Event> = Set(),
   list_events: Set<ListEvent> = Set(),
+  hands_value: Bool = false,
+  lone_keeps: List<Keep> = [],  // Each was some function's only reason to get a cell.
 }
 
 fn check_generated(seed: Int, has_lists: Bool = false) -> Checked {
-  script = generate(seed, has_lists)
+  check_script(generate(seed, has_lists), seed)
+}
+
+fn check_script(script: Script, seed: Int) -> Checked {
   model = Model(script)
   compiled = compile(script.text) catch e {
     expect model.mistakes().has(Problem { message: e.message, at: e.at })
@@ -212,6 +217,8 @@ fn check_generated(seed: Int, has_lists: Bool = false) -> Checked {
     ending: outcome.failure?.message else "finished",
     events: outcome.events,
     list_events: outcome.list_events,
+    hands_value: model.needs.any(pair => model.gets_value(pair.0, pair.1)),
+    lone_keeps: model.keeps.values().filter(each => each.size == 1).flat_map(each => each.keys()),
   }
 }
 
@@ -286,7 +293,21 @@ test "generated scripts with lists and loops do too" {
   }
 }
 
-// This one gets new seeds from `stet test --for`.
+test "generated scripts of helpers that share variables do too" {
+  set_time_limit(120s)
+  checked = List.filled_by(3000, seed => check_script(generate_helpers(seed), seed))
+  finished = checked.filter(each => each.ending == "finished")
+  expect finished.count(each => each.hands_value) >= 1000
+  for why in Keep.all {
+    expect finished.count(each => each.lone_keeps.has(why)) >= 50
+  }
+}
+
+// These get new seeds from `stet test --for`.
 test "any generated script does too" (seed: Int, has_lists: Bool) {
   _ = check_generated(seed, has_lists)
+}
+
+test "any generated script of helpers does too" (seed: Int) {
+  _ = check_script(generate_helpers(seed), seed)
 }

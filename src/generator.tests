@@ -20,7 +20,8 @@ const gaps: List<Text> = [" ", " ", " ", "", "\t", "\n", "\r\n", " // a(\"; }\n"
 // Each function gets some `fuel`, and passes less on to those that it calls, so recursion ends.
 type Generator {
   rng: random.Rng,
-  has_lists: Bool,  // Only such a script has `for`, `break` and `continue` too.
+  has_lists: Bool,           // Only such a script has `for`, `break` and `continue` too.
+  is_helpers: Bool = false,  // Whether the script is just short functions that share variables.
   names: List<Text> = pool,
   text: Text = "",
   entities: List<Entity> = [],
@@ -41,21 +42,21 @@ pub fn generate(seed: Int, has_lists: Bool = false) -> Script {
   if generator.rng.chance(0.3) { generator.slip_rate = 0.02 }
   if generator.rng.chance(0.4) { generator.hook_rate = 0.7 }
   generator.script()
-  Script {
-    text: generator.text,
-    entities: generator.entities,
-    mentions: generator.mentions,
-    misuses: generator.misuses,
-  }
 }
 
-fn Generator.script(edit self) {
+pub fn generate_helpers(seed: Int) -> Script {
+  var generator = Generator { rng: random.new(seed), has_lists: false, is_helpers: true }
+  generator.script()
+}
+
+fn Generator.script(edit self) -> Script {
   _ = @new_entity("main", :action, is_function: true)
   @fuel = @new_entity("fuel", :number)
   start = @constant_declaration(@fuel, 4)
-  body = @block(3, is_body: true)
+  body = if @is_helpers { @helpers() } else { @block(3, is_body: true) }
   for id in body.declared { @entities[id].block_at = 0 }  // In the text, `fuel` is in this block.
   @entities[script_id].body = Block { declared: [@fuel], steps: [start, :block(body)] }
+  Script { text: @text, entities: @entities, mentions: @mentions, misuses: @misuses }
 }
 
 fn Generator.new_entity(edit self, name: Str, sort: Sort, is_function: Bool = false) -> Id {
@@ -88,6 +89,7 @@ fn Generator.block(
   taken: Str = "",
   kept: Id? = none,
 ) -> Block {
+  if @is_helpers { return @helper_body(depth, is_body) }
   var block = Block {}
   for name in @rng.sample(@names, 1 + @rng.below(max(depth, 0) + 2)) {
     if name == taken { continue }
@@ -873,17 +875,66 @@ fn Generator.counter(edit self, variable: Id) -> Term {
   _ = @parameter("", "fuel", ", ")
   _ = @parameter("", "z", ") \{ ")
   var body = Block {}
-  if @rng.chance(0.5) {
-    at = @text.size
-    _ = @name(variable, :assigned)
-    @text.add(" = ")
-    body.steps.push(:assign(variable, @with_constant(variable, "+", 100), at))
-    @text.add("; ")
-  }
-
+  if @rng.chance(0.5) { body.steps.push(@increase(variable)) }
   @text.add("return ")
   body.steps.push(:leave(@name(variable, :value)))
   @text.add("; ")
   @end_function(body, outer)
   :lambda(id)
+}
+
+// Writes a few functions, two numbers that they share, and a variable that holds one of them.
+fn Generator.helpers(edit self) -> Block {
+  functions = ["f", "g", "h", "k"].map(name => @new_entity(name, :action, is_function: true))
+  numbers = ["a", "b"].map(name => @new_entity(name, :number))
+  hook = @new_entity("hook", :action)
+  var block = Block { declared: functions + numbers + [hook] }
+  @visible.extend(block.declared)
+
+  for id in functions { @definition(id, 2) }
+  block.steps.push(@constant_declaration(numbers[0], 1))
+  block.steps.push(@variable(hook, 0))
+  if @rng.chance(0.1) { block.steps.push(@call_helper()) }
+  block.steps.push(@constant_declaration(numbers[1], 2))
+  for _ in 0..4 {
+    if @rng.chance(0.3) { block.steps.push(@increase(numbers[@rng.below(2)])) }
+    block.steps.push(@call_helper())
+  }
+
+  block
+}
+
+fn Generator.helper_body(edit self, depth: Int, is_body: Bool) -> Block {
+  var block = Block {}
+  for _ in 0..=@rng.below(2) {
+    number = @in_scope()[@pick("a b")]
+    block.steps.push(match @rng.below(10) {
+      0..=2 => @increase(number)
+      3..=4 => @call_hook(@in_scope()["hook"])
+      5 => @call_helper()
+      6 if depth > 0 => if @rng.chance(0.5) { @two_turns(0) } else { @walk(0) }
+      else => @print_name(number)
+    })
+  }
+
+  if is_body { block.steps.push(@leave(0)) }
+  block
+}
+
+// The call's argument is often another call.
+fn Generator.call_helper(edit self) -> Step {
+  @text.add("print(")
+  at = @text.size
+  call = @call(@action(0, :called), at, 1)
+  @text.add(");\n")
+  :print([call])
+}
+
+fn Generator.increase(edit self, variable: Id) -> Step {
+  at = @text.size
+  _ = @name(variable, :assigned)
+  @text.add(" = ")
+  sum = @with_constant(variable, "+", 100)
+  @text.add("; ")
+  :assign(variable, sum, at)
 }
