@@ -20,6 +20,12 @@ expect_both_print() {
   [ "$(grep -cx -- "$2" out)" = 2 ] || { echo "$1: expected $2, but got: $(tail out)"; exit 1; }
 }
 
+# Checks how many times the last script's choices hand a function a variable's value.
+expect_values() {
+  count=$(grep -c '^  gets the value' out) || true
+  [ "$count" = "$1" ] || { echo "expected $1 values to be handed over, but got $count"; exit 1; }
+}
+
 {
   echo 'let n = 0;'
   repeat 100000 'fn f#() { return f^(); }'
@@ -163,3 +169,37 @@ SCRIPT
   echo 'print(x);'
   repeat 4999 'break; }'
 } | expect_both_print 'the deepest loops' 7
+
+{
+  echo 'let n = 0;'
+  repeat 100000 'fn f#(k) { return f^(k); }'
+  echo 'fn f100000(k) { if k > 0 { return f0(k - 1); } return n; } n = 7; print(f0(2));'
+} | expect_both_print 'a ring of helpers that only read' 7
+expect_values 100001
+
+{
+  echo 'fn run0(f) { f(); }'
+  repeat 30000 'fn run^(f) { run#(f); } let v# = 0; let set# = [fn() { v# = 7; }];'
+  repeat 30000 'fn before#(f) { let seen = v#; run#(f); return seen; }'
+  repeat 30000 'fn after#(f) { run#(f); return v#; }'
+  echo 'print(before29998(set29998[0]), after29999(set29999[0]));'
+} | expect_both_print 'many variables, and a long way to the callback that writes one' '0 7'
+expect_values 30000
+
+{
+  echo 'let n = 0; fn get() { return n; }'
+  repeat 50000 'fn f#() { get(); return f^(); }'
+  echo 'fn f50000() { n = 7; return get(); } print(f0());'
+} | expect_both_print 'many helpers that both load a cell and pass it on' 7
+expect_values 1
+
+{
+  echo 'let n = 0; fn bump() { n = n + 1; return 0; }'
+  repeat 4998 'fn f#(sum) { return sum + n; }'
+  echo 'print('
+  repeat 4998 'f#('
+  echo 'bump()'
+  repeat 4998 ')'
+  echo ');'
+} | expect_both_print 'a write in the deepest arguments' 4998
+expect_values 0
