@@ -322,11 +322,13 @@ fn find_cell_holders(
   ids = receivers.map(receiver => receiver.function)
   writers = variable.uses.filter(use => use.access == :write).map(use => use.inside)
   records = ids.filter(id => convention(functions[id]) == :record)
-  spread(
-    writers + records + hazards.at_risk(variable, ids),
-    id => functions[id].uses.map(use => use.inside),
-    except: variable.owner,
-  )
+  holders = with_users(writers + records, variable.owner, functions)
+  if holders.size == ids.size { return holders }  // Nobody is left to be at risk.
+  with_users(writers + records + hazards.at_risk(variable, ids), variable.owner, functions)
+}
+
+fn with_users(first: [FunctionId], owner: FunctionId, functions: [Routine]) -> Set<FunctionId> {
+  spread(first, id => functions[id].uses.map(use => use.inside), except: owner)
 }
 
 // A function that gets the cell to pass it on should name one that takes the cell, and not one that
@@ -336,6 +338,8 @@ fn point_to_holders(
   holders: Set<FunctionId>,
   functions: [Routine],
 ) -> List<Receiver> {
+  if holders.size == receivers.size { return receivers }
+
   var positions = Map<FunctionId, Size>(), to_change = Set<FunctionId>()
   var linked = graph.UnionFind()  // Joins the positions of holders if one's reason is the other.
   for at, receiver in receivers {

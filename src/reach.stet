@@ -3,13 +3,15 @@ import ./usage { FunctionId }
 
 // Returns `first`, and all that `next` leads to from there without going through `except`.
 pub fn spread(
-  take first: List<FunctionId>,
+  first: [FunctionId],
   next: fn(FunctionId) -> List<FunctionId>,
   except: FunctionId? = none,
 ) -> Set<FunctionId> {
-  var found = Set<FunctionId>(), pending = first
+  var found = Set.of(first.filter(id => id != except)), pending = found.keys()
   while pending.pop() is some(id) {
-    if id != except and found.add(id) { pending.append(next(id)) }
+    for other in next(id) {
+      if other != except and found.add(other) { pending.push(other) }
+    }
   }
 
   found
