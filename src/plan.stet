@@ -93,6 +93,11 @@ pub fn decide(found: Usage) -> Plan {
   }
 
   claim if succeeds { has_true_reasons(found, result.functions) }
+  claim if succeeds {
+    every id, variable in found.variables {
+      is_handed_well(result.functions, id, variable, result.storage[id], found.functions)
+    }
+  }
 
   hazards = Hazards(found)
   var functions = found.functions.map(function => FunctionPlan { convention: convention(function) })
@@ -115,16 +120,15 @@ pub fn decide(found: Usage) -> Plan {
         == (other < id and needs(function, found.variables[other], found.functions))
     }
 
+    invariant every earlier in 0..id {
+      done = found.variables[earlier]
+      is_handed_well(functions, earlier, done, storage(done), found.functions)
+    }
+
     refuse_early_use(variable)
     receivers = find_receivers(variable, found.functions)
     early_needs.push(find_early_need(variable, receivers, found.functions))
-    if storage(variable) == :cell {
-      holders = find_cell_holders(variable, receivers, found.functions, hazards)
-      explained = point_to_holders(receivers, holders, found.functions)
-      add_captures(edit functions, id, explained, holders, otherwise: :loaded)
-    } else {
-      add_captures(edit functions, id, receivers, holders: Set(), otherwise: :copied)
-    }
+    hand_over(edit functions, id, variable, receivers, found.functions, hazards)
   }
 
   Plan { storage: found.variables.map(storage), early_needs, functions }
@@ -144,6 +148,49 @@ spec fn is_stored_well(variable: Variable, chosen: Storage) -> Bool {
   hides_no_write
     and (chosen == :cell) == (is_captured and is_reassigned)
     and (chosen == :local) == (not is_captured)
+}
+
+spec fn is_handed_well(
+  plans: [FunctionPlan],
+  id: VariableId,
+  variable: Variable,
+  stored: Storage,
+  functions: [Routine],
+) -> Bool {
+  // The harm: a function assigns to a value of its own, and nobody else sees that.
+  writers_get_cell = every use in variable.uses {
+    if use.access == :write { has_cell(plans, use.inside, id, variable.owner) }
+  }
+
+  // The harm: a function has to pass on a cell, and has only the value.
+  cells_are_at_hand = every function, routine in functions {
+    if form_for(plans, function, id) is some(:cell) {
+      every use in routine.uses { has_cell(plans, use.inside, id, variable.owner) }
+    }
+  }
+
+  // The harm: a function that's kept for later holds on to an old value.
+  no_value_is_kept = every function, routine in functions {
+    if form_for(plans, function, id) is some(:loaded) { is_only_called(routine) }
+  }
+
+  copies_are_true = every function: FunctionId {
+    if form_for(plans, function, id) is some(form) { (form == :copied) == (stored != :cell) }
+  }
+
+  writers_get_cell and cells_are_at_hand and no_value_is_kept and copies_are_true
+}
+
+spec fn form_for(plans: [FunctionPlan], function: Int, id: VariableId) -> Form? {
+  if 0 <= function < plans.size { plans[function].captures.get(id)?.form } else { none }
+}
+
+spec fn has_cell(plans: [FunctionPlan], function: Int, id: VariableId, owner: FunctionId) -> Bool {
+  function == owner or form_for(plans, function, id) is some(:cell)
+}
+
+spec fn is_only_called(function: Routine) -> Bool {
+  every use in function.uses { use.access is :call(_) }
 }
 
 spec data Hops { count: Int }
@@ -254,6 +301,49 @@ spec fn is_user(function: Int, uses: [Use]) -> Bool {
   any use in uses { use.inside == function }
 }
 
+// Adds a variable to its receivers' plans, in the form that each is to get.
+fn hand_over(
+  edit plans: List<FunctionPlan>,
+  id: VariableId,
+  variable: Variable,
+  receivers: [Receiver],
+  functions: [Routine],
+  hazards: Hazards,
+) {
+  proved require every function: Int { not receives(plans, function, id) }
+  proved require covers(receivers, variable.uses, variable.owner)
+  proved require every receiver in receivers {
+    receiver.function < functions.size
+      and receiver.function != variable.owner
+      and covers(receivers, functions[receiver.function].uses, variable.owner)
+      and needs(receiver.function, variable, functions)
+      and is_true(receiver.reason, receiver.function, variable, functions)
+  }
+
+  claim is_extended(old plans, plans, id, receivers)
+  claim is_handed_well(plans, id, variable, storage(variable), functions)
+  claim every function: Int, other: VariableId {
+    if other != id {
+      form_for(plans, function, other) == form_for(old plans, function, other)
+    }
+  }
+
+  claim every function: Int, other: VariableId {
+    if reason_for(plans, function, other) is some(reason) {
+      reason == reason_for(old plans, function, other)
+        or (other == id and is_true(reason, function, variable, functions))
+    }
+  }
+
+  if storage(variable) == :cell {
+    holders = find_cell_holders(variable, receivers, functions, hazards)
+    explained = point_to_holders(receivers, holders, functions)
+    add_captures(edit plans, id, explained, holders, otherwise: :loaded)
+  } else {
+    add_captures(edit plans, id, receivers, holders: Set(), otherwise: :copied)
+  }
+}
+
 // `holders` get the variable's cell.
 fn add_captures(
   edit plans: List<FunctionPlan>,
@@ -264,9 +354,11 @@ fn add_captures(
 ) {
   claim is_extended(old plans, plans, id, receivers)
   claim takes_reasons(old plans, plans, id, receivers)
+  claim takes_forms(old plans, plans, id, receivers, holders, otherwise)
 
   for at, receiver in receivers {
     invariant is_extended(old plans, plans, id, receivers[..at])
+    invariant takes_forms(old plans, plans, id, receivers[..at], holders, otherwise)
 
     form: Form = if holders.has(receiver.function) { :cell } else { otherwise }
     plans[receiver.function].captures[id] = Capture { form, reason: receiver.reason }
@@ -302,6 +394,26 @@ spec fn takes_reasons(
   }
 }
 
+spec fn takes_forms(
+  before: [FunctionPlan],
+  after: [FunctionPlan],
+  id: VariableId,
+  receivers: [Receiver],
+  holders: Set<FunctionId>,
+  otherwise: Form,
+) -> Bool {
+  every function: FunctionId, variable: VariableId {
+    form = form_for(after, function, variable)
+    if variable != id or not lists(receivers, function) {
+      form == form_for(before, function, variable)
+    } else if holders.has(function) {
+      form is some(:cell)
+    } else {
+      form == otherwise
+    }
+  }
+}
+
 fn storage(variable: Variable) -> Storage {
   if variable.uses.all(use => use.inside == variable.owner) { return :local }
   if variable.uses.any(use => use.access == :write) { :cell } else { :copied }
@@ -319,6 +431,18 @@ fn find_cell_holders(
   functions: [Routine],
   hazards: Hazards,
 ) -> Set<FunctionId> {
+  claim every use in variable.uses {
+    if use.access == :write { use.inside == variable.owner or result.has(use.inside) }
+  }
+
+  claim every receiver in receivers {
+    receiver.function == variable.owner
+      or result.has(receiver.function)
+      or is_only_called(functions[receiver.function])
+  }
+
+  claim has_all_users(result, variable.owner, functions)
+
   ids = receivers.map(receiver => receiver.function)
   writers = variable.uses.filter(use => use.access == :write).map(use => use.inside)
   records = ids.filter(id => convention(functions[id]) == :record)
@@ -328,7 +452,18 @@ fn find_cell_holders(
 }
 
 fn with_users(first: [FunctionId], owner: FunctionId, functions: [Routine]) -> Set<FunctionId> {
+  claim every id in first { id == owner or result.has(id) }
+  claim has_all_users(result, owner, functions)
+
   spread(first, id => functions[id].uses.map(use => use.inside), except: owner)
+}
+
+spec fn has_all_users(ids: Set<FunctionId>, owner: FunctionId, functions: [Routine]) -> Bool {
+  every id, routine in functions {
+    if ids.has(id) {
+      every use in routine.uses { use.inside == owner or ids.has(use.inside) }
+    }
+  }
 }
 
 // A function that gets the cell to pass it on should name one that takes the cell, and not one that
@@ -338,6 +473,12 @@ fn point_to_holders(
   holders: Set<FunctionId>,
   functions: [Routine],
 ) -> List<Receiver> {
+  claim result.size == receivers.size and every at, receiver in receivers {
+    result[at].function == receiver.function
+      and (result[at].reason == receiver.reason
+        or names_callee(result[at].reason, receiver.function, receivers, functions))
+  }
+
   if holders.size == receivers.size { return receivers }
 
   var positions = Map<FunctionId, Size>(), to_change = Set<FunctionId>()
@@ -365,6 +506,18 @@ fn point_to_holders(
   }
 
   receivers.map(each => Receiver { ..each, reason: changed.get(each.function) else each.reason })
+}
+
+spec fn names_callee(
+  reason: Reason,
+  function: FunctionId,
+  receivers: [Receiver],
+  functions: [Routine],
+) -> Bool {
+  reason is :passes_to(other)
+    and other < functions.size
+    and lists(receivers, other)
+    and is_user(function, functions[other].uses)
 }
 
 // Whoever calls a function or builds its closure has to supply what it captures. So the need for a

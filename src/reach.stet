@@ -4,15 +4,36 @@ import ./usage { FunctionId }
 // Returns `first`, and all that `next` leads to from there without going through `except`.
 pub fn spread(
   first: [FunctionId],
-  next: fn(FunctionId) -> List<FunctionId>,
+  next: pure fn(FunctionId) -> List<FunctionId>,
   except: FunctionId? = none,
 ) -> Set<FunctionId> {
+  claim every id in first { id == except or result.has(id) }
+  claim every id in result {
+    (if next(id) returns ids { has_all(result, ids, except) })
+  }
+
   var found = Set.of(first.filter(id => id != except)), pending = found.keys()
   while pending.pop() is some(id) {
-    for other in next(id) {
+    invariant every each in found {
+      pending.has(each) or (if next(each) returns ids { has_all(found, ids, except) })
+    }
+
+    others = next(id)
+    for at, other in others {
+      invariant has_all(found, others[..at], except)
+      invariant every each in found {
+        each == id
+          or pending.has(each)
+          or (if next(each) returns ids { has_all(found, ids, except) })
+      }
+
       if other != except and found.add(other) { pending.push(other) }
     }
   }
 
   found
+}
+
+spec fn has_all(found: Set<FunctionId>, ids: [FunctionId], except: FunctionId?) -> Bool {
+  every id in ids { id == except or found.has(id) }
 }
