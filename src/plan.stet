@@ -108,10 +108,6 @@ pub fn decide(found: Usage) -> Plan {
     }
 
     invariant every earlier in 0..id {
-      all_hold(functions, found.variables[earlier].uses, earlier, found.variables[earlier].owner)
-    }
-
-    invariant every earlier in 0..id {
       is_supplied(found, functions, earlier, found.variables[earlier].owner)
     }
 
