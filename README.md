@@ -61,6 +61,44 @@ the whole report.
 - `count` is both captured and reassigned, so it lives in a **cell**, which `*` reads and writes.
   `step` is just copied.
 
+## A helper that only reads a variable
+This script
+
+    let total = 0;
+    fn add(n) { total = total + n; }
+    fn show() { print(total); }
+    add(2);
+    show();
+
+becomes
+
+    fn add(total, n) {
+      *total = *total + n;
+    }
+
+    fn show(total) {
+      print(total);
+    }
+
+    fn main() {
+      let total = @cell(0);
+      add(total, 2);
+      show(*total);
+    }
+
+`show` neither assigns to `total` nor has to pass its cell on, so it gets the **value**, which its
+caller loads. The choices say that `show` "gets the value of main's total, which it uses", and that
+`add` gets "the cell". "A copy" is for a variable that's never reassigned. Records hold the cell.
+
+A helper that only reads still gets the cell where the value could be out of date or missing:
+- The arguments of a call of it may assign to the variable, as in `report(add(1))`.
+- It uses the variable after a callback that may assign to it, as `fn run(f) { f(1); print(total); }`
+  does once `add` is passed around. Any call through a value counts as a call of every function
+  that's passed around.
+- It may be called before the variable's `let` has run.
+
+That goes by the text, even if it never happens in a run. NOTES.md has the exact rules.
+
 ## A variable that's needed before its `let`
 In [examples/fib.nest](examples/fib.nest), a function is passed on while `fib` has no value yet:
 
@@ -93,7 +131,7 @@ In [examples/fib.nest](examples/fib.nest), a function is passed on while `fib` h
   becomes `*n = …;`.
 - `@ready(x, "name")` gives `x`, but stops the run if that's a placeholder or an empty cell. Other
   functions read such a cell as `*@ready(env.n, "n")`. In `*@ready(env.n, "n") = …;`, the right side
-  is worked out first.
+  is worked out first. A helper that gets the value needs no check, as it only runs after the `let`.
 
 The choices list these variables, and no others get any of this.
 
@@ -160,7 +198,11 @@ function that needs it.
 - A function receives every variable that it needs, and no others.
 - The reason that the plan keeps for each is true: the function uses the variable, or it calls or
   passes around the function named, which needs it.
-- Choosing refuses a script exactly when a variable's own function reads or assigns it above the
+- A function receives a copy exactly when the variable has no cell, and otherwise the cell or its
+  value. It's the cell if the function assigns to the variable, has a record, or calls or passes
+  around a function that receives the cell. Which of the other functions get the value, and that
+  it's never out of date or missing, is only tested.
+ exactly when a variable's own function reads or assigns it above the
   place in the text where the variable gets its value.
 - A variable is listed as needed before its `let` exactly when its own function calls or passes
   around a function that needs it above that place. The use that the plan keeps is one of those.
@@ -188,14 +230,16 @@ doesn't count as reassigning a variable, and that each turn's functions share ju
 Most of that is tested on 4,000 generated scripts, of which over 1,200 run to their end without an
 error. Hundreds use a variable through a function that was made before its `let`, and hundreds stop
 for using one too soon. Another 3,000, of which at least 800 run to their end, also have lists,
-`for`, `break` and `continue`, and call functions after the turn that made them. Together they have
-every kind of statement and operator, and some have mistakes on purpose. What each should do is
-worked out from the generator's own tree, with none of the command's code.
+`for`, `break` and `continue`, and call functions after the turn that made them. A further 3,000 are
+short helpers that share variables and call each other back. Over 1,000 of those hand over a value,
+and each reason to keep a cell is some function's only one in at least 50. Together they have every
+kind of statement and operator, and some have mistakes on purpose. What each should do is worked out
+from the generator's own tree, with none of the command's code.
 
 | What's compared | With what, in src/ |
 |-|-|
 | Whether a script is refused, where and why, and the plan | A slow model, in model.tests |
-| The flat program's parameters, cells, records, placeholders, checks and names | The same model, by flat_model.tests |
+| The flat program's parameters, cells, loaded arguments, records, placeholders, checks and names | The same model, by flat_model.tests |
 | Every line of the explanation, and that no reasons go in a circle | The same model and the flat program, by explain_model.tests |
 | Both runs' output and error, and the original's error line | A second interpreter, in reference.tests |
 | For a quarter of the scripts, just when each limit stops the runs | That interpreter's counts |
