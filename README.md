@@ -190,24 +190,27 @@ becomes
 A function *needs* another's variable if it uses it, or if it calls directly or passes around a
 function that needs it.
 
-**Proved of the choices.** These proofs start from the list of each name's uses and of where each
-`let` ends. They stop at the plan that the rewrite and the explanations are given.
+**Proved of the choices.** These proofs start from a list of each name's uses and of where each
+variable gets its value. They stop once the choices are made. Making that list, following the
+choices and putting them into words are only tested.
 - A variable gets a cell exactly when it's both captured and reassigned. One that a function writes
   and another uses always gets a cell. It stays local exactly when nothing captures it.
 - A function gets a record exactly when it has a use that isn't a direct call.
 - A function receives every variable that it needs, and no others.
-- The reason that the plan keeps for each is true: the function uses the variable, or it calls or
-  passes around the function named, which needs it.
-- A function receives a copy exactly when the variable has no cell, and otherwise the cell or its
-  value. It's the cell if the function assigns to the variable, has a record, or calls or passes
-  around a function that receives the cell. Which of the other functions get the value, and that
-  it's never out of date or missing, is only tested.
- exactly when a variable's own function reads or assigns it above the
-  place in the text where the variable gets its value.
-- A variable is listed as needed before its `let` exactly when its own function calls or passes
-  around a function that needs it above that place. The use that the plan keeps is one of those.
-- No function is handed an unlisted variable without a value: the variable's own function never
-  calls or passes around a function that receives it above that place.
+- A variable without a cell is received as a copy. One with a cell is received as the cell or as its
+  value.
+- Of those two, a function gets the cell if it assigns to the variable, has a record, or calls or
+  passes around a function that gets the cell. It's only tested which of the other functions get the
+  value, and that the value is never out of date or missing.
+- The reason for receiving a variable is true: the function uses it, or calls or passes around the
+  function named, which needs it. It isn't proved that "gets the cell …, to pass on to f" names an
+  `f` that takes the cell, and sometimes `f` takes only the value (see [REVIEWS.md](REVIEWS.md)).
+- A script is refused for using a variable too early exactly when the variable's own function reads
+  or assigns it above its `let` or inside it.
+- A variable is listed as needed before its `let` exactly when, above that `let` or inside it, its
+  own function calls or passes around a function that needs it. The use that's cited is one of
+  those. So no other variable is handed over before its `let`. The function in `let f = fn…` may use
+  `f` without making it listed.
 
 **Proved of the flat names,** as they're chosen: no two functions share one, no variable has a
 function's, and none is `env`. Two variables that one function owns or receives never share one.
