@@ -73,3 +73,60 @@ their first byte:
 Each sentence was read against its claims. The rule on refusals had lost its first words, which are
 back. A reason is proved to name a function that needs the variable, and not one that takes the
 cell (bug 1), so README.md now says that.
+
+## 2027-01-06, second review, at b6fb57a
+One new bug, of speed. No flat program was wrong. The code hasn't changed since the review above, so
+its two bugs are still open.
+
+### Bug 3: a long list whose items are calls takes minutes to build
+
+    {
+      echo 'fn digits(n) { let k = 1; while n > 9 { n = n / 10; k = k + 1; } return k; }'
+      echo "let xs = [$(seq -s, -f 'digits(%.0f)' 1000000)]; print(len(xs));"
+    } | tmp/main --only runs
+
+**Right:** seconds. NOTES.md says that a list "may have a million items … and is still built, printed
+and compared in seconds". The same calls, as a million lines of `push(xs, digits(…));`, take 12 s.
+
+**Seen:** the right answer, after 179 s, about half of it in each run. Twice the items take nearly
+four times as long: 250,000 took 14 s, and 500,000 took 51 s.
+
+One call is enough to show it. Take a list of 999,999 numbers and a call of a function that counts
+to a million. It took 1 s with the call as the first item, and 43 s with it as the last.
+
+### For the owner to decide
+- **A run that doesn't end, or runs out of memory, loses all that it printed.** NOTES.md warns of the
+  first. `while true { print("still waiting for the next job to arrive"); }` took 1.5 GB in 5 s, and
+  had shown nothing when I stopped it. After 40 turns of `s = s + s;`,
+  `print("before"); print(s == s);` ends with 102 and never shows "before".
+- **The original run keeps lists that the script can't use again,** as NOTES.md says. A function
+  that fills a local list of 10,000 items and returns `fn() { return k; }` took 837 MB when 2,000 of
+  its results were kept. With `xs = nil;` before the `return`, it took 13 MB.
+- **Code that never runs can make calls slow.** If `fib` has `if n < 0 { report(); }`, and `report`
+  prints 500 outer variables, `fib(30)` takes 2 s in the original run and over a minute in the flat
+  one. Rules 5 and 6 do ask for those 500 extra arguments. Also, a million calls of a function that
+  returns above 10,000 other statements took 41 s, against 1 s with those statements in an `else`.
+- **`fn() { print(1); }();` is refused,** with "expected a name", though README.md allows `e;` and
+  anonymous functions. It works with parentheses around the function. JavaScript has the same rule,
+  but neither README.md nor NOTES.md gives it.
+- **2,500 nested `fn() { return …; }` are refused as "nested over 5000 levels deep".** 2,499 are
+  accepted. NOTES.md doesn't say that each counts as two levels.
+
+### What was tried
+- 15,000 scripts from a new generator, which isn't committed. Nested functions may call the ones
+  around them, and closures escape through a shared list, to be called from other calls and turns.
+  All finished, and the two versions agreed. About 10,000 hand over a value. This relied on the
+  command's own comparison, with no second interpreter.
+- Each of those with no spare spaces, and again with a comment and a line end after every token. The
+  two reports differed only in line numbers.
+- 60,000 damaged copies, with names swapped, tokens changed or statements repeated elsewhere. About
+  23,000 were accepted. None panicked, and no two versions differed.
+- About 30 more large scripts: 100,000 parameters that need cells, 100,000 `else if`s, 100,000
+  functions on one line, a wide record that's passed along, a 30 MB literal, a string joined five
+  million times, dead cycles of lists and closures, and the deepest calls, lists and indexes with
+  every precedence at each level.
+- By hand: clashes with generated names, functions as operands, error lines in split expressions,
+  file names that begin with `-` or aren't UTF-8, a slow pipe, closed input and output, and a small
+  stack.
+
+This review's issue left out the check of what README.md calls proved.
