@@ -715,3 +715,60 @@ test "a helper that changes a list only reads the variable that holds it" with s
     expect run_command("", input: script.join("\n")) == CommandResult { stdout }
   })
 }
+
+test "a cell that's kept for a write in the arguments says so" with scenarios {
+  with_tool(() => {
+    script: List<Text> = [
+      `let n = 0;`,
+      `fn add() { n = n + 1; return n; }`,
+      `fn show(k) { print(n, k); }`,
+      `fn outer() { show(1); }`,
+      `show(add());`,
+      `fn both() { add(); print(n); }`,
+      `outer();`,
+      `both();`,
+    ]
+    stdout = """
+      function main: the script's own statements
+      function add (line 2): extra arguments, as it's only called directly
+        gets the cell of main's n, which it uses
+      function show (line 3): extra arguments, as it's only called directly
+        gets the cell of main's n, which it uses
+          not the value, as the arguments of a call on line 5 may assign to it
+      function outer (line 4): extra arguments, as it's only called directly
+        gets the cell of main's n, to pass on to show
+      function both (line 6): extra arguments, as it's only called directly
+        gets the cell of main's n, which it uses
+      variable n in main (line 1): a shared cell, as add captures it and line 2 reassigns it
+      variable k in show (line 3): stays local, as nothing captures it
+
+      """
+    expect run_command("--only choices", input: script.join("\n")) == CommandResult { stdout }
+  })
+}
+
+test "a cell that's kept for a call above the `let` says so" with scenarios {
+  with_tool(() => {
+    script: List<Text> = [
+      `fn show() { print(n); }`,
+      `fn go() { show(); }`,
+      `if false { go(); }`,
+      `let n = 0;`,
+      `n = 1;`,
+      `go();`,
+    ]
+    stdout = """
+      function main: the script's own statements
+      function show (line 1): extra arguments, as it's only called directly
+        gets the cell of main's n, which it uses
+          not the value, as it may run before the variable's `let`
+      function go (line 2): extra arguments, as it's only called directly
+        gets the cell of main's n, to pass on to show
+          not the value, as it may run before the variable's `let`
+      variable n in main (line 4): a shared cell, as show captures it and line 5 reassigns it
+        needed before its `let`, as line 3 uses go, so its cell starts empty, and the `let` fills it
+
+      """
+    expect run_command("--only choices", input: script.join("\n")) == CommandResult { stdout }
+  })
+}
