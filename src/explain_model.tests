@@ -1,6 +1,6 @@
 // Checks every line of a generated script's explanation against the model. Where several reasons
 // are true, any one of them will do.
-import ./model { Model }
+import ./model { Keep, Model }
 import ./sample { Id, script_id }
 
 // `names` are those in the flat program. `passes_to` has each function that was said to get a
@@ -101,6 +101,32 @@ fn Reader.expect_capture(edit self, function: Id, variable: Id) {
 
   cause = causes[@expect_one_of(true_lines)]
   if cause != variable { @passes_to[(function, variable)] = cause }
+
+  risks = @risk_lines(function, variable)
+  if not risks.is_empty() { _ = @expect_one_of(risks) }
+}
+
+// The true ways to say why a function doesn't get the value. It's empty if nothing should be said.
+fn Reader.risk_lines(self, function: Id, variable: Id) -> List<Text> {
+  keeps = @model.keeps.get((function, variable)) else return []
+  if @model.gets_cell_anyway(function, variable) { return [] }
+
+  start = "    not the value, as"
+  if keeps.has(:write_in_arguments) {
+    @blamed_lines(function, variable, :write_in_arguments)
+      .map(line => "{start} the arguments of a call on line {line} may assign to it")
+  } else if keeps.has(:write_before_use) {
+    @blamed_lines(function, variable, :write_before_use)
+      .map(line => "{start} a call on line {line} may assign to it first")
+  } else if keeps.has(:runs_early) {
+    ["{start} it may run before the variable's `let`"]
+  } else {
+    []
+  }
+}
+
+fn Reader.blamed_lines(self, function: Id, variable: Id, why: Keep) -> List<Int> {
+  @model.blamed[(function, variable, why)].map(at => @model.script.line_at(at))
 }
 
 fn Reader.variable_lines(self, id: Id) -> List<Text> {

@@ -1,5 +1,6 @@
 // A slow model of what the pass should make of a generated script. It reads only the generator's
 // notes, and calls none of the pass's code.
+import graph
 import ./order { Callee, Order, order_of }
 import ./sample { Id, Mention, Problem, Role, Script }
 
@@ -18,7 +19,8 @@ pub data Model {
   script: read Script,
   needs: Set<(Id, Id)>,
   early_needs: Map<Id, List<Mention>>,
-  keeps: Map<(Id, Id), Set<Keep>> = Map(),  // For those of `needs` that get the cell.
+  keeps: Map<(Id, Id), Set<Keep>> = Map(),         // For those of `needs` that get the cell.
+  blamed: Map<(Id, Id, Keep), Set<Size>> = Map(),  // Where the calls behind one of `keeps` begin.
 }
 
 // A function needs the outer variables that it names, and those that the functions which it names
@@ -58,13 +60,15 @@ fn Model.find_keeps(edit self, variable: Id, order: Order) {
   for mention in @mentions(variable, :assigned) { @keep(mention.inside, variable, :assigns) }
 
   writing = @writing_calls(variable, order)
-  for (function, call) in order.in_arguments {
-    if writing.has(call) { @keep(function, variable, :write_in_arguments) }
+  for (outer, inner) in order.in_arguments {
+    if outer.callee is :direct(function) and writing.has(inner) {
+      @blame(function, variable, :write_in_arguments, outer.at)
+    }
   }
 
   for (function, call, named) in order.later {
-    if writing.has(call) and (named == variable or @needs.has((named, variable))) {
-      @keep(function, variable, :write_before_use)
+    if writing.has(call.callee) and (named == variable or @needs.has((named, variable))) {
+      @blame(function, variable, :write_before_use, call.at)
     }
   }
 
@@ -82,6 +86,23 @@ fn Model.find_keeps(edit self, variable: Id, order: Order) {
 
 fn Model.keep(edit self, function: Id, variable: Id, why: Keep) {
   if @needs.has((function, variable)) { @keeps.get_or_insert((function, variable), Set()).add(why) }
+}
+
+fn Model.blame(edit self, function: Id, variable: Id, why: Keep, call_at: Size) {
+  @keep(function, variable, why)
+  @blamed.get_or_insert((function, variable, why), Set()).add(call_at)
+}
+
+// Whether a function assigns to a variable, has a record, or passes the cell on to such a function.
+pub fn Model.gets_cell_anyway(self, function: Id, variable: Id) -> Bool {
+  graph
+    .reachable([function], id => @cell_takers(id, variable))
+    .any(id => @keeps.get((id, variable))?.any(why => why is :assigns | :has_record) else false)
+}
+
+// The functions that this one hands a variable's cell to.
+pub fn Model.cell_takers(self, function: Id, variable: Id) -> List<Id> {
+  @named_in(function).filter(id => @keeps.has((id, variable)))
 }
 
 // The calls that may assign to a variable that's already there.

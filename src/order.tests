@@ -4,15 +4,18 @@ import ./sample { Block, Id, Script, Term }
 
 pub type Callee = direct(Id) | unknown
 
-// `in_arguments` pairs a function with each call in the arguments of its direct calls. `later` has
-// a function, a call that it makes, and something that it may name after that call.
+// A call, and where its callee begins.
+pub data Site { callee: Callee, at: Size }
+
+// `in_arguments` pairs a call with each call in its arguments. `later` has a function, a call that
+// it makes, and something that it may name after that call.
 pub data Order {
   calls: Set<(Id, Callee)> = Set(),
-  in_arguments: Set<(Id, Callee)> = Set(),
-  later: Set<(Id, Callee, Id)> = Set(),
+  in_arguments: Set<(Site, Callee)> = Set(),
+  later: Set<(Id, Site, Id)> = Set(),
 }
 
-type Tracer { script: read Script, order: Order, function: Id, made: List<Callee> = [] }
+type Tracer { script: read Script, order: Order, function: Id, made: List<Site> = [] }
 
 pub fn order_of(script: Script) -> Order {
   var order = Order {}
@@ -68,17 +71,18 @@ fn Tracer.term(edit self, term: Term) {
       @term(right)
     }
     :list(terms) | :builtin(_, terms, _) => @terms(terms)
-    :call(callee, arguments, _) => {
+    :call(callee, arguments, at) => {
       @term(callee)
       before = @made.size
       @terms(arguments)
       var call = Callee.unknown
       if callee is :name(id, _) | :lambda(id) and @script.entities[id].is_function {
         call = :direct(id)
-        for inner in @made[before..] { @order.in_arguments.add((id, inner)) }
       }
 
-      @made.push(call)
+      site = Site { callee: call, at }
+      for inner in @made[before..] { @order.in_arguments.add((site, inner.callee)) }
+      @made.push(site)
       @order.calls.add((@function, call))
     }
   }
