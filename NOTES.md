@@ -1,10 +1,7 @@
 # Notes
 
 ## Open questions
-- A helper that only reads a variable is meant to get its value, but on some scripts that would break
-  rules 1, 3 or 9. With `show(bump())`, for one, `show(*n, bump(n))` would load `n` before `bump`
-  changes it. Those rules win, so such a helper keeps the cell, in the three cases under "Other
-  rules". Is that what you want, and should the choices say why it's kept? Today they don't.
+None.
 
 ## Rules that must always hold
 1. The flat program prints what my program prints, and ends the same way.
@@ -24,6 +21,7 @@
 11. Functions made in one turn of a `for` share that turn's variable, and never another turn's.
 12. A function that assigns to another function's variable receives its cell.
 13. The choices say truly whether a function gets a copy, the value or the cell.
+14. Every cause that's given for keeping a cell is true.
 
 ## Other rules
 - The scripting language is the project's own, with JavaScript's block scopes.
@@ -52,6 +50,10 @@
     down in its text than the call's `)`, or anywhere in a loop around the call.
   - It may run before the variable's `let`: the variable's own function calls it or passes it around
     above that `let` or inside it, or a function for which this holds does so anywhere.
+- Under such a function's line for the variable, the choices give the first of those three that
+  holds. The first cites a call of the function, and the second a call inside it, by the line where
+  the callee begins. There's no such line if the function gets the cell anyway: it assigns to the
+  variable, has a record, or passes the cell on, directly or through others, to one that does.
 - A direct call may assign to a variable if the function called does, or makes a call that may. A
   call through a value may if any function that's passed around may. A new call of the variable's
   own function has a new variable, so only the calls through a value that it leads to count.

@@ -1,6 +1,7 @@
 // Puts a plan's choices, and the reasons for them, into words.
 import scan
 import ./compiler { Compiled }
+import ./hazards { Risk }
 import ./plan { Capture, EarlyNeed }
 import ./usage { FunctionId, Use, VariableId, script_id }
 
@@ -13,6 +14,7 @@ pub fn explain(source: Str, compiled: Compiled) -> Text {
     text.add("function {explainer.function(id)}\n")
     for variable, capture in function.captures {
       text.add("  {explainer.capture(variable, capture)}\n")
+      if capture.risk is some(risk) { text.add("    not the value, as {explainer.risk(risk)}\n") }
     }
   }
 
@@ -80,6 +82,15 @@ fn Explainer.capture(self, id: VariableId, capture: Capture) -> Text {
   }
 
   "gets {what} of {owner}'s {@compiled.flat_names.variables[id]}, {why}"
+}
+
+fn Explainer.risk(self, risk: Risk) -> Text {
+  match risk {
+    :write_in_arguments(at) =>
+      "the arguments of a call on line {@lines.line_at(at)} may assign to it"
+    :write_before_use(at) => "a call on line {@lines.line_at(at)} may assign to it first"
+    :runs_early => "it may run before the variable's `let`"
+  }
 }
 
 fn Explainer.variable(self, id: VariableId) -> Text {

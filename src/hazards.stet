@@ -4,20 +4,24 @@
 import ./reach { spread }
 import ./usage { Call, FunctionId, Routine, Usage, Use, Variable }
 
+// Why a loaded value may be stale or missing. The first cites a call of the function, and the
+// second a call inside it.
+pub type Risk = write_in_arguments(call_at: Size) | write_before_use(call_at: Size) | runs_early
+
 // The places of some calls, kept so that each question about them is quick.
 type CallSites {
-  starts: List<(FunctionId, Size)>,   // Sorted.
-  follows_at: Map<FunctionId, Size>,  // The least in each function.
+  starts: List<(FunctionId, Size)>,  // Sorted.
+  earliest: Map<FunctionId, Call>,   // The one with the least `follows_at` in each function.
 }
 
 fn CallSites.new(calls: [Call]) -> CallSites {
-  var follows_at = Map<FunctionId, Size>()
+  var earliest = Map<FunctionId, Call>()
   for call in calls {
-    edit least = follows_at.get_or_insert(call.inside, call.follows_at)
-    least = min(least, call.follows_at)
+    edit least = earliest.get_or_insert(call.inside, call)
+    if call.follows_at < least.follows_at { least = call }
   }
 
-  CallSites { starts: calls.map(call => (call.inside, call.at)).sorted(), follows_at }
+  CallSites { starts: calls.map(call => (call.inside, call.at)).sorted(), earliest }
 }
 
 fn CallSites.has_in_arguments(self, call: Call) -> Bool {
@@ -25,8 +29,10 @@ fn CallSites.has_in_arguments(self, call: Call) -> Bool {
   @starts.get(next) is some(start) and start < (call.inside, call.end)
 }
 
-fn CallSites.may_precede(self, use: Use) -> Bool {
-  @follows_at.get(use.inside) is some(at) and at <= use.at
+// Returns where a call begins that may run before the use.
+fn CallSites.before(self, use: Use) -> Size? {
+  call = try @earliest.get(use.inside)
+  if call.follows_at <= use.at { call.at } else { none }
 }
 
 // `indirect` has the calls through a value, and the direct calls that may lead to one.
@@ -39,13 +45,8 @@ pub fn Hazards.new(found: Usage) -> Hazards {
   Hazards { functions, indirect }
 }
 
-// Returns those of a variable's receivers for which a loaded value may be stale or missing. Some
-// may be listed twice.
-pub fn Hazards.at_risk(self, variable: Variable, receivers: [FunctionId]) -> List<FunctionId> {
-  @may_miss_write(variable, receivers) + @may_run_early(variable, receivers)
-}
-
-fn Hazards.may_miss_write(self, variable: Variable, receivers: [FunctionId]) -> List<FunctionId> {
+// Returns those of a variable's receivers that are at risk, each with the first Risk that holds.
+pub fn Hazards.at_risk(self, variable: Variable, receivers: [FunctionId]) -> Map<FunctionId, Risk> {
   // A new call of the owner has a variable of its own, so the owner is no writer of this one.
   writers = spread(
     variable.uses.filter(use => use.access == :write).map(use => use.inside),
@@ -54,27 +55,28 @@ fn Hazards.may_miss_write(self, variable: Variable, receivers: [FunctionId]) -> 
   ).keys()
 
   direct = CallSites(writers.flat_map(id => @functions[id].calls))
-  var found = @overtaken_by(direct, variable, receivers)
-  if writers.any(id => @functions[id].uses.any(use => use.access == :value)) {
-    found += @overtaken_by(@indirect, variable, receivers)
+  is_writer_passed = writers.any(id => @functions[id].uses.any(use => use.access == :value))
+
+  var risks = Map<FunctionId, Risk>()
+  for id in receivers {
+    overtaken = @functions[id].calls.first_where(call => {
+      direct.has_in_arguments(call) or (is_writer_passed and @indirect.has_in_arguments(call))
+    })
+
+    if overtaken is some(call) { risks[id] = :write_in_arguments(call.at) }
   }
 
-  found
-}
-
-// The receivers for which one of the calls may come between the load and a use.
-fn Hazards.overtaken_by(
-  self,
-  sites: CallSites,
-  variable: Variable,
-  receivers: [FunctionId],
-) -> List<FunctionId> {
-  var found = receivers.filter(id => @functions[id].calls.any(call => sites.has_in_arguments(call)))
   for use in variable.uses + receivers.flat_map(id => @functions[id].uses) {
-    if use.inside != variable.owner and sites.may_precede(use) { found.push(use.inside) }
+    if use.inside == variable.owner or risks.has(use.inside) { continue }
+    write = direct.before(use) else if is_writer_passed { @indirect.before(use) } else { none }
+    if write is some(at) { risks[use.inside] = :write_before_use(at) }
   }
 
-  found
+  for id in @may_run_early(variable, receivers) {
+    if not risks.has(id) { risks[id] = :runs_early }
+  }
+
+  risks
 }
 
 // The receivers that the owner uses before the variable has a value, and those that they use.

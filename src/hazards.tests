@@ -11,7 +11,10 @@ fn is_at_risk(script: Str) -> Bool {
     if function.name?.text is some("read" | "pass") { receivers.push(id) }
   }
 
-  Hazards(found).at_risk(variable, receivers).any(id => found.functions[id].name?.text == "read")
+  Hazards(found)
+    .at_risk(variable, receivers)
+    .keys()
+    .any(id => found.functions[id].name?.text == "read")
 }
 
 fn is_at_risk_in(body: Str, rest: Str) -> Bool {

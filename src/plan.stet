@@ -1,6 +1,6 @@
 // Decides where each variable lives, which functions receive it, and how.
 import graph
-import ./hazards { Hazards }
+import ./hazards { Hazards, Risk }
 import ./reach { spread }
 import ./syntax { Mistake }
 import ./usage { FunctionId, Routine, Usage, Use, Variable, VariableId }
@@ -17,7 +17,11 @@ pub data Receiver { function: FunctionId, reason: Reason }
 // from the cell, or the cell itself.
 pub type Form = copied | loaded | cell
 
-pub data Capture { form: Form, reason: Reason }
+// `risk` says why it isn't the value, unless the function would get the cell anyway.
+pub data Capture { form: Form, reason: Reason, risk: Risk? }
+
+// The functions that get a variable's cell, and the risks of those that wouldn't get it anyway.
+data Holders { ids: Set<FunctionId> = Set(), risks: Map<FunctionId, Risk> = Map() }
 
 // `captures` is in the order of the variables' declarations.
 pub data FunctionPlan { convention: Convention, captures: Map<VariableId, Capture> = Map() }
@@ -333,31 +337,31 @@ fn hand_over(
 
   if storage(variable) == :cell {
     holders = find_cell_holders(variable, receivers, functions, hazards)
-    explained = point_to_holders(receivers, holders, functions)
+    explained = point_to_holders(receivers, holders.ids, functions)
     add_captures(edit plans, id, explained, holders, otherwise: :loaded)
   } else {
-    add_captures(edit plans, id, receivers, holders: Set(), otherwise: :copied)
+    add_captures(edit plans, id, receivers, Holders {}, otherwise: :copied)
   }
 }
 
-// `holders` get the variable's cell.
 fn add_captures(
   edit plans: List<FunctionPlan>,
   id: VariableId,
   receivers: [Receiver],
-  holders: Set<FunctionId>,
+  holders: Holders,
   otherwise: Form,
 ) {
   claim is_extended(old plans, plans, id, receivers)
   claim takes_reasons(old plans, plans, id, receivers)
-  claim takes_forms(old plans, plans, id, receivers, holders, otherwise)
+  claim takes_forms(old plans, plans, id, receivers, holders.ids, otherwise)
 
   for at, receiver in receivers {
     invariant is_extended(old plans, plans, id, receivers[..at])
-    invariant takes_forms(old plans, plans, id, receivers[..at], holders, otherwise)
+    invariant takes_forms(old plans, plans, id, receivers[..at], holders.ids, otherwise)
 
-    form: Form = if holders.has(receiver.function) { :cell } else { otherwise }
-    plans[receiver.function].captures[id] = Capture { form, reason: receiver.reason }
+    form: Form = if holders.ids.has(receiver.function) { :cell } else { otherwise }
+    risk: Risk? = holders.risks.get(receiver.function)
+    plans[receiver.function].captures[id] = Capture { form, reason: receiver.reason, risk }
   }
 }
 
@@ -426,25 +430,28 @@ fn find_cell_holders(
   receivers: [Receiver],
   functions: [Routine],
   hazards: Hazards,
-) -> Set<FunctionId> {
+) -> Holders {
   claim every use in variable.uses {
-    if use.access == :write { use.inside == variable.owner or result.has(use.inside) }
+    if use.access == :write { use.inside == variable.owner or result.ids.has(use.inside) }
   }
 
   claim every receiver in receivers {
     receiver.function == variable.owner
-      or result.has(receiver.function)
+      or result.ids.has(receiver.function)
       or is_only_called(functions[receiver.function])
   }
 
-  claim has_all_users(result, variable.owner, functions)
+  claim has_all_users(result.ids, variable.owner, functions)
 
   ids = receivers.map(receiver => receiver.function)
   writers = variable.uses.filter(use => use.access == :write).map(use => use.inside)
   records = ids.filter(id => convention(functions[id]) == :record)
-  holders = with_users(writers + records, variable.owner, functions)
-  if holders.size == ids.size { return holders }  // Nobody is left to be at risk.
-  with_users(writers + records + hazards.at_risk(variable, ids), variable.owner, functions)
+  anyway = with_users(writers + records, variable.owner, functions)
+  if anyway.size == ids.size { return Holders { ids: anyway } }  // Nobody is left to be at risk.
+
+  var risks = hazards.at_risk(variable, ids)
+  risks.retain((id, _) => not anyway.has(id))
+  Holders { ids: with_users(writers + records + risks.keys(), variable.owner, functions), risks }
 }
 
 fn with_users(first: [FunctionId], owner: FunctionId, functions: [Routine]) -> Set<FunctionId> {
