@@ -57,11 +57,11 @@ test "a cell is said to be passed on to a function that takes the cell" {
     == ["the cell of main's n, to pass on to bump"]
   expect said_to_get(`fn make() { show(); return fn() { show(); }; }`) == [
     "the cell of main's n, to pass on to make_lambda",
-    "the cell of main's n, to pass on to show",
+    "the cell of main's n, to load its value for show",
   ]
 }
 
 test "two functions that pass each other a cell aren't each other's reason" {
   expect said_to_get(`fn a() { show(); b(); } fn b() { show(); a(); } print(a);`)
-    == ["the cell of main's n, to pass on to show", "the cell of main's n, to pass on to a"]
+    == ["the cell of main's n, to load its value for show", "the cell of main's n, to pass on to a"]
 }

@@ -46,7 +46,7 @@ pub fn expect_true_explanation(model: Model, names: Map<Id, Text>, explanation: 
 
 // Any function that this one gives the cell to has reasons that lead back to it.
 fn Reader.expect_no_better_reason(self, function: Id, variable: Id) {
-  for taker in @model.named_in(function).filter(id => @model.keeps.has((id, variable))) {
+  for taker in @model.cell_takers(function, variable) {
     var last = taker
     while last != function and @passes_to.get((last, variable)) is some(next) { last = next }
     expect last == function
@@ -96,7 +96,13 @@ fn Reader.expect_capture(edit self, function: Id, variable: Id) {
   causes =
     @model.named_in(function).filter(id => id == variable or @model.needs.has((id, variable)))
   true_lines = causes.map(id => {
-    if id == variable { "{start}, which it uses" } else { "{start}, to pass on to {@names[id]}" }
+    if id == variable {
+      "{start}, which it uses"
+    } else if @model.keeps.has((function, variable)) and @model.gets_value(id, variable) {
+      "{start}, to load its value for {@names[id]}"
+    } else {
+      "{start}, to pass on to {@names[id]}"
+    }
   })
 
   cause = causes[@expect_one_of(true_lines)]

@@ -178,7 +178,14 @@ spec fn is_handed_well(
     if form_for(plans, function, id) is some(form) { (form == :copied) == (stored != :cell) }
   }
 
-  writers_get_cell and cells_are_at_hand and no_value_is_kept and copies_are_true
+  // The harm: a function is said to pass the cell on to one that never gets it.
+  cells_are_passed_on = every function: FunctionId {
+    if form_for(plans, function, id) is some(:cell) and reason_for(plans, function, id) is some(:passes_to(other)) {
+      form_for(plans, other, id) is some(:cell)
+    }
+  }
+
+  writers_get_cell and cells_are_at_hand and no_value_is_kept and copies_are_true and cells_are_passed_on
 }
 
 spec fn form_for(plans: [FunctionPlan], function: Int, id: VariableId) -> Form? {
