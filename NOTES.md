@@ -1,7 +1,11 @@
 # Notes
 
 ## Open questions
-None.
+- Some rings of calls can't give every function a reason that leads to why the cell is needed. In
+  `fn a() { b(); } fn b() { show(); a(); } print(a);`, `a` has to name `b`, so `b` can't name `a`,
+  which has the record. The choices leave the fewest such functions in a ring of up to five, and in a
+  larger one with few calls. Beyond that, trying every choice would take too long, so they use the
+  shortest ways out of the ring, which may leave more. Is that enough for "wherever it can"?
 
 ## Rules that must always hold
 1. The flat program prints what my program prints, and ends the same way.
@@ -22,6 +26,7 @@ None.
 12. A function that assigns to another function's variable receives its cell.
 13. The choices say truly whether a function gets a copy, the value or the cell.
 14. Every cause that's given for keeping a cell is true.
+15. A function that's said to pass a cell on really hands that cell to the function named.
 
 ## Other rules
 - The scripting language is the project's own, with JavaScript's block scopes.
@@ -58,8 +63,10 @@ None.
   call through a value may if any function that's passed around may. A new call of the variable's
   own function has a new variable, so only the calls through a value that it leads to count.
 - A function that gets the value has no `@ready` check for it, and nor has its caller's load.
-- "Gets the cell …, to pass on to f" names an `f` that gets the cell too. Only if there's none, or
-  the reasons would then go in a circle, does it name one that gets the value.
+- "Gets the cell …, to pass on to f" always names an `f` that gets the cell. Following such reasons
+  never goes in a circle and, wherever it can, reaches a function that uses the variable, has a record
+  or says why it doesn't get the value. A function that's left to name one that gets the value says
+  "to load its value for f".
 - Each run of a block, such as a turn of a loop, has new variables, which have no value yet.
 - A list's items are worked out from left to right. `xs[i] = e;` works out the list, the index and
   `e`, in that order, and only then checks them. It doesn't reassign `xs`.

@@ -79,6 +79,7 @@ fn Explainer.capture(self, id: VariableId, capture: Capture) -> Text {
   why = match capture.reason {
     :uses_it => "which it uses"
     :passes_to(other) => "to pass on to {@function_name(other)}"
+    :loads_for(other) => "to load its value for {@function_name(other)}"
   }
 
   "gets {what} of {owner}'s {@compiled.flat_names.variables[id]}, {why}"

@@ -1,15 +1,15 @@
 // Decides where each variable lives, which functions receive it, and how.
-import graph
 import ./hazards { Hazards, Risk }
 import ./reach { spread }
+import ./reasons { Holder }
 import ./syntax { Mistake }
 import ./usage { FunctionId, Routine, Usage, Use, Variable, VariableId }
 
 pub type Storage = local | copied | cell
 pub type Convention = arguments | record
 
-// Why a function receives a variable.
-pub type Reason = uses_it | passes_to(FunctionId)
+// Why a function receives a variable. With `loads_for`, it gets the cell and hands on the value.
+pub type Reason = uses_it | passes_to(FunctionId) | loads_for(FunctionId)
 
 pub data Receiver { function: FunctionId, reason: Reason }
 
@@ -178,14 +178,22 @@ spec fn is_handed_well(
     if form_for(plans, function, id) is some(form) { (form == :copied) == (stored != :cell) }
   }
 
-  // The harm: a function is said to pass the cell on to one that never gets it.
-  cells_are_passed_on = every function: FunctionId {
-    if form_for(plans, function, id) is some(:cell) and reason_for(plans, function, id) is some(:passes_to(other)) {
-      form_for(plans, other, id) is some(:cell)
+  // The harm: a function is said to pass the cell on to one that never gets it, or to load the
+  // value for one that doesn't get that.
+  reasons_fit_forms = every function: FunctionId {
+    form = form_for(plans, function, id)
+    match reason_for(plans, function, id) {
+      some(:passes_to(other)) => form_for(plans, other, id) == form
+      some(:loads_for(other)) => form is some(:cell) and form_for(plans, other, id) is some(:loaded)
+      some(:uses_it) | none => true
     }
   }
 
-  writers_get_cell and cells_are_at_hand and no_value_is_kept and copies_are_true and cells_are_passed_on
+  writers_get_cell
+    and cells_are_at_hand
+    and no_value_is_kept
+    and copies_are_true
+    and reasons_fit_forms
 }
 
 spec fn form_for(plans: [FunctionPlan], function: Int, id: VariableId) -> Form? {
@@ -259,7 +267,7 @@ spec fn has_true_reasons(found: Usage, plans: [FunctionPlan]) -> Bool {
 spec fn is_true(reason: Reason, function: Int, variable: Variable, functions: [Routine]) -> Bool {
   match reason {
     :uses_it => is_user(function, variable.uses)
-    :passes_to(other) => other < functions.size
+    :passes_to(other) | :loads_for(other) => other < functions.size
       and is_user(function, functions[other].uses)
       and needs(other, variable, functions)
   }
@@ -298,6 +306,7 @@ spec fn is_justified(
   receiver = receivers.get(at) else return false
   receiver.function != variable.owner and match receiver.reason {
     :uses_it => is_user(receiver.function, variable.uses)
+    :loads_for(_) => false
     :passes_to(other) => other < functions.size
       and is_user(receiver.function, functions[other].uses)
       and any earlier in 0..at { receivers[earlier].function == other }
@@ -325,6 +334,8 @@ fn hand_over(
       and covers(receivers, functions[receiver.function].uses, variable.owner)
       and needs(receiver.function, variable, functions)
       and is_true(receiver.reason, receiver.function, variable, functions)
+      and receiver.reason is not :loads_for(_)
+      and (if receiver.reason is :passes_to(other) { lists(receivers, other) })
   }
 
   claim is_extended(old plans, plans, id, receivers)
@@ -332,6 +343,7 @@ fn hand_over(
   claim every function: Int, other: VariableId {
     if other != id {
       form_for(plans, function, other) == form_for(old plans, function, other)
+        and reason_for(plans, function, other) == reason_for(old plans, function, other)
     }
   }
 
@@ -344,7 +356,7 @@ fn hand_over(
 
   if storage(variable) == :cell {
     holders = find_cell_holders(variable, receivers, functions, hazards)
-    explained = point_to_holders(receivers, holders.ids, functions)
+    explained = explain_cells(receivers, holders, functions)
     add_captures(edit plans, id, explained, holders, otherwise: :loaded)
   } else {
     add_captures(edit plans, id, receivers, Holders {}, otherwise: :copied)
@@ -476,55 +488,81 @@ spec fn has_all_users(ids: Set<FunctionId>, owner: FunctionId, functions: [Routi
   }
 }
 
-// A function that gets the cell to pass it on should name one that takes the cell, and not one that
-// only takes the value. This changes each such reason, unless the reasons would go in a circle.
-fn point_to_holders(
-  receivers: [Receiver],
-  holders: Set<FunctionId>,
-  functions: [Routine],
-) -> List<Receiver> {
+// Returns the receivers, with reasons that say what each holder does with the cell.
+fn explain_cells(receivers: [Receiver], holders: Holders, functions: [Routine]) -> List<Receiver> {
   claim result.size == receivers.size and every at, receiver in receivers {
     result[at].function == receiver.function
-      and (result[at].reason == receiver.reason
-        or names_callee(result[at].reason, receiver.function, receivers, functions))
+      and if holders.ids.has(receiver.function) and receiver.reason != :uses_it {
+        names_callee(result[at].reason, receiver.function, receivers, holders.ids, functions)
+      } else {
+        result[at].reason == receiver.reason
+      }
   }
 
-  if holders.size == receivers.size { return receivers }
-
-  var positions = Map<FunctionId, Size>(), to_change = Set<FunctionId>()
-  var linked = graph.UnionFind()  // Joins the positions of holders if one's reason is the other.
-  for at, receiver in receivers {
-    if not holders.has(receiver.function) { continue }
-    positions[receiver.function] = at
-    :passes_to(other) = receiver.reason else continue
-    if holders.has(other) {
-      _ = linked.union(at, positions[other])
-    } else {
-      to_change.add(receiver.function)
+  // Each reason is taken from a real use, so it's true whatever was chosen.
+  named = reasons.choose(describe_holders(receivers, holders, functions), functions)
+  var chosen = Map<FunctionId, Reason>()
+  for receiver in receivers {
+    invariant every id, reason in chosen {
+      names_callee(reason, id, receivers, holders.ids, functions)
     }
-  }
 
-  var changed = Map<FunctionId, Reason>()
-  for at, receiver in receivers {
-    if not holders.has(receiver.function) { continue }
-    for use in functions[receiver.function].uses {
-      if to_change.has(use.inside) and linked.union(positions[use.inside], at) {
-        _ = to_change.swap_remove(use.inside)
-        changed[use.inside] = :passes_to(receiver.function)
+    callee = receiver.function
+    for use in functions[callee].uses {
+      invariant every id, reason in chosen {
+        names_callee(reason, id, receivers, holders.ids, functions)
+      }
+
+      if named.get(use.inside) != callee { continue }
+      chosen[use.inside] = if holders.ids.has(callee) {
+        :passes_to(callee)
+      } else {
+        :loads_for(callee)
       }
     }
   }
 
-  receivers.map(each => Receiver { ..each, reason: changed.get(each.function) else each.reason })
+  receivers.map(each => {
+    is_chosen = holders.ids.has(each.function) and each.reason != :uses_it
+    if is_chosen { Receiver { ..each, reason: chosen[each.function] } } else { each }
+  })
+}
+
+fn describe_holders(
+  receivers: [Receiver],
+  holders: Holders,
+  functions: [Routine],
+) -> Map<FunctionId, Holder> {
+  var described = Map<FunctionId, Holder>()
+  for Receiver { function, reason } in receivers.filter(each => holders.ids.has(each.function)) {
+    described[function] = Holder {
+      is_goal: reason == :uses_it
+        or convention(functions[function]) == :record
+        or holders.risks.has(function),
+      first_choice: if reason is :passes_to(other) { other } else { none },
+    }
+  }
+
+  // Going backward leaves each holder with the first that it loads for.
+  for receiver in reverse receivers {
+    if holders.ids.has(receiver.function) { continue }
+    for use in functions[receiver.function].uses {
+      if edit described.get(use.inside) is some(holder) { holder.loads_for = receiver.function }
+    }
+  }
+
+  described
 }
 
 spec fn names_callee(
   reason: Reason,
   function: FunctionId,
   receivers: [Receiver],
+  holders: Set<FunctionId>,
   functions: [Routine],
 ) -> Bool {
-  reason is :passes_to(other)
+  reason is :passes_to(other) | :loads_for(other)
+    and (reason is :passes_to(_)) == holders.has(other)
     and other < functions.size
     and lists(receivers, other)
     and is_user(function, functions[other].uses)

@@ -37,3 +37,26 @@ pub fn spread(
 spec fn has_all(found: Set<FunctionId>, ids: [FunctionId], except: FunctionId?) -> Bool {
   every id in ids { id == except or found.has(id) }
 }
+
+// How far a function is from where a search began, and the function that it was reached by.
+pub data Route { steps: Int, via: FunctionId? }
+
+// Returns `first`, and all that `next` leads to from there, with the nearest first.
+pub fn shortest_routes(
+  first: [FunctionId],
+  next: pure fn(FunctionId) -> List<FunctionId>,
+) -> Map<FunctionId, Route> {
+  var routes = Map.of(first, id => (id, Route { steps: 0, via: none }))
+  var found = routes.keys(), done = 0
+  while done < found.size {
+    id = found[done]
+    done += 1
+    for other in next(id) {
+      if routes.has(other) { continue }
+      routes[other] = Route { steps: routes[id].steps + 1, via: id }
+      found.push(other)
+    }
+  }
+
+  routes
+}

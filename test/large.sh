@@ -203,3 +203,10 @@ expect_values 1
   echo ');'
 } | expect_both_print 'a write in the deepest arguments' 4998
 expect_values 0
+
+{
+  echo 'let n = 0; fn get() { return n; } fn start() { return f0(); }'
+  repeat 50000 'fn f#() { start; return f^(); }'
+  echo 'fn f50000() { start; return get(); } n = 7; print(start());'
+} | expect_both_print 'a ring that has the cell only for a record, far from its one load' 7
+expect_values 1
