@@ -860,3 +860,39 @@ test "the reasons for a cell lead out of a ring, to a function with a record" wi
     expect run_command("--only choices", input: script.join("\n")) == CommandResult { stdout }
   })
 }
+
+test "a statement may begin with an anonymous function" with scenarios {
+  with_tool(() => {
+    script: List<Text> = [`let n = 1;`, `fn(k) { print(n + k); }(2);`]
+    stdout = """
+      == Flat program ==
+      fn lambda(n, k) \{
+        print(n + k);
+      }
+
+      fn main() \{
+        let n = 1;
+        lambda(n, 2);
+      }
+
+      == Choices ==
+      function main: the script's own statements
+      function lambda (`fn` on line 2): extra arguments, as it's only called directly
+        gets a copy of main's n, which it uses
+      variable n in main (line 1): copied, as lambda captures it but it's never reassigned
+      variable k in lambda (line 2): stays local, as nothing captures it
+
+      == Original run ==
+      3
+      [finished]
+
+      == Flat run ==
+      3
+      [finished]
+
+      The two versions behave the same.
+
+      """
+    expect run_command("", input: script.join("\n")) == CommandResult { stdout }
+  })
+}
