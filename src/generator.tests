@@ -374,7 +374,12 @@ fn Generator.statement(edit self, depth: Int) -> Step {
     if @rng.chance(0.03) { return :block(@braces(depth - 1)) }
   }
 
-  if @rng.chance(0.1) { return :evaluate(@line("(", :number, depth + 1, ");")) }
+  if @rng.chance(0.1) {
+    // This draws no random number, so the parentheses change nothing else in the script.
+    (before, after) = if @text.size % 4 == 0 { ("(", ");") } else { ("", ";") }
+    return :evaluate(@line(before, :number, depth + 1, after))
+  }
+
   @print(depth)
 }
 

@@ -1,3 +1,5 @@
+import ./printer
+
 fn mistake_in(text: Str) -> Text {
   _ = parse(text) catch e { return "{e.at}: {e.message}" }
   "accepted"
@@ -20,6 +22,7 @@ test "a mistake says what's wrong and where" {
   expect mistake_in("let x = 1") == "9: expected `;`"
   expect mistake_in("let if = 1;") == "4: expected a name"
   expect mistake_in("let {each("for", "in", "break", "continue")} = 1;") == "4: expected a name"
+  expect mistake_in("fn {each("", "1", "if() \{}", "\{}")}") == "3: expected a name"
   expect mistake_in("for x inxs \{}") == "6: expected `in`"
   expect mistake_in("print(1 2);") == "8: expected `,` or `)`"
   expect mistake_in("f(1,);") == "4: expected an expression"
@@ -66,4 +69,27 @@ test "`break` and `continue` need a loop around them in their own function" {
   expect mistake_in("{before}{word};{after}")
     == "{before.size}: `{word}` has no loop around it in its own function"
   expect mistake_in("while true \{ fn f() \{} if a \{} else \{ \{ {word}; } } }") == "accepted"
+}
+
+test "any expression may be a statement, wherever one may stand, and it needs its `;`" {
+  start = each(
+    "nil",
+    "true",
+    "false",
+    "1",
+    `"s"`,
+    "x",
+    "[x]",
+    "(x)",
+    "-x",
+    "!x",
+    `fn() {}`,
+    "fn // why\n (a) \{ a; }",
+  )
+  expression = "{start}{each("", "(1)", "()()", "[0]", " - 1", " == x")}"
+  (before, after) = each(("", ""), (`fn f() {} `, ""), (`if x {} `, ""), (`fn f() { `, `}`))
+  expect printer.print(parse("{before}{expression};{after}"))
+    == printer.print(parse("{before}({expression});{after}"))
+  expect mistake_in("{before}{expression}{after}")
+    == "{before.size + expression.size}: expected `;`"
 }
