@@ -89,6 +89,7 @@
   number of arguments, a built-in that isn't called directly, `break` or `continue` with no loop
   around it in its own function, and a variable that its own function reads or assigns above its
   `let` or inside it. Only one mistake is reported.
+- A statement that begins with `fn(` is an expression, as in `fn() { … }();`, so it needs its `;`.
 - `for`, `in`, `break` and `continue` are reserved words.
 - `-9223372036854775808` isn't a literal, as `-` is an operator. `-9223372036854775807 - 1` works.
 - A line ends at LF, CR LF or a lone CR.

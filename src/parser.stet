@@ -97,7 +97,7 @@ fn Parser.block(edit self, is_in_loop: Bool) -> List<Statement> {
 fn Parser.statement(edit self, is_in_loop: Bool) -> Statement {
   at = @here()
   if @input.peek_byte() == '{' { return :block(@block(is_in_loop)) }
-  if @eat_keyword("fn") { return :define(@name(), @function(at)) }
+  if @eat_start_of_definition() { return :define(@name(), @function(at)) }
   if @eat_keyword("if") { return @choice(is_in_loop) }
   if @eat_keyword("while") { return :repeat(@branch(is_in_loop: true)) }
   if @eat_keyword("for") { return :walk(@walk()) }
@@ -105,6 +105,14 @@ fn Parser.statement(edit self, is_in_loop: Bool) -> Statement {
   statement = @jump(is_in_loop) else @simple_statement()
   @need(";")
   statement
+}
+
+// Moves past a `fn`, unless it begins an anonymous function.
+fn Parser.eat_start_of_definition(edit self) -> Bool {
+  var ahead = @input
+  if not ahead.eat_keyword("fn", word_bytes) or ahead.skip_to_token() == '(' { return false }
+  @input = ahead
+  true
 }
 
 fn Parser.jump(edit self, is_in_loop: Bool) -> Statement? {

@@ -129,7 +129,6 @@ fn Printer.expression(edit self, expr: Expr) {
     :list(items) => @all_between("[", items, "]")
     :item(item) => @item(item)
     :function(function) => {
-      // Without parentheses, one that began a statement would be read as a definition.
       @function("(fn", function)
       @text.add(")")
     }
