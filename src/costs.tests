@@ -107,3 +107,9 @@ test "dead copies of a list's text don't pile up" {
     "3000\n",
   )
 }
+
+const counting = `fn count(n) { let i = 0; while i < n { i = i + 1; } return i; }`
+
+test "a call costs no more at the end of a long list" {
+  expect_cheap("{counting} print(len([{"0,".repeat(100_000)} count(1000000)]));", "100001\n")
+}

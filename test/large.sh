@@ -130,6 +130,12 @@ SCRIPT
   echo '999999]; print(len(xs), xs[999999]);'
 } | expect_both_print 'a million items that are written out' '1000000 999999'
 
+{
+  echo 'fn digits(n) { let k = 1; while n > 9 { n = n / 10; k = k + 1; } return k; } let xs = ['
+  repeat 999999 'digits(^),'
+  echo 'digits(1000000)]; print(len(xs), xs[999999]);'
+} | expect_both_print 'a million items that are calls' '1000000 7'
+
 expect_both_print 'a ring of lists that is a million deep' 'false true' <<'SCRIPT'
 let innermost = [];
 let xs = innermost;
