@@ -113,3 +113,17 @@ const counting = `fn count(n) { let i = 0; while i < n { i = i + 1; } return i; 
 test "a call costs no more at the end of a long list" {
   expect_cheap("{counting} print(len([{"0,".repeat(100_000)} count(1000000)]));", "100001\n")
 }
+
+test "work costs no more for what's waiting on it, whatever that is and wherever it waits" {
+  waiting = "{each("0", `"s"`, "count")},"
+  many = waiting.repeat(100_000)
+  work = "count(300000)"
+  statement = each(
+    "[{many} {work}];",
+    "[{work}, {many} 0];",
+    "{"[{waiting.repeat(1000)}".repeat(100)} {work} {"]".repeat(100)};",
+    "fn f({numbered("p#,", 100_000)} last) \{} f({many} {work});",
+    "fn f(n) \{ if n == 0 \{ return {work}; } for x in [0] \{ [{waiting.repeat(1000)} f(n - 1)]; } } f(100);",
+  )
+  expect_cheap("{counting} {statement}", "")
+}
