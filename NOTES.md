@@ -98,6 +98,7 @@
 - A list that a run builds may have a million items, or be nested a million deep, and is still
   built, printed and compared in seconds. Lists that nothing can reach are freed. In the original
   run, a function counts as reaching every variable of the blocks around it, used or not.
+- A call takes about as long wherever it stands in a list, or among another call's arguments.
 - A list's text is written out in full, so one that's too long for memory ends the command with 102.
 - These are errors as a script runs: overflow, division by zero, an operand of the wrong type, a
   condition that isn't `true` or `false`, a bad call through a value, comparing two functions, a

@@ -105,7 +105,7 @@ fn Machine.finish(edit self) -> Run {
 // This is only safe between tasks, when every value in use is on one of the stacks.
 fn Machine.collect(edit self) {
   walked = @cursors.map(cursor => cursor.list)
-  @memory.collect(@scopes + walked + @operands.filter_map(value => value.address()))
+  @memory.collect(@scopes + walked, held: @operands)
 }
 
 fn Machine.pop(edit self) -> Value { @operands.pop() else panic("an operand was evaluated") }

@@ -59,9 +59,12 @@ pub fn Memory.charge(edit self, weight: Size) { @until_collection -= weight }
 pub fn Memory.capacity(self) -> Size { @objects.size }
 pub fn Memory.wants_collection(self) -> Bool { @until_collection <= 0 }
 
-// Frees every object that can't be reached from the roots, and lets `allocate` reuse its address.
-pub fn Memory.collect(edit self, roots: [Address]) {
-  var is_live = List.filled(@objects.size, false), pending = copy roots
+// Frees every object that can't be reached from the roots or from the values that are `held`, and
+// lets `allocate` reuse its address. Pass even the values that have no address, as looking through
+// them is part of the work.
+pub fn Memory.collect(edit self, roots: [Address], held: [Value]) {
+  var is_live = List.filled(@objects.size, false)
+  var pending = roots + held.filter_map(value => value.address())
   while pending.pop() is some(address) {
     if is_live[address] { continue }
     is_live[address] = true
@@ -79,7 +82,7 @@ pub fn Memory.collect(edit self, roots: [Address]) {
   }
 
   // Waiting in proportion to the work just done keeps the total cost linear.
-  work = @objects.sum(object => object.weight()) + roots.size
+  work = @objects.sum(object => object.weight()) + roots.size + held.size
   @until_collection = max(collection_interval, work / 2)
 }
 

@@ -38,7 +38,7 @@ test "whatever the objects' sizes, garbage and the collector's work stay in prop
       if memory.wants_collection() {
         expect memory.objects.sum(words) <= 8 * in_use + 1000
         work += memory.capacity() + in_use
-        memory.collect(roots)
+        memory.collect(roots, held: [])
       }
     }
   }
