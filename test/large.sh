@@ -20,6 +20,12 @@ expect_both_print() {
   [ "$(grep -cx -- "$2" out)" = 2 ] || { echo "$1: expected $2, but got: $(tail out)"; exit 1; }
 }
 
+# Checks that both runs of the last script finished after their first line.
+expect_nothing_else_printed() {
+  count=$(grep -A2 '^== .* run ==$' out | grep -cxF '[finished]') || true
+  [ "$count" = 2 ] || { echo "expected one line from each run, but got: $(tail out)"; exit 1; }
+}
+
 # Checks how many times the last script's choices hand a function a variable's value.
 expect_values() {
   count=$(grep -c '^  gets the value' out) || true
@@ -81,6 +87,26 @@ while i < 300000 {
 }
 print(list == "");
 SCRIPT
+
+expect_both_print 'a long string that is still the one that was saved' 'true false false' <<'SCRIPT'
+let log = ""; let i = 0;
+while i < 300000 { log = log + i + ","; i = i + 1; }
+let saved = log; let turn = 0;
+while turn < 100000 { if log != saved { print("changed"); } turn = turn + 1; }
+print(log + "a" == saved + "a", log + "a" == saved + "b", "," + log == saved + ",");
+SCRIPT
+expect_nothing_else_printed
+
+expect_both_print 'two growing strings that differ in their first byte' 'true false' <<'SCRIPT'
+let a = ""; let b = ""; let i = 0;
+while i < 300000 {
+  a = a + "a" + i + ","; b = b + "b" + i + ",";
+  if a == b { print(i); }
+  i = i + 1;
+}
+print(a + b == a + b, a + b == b + a);
+SCRIPT
+expect_nothing_else_printed
 
 {
   echo 'fn sum() { return'
