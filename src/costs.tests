@@ -58,6 +58,45 @@ test "a join costs no more for a long string, however it's built and wherever it
   )
 }
 
+// Each call of `long` builds 4 MB that share no joins with any other call's.
+const long_string =
+  `fn long() { let s = "ab"; let n = 0; while n < 21 { s = s + s; n = n + 1; }` + `return s; }`
+
+test "comparing costs no more for long strings, whatever they share and wherever they differ" {
+  growth = each(Growth.all)
+  (other, is_equal) = each(
+    (`a`, true),
+    (`"<" + long() + "|" + long() + ">"`, true),
+    (`"<" + (long() + ("|" + (long() + ">")))`, true),
+    (`"?" + long() + "|" + long() + ">"`, false),
+    (`"<" + long() + "?" + long() + ">"`, false),
+    (`"<" + long() + "|" + long() + "?"`, false),
+  )
+  expect_cheap(
+    "{long_string} fn step(s) \{ return {growth.expression}; }"
+      + `let a = "<" + long() + "|" + long() + ">"; let b = `
+      + other
+      + `; let same = 0; let i = 0;`
+      + `while i < 3000 { a = step(a); b = step(b); if a == b { same = same + 1; } i = i + 1; }`
+      + `print(same);`,
+    if is_equal { "3000\n" } else { "0\n" },
+  )
+}
+
+test "nor if equal strings grow at opposite ends, or one of them is written out" {
+  literal = "ab".repeat(1 << 21)
+  turn = each(
+    `a = a + "ab"; b = "ab" + b;`,
+    "b = \"{literal}\";",
+    "a = \"{literal}\"; b = \"{literal}\";",
+  )
+  expect_cheap(
+    "{long_string} let a = long(); let b = long(); let i = 0;"
+      + "while i < 20000 && a == b \{ {turn} i = i + 1; } print(i);",
+    "20000\n",
+  )
+}
+
 test "a long literal costs no more for being in many calls at once" {
   literal = "x".repeat(50_000)
   expect_cheap(
