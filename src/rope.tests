@@ -24,7 +24,7 @@ test "ropes hold and compare as plain texts do, whichever are joined" (seed: Int
   }
 }
 
-test "a very deep rope can be read, compared and dropped" {
+test "a rope of very many joins can be read, compared and dropped" {
   piece = "é".repeat(max_copied / 2)
   shared_piece = Rope(piece)
   var rope = Rope("")
@@ -33,7 +33,7 @@ test "a very deep rope can be read, compared and dropped" {
 }
 
 fn Rope.piece_count(self) -> Int {
-  if @node is :pair(left, right, _) { left.piece_count() + right.piece_count() } else { 1 }
+  if @node.shape is :pair(left, right) { left.piece_count() + right.piece_count() } else { 1 }
 }
 
 test "a rope that grows by characters has few pieces, so it's quick to read" {
@@ -41,4 +41,25 @@ test "a rope that grows by characters has few pieces, so it's quick to read" {
   var rope = Rope("")
   for _ in 0..10_000 { rope = joined(joined(Rope(before), rope), Rope(after)) }
   expect rope.piece_count() <= rope.size() / 100
+}
+
+test "a rope stays shallow and keeps its text, in whatever order it's joined" (seed: Int) {
+  var rng = random.new(seed), rope = Rope(""), text = ""
+  append_rate = [0.0, 0.1, 0.5, 0.9, 1.0][rng.below(5)]
+  for turn in 0..200 {
+    var part = Rope("")
+    for at in 0..=rng.below(if rng.chance(0.1) { 20 } else { 1 }) {
+      part = joined(part, Rope("{turn} {at}".pad_end(max_copied)))
+    }
+
+    is_appended = rng.chance(append_rate)
+    rope = if is_appended { joined(rope, part) } else { joined(part, rope) }
+    text = if is_appended { text + part.text() } else { part.text() + text }
+
+    // A balanced rope at least doubles its pieces with every two levels.
+    expect 2.pow(max(rope.height() - max_unbalanced, 0) / 2) <= text.size / max_copied
+  }
+
+  expect rope.text() == text
+  expect balanced(rope).node.unbalanced == 0
 }
