@@ -1,7 +1,6 @@
 // What a running program does with lists. A list's value is only its address, so whatever holds one
 // sees every change to it.
 import ./memory { Memory }
-import ./rope { Rope }
 import ./syntax { Builtin, Operator }
 import ./values { Address, Fault, Value }
 
@@ -38,18 +37,20 @@ pub fn call(edit memory: Memory, builtin: Builtin, arguments: [Value]) -> Value 
 // Applies an operator to any two values. Only `+` looks inside a list, to join it to a string.
 pub fn apply(edit memory: Memory, operator: Operator, left: Value, right: Value) -> Value {
   if operator == :add and left is :list(_) and right is :string(_) {
-    values.apply(:add, to_string(edit memory, left), right)
+    text = to_string(edit memory, left)
+    values.apply(edit memory.ropes, :add, text, right)
   } else if operator == :add and left is :string(_) and right is :list(_) {
-    values.apply(:add, left, to_string(edit memory, right))
+    text = to_string(edit memory, right)
+    values.apply(edit memory.ropes, :add, left, text)
   } else {
-    values.apply(operator, left, right)
+    values.apply(edit memory.ropes, operator, left, right)
   }
 }
 
 fn to_string(edit memory: Memory, list: Value) -> Value {
   text = printed(memory, list)
   memory.charge(text.size)  // Unlike a join, this copies, so dead scopes could hold a lot of these.
-  :string(Rope(text))
+  :string(memory.ropes.piece(text))
 }
 
 // A list that's being printed, and how many of its items have been.

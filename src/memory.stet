@@ -1,4 +1,5 @@
 // The memory of a running program. Scopes and closures form cycles, so it has a collector.
+import ./rope { Ropes }
 import ./syntax { Function }
 import ./values { Address, Fault, Value }
 
@@ -35,6 +36,7 @@ fn Object.weight(self) -> Int {
 const collection_interval = 64
 
 pub type Memory {
+  pub ropes: Ropes = Ropes(),
   objects: List<Object>,
   free: List<Address> = [],
   until_collection: Int = collection_interval,

@@ -259,7 +259,10 @@ fn Parser.atom(edit self) -> Expr {
   if @eat_keyword("true") { return :literal(:bool(true)) }
   if @eat_keyword("false") { return :literal(:bool(false)) }
   if @eat_keyword("fn") { return :function(@function(at)) }
-  if @eat("\"") { return :literal(:string(Rope(@rest_of_string(at)))) }
+  if @eat("\"") {
+    return :literal(:string(Rope.literal(@rest_of_string(at), at)))
+  }
+
   if @eat("[") { return :list(@expressions("]")) }
   if @is_flat and @eat("@") { return :flat(@operation()) }
   if @eat("(") {

@@ -1,5 +1,5 @@
 // The values of a running program, and what the operators do with them.
-import ./rope { Rope }
+import ./rope { Rope, Ropes }
 import ./syntax { Builtin, Literal, Operator, Prefix }
 
 // A position in the heap.
@@ -72,8 +72,8 @@ pub fn Value.printed(self) -> Text {
   }
 }
 
-fn Value.to_rope(self) -> Rope {
-  if self is :string(string) { string } else { Rope(@printed()) }
+fn Value.to_rope(self, edit ropes: Ropes) -> Rope {
+  if self is :string(string) { string } else { ropes.piece(@printed()) }
 }
 
 pub fn Value.address(self) -> Address? {
@@ -94,7 +94,7 @@ pub fn Value.is_true(self) -> Bool {
 
 pub fn apply_prefix(operator: Prefix, operand: Value) -> Value {
   match operator {
-    :negate => apply(:subtract, :int(0), operand)
+    :negate => calculate(:subtract, :int(0), operand)
     :invert => :bool(not operand.is_true())
   }
 }
@@ -104,7 +104,21 @@ pub fn short_circuits(operator: Operator, left: Value) -> Bool {
   (operator == :either and left.is_true()) or (operator == :both and not left.is_true())
 }
 
-pub fn apply(operator: Operator, left: Value, right: Value) -> Value {
+pub fn apply(edit ropes: Ropes, operator: Operator, left: Value, right: Value) -> Value {
+  match (operator, left, right) {
+    (:equal, :string(a), :string(b)) => :bool(ropes.are_equal(a, b))
+    (:unequal, :string(a), :string(b)) => :bool(not ropes.are_equal(a, b))
+    (:add, :string(_), _) | (:add, _, :string(_)) => {
+      start = left.to_rope(edit ropes)
+      end = right.to_rope(edit ropes)
+      :string(ropes.join(start, end) else fail Fault.string_too_long)
+    }
+    else => calculate(operator, left, right)
+  }
+}
+
+// Applies an operator that doesn't have to look inside a string.
+fn calculate(operator: Operator, left: Value, right: Value) -> Value {
   match (operator, left, right) {
     (:either, _, _) => :bool(left.is_true() or right.is_true())
     (:both, _, _) => :bool(left.is_true() and right.is_true())
@@ -112,8 +126,6 @@ pub fn apply(operator: Operator, left: Value, right: Value) -> Value {
     (_, :function(_), :function(_)) => fail Fault.wrong_operands(operator.symbol)
     (:equal, _, _) => :bool(left == right)
     (:unequal, _, _) => :bool(left != right)
-    (:add, :string(_), _) | (:add, _, :string(_)) =>
-      :string(rope.join(left.to_rope(), right.to_rope()) else fail Fault.string_too_long)
     (:at_most, :int(a), :int(b)) => :bool(a <= b)
     (:at_least, :int(a), :int(b)) => :bool(a >= b)
     (:less, :int(a), :int(b)) => :bool(a < b)
@@ -132,26 +144,28 @@ fn narrow(exact: i128) -> Value { :int(Int.of(exact) else fail Fault.overflow) }
 
 test "arithmetic is exact, or it's a fault" {
   lowest = Value.int(Int.min_value())
-  expect apply(:divide, :int(-7), :int(2)) == :int(-3)
-  expect apply(:remainder, :int(-7), :int(2)) == :int(-1)
-  expect apply(:remainder, lowest, :int(-1)) == :int(0)
-  expect apply(each(:add, :multiply, :divide), lowest, :int(-1)) fails :overflow
+  expect calculate(:divide, :int(-7), :int(2)) == :int(-3)
+  expect calculate(:remainder, :int(-7), :int(2)) == :int(-1)
+  expect calculate(:remainder, lowest, :int(-1)) == :int(0)
+  expect calculate(each(:add, :multiply, :divide), lowest, :int(-1)) fails :overflow
   expect apply_prefix(:negate, lowest) fails :overflow
-  expect apply(each(:divide, :remainder), :int(1), :int(0)) fails :division_by_zero
+  expect calculate(each(:divide, :remainder), :int(1), :int(0)) fails :division_by_zero
 }
 
 test "numbers are ordered" {
   answers = [Operator.less, :at_most, :at_least, :greater].map(operator => {
-    [1, 2, 3].map(left => apply(operator, :int(left), :int(2)).printed()).join(" ")
+    [1, 2, 3].map(left => calculate(operator, :int(left), :int(2)).printed()).join(" ")
   })
 
   expect answers == ["true false false", "true true false", "false true true", "false false true"]
 }
 
 test "anything joins a string, and two functions can't be compared" {
-  expect apply(:add, :string(Rope("n=")), :int(1)).printed() == "n=1"
-  expect apply(:equal, :string(Rope("a")), :string(Rope("a"))) == :bool(true)
-  expect apply(:unequal, :function(0), :nil) == :bool(true)
-  expect apply(:equal, :function(0), :function(0)) fails :wrong_operands("==")
-  expect apply(:both, :bool(true), :int(1)) fails :not_a_condition
+  var ropes = Ropes()
+  (label, a, another_a) = (ropes.piece("n="), ropes.piece("a"), ropes.piece("a"))
+  expect apply(edit ropes, :add, :string(label), :int(1)).printed() == "n=1"
+  expect apply(edit ropes, :equal, :string(a), :string(another_a)) == :bool(true)
+  expect calculate(:unequal, :function(0), :nil) == :bool(true)
+  expect calculate(:equal, :function(0), :function(0)) fails :wrong_operands("==")
+  expect calculate(:both, :bool(true), :int(1)) fails :not_a_condition
 }
