@@ -97,6 +97,16 @@ test "nor if equal strings grow at opposite ends, or one of them is written out"
   )
 }
 
+test "nor if they've grown at opposite ends from the start, so that no pieces line up" {
+  unit = "x".repeat(each(99, 301)) + "y"
+  condition = each("a == b", "b == a")
+  expect_cheap(
+    "let unit = \"{unit}\"; let a = \"\"; let b = \"\"; let i = 0;"
+      + "while i < 10000 && {condition} \{ a = a + unit; b = unit + b; i = i + 1; } print(i);",
+    "10000\n",
+  )
+}
+
 test "a long literal costs no more for being in many calls at once" {
   literal = "x".repeat(50_000)
   expect_cheap(

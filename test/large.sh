@@ -108,6 +108,12 @@ print(a + b == a + b, a + b == b + a);
 SCRIPT
 expect_nothing_else_printed
 
+expect_both_print 'two equal strings that grow at opposite ends' 300000 <<'SCRIPT'
+let a = ""; let b = ""; let i = 0;
+while i < 300000 && a == b { a = a + "abcdefg"; b = "abcdefg" + b; i = i + 1; }
+print(i);
+SCRIPT
+
 {
   echo 'fn sum() { return'
   repeat 100000 'v# +'
