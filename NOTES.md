@@ -102,6 +102,7 @@
 - Comparing strings is exact, and stops at the first difference. It skips the parts that they share
   and those that were compared lately, so asking again about a long or growing string is quick. Equal
   strings that share nothing may be read in full the first time, which `--max-steps` doesn't limit.
+  A loop that keeps two or more pairs equal, each growing at opposite ends, may read them every turn.
 - A list's text is written out in full, so one that's too long for memory ends the command with 102.
 - These are errors as a script runs: overflow, division by zero, an operand of the wrong type, a
   condition that isn't `true` or `false`, a bad call through a value, comparing two functions, a

@@ -136,7 +136,8 @@ fn Machine.after_all(edit self, exprs: [Expr], take next: Task) {
   for expr in reverse exprs { @tasks.push(:evaluate(expr)) }
 }
 
-fn Machine.perform(edit self, take task: Task) {
+// As a call, this would make a run up to 70% slower.
+inline fn Machine.perform(edit self, take task: Task) {
   match task {
     :run(statements) => if not statements.is_empty() {
       @tasks.push(:run(statements[1..]))

@@ -58,7 +58,11 @@ fn Rope.add_text(self, edit text: Text) {
 
 // Makes and compares the ropes of one run. It mustn't be given another run's ropes, or literals
 // from two texts, as their ids would clash with its own.
-pub type Ropes { made: Int = 0, verdicts: Map<Overlap, Bool> = Map() }
+pub type Ropes { made: Int = 0, verdicts: Map<Overlap, Bool> = Map(), twin: Twin? = none }
+
+// The last long rope that was found equal to another, whose place it takes in joins. What's built
+// from the two then shares its parts. There's only one, since it keeps its rope alive.
+data Twin { rope: Rope, replaces: Int }
 
 // The ids of two ropes, of which the second begins `shift` bytes after the first.
 data Overlap { first: Int, second: Int, shift: Int }
@@ -73,7 +77,16 @@ fn Ropes.new_id(edit self) -> Int {
 pub fn Ropes.piece(edit self, take text: Text) -> Rope { piece(text, @new_id()) }
 
 pub fn Ropes.are_equal(edit self, first: Rope, second: Rope) -> Bool {
-  first.size() == second.size() and @agree(first, second, shift: 0)
+  if first.size() != second.size() or not @agree(first, second, shift: 0) { return false }
+  if first.size() >= min_remembered and first.node.id != second.node.id {
+    @twin = Twin { rope: first, replaces: second.node.id }
+  }
+
+  true
+}
+
+fn Ropes.twin_of(self, rope: Rope) -> Rope? {
+  if @twin is some(twin) and twin.replaces == rope.node.id { twin.rope } else { none }
 }
 
 // Whether two ropes have the same bytes where they overlap. It stops at the first difference, and
@@ -110,6 +123,8 @@ pub fn Ropes.join(edit self, left: Rope, right: Rope) -> Rope? {
   if Size.of(left.size() + right.size()) is none { return none }
   if left.size() == 0 { return right }
   if right.size() == 0 { return left }
+  if @twin_of(left) is some(twin) { return @join(twin, right) }
+  if @twin_of(right) is some(twin) { return @join(left, twin) }
 
   // Two levels reach both ends of a string that grows at each in turn.
   if @merged(left, right, levels: 2) is some(rope) { return rope }

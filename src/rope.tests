@@ -105,6 +105,7 @@ test "long ropes that are nearly the same compare exactly, whatever was compared
     extra = ["aé", "a", "!"][rng.below(3)]
     piece = run.piece(extra)
     (before, after) = (run.joined(piece, ropes[one]), run.joined(ropes[other], piece))
+    expect (before.text(), after.text()) == (extra + texts[one], texts[other] + extra)
     expect run.are_equal(before, after) == (extra + texts[one] == texts[other] + extra)
   }
 }
