@@ -97,7 +97,16 @@ A helper that only reads still gets the cell where the value could be out of dat
   that's passed around.
 - It may be called before the variable's `let` has run.
 
-That goes by the text, even if it never happens in a run. NOTES.md has the exact rules.
+That goes by the text, even if it never happens in a run. The choices give the first cause that
+holds, unless the function gets the cell anyway. With `fn run(f) { f(1); show(); }` as line 4 of the
+script above, and `run(add);` after it, they say
+
+    function run (line 4): extra arguments, as it's only called directly
+      gets the cell of main's total, to load its value for show
+        not the value, as a call on line 4 may assign to it first
+
+A function that's said to get the cell "to pass on to f" hands `f` the cell itself, so you can follow
+those reasons toward the function that needs it. NOTES.md has the exact rules.
 
 ## A variable that's needed before its `let`
 In [examples/fib.nest](examples/fib.nest), a function is passed on while `fib` has no value yet:
@@ -171,7 +180,7 @@ becomes
 ## The language
 - Statements: `let x = e;`, `x = e;`, `xs[i] = e;`, `fn f(a, b) { … }`, `return e;`, `return;`,
   `print(a, b);`, `if e { … } else if e { … } else { … }`, `while e { … }`, `for x in e { … }`,
-  `break;`, `continue;`, `{ … }` and `e;`. `//` starts a comment.
+  `break;`, `continue;`, `{ … }` and `e;`, even as `fn() { … }();`. `//` starts a comment.
 - Values: 64-bit integers, `"strings"` (with `\n \t \" \\`), `true`, `false`, `nil`, lists such as
   `[a, b]`, and functions, which may be anonymous: `fn(a) { … }`.
 - Operators, loosest first: `||`, `&&`, `== !=`, `< <= > >=`, `+ -`, `* / %`, prefix `- !`, and
@@ -203,8 +212,11 @@ choices and putting them into words are only tested.
   passes around a function that gets the cell. It's only tested which of the other functions get the
   value, and that the value is never out of date or missing.
 - The reason for receiving a variable is true: the function uses it, or calls or passes around the
-  function named, which needs it. It isn't proved that "gets the cell …, to pass on to f" names an
-  `f` that takes the cell, and sometimes `f` takes only the value (see [REVIEWS.md](REVIEWS.md)).
+  function named, which needs it.
+- With "to pass on to f", `f` gets the same as the function does: the cell, the value or a copy. With
+  "to load its value for f", the function gets the cell and `f` gets the value. It's only tested that
+  these reasons never go in a circle, where they lead, and that each "not the value" line is there
+  and true.
 - A script is refused for using a variable too early exactly when the variable's own function reads
   or assigns it above its `let` or inside it.
 - A variable is listed as needed before its `let` exactly when, above that `let` or inside it, its
@@ -244,9 +256,11 @@ from the generator's own tree, with none of the command's code.
 | Whether a script is refused, where and why, and the plan | A slow model, in model.tests |
 | The flat program's parameters, cells, loaded arguments, records, placeholders, checks and names | The same model, by flat_model.tests |
 | Every line of the explanation, and that no reasons go in a circle | The same model and the flat program, by explain_model.tests |
+| Where a cell's reasons lead, in other scripts of 2 to 7 helpers that call each other | Every set of reasons that could be given, in reasons.tests |
 | Both runs' output and error, and the original's error line | A second interpreter, in reference.tests |
 | For a quarter of the scripts, just when each limit stops the runs | That interpreter's counts |
 
 Syntax errors, very large scripts, a run's time and memory, and the flat run's line numbers are only
-tried on fixed examples. Long strings and the collector's costs also have random tests of their own.
+tried on fixed examples. Joining and comparing long strings, and the collector's costs, also have
+random tests of their own.
 `stet test src/compiler.tests --only "any generated" --for 5m` tries new scripts.
