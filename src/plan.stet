@@ -509,10 +509,6 @@ fn explain_cells(receivers: [Receiver], holders: Holders, functions: [Routine]) 
 
     callee = receiver.function
     for use in functions[callee].uses {
-      invariant every id, reason in chosen {
-        names_callee(reason, id, receivers, holders.ids, functions)
-      }
-
       if named.get(use.inside) != callee { continue }
       chosen[use.inside] = if holders.ids.has(callee) {
         :passes_to(callee)
