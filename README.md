@@ -8,8 +8,9 @@ program, explains each choice, and runs both versions to compare them.
     tmp/flatten examples/counter.nest --only flat
     echo 'while true { print(1); }' | tmp/flatten --only runs --max-steps 3
 
-`--only` takes `flat`, `choices` or `runs`. `--max-steps` stops a script that may never end, and
-`--max-depth` sets how many calls may be unfinished at once (a million by default).
+`--only` takes `flat`, `choices` or `runs`. `--max-steps` stops a script that may never end, after
+that many calls and turns of loops, and has no default. `--max-depth` sets how many calls may be
+unfinished at once (a million by default).
 
 | Exit code | Meaning |
 |-|-|
@@ -140,9 +141,11 @@ In [examples/fib.nest](examples/fib.nest), a function is passed on while `fib` h
   becomes `*n = …;`.
 - `@ready(x, "name")` gives `x`, but stops the run if that's a placeholder or an empty cell. Other
   functions read such a cell as `*@ready(env.n, "n")`. In `*@ready(env.n, "n") = …;`, the right side
-  is worked out first. A helper that gets the value needs no check, as it only runs after the `let`.
+  is worked out first. A helper that gets the value only runs after the `let`, so neither it nor its
+  caller's load has a check.
 
-The choices list these variables, and no others get any of this.
+The choices list each such variable, with the line of a use that makes it so and how its value
+arrives. No other variable gets any of this.
 
 ## Lists and loops
 The flat program keeps lists, `for`, `break` and `continue`. This script
@@ -178,6 +181,7 @@ becomes
 - The built-ins are written `@len`, `@push` and `@pop`, so they can't clash with the script's names.
 
 ## The language
+The language is this project's own, and has block scopes like JavaScript's.
 - Statements: `let x = e;`, `x = e;`, `xs[i] = e;`, `fn f(a, b) { … }`, `return e;`, `return;`,
   `print(a, b);`, `if e { … } else if e { … } else { … }`, `while e { … }`, `for x in e { … }`,
   `break;`, `continue;`, `{ … }` and `e;`, even as `fn() { … }();`. `//` starts a comment.
@@ -194,6 +198,20 @@ becomes
   called or passed around above the `let` of a variable that it needs. If it really reads or assigns
   the variable before that `let` has run, the run stops with an error. A script is refused if the
   variable's own function does so above the `let` or inside it.
+
+## Limits
+- A runaway recursion can take gigabytes before the default `--max-depth` stops it: about 4 GB with
+  60 extra arguments.
+- A list's text is written out in full, and `--max-steps` doesn't bound that. Printing a list with a
+  huge text can fill the memory, which ends the command with 102.
+- A run's output is shown when it ends. So a run that never ends, or runs out of memory, loses what
+  it printed, and an endless loop that prints fills the memory.
+- A call pays for all of its block's statements, even those after a `return`, and a flat call pays
+  for every extra argument.
+- In the original run, a closure keeps every variable of the blocks around it, so it keeps lists that
+  it doesn't use.
+- A script that's nested over 5,000 levels deep is refused, so that the pass can't overflow its
+  stack. That includes `[[…]]` and `xs[0][0]…`, and each `fn() { return …; }` counts as two levels.
 
 ## What's proved, checked and tested
 A function *needs* another's variable if it uses it, or if it calls directly or passes around a
