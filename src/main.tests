@@ -1,5 +1,6 @@
 // These tests run the real main on a simulated machine.
 import server/scenarios { CommandResult, run_command, start_command }
+import ./command { run_script }
 import ./generator { generate }
 
 const counter: Str = embed "../examples/counter.nest"
@@ -61,6 +62,47 @@ test "a script that's stopped is undecided" with scenarios {
   })
 }
 
+test "--max-steps counts the turns of every loop, and each run says where it was stopped"
+    with scenarios {
+  script: List<Text> = [`for x in [1, 2] { print(x); }`, `while true { print("again"); }`]
+  stdout = """
+    == Original run ==
+    1
+    2
+    again
+    [stopped on line 2 by --max-steps]
+
+    == Flat run ==
+    1
+    2
+    again
+    [stopped on line 5 by --max-steps]
+
+    Undecided: the two versions matched until they were stopped.
+
+    """
+  expect run_script("--only runs --max-steps 3", script) == CommandResult { exit_code: 5, stdout }
+}
+
+test "--max-depth counts unfinished calls, and each run says where it was stopped" with scenarios {
+  script: List<Text> = [`fn down(n) { print(n); down(n + 1); }`, `down(1);`]
+  stdout = """
+    == Original run ==
+    1
+    2
+    [stopped on line 1 by --max-depth]
+
+    == Flat run ==
+    1
+    2
+    [stopped on line 3 by --max-depth]
+
+    Undecided: the two versions matched until they were stopped.
+
+    """
+  expect run_script("--only runs --max-depth 2", script) == CommandResult { exit_code: 5, stdout }
+}
+
 // No script is known to be flattened wrongly, so this puts another's flat program in its place.
 test "a flat program that does something else is reported" with scenarios {
   source = "print(1);"
@@ -83,6 +125,8 @@ test "bad input and lost output each have an exit code" with scenarios {
       == CommandResult { exit_code: 1, stderr: "flatten: the script isn't UTF-8\n" }
     expect run_command("x")
       == CommandResult { exit_code: 2, stderr: "flatten: \"x\": no such file or folder\n" }
+    stderr = "flatten: \"missing.nest\": no such file or folder\n"
+    expect run_command("missing.nest") == CommandResult { exit_code: 2, stderr }
     expect run_command("counter --max-steps -1").exit_code == 2
 
     process = start_command("counter")

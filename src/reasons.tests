@@ -1,6 +1,8 @@
 // Follows the reasons for a cell through small scripts whose functions call each other at random.
 // Where they should lead is found by trying every set of reasons that could have been given.
 import random
+import server/scenarios
+import ./command { expect_choices }
 import ./compiler
 import ./explain { explain }
 
@@ -126,4 +128,27 @@ test "they're still true and free of circles in rings that are too large to sear
   set_time_limit(120s)
   checked = List.filled_by(1000, seed => check(sample(seed, count: 30, goal_rate: 0.15)))
   expect checked.count(dead_ends => dead_ends > 0) >= 50
+}
+
+test "a ring's only way out may leave one reason that reaches no goal" with scenarios {
+  script: List<Text> = [
+    `let n = 0;`,
+    `fn show() { print(n); }`,
+    `fn a() { b(); }`,
+    `fn b() { show(); a(); }`,
+    `n = 1;`,
+    `print(a);`,
+  ]
+  choices = """
+    function main: the script's own statements
+    function show (line 2): extra arguments, as it's only called directly
+      gets the value of main's n, which it uses
+    function a (line 3): a record, as it's used as a value on line 6
+      gets the cell of main's n, to pass on to b
+    function b (line 4): extra arguments, as it's only called directly
+      gets the cell of main's n, to load its value for show
+    variable n in main (line 1): a shared cell, as show captures it and line 5 reassigns it
+
+    """
+  expect_choices(script, choices)
 }
