@@ -1,22 +1,17 @@
 // Decides where each variable lives, which functions receive it, and how.
+import ./early { EarlyNeed, find_early_need, refuse_early_use }
 import ./hazards { Hazards, Risk }
 import ./plan_spec {
-  Hops, all_hold, form_for, has_early_use, has_true_reasons, is_handed_well, is_listed_well,
-  is_only_called, is_stored_well, is_supplied, is_true, is_user, needs, needs_within, reason_for,
-  receives,
+  all_hold, form_for, has_early_use, has_true_reasons, is_handed_well, is_listed_well,
+  is_only_called, is_stored_well, is_supplied, is_true, is_user, needs, reason_for, receives,
 }
 import ./reach { spread }
 import ./reasons { Holder }
-import ./syntax { Mistake }
-import ./usage { FunctionId, Routine, Usage, Use, Variable, VariableId }
+import ./receiving { Reason, Receiver, covers, find_receivers, lists }
+import ./usage { FunctionId, Routine, Usage, Variable, VariableId }
 
 pub type Storage = local | copied | cell
 pub type Convention = arguments | record
-
-// Why a function receives a variable. With `loads_for`, it gets the cell and hands on the value.
-pub type Reason = uses_it | passes_to(FunctionId) | loads_for(FunctionId)
-
-pub data Receiver { function: FunctionId, reason: Reason }
 
 // What a function receives: a copy of a variable that has no cell, the value that its caller loaded
 // from the cell, or the cell itself.
@@ -30,9 +25,6 @@ data Holders { ids: Set<FunctionId> = Set(), risks: Map<FunctionId, Risk> = Map(
 
 // `captures` is in the order of the variables' declarations.
 pub data FunctionPlan { convention: Convention, captures: Map<VariableId, Capture> = Map() }
-
-// Where a variable's owner calls or passes around a function that needs it, before it has a value.
-pub data EarlyNeed { function: FunctionId, at: Size }
 
 // The lists line up with the Usage's. `storage` and `early_needs` are for its variables.
 pub data Plan {
@@ -137,31 +129,6 @@ pub fn decide(found: Usage) -> Plan {
   }
 
   Plan { storage: found.variables.map(storage), early_needs, functions }
-}
-
-spec fn lists(receivers: [Receiver], function: Int) -> Bool {
-  any receiver in receivers { receiver.function == function }
-}
-
-spec fn covers(receivers: [Receiver], uses: [Use], owner: FunctionId) -> Bool {
-  every use in uses { use.inside == owner or lists(receivers, use.inside) }
-}
-
-// A reason may only point to an earlier receiver, so a cycle of calls can't justify itself.
-spec fn is_justified(
-  receivers: [Receiver],
-  at: Int,
-  variable: Variable,
-  functions: [Routine],
-) -> Bool {
-  receiver = receivers.get(at) else return false
-  receiver.function != variable.owner and match receiver.reason {
-    :uses_it => is_user(receiver.function, variable.uses)
-    :loads_for(_) => false
-    :passes_to(other) => other < functions.size
-      and is_user(receiver.function, functions[other].uses)
-      and any earlier in 0..at { receivers[earlier].function == other }
-  }
 }
 
 // Adds a variable to its receivers' plans, in the form that each is to get.
@@ -409,162 +376,4 @@ spec fn names_callee(
     and other < functions.size
     and lists(receivers, other)
     and is_user(function, functions[other].uses)
-}
-
-// Whoever calls a function or builds its closure has to supply what it captures. So the need for a
-// variable spreads outward from its users, breadth first, and stops at its owner.
-fn find_receivers(variable: Variable, functions: [Routine]) -> List<Receiver> {
-  claim every function: Int {
-    lists(result, function) == needs(function, variable, functions)
-  }
-
-  claim covers(result, variable.uses, variable.owner)
-  claim every receiver in result {
-    receiver.function < functions.size
-      and covers(result, functions[receiver.function].uses, variable.owner)
-  }
-
-  claim every at in 0..result.size { is_justified(result, at, variable, functions) }
-  claim every receiver in result {
-    is_true(receiver.reason, receiver.function, variable, functions)
-  }
-
-  var search = Search { owner: variable.owner }
-  search.add_users(variable.uses, :uses_it)
-
-  var done = 0
-  while done < search.found.size {
-    // The users of the first `done` receivers have all been found.
-    invariant every at in 0..done {
-      search.found[at].function < functions.size
-        and covers(search.found, functions[search.found[at].function].uses, variable.owner)
-    }
-
-    needy = search.found[done].function
-    search.add_users(functions[needy].uses, :passes_to(needy))
-    done += 1
-  }
-
-  // Every function that was found needs the variable.
-  prove every at in 0..search.found.size { is_justified(search.found, at, variable, functions) }
-  prove every at in 0..search.found.size {
-    needs(search.found[at].function, variable, functions)
-  } by {
-    justified_is_needed(search.found, at, at, variable, functions)
-  }
-
-  // Every function that needs it was found.
-  prove every function: Int, hops: Hops {
-    if needs_within(hops.count, function, variable, functions) { lists(search.found, function) }
-  } by {
-    needed_is_listed(search.found, hops.count, function, variable, functions)
-  }
-
-  search.found
-}
-
-// Each reason points to an earlier receiver, so the one at `at` is at most that far from a use.
-proof fn justified_is_needed(
-  receivers: [Receiver],
-  at: Int,
-  hops: Int,
-  variable: Variable,
-  functions: [Routine],
-) {
-  require 0 <= at < receivers.size, at <= hops
-  require every each in 0..receivers.size { is_justified(receivers, each, variable, functions) }
-  claim needs_within(hops, receivers[at].function, variable, functions)
-  claim needs(receivers[at].function, variable, functions)
-  decreases at
-
-  prove every earlier in 0..at {
-    needs_within(hops - 1, receivers[earlier].function, variable, functions)
-  } by {
-    justified_is_needed(receivers, earlier, hops - 1, variable, functions)
-  }
-}
-
-// A list that has the variable's users, and the users of all that it lists, leaves nobody out.
-proof fn needed_is_listed(
-  receivers: [Receiver],
-  hops: Int,
-  function: Int,
-  variable: Variable,
-  functions: [Routine],
-) {
-  require covers(receivers, variable.uses, variable.owner)
-  require every receiver in receivers {
-    receiver.function < functions.size
-      and covers(receivers, functions[receiver.function].uses, variable.owner)
-  }
-
-  claim if needs_within(hops, function, variable, functions) { lists(receivers, function) }
-  decreases hops
-
-  if hops > 0 {
-    prove every other in 0..functions.size {
-      if needs_within(hops - 1, other, variable, functions) { lists(receivers, other) }
-    } by {
-      needed_is_listed(receivers, hops - 1, other, variable, functions)
-    }
-  }
-}
-
-type Search { owner: FunctionId, found: List<Receiver> = [], seen: Set<FunctionId> = Set() }
-  claim every function in @seen { lists(@found, function) }
-
-fn Search.add_users(edit self, uses: [Use], reason: Reason) {
-  claim @owner == old @owner and covers(@found, uses, @owner)
-  claim adds_only_users(old @found, @found, uses, reason, @owner)
-
-  for use in uses {
-    if use.inside != @owner and not @seen.has(use.inside) {
-      @seen.add(use.inside)
-      @found.push(Receiver { function: use.inside, reason })
-    }
-  }
-}
-
-spec fn adds_only_users(
-  before: [Receiver],
-  after: [Receiver],
-  uses: [Use],
-  reason: Reason,
-  owner: FunctionId,
-) -> Bool {
-  before.size <= after.size
-    and (every at in 0..before.size { after[at] == before[at] })
-    and every at in before.size..after.size {
-      after[at].reason == reason
-        and after[at].function != owner
-        and is_user(after[at].function, uses)
-    }
-}
-
-fn refuse_early_use(variable: Variable) {
-  claim fails == has_early_use(variable.uses, variable)
-
-  early = variable.uses.first_where(use => is_early(use, variable)) else return
-  fail Mistake { message: "`{variable.name.text}` is used before its `let` has run", at: early.at }
-}
-
-// Every route to a variable begins in its owner, so only the owner's code can be too early.
-fn find_early_need(variable: Variable, receivers: [Receiver], functions: [Routine]) -> EarlyNeed? {
-  proved require every function: Int {
-    lists(receivers, function) == needs(function, variable, functions)
-  }
-
-  claim is_listed_well(variable, result, functions)
-
-  for receiver in receivers {
-    early =
-      functions[receiver.function].uses.first_where(use => is_early(use, variable)) else continue
-    return EarlyNeed { function: receiver.function, at: early.at }
-  }
-
-  none
-}
-
-fn is_early(use: Use, variable: Variable) -> Bool {
-  use.inside == variable.owner and use.at < variable.ready_at
 }

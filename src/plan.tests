@@ -1,4 +1,5 @@
 import ./parser { parse }
+import ./syntax { Mistake }
 
 fn plan_of(text: Str) -> Plan { decide(usage.resolve(parse(text))) }
 

@@ -1,6 +1,8 @@
 // The terms in which the claims about a plan are stated. They say what's right, and call none of
 // the code that they judge.
-import ./plan { EarlyNeed, Form, FunctionPlan, Reason, Storage }
+import ./early { EarlyNeed }
+import ./plan { Form, FunctionPlan, Storage }
+import ./receiving { Reason }
 import ./usage { FunctionId, Routine, Usage, Use, Variable, VariableId }
 
 pub spec fn is_stored_well(variable: Variable, chosen: Storage) -> Bool {
