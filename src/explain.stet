@@ -1,9 +1,9 @@
 // Puts a plan's choices, and the reasons for them, into words.
 import scan
+import ./captures { Capture }
 import ./compiler { Compiled }
 import ./early { EarlyNeed }
 import ./hazards { Risk }
-import ./plan { Capture }
 import ./usage { FunctionId, Use, VariableId, script_id }
 
 type Explainer { compiled: read Compiled, lines: scan.LineIndex }

@@ -1,27 +1,16 @@
 // Decides where each variable lives, which functions receive it, and how.
+import ./captures { Capture }
 import ./early { EarlyNeed, find_early_need, refuse_early_use }
-import ./hazards { Hazards, Risk }
+import ./hazards { Hazards }
 import ./plan_spec {
   all_hold, form_for, has_early_use, has_true_reasons, is_handed_well, is_listed_well,
-  is_only_called, is_stored_well, is_supplied, is_true, is_user, needs, reason_for, receives,
+  is_stored_well, is_supplied, is_true, needs, reason_for, receives,
 }
-import ./reach { spread }
-import ./reasons { Holder }
-import ./receiving { Reason, Receiver, covers, find_receivers, lists }
+import ./receiving { Receiver, are_receivers, find_receivers, lists }
 import ./usage { FunctionId, Routine, Usage, Variable, VariableId }
 
 pub type Storage = local | copied | cell
 pub type Convention = arguments | record
-
-// What a function receives: a copy of a variable that has no cell, the value that its caller loaded
-// from the cell, or the cell itself.
-pub type Form = copied | loaded | cell
-
-// `risk` says why it isn't the value, unless the function would get the cell anyway.
-pub data Capture { form: Form, reason: Reason, risk: Risk? }
-
-// The functions that get a variable's cell, and the risks of those that wouldn't get it anyway.
-data Holders { ids: Set<FunctionId> = Set(), risks: Map<FunctionId, Risk> = Map() }
 
 // `captures` is in the order of the variables' declarations.
 pub data FunctionPlan { convention: Convention, captures: Map<VariableId, Capture> = Map() }
@@ -141,16 +130,7 @@ fn hand_over(
   hazards: Hazards,
 ) {
   proved require every function: Int { not receives(plans, function, id) }
-  proved require covers(receivers, variable.uses, variable.owner)
-  proved require every receiver in receivers {
-    receiver.function < functions.size
-      and receiver.function != variable.owner
-      and covers(receivers, functions[receiver.function].uses, variable.owner)
-      and needs(receiver.function, variable, functions)
-      and is_true(receiver.reason, receiver.function, variable, functions)
-      and receiver.reason is not :loads_for(_)
-      and (if receiver.reason is :passes_to(other) { lists(receivers, other) })
-  }
+  proved require are_receivers(receivers, variable, functions)
 
   claim is_extended(old plans, plans, id, receivers)
   claim is_handed_well(plans, id, variable, storage(variable), functions)
@@ -168,34 +148,41 @@ fn hand_over(
     }
   }
 
-  if storage(variable) == :cell {
-    holders = find_cell_holders(variable, receivers, functions, hazards)
-    explained = explain_cells(receivers, holders, functions)
-    add_captures(edit plans, id, explained, holders, otherwise: :loaded)
+  handed = if storage(variable) == :cell {
+    captures.of_cell(variable, receivers, functions, hazards)
   } else {
-    add_captures(edit plans, id, receivers, Holders {}, otherwise: :copied)
+    captures.of_copy(receivers)
+  }
+
+  add_captures(edit plans, id, handed)
+}
+
+fn add_captures(edit plans: List<FunctionPlan>, id: VariableId, handed: Map<FunctionId, Capture>) {
+  claim plans.size == old plans.size
+  claim every at in 0..plans.size { plans[at].convention == (old plans)[at].convention }
+  claim every function: FunctionId, variable: VariableId {
+    if variable == id and handed.has(function) {
+      capture_for(plans, function, variable) == handed.get(function)
+    } else {
+      capture_for(plans, function, variable) == capture_for(old plans, function, variable)
+    }
+  }
+
+  for receiver, capture in handed {
+    invariant every function: FunctionId, variable: VariableId {
+      if variable == id and handed.has(function) and not _rest.has(function) {
+        capture_for(plans, function, variable) == handed.get(function)
+      } else {
+        capture_for(plans, function, variable) == capture_for(old plans, function, variable)
+      }
+    }
+
+    plans[receiver].captures[id] = capture
   }
 }
 
-fn add_captures(
-  edit plans: List<FunctionPlan>,
-  id: VariableId,
-  receivers: [Receiver],
-  holders: Holders,
-  otherwise: Form,
-) {
-  claim is_extended(old plans, plans, id, receivers)
-  claim takes_reasons(old plans, plans, id, receivers)
-  claim takes_forms(old plans, plans, id, receivers, holders.ids, otherwise)
-
-  for at, receiver in receivers {
-    invariant is_extended(old plans, plans, id, receivers[..at])
-    invariant takes_forms(old plans, plans, id, receivers[..at], holders.ids, otherwise)
-
-    form: Form = if holders.ids.has(receiver.function) { :cell } else { otherwise }
-    risk: Risk? = holders.risks.get(receiver.function)
-    plans[receiver.function].captures[id] = Capture { form, reason: receiver.reason, risk }
-  }
+spec fn capture_for(plans: [FunctionPlan], function: Int, id: VariableId) -> Capture? {
+  if 0 <= function < plans.size { plans[function].captures.get(id) } else { none }
 }
 
 spec fn is_extended(
@@ -212,168 +199,11 @@ spec fn is_extended(
     }
 }
 
-// Each reason was there before, or came from one of the receivers.
-spec fn takes_reasons(
-  before: [FunctionPlan],
-  after: [FunctionPlan],
-  id: VariableId,
-  receivers: [Receiver],
-) -> Bool {
-  every function: Int, variable: VariableId {
-    reason = reason_for(after, function, variable)
-    reason == reason_for(before, function, variable)
-      or (variable == id
-        and any each in receivers { each.function == function and reason == each.reason })
-  }
-}
-
-spec fn takes_forms(
-  before: [FunctionPlan],
-  after: [FunctionPlan],
-  id: VariableId,
-  receivers: [Receiver],
-  holders: Set<FunctionId>,
-  otherwise: Form,
-) -> Bool {
-  every function: FunctionId, variable: VariableId {
-    form = form_for(after, function, variable)
-    if variable != id or not lists(receivers, function) {
-      form == form_for(before, function, variable)
-    } else if holders.has(function) {
-      form is some(:cell)
-    } else {
-      form == otherwise
-    }
-  }
-}
-
 fn storage(variable: Variable) -> Storage {
   if variable.uses.all(use => use.inside == variable.owner) { return :local }
   if variable.uses.any(use => use.access == :write) { :cell } else { :copied }
 }
 
 fn convention(function: Routine) -> Convention {
-  if function.uses.all(use => use.access is :call(_)) { :arguments } else { :record }
-}
-
-// The receivers that can't make do with the value: those that assign to the variable, have a record
-// or are at risk, and whoever has to pass the cell on to one of them.
-fn find_cell_holders(
-  variable: Variable,
-  receivers: [Receiver],
-  functions: [Routine],
-  hazards: Hazards,
-) -> Holders {
-  claim every use in variable.uses {
-    if use.access == :write { use.inside == variable.owner or result.ids.has(use.inside) }
-  }
-
-  claim every receiver in receivers {
-    receiver.function == variable.owner
-      or result.ids.has(receiver.function)
-      or is_only_called(functions[receiver.function])
-  }
-
-  claim has_all_users(result.ids, variable.owner, functions)
-
-  ids = receivers.map(receiver => receiver.function)
-  writers = variable.uses.filter(use => use.access == :write).map(use => use.inside)
-  records = ids.filter(id => convention(functions[id]) == :record)
-  anyway = with_users(writers + records, variable.owner, functions)
-  if anyway.size == ids.size { return Holders { ids: anyway } }  // Nobody is left to be at risk.
-
-  var risks = hazards.at_risk(variable, ids)
-  risks.retain((id, _) => not anyway.has(id))
-  Holders { ids: with_users(writers + records + risks.keys(), variable.owner, functions), risks }
-}
-
-fn with_users(first: [FunctionId], owner: FunctionId, functions: [Routine]) -> Set<FunctionId> {
-  claim every id in first { id == owner or result.has(id) }
-  claim has_all_users(result, owner, functions)
-
-  spread(first, id => functions[id].uses.map(use => use.inside), except: owner)
-}
-
-spec fn has_all_users(ids: Set<FunctionId>, owner: FunctionId, functions: [Routine]) -> Bool {
-  every id, routine in functions {
-    if ids.has(id) {
-      every use in routine.uses { use.inside == owner or ids.has(use.inside) }
-    }
-  }
-}
-
-// Returns the receivers, with reasons that say what each holder does with the cell.
-fn explain_cells(receivers: [Receiver], holders: Holders, functions: [Routine]) -> List<Receiver> {
-  claim result.size == receivers.size and every at, receiver in receivers {
-    result[at].function == receiver.function
-      and if holders.ids.has(receiver.function) and receiver.reason != :uses_it {
-        names_callee(result[at].reason, receiver.function, receivers, holders.ids, functions)
-      } else {
-        result[at].reason == receiver.reason
-      }
-  }
-
-  // Each reason is taken from a real use, so it's true whatever was chosen.
-  named = reasons.choose(describe_holders(receivers, holders, functions), functions)
-  var chosen = Map<FunctionId, Reason>()
-  for receiver in receivers {
-    invariant every id, reason in chosen {
-      names_callee(reason, id, receivers, holders.ids, functions)
-    }
-
-    callee = receiver.function
-    for use in functions[callee].uses {
-      if named.get(use.inside) != callee { continue }
-      chosen[use.inside] = if holders.ids.has(callee) {
-        :passes_to(callee)
-      } else {
-        :loads_for(callee)
-      }
-    }
-  }
-
-  receivers.map(each => {
-    is_chosen = holders.ids.has(each.function) and each.reason != :uses_it
-    if is_chosen { Receiver { ..each, reason: chosen[each.function] } } else { each }
-  })
-}
-
-fn describe_holders(
-  receivers: [Receiver],
-  holders: Holders,
-  functions: [Routine],
-) -> Map<FunctionId, Holder> {
-  var described = Map<FunctionId, Holder>()
-  for Receiver { function, reason } in receivers.filter(each => holders.ids.has(each.function)) {
-    described[function] = Holder {
-      is_goal: reason == :uses_it
-        or convention(functions[function]) == :record
-        or holders.risks.has(function),
-      first_choice: if reason is :passes_to(other) { other } else { none },
-    }
-  }
-
-  // Going backward leaves each holder with the first that it loads for.
-  for receiver in reverse receivers {
-    if holders.ids.has(receiver.function) { continue }
-    for use in functions[receiver.function].uses {
-      if edit described.get(use.inside) is some(holder) { holder.loads_for = receiver.function }
-    }
-  }
-
-  described
-}
-
-spec fn names_callee(
-  reason: Reason,
-  function: FunctionId,
-  receivers: [Receiver],
-  holders: Set<FunctionId>,
-  functions: [Routine],
-) -> Bool {
-  reason is :passes_to(other) | :loads_for(other)
-    and (reason is :passes_to(_)) == holders.has(other)
-    and other < functions.size
-    and lists(receivers, other)
-    and is_user(function, functions[other].uses)
+  if function.is_passed_around() { :record } else { :arguments }
 }

@@ -1,7 +1,8 @@
 // The terms in which the claims about a plan are stated. They say what's right, and call none of
 // the code that they judge.
+import ./captures { Form }
 import ./early { EarlyNeed }
-import ./plan { Form, FunctionPlan, Storage }
+import ./plan { FunctionPlan, Storage }
 import ./receiving { Reason }
 import ./usage { FunctionId, Routine, Usage, Use, Variable, VariableId }
 

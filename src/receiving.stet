@@ -74,11 +74,24 @@ fn Search.add_users(edit self, uses: [Use], reason: Reason) {
   }
 }
 
+// What the later steps rely on, of the list that `find_receivers` returns.
+pub spec fn are_receivers(receivers: [Receiver], variable: Variable, functions: [Routine]) -> Bool {
+  covers(receivers, variable.uses, variable.owner) and every receiver in receivers {
+    receiver.function < functions.size
+      and receiver.function != variable.owner
+      and covers(receivers, functions[receiver.function].uses, variable.owner)
+      and needs(receiver.function, variable, functions)
+      and is_true(receiver.reason, receiver.function, variable, functions)
+      and receiver.reason is not :loads_for(_)
+      and (if receiver.reason is :passes_to(other) { lists(receivers, other) })
+  }
+}
+
 pub spec fn lists(receivers: [Receiver], function: Int) -> Bool {
   any receiver in receivers { receiver.function == function }
 }
 
-pub spec fn covers(receivers: [Receiver], uses: [Use], owner: FunctionId) -> Bool {
+spec fn covers(receivers: [Receiver], uses: [Use], owner: FunctionId) -> Bool {
   every use in uses { use.inside == owner or lists(receivers, use.inside) }
 }
 

@@ -16,6 +16,11 @@ pub data Use { access: Access, inside: FunctionId, at: Size }
 // In its owner's code, a variable has a value from the offset `ready_at` on.
 pub data Variable { name: Name, owner: FunctionId, ready_at: Size = 0, uses: List<Use> = [] }
 
+// The function that each assignment to it is written in.
+pub fn Variable.writers(self) -> List<FunctionId> {
+  @uses.filter(use => use.access == :write).map(use => use.inside)
+}
+
 // A call in the code of the function `inside`. Its callee and arguments have the uses from `at` up
 // to `end`. The uses from `follows_at` on may run after it: those below it, or in a loop around it.
 pub data Call { inside: FunctionId, at: Size, end: Size, follows_at: Size }
@@ -29,6 +34,8 @@ pub data Routine {
   uses: List<Use> = [],
   calls: List<Call> = [],
 }
+
+pub fn Routine.is_passed_around(self) -> Bool { @uses.any(use => use.access is not :call(_)) }
 
 pub type Meaning = variable(VariableId) | function(FunctionId) | builtin(Builtin)
 
