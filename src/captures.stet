@@ -1,8 +1,8 @@
 // Works out what each receiver of a variable gets, and why.
-import ./cells { Sharing }
+import ./cells
 import ./hazards { Hazards, Risk }
-import ./plan_spec { is_only_called, is_true, is_user }
-import ./reasons { Holder }
+import ./plan_spec { is_only_called, is_true }
+import ./reasons
 import ./receiving { Reason, Receiver, are_receivers, lists }
 import ./usage { FunctionId, Routine, Variable }
 
@@ -59,7 +59,7 @@ pub fn of_cell(
   }
 
   sharing = cells.share(variable, receivers, functions, hazards)
-  Map.of(explain_cells(receivers, sharing, functions), each => {
+  Map.of(reasons.for_cell(receivers, sharing, functions), each => {
     form: Form = if sharing.holders.has(each.function) { :cell } else { :loaded }
     (each.function, Capture { form, reason: each.reason, risk: sharing.risks.get(each.function) })
   })
@@ -67,82 +67,4 @@ pub fn of_cell(
 
 spec fn gets(handed: Map<FunctionId, Capture>, function: FunctionId, form: Form) -> Bool {
   handed.get(function)?.form == form
-}
-
-// Returns the receivers, with reasons that say what each holder does with the cell.
-fn explain_cells(receivers: [Receiver], sharing: Sharing, functions: [Routine]) -> List<Receiver> {
-  claim result.size == receivers.size and every at, receiver in receivers {
-    result[at].function == receiver.function
-      and if sharing.holders.has(receiver.function) and receiver.reason != :uses_it {
-        names_callee(result[at].reason, receiver.function, receivers, sharing.holders, functions)
-      } else {
-        result[at].reason == receiver.reason
-      }
-  }
-
-  // Each reason is taken from a real use, so it's true whatever was chosen.
-  named = reasons.choose(describe_holders(receivers, sharing, functions), functions)
-  var chosen = Map<FunctionId, Reason>()
-  for receiver in receivers {
-    invariant every id, reason in chosen {
-      names_callee(reason, id, receivers, sharing.holders, functions)
-    }
-
-    callee = receiver.function
-    for use in functions[callee].uses {
-      if named.get(use.inside) != callee { continue }
-      chosen[use.inside] = if sharing.holders.has(callee) {
-        :passes_to(callee)
-      } else {
-        :loads_for(callee)
-      }
-    }
-  }
-
-  receivers.map(each => {
-    is_chosen = sharing.holders.has(each.function) and each.reason != :uses_it
-    if is_chosen { Receiver { ..each, reason: chosen[each.function] } } else { each }
-  })
-}
-
-fn describe_holders(
-  receivers: [Receiver],
-  sharing: Sharing,
-  functions: [Routine],
-) -> Map<FunctionId, Holder> {
-  var described = Map<FunctionId, Holder>()
-  for Receiver { function, reason } in receivers.filter(
-    each => sharing.holders.has(each.function)
-  ) {
-    described[function] = Holder {
-      is_goal: reason == :uses_it
-        or functions[function].is_passed_around()
-        or sharing.risks.has(function),
-      first_choice: if reason is :passes_to(other) { other } else { none },
-    }
-  }
-
-  // Going backward leaves each holder with the first that it loads for.
-  for receiver in reverse receivers {
-    if sharing.holders.has(receiver.function) { continue }
-    for use in functions[receiver.function].uses {
-      if edit described.get(use.inside) is some(holder) { holder.loads_for = receiver.function }
-    }
-  }
-
-  described
-}
-
-spec fn names_callee(
-  reason: Reason,
-  function: FunctionId,
-  receivers: [Receiver],
-  holders: Set<FunctionId>,
-  functions: [Routine],
-) -> Bool {
-  reason is :passes_to(other) | :loads_for(other)
-    and (reason is :passes_to(_)) == holders.has(other)
-    and other < functions.size
-    and lists(receivers, other)
-    and is_user(function, functions[other].uses)
 }
