@@ -24,7 +24,7 @@ pub fn choose(found: Usage, made: Plan) -> FlatNames {
 
   // Two variables that meet in a function, or in its record, can't be taken for each other.
   claim every function: FunctionId, a: VariableId, b: VariableId {
-    if a != b and holds(function, a, found, made) and holds(function, b, found, made) {
+    if a != b and is_home(function, a, found, made) and is_home(function, b, found, made) {
       result.variables[a] != result.variables[b]
     }
   }
@@ -34,32 +34,32 @@ pub fn choose(found: Usage, made: Plan) -> FlatNames {
 
   var functions = List<Text>()
   for id in 0..found.functions.size {
-    name = namer.free_name(preferred_name(found.functions, id), holders: [])
+    name = namer.free_name(preferred_name(found.functions, id), homes: [])
     namer.global.add(name)
     functions.push(name)
   }
 
-  // A variable has one name, in its owner and in every function that receives it.
-  holders = find_holders(found, made)
+  // A variable has one name in all its homes: its owner, and every function that receives it.
+  homes = find_homes(found, made)
   var variables = List<Text>()
   for id, variable in found.variables {
     invariant namer.global.has(record_name) and every name in functions { namer.global.has(name) }
 
-    // Each name so far is taken in every function that holds its variable.
+    // Each name so far is taken in each of its variable's homes.
     invariant every function: FunctionId, a: VariableId {
-      if a < id and holds(function, a, found, made) {
+      if a < id and is_home(function, a, found, made) {
         is_taken(namer.locals, function, variables[a])
       }
     }
 
     invariant every function: FunctionId, a: VariableId, b: VariableId {
-      if a < b < id and holds(function, a, found, made) and holds(function, b, found, made) {
+      if a < b < id and is_home(function, a, found, made) and is_home(function, b, found, made) {
         variables[a] != variables[b]
       }
     }
 
-    name = namer.free_name(variable.name.text, holders[id])
-    reserve(edit namer.locals, name, holders[id])
+    name = namer.free_name(variable.name.text, homes[id])
+    reserve(edit namer.locals, name, homes[id])
     variables.push(name)
   }
 
@@ -73,7 +73,7 @@ spec fn are_distinct(names: [Text]) -> Bool {
 }
 
 // Whether a function owns a variable or receives it.
-spec fn holds(function: FunctionId, id: VariableId, found: Usage, made: Plan) -> Bool {
+spec fn is_home(function: FunctionId, id: VariableId, found: Usage, made: Plan) -> Bool {
   id < found.variables.size
     and (found.variables[id].owner == function
       or (function < made.functions.size and made.functions[function].captures.has(id)))
@@ -83,36 +83,36 @@ spec fn is_taken(locals: [Set<Text>], function: FunctionId, name: Text) -> Bool 
   function < locals.size and locals[function].has(name)
 }
 
-fn find_holders(found: Usage, made: Plan) -> List<List<FunctionId>> {
+fn find_homes(found: Usage, made: Plan) -> List<List<FunctionId>> {
   claim result.size == found.variables.size
   claim every function: FunctionId, id: VariableId {
-    if holds(function, id, found, made) { result[id].has(function) }
+    if is_home(function, id, found, made) { result[id].has(function) }
   }
 
-  var holders = found.variables.map(variable => List.filled(1, variable.owner))
+  var homes = found.variables.map(variable => List.filled(1, variable.owner))
   for id, function in made.functions {
     for variable, _ in function.captures {
       invariant every other: FunctionId, each: VariableId {
         is_done = other < id or (other == id and not _rest.has(each))
-        if holds(other, each, found, made) and (is_done or other == found.variables[each].owner) {
-          holders[each].has(other)
+        if is_home(other, each, found, made) and (is_done or other == found.variables[each].owner) {
+          homes[each].has(other)
         }
       }
 
-      holders[variable].push(id)
+      homes[variable].push(id)
     }
   }
 
-  holders
+  homes
 }
 
-fn reserve(edit locals: List<Set<Text>>, name: Text, holders: [FunctionId]) {
+fn reserve(edit locals: List<Set<Text>>, name: Text, homes: [FunctionId]) {
   claim every function: FunctionId, each: Text {
     is_taken(locals, function, each)
-      == (is_taken(old locals, function, each) or (each == name and holders.has(function)))
+      == (is_taken(old locals, function, each) or (each == name and homes.has(function)))
   }
 
-  for holder in holders { locals[holder].add(name) }
+  for home in homes { locals[home].add(name) }
 }
 
 fn preferred_name(functions: [Routine], id: FunctionId) -> Text {
@@ -124,13 +124,12 @@ fn preferred_name(functions: [Routine], id: FunctionId) -> Text {
 
 fn short_name(function: Routine) -> Str { function.name?.text else "lambda" }
 
-fn Namer.free_name(edit self, preferred: Str, holders: [FunctionId]) -> Text {
+fn Namer.free_name(edit self, preferred: Str, homes: [FunctionId]) -> Text {
   claim identical(@global, old @global) and identical(@locals, old @locals)
-  claim not @global.has(result)
-    and every holder in holders { not is_taken(@locals, holder, result) }
+  claim not @global.has(result) and every home in homes { not is_taken(@locals, home, result) }
 
   var name: Text = preferred
-  while @global.has(name) or holders.any(holder => @locals[holder].has(name)) {
+  while @global.has(name) or homes.any(home => @locals[home].has(name)) {
     edit number = @last_number.get_or_insert(preferred, 1)
     number += 1
     name = "{preferred}_{number}"

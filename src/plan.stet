@@ -3,7 +3,7 @@ import ./captures { Capture }
 import ./early { EarlyNeed, find_early_need, refuse_early_use }
 import ./hazards { Hazards }
 import ./plan_spec {
-  all_hold, form_for, has_early_use, has_true_reasons, is_handed_well, is_listed_well,
+  all_users_have, form_for, has_early_use, has_true_reasons, is_handed_well, is_listed_well,
   is_stored_well, is_supplied, is_true, needs, reason_for, receives,
 }
 import ./receiving { Receiver, are_receivers, find_receivers, lists }
@@ -63,7 +63,7 @@ pub fn decide(found: Usage) -> Plan {
   // A function owns or receives every variable that it uses.
   claim if succeeds {
     every id, variable in found.variables {
-      all_hold(result.functions, variable.uses, id, variable.owner)
+      all_users_have(result.functions, variable.uses, id, variable.owner)
     }
   }
 

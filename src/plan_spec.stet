@@ -159,7 +159,7 @@ pub spec fn is_true(
   }
 }
 
-pub spec fn all_hold(
+pub spec fn all_users_have(
   plans: [FunctionPlan],
   uses: [Use],
   id: VariableId,
@@ -175,6 +175,6 @@ pub spec fn is_supplied(
   owner: FunctionId,
 ) -> Bool {
   every callee, routine in found.functions {
-    if receives(plans, callee, id) { all_hold(plans, routine.uses, id, owner) }
+    if receives(plans, callee, id) { all_users_have(plans, routine.uses, id, owner) }
   }
 }
