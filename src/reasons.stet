@@ -11,9 +11,11 @@ import ./usage { FunctionId, Routine }
 // in the receivers' order.
 pub data Holder { uses_it: Bool, is_goal: Bool, reasons: List<Reason> = [] }
 
-// The holders that this one hands the cell to.
-pub fn Holder.takers(self) -> List<FunctionId> {
-  @reasons.filter_map(reason => if reason is :passes_to(taker) { taker } else { none })
+// Returns some of the holders that this one hands the cell to.
+pub fn Holder.takers_where(self, is_wanted: fn(FunctionId) -> Bool) -> List<FunctionId> {
+  @reasons.filter_map(reason => {
+    if reason is :passes_to(taker) and is_wanted(taker) { taker } else { none }
+  })
 }
 
 pub fn Holder.reason_to_load(self) -> Reason? {
