@@ -1,7 +1,9 @@
 // Runs a program. It looks names up as it goes, and uses nothing that the pass works out, so it can
 // judge the pass. Its stacks are lists, so a program's recursion can't overflow the real one.
+import ./display
 import ./lists
 import ./memory { Closure, Memory, Scope }
+import ./operators
 import ./syntax { Branch, Builtin, Expr, FlatExpr, Link, Name, Prefix, Statement, Walk }
 import ./values { Address, Fault, Value }
 import ./writes
@@ -146,11 +148,11 @@ inline fn Machine.perform(edit self, take task: Task) {
     :evaluate(expr) => @evaluate(expr)
     :apply_prefix(operator, at) => {
       @at = at
-      @operands.push(values.apply_prefix(operator, @pop()))
+      @operands.push(operators.apply_prefix(operator, @pop()))
     }
     :continue_chain(links) => if not links.is_empty() {
       @at = links[0].at
-      if values.short_circuits(links[0].operator, @operands[@operands.size - 1]) { return }
+      if operators.short_circuits(links[0].operator, @operands[@operands.size - 1]) { return }
       @tasks.push(:continue_chain(links[1..]))
       @after(links[0].operand, :apply(links[0]))
     }
@@ -158,7 +160,7 @@ inline fn Machine.perform(edit self, take task: Task) {
       @at = link.at
       right = @pop()
       left = @pop()
-      @operands.push(lists.apply(edit @memory, link.operator, left, right))
+      @operands.push(operators.apply(edit @memory, link.operator, left, right))
     }
     :call(argument_count, at) => {
       @at = at
@@ -193,7 +195,7 @@ inline fn Machine.perform(edit self, take task: Task) {
     :discard => _ = @pop()
     :print(count) => {
       shown = @pop_many(count)
-      @output.add(shown.map(value => lists.printed(@memory, value)).join(" ") + "\n")
+      @output.add(shown.map(value => display.text_of(@memory, value)).join(" ") + "\n")
     }
     :choose(branches, otherwise) => {
       @at = branches[0].at
