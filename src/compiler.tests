@@ -7,32 +7,21 @@ import ./machine { Budget }
 import ./model { Keep, Model }
 import ./reference { Event, ListEvent, Outcome }
 import ./sample { Problem, Script, script_id }
+import ./scripts { outcome }
 
-fn expect_both_print(source: Str, output: Str) {
-  compiled = compile(source)
-  for run in [machine.run(compiled.script), machine.run_flat(compiled.flat)] {
-    expect run.ending == :finished
-    expect run.output == output
-  }
-}
-
-test "an empty script" { expect_both_print("", "") }
+test "an empty script" { expect outcome("") == "" }
 
 test "an owner, a directly called function and a closure see each other's writes" {
-  expect_both_print(
-    `let n = 1; fn double() { n = n * 2; } fn id(f) { return f; }`
-      + `let next = id(fn() { n = n + 1; return n; });`
-      + `n = 5; double(); print(next()); double(); print(n);`,
-    "11\n22\n",
-  )
+  source = `let n = 1; fn double() { n = n * 2; } fn id(f) { return f; }`
+    + `let next = id(fn() { n = n + 1; return n; });`
+    + `n = 5; double(); print(next()); double(); print(n);`
+  expect outcome(source) == "11\n22\n"
 }
 
 test "a write while the arguments are evaluated is seen by the callee" {
-  expect_both_print(
-    `let n = 1; fn bump() { n = n + 1; return 0; } fn get(a) { return n; }`
-      + `print(n, get(bump()), n);`,
-    "1 2 2\n",
-  )
+  source = `let n = 1; fn bump() { n = n + 1; return 0; } fn get(a) { return n; }`
+    + `print(n, get(bump()), n);`
+  expect outcome(source) == "1 2 2\n"
 }
 
 test "a helper sees a write by a callback, even one that another function runs for it" {
@@ -42,81 +31,64 @@ test "a helper sees a write by a callback, even one that another function runs f
     `for i in [1, 2] { if i == 2 { print(n); } f(); }`,
     `(fn(a) { show(); })(f());`,
   )
-  expect_both_print(
-    `let n = 1; fn bump() { n = n + 1; } fn run(g) { g(); } fn show() { print(n); }`
-      + "fn helper(f) \{ {body} } helper({each("bump", `fn() { bump(); }`)});",
-    "2\n",
-  )
+  source = `let n = 1; fn bump() { n = n + 1; } fn run(g) { g(); } fn show() { print(n); }`
+    + "fn helper(f) \{ {body} } helper({each("bump", `fn() { bump(); }`)});"
+  expect outcome(source) == "2\n"
 }
 
 test "a helper that's called above a `let` only stops the run when it reads the variable" {
-  compiled = compile(
+  source =
     `fn show(go) { print(go); if go { print(n); } } show(false); show(true); let n = 1; n = 2;`
-  )
-  for run in [machine.run(compiled.script), machine.run_flat(compiled.flat)] {
-    expect run.output == "false\ntrue\n"
-    expect run.ending == :faulted(:used_before_let("n"))
-  }
+  expect outcome(source) == "false\ntrue\n`n` is used before its `let` has run"
 }
 
 test "a closure that a helper makes sees later writes, though neither assigns" {
-  expect_both_print(
-    `let n = 1; fn make() { return fn() { return n; }; } let get = make(); n = 2; print(get());`,
-    "2\n",
-  )
+  source =
+    `let n = 1; fn make() { return fn() { return n; }; } let get = make(); n = 2; print(get());`
+  expect outcome(source) == "2\n"
 }
 
 test "each turn of a loop has its own variables, and shares those outside it" {
-  expect_both_print(
-    `let i = 0; let first = nil; while i < 3 { let own = i; i = i + 1;`
-      + `if first == nil { first = fn() { own = own + 10; print(own, i); }; } } first(); first();`,
-    "10 3\n20 3\n",
-  )
+  source = `let i = 0; let first = nil; while i < 3 { let own = i; i = i + 1;`
+    + `if first == nil { first = fn() { own = own + 10; print(own, i); }; } } first(); first();`
+  expect outcome(source) == "10 3\n20 3\n"
 }
 
 test "a caller's variable doesn't hide one that it passes on" {
-  expect_both_print(`let x = 1; fn f() { return x; } fn g(x) { print(x, f()); } g(2);`, "2 1\n")
+  expect outcome(`let x = 1; fn f() { return x; } fn g(x) { print(x, f()); } g(2);`) == "2 1\n"
 }
 
 test "mutually recursive functions outlive the call that made them" {
-  expect_both_print(
+  source =
     `fn make(yes, no) { return even; fn even(n) { if n == 0 { return yes; } return odd(n - 1); }`
       + `fn odd(n) { if n == 0 { return no; } return even(n - 1); } }`
-      + `print(make("y", "n")(7), make(1, 0)(4));`,
-    "n 1\n",
-  )
+      + `print(make("y", "n")(7), make(1, 0)(4));`
+  expect outcome(source) == "n 1\n"
 }
 
 test "a recursive function that's wrapped calls its wrapper" {
-  expect_both_print(
-    `let f = fn(n) { if n > 0 { f(n - 1); } }; let plain = f;`
-      + `f = fn(n) { print(n); plain(n); }; f(2);`,
-    "2\n1\n0\n",
-  )
+  source = `let f = fn(n) { if n > 0 { f(n - 1); } }; let plain = f;`
+    + `f = fn(n) { print(n); plain(n); }; f(2);`
+  expect outcome(source) == "2\n1\n0\n"
 }
 
 test "a function that's called above a `let` may hand the variable on without using it" {
-  expect_both_print(
-    `fn show(go) { if go { print(x, y); y = 3; } } fn pass(go) { show(go); }`
-      + `pass(false); let x = 1; let y = 2; pass(true); print(y);`,
-    "1 2\n3\n",
-  )
+  source = `fn show(go) { if go { print(x, y); y = 3; } } fn pass(go) { show(go); }`
+    + `pass(false); let x = 1; let y = 2; pass(true); print(y);`
+  expect outcome(source) == "1 2\n3\n"
 }
 
 test "a record that's built after the `let`, from one that was built before it, has the value" {
-  expect_both_print(
-    `fn outer() { return fn(k) { return fn() { return x + k; }; }; } let make = outer();`
-      + `let before = make(1); let x = 10; let after = make(2); print(before(), after());`,
-    "11 12\n",
-  )
+  source = `fn outer() { return fn(k) { return fn() { return x + k; }; }; } let make = outer();`
+    + `let before = make(1); let x = 10; let after = make(2); print(before(), after());`
+  expect outcome(source) == "11 12\n"
 }
 
 test "each unfinished call fills in only its own records" {
-  expect_both_print(
+  source =
     `fn f(n) { let get = id(fn() { return x; }); if n > 0 { f(n - 1); } let x = n; print(get()); }`
-      + `fn id(g) { return g; } f(2);`,
-    "0\n1\n2\n",
-  )
+      + `fn id(g) { return g; } f(2);`
+  expect outcome(source) == "0\n1\n2\n"
 }
 
 test "a variable never gets a value if its function returns above its `let`" {
@@ -125,10 +97,7 @@ test "a variable never gets a value if its function returns above its `let`" {
     `fn f() { return fn() { x = 2; }; let x = 1; } f()();`,
     `fn f() { return fn() { x(); }; let x = fn() {}; x = nil; } f()();`,
   )
-  compiled = compile(source)
-  for run in [machine.run(compiled.script), machine.run_flat(compiled.flat)] {
-    expect run.ending == :faulted(:used_before_let("x"))
-  }
+  expect outcome(source) == "`x` is used before its `let` has run"
 }
 
 fn expect_model_choices(model: Model, compiled: Compiled) {
@@ -153,30 +122,30 @@ fn expect_model_choices(model: Model, compiled: Compiled) {
   }
 }
 
-fn expect_outcome(script: Script, compiled: Compiled, outcome: Outcome) {
-  ending = match outcome.failure {
+fn expect_outcome(script: Script, compiled: Compiled, expected: Outcome) {
+  ending = match expected.failure {
     none => "finished"
     some(failure) => "error on line {script.line_at(failure.at)}: {failure.message}"
   }
 
   original = machine.run(compiled.script)
-  expect compare.describe(original, script.text) == "{outcome.output}[{ending}]\n"
+  expect compare.describe(original, script.text) == "{expected.output}[{ending}]\n"
 
   flat = machine.run_flat(compiled.flat)
-  expect flat.output == outcome.output
+  expect flat.output == expected.output
   expect flat.ending == original.ending
 }
 
 // With just enough of a limit both versions run to their end, and with less, neither does.
-fn expect_exact_limits(compiled: Compiled, outcome: Outcome) {
-  enough = Budget { steps: outcome.steps, depth: outcome.depth }
+fn expect_exact_limits(compiled: Compiled, expected: Outcome) {
+  enough = Budget { steps: expected.steps, depth: expected.depth }
   expect verdict(compiled, enough) == :same
-  if outcome.steps > 0 {
-    expect verdict(compiled, Budget { steps: outcome.steps - 1 }) == :undecided
+  if expected.steps > 0 {
+    expect verdict(compiled, Budget { steps: expected.steps - 1 }) == :undecided
   }
 
-  if outcome.depth > 0 {
-    expect verdict(compiled, Budget { depth: outcome.depth - 1 }) == :undecided
+  if expected.depth > 0 {
+    expect verdict(compiled, Budget { depth: expected.depth - 1 }) == :undecided
   }
 }
 
@@ -210,13 +179,13 @@ fn check_script(script: Script, seed: Int) -> Checked {
   flat_names = expect_flat_program(model, compiled.flat)
   expect_true_explanation(model, flat_names, explain(script.text, compiled))
 
-  outcome = reference.run(script)
-  expect_outcome(script, compiled, outcome)
-  if seed % 4 == 0 { expect_exact_limits(compiled, outcome) }  // It takes six more runs.
+  expected = reference.run(script)
+  expect_outcome(script, compiled, expected)
+  if seed % 4 == 0 { expect_exact_limits(compiled, expected) }  // It takes six more runs.
   Checked {
-    ending: outcome.failure?.message else "finished",
-    events: outcome.events,
-    list_events: outcome.list_events,
+    ending: expected.failure?.message else "finished",
+    events: expected.events,
+    list_events: expected.list_events,
     hands_value: model.needs.any(pair => model.gets_value(pair.0, pair.1)),
     lone_keeps: model.keeps.values().filter(each => each.size == 1).flat_map(each => each.keys()),
   }

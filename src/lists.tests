@@ -1,14 +1,4 @@
-import ./compiler
-import ./machine
-
-// What both versions of a script print, and then their error, if any.
-fn outcome(source: Str) -> Text {
-  compiled = compiler.compile(source)
-  original = machine.run(compiled.script)
-  flat = machine.run_flat(compiled.flat)
-  expect flat.output == original.output and flat.ending == original.ending
-  if flat.ending is :faulted(fault) { flat.output + fault.message() } else { flat.output }
-}
+import ./scripts { outcome }
 
 const say = `fn say(x) { print(x); return x; }`
 

@@ -1,9 +1,5 @@
 import ./printer
-
-fn mistake_in(text: Str) -> Text {
-  _ = parse(text) catch e { return "{e.at}: {e.message}" }
-  "accepted"
-}
+import ./scripts { mistake_in }
 
 test "a product binds tighter than a sum" {
   expect parse("1 - 2 * 3 + 4; // comment") is [
@@ -68,7 +64,7 @@ test "`break` and `continue` need a loop around them in their own function" {
   )
   expect mistake_in("{before}{word};{after}")
     == "{before.size}: `{word}` has no loop around it in its own function"
-  expect mistake_in("while true \{ fn f() \{} if a \{} else \{ \{ {word}; } } }") == "accepted"
+  expect mistake_in("while true \{ fn f() \{} if true \{} else \{ \{ {word}; } } }") == "accepted"
 }
 
 test "any expression may be a statement, wherever one may stand, and it needs its `;`" {

@@ -1,9 +1,5 @@
 import ./parser { parse }
-
-fn mistake_in(text: Str) -> Text {
-  _ = resolve(parse(text)) catch e { return "{e.at}: {e.message}" }
-  "accepted"
-}
+import ./scripts { mistake_in }
 
 fn summary(uses: [Use]) -> List<(Access, FunctionId)> { uses.map(use => (use.access, use.inside)) }
 
