@@ -12,12 +12,25 @@ pub fn run_script(arguments: Str, script: [Text]) -> CommandResult {
   done
 }
 
+pub fn expect_report(script: [Text], stdout: Str) {
+  expect run_script("", script) == CommandResult { stdout }
+}
+
 pub fn expect_flat(script: [Text], stdout: Str) {
   expect run_script("--only flat", script) == CommandResult { stdout }
 }
 
 pub fn expect_choices(script: [Text], stdout: Str) {
   expect run_script("--only choices", script) == CommandResult { stdout }
+}
+
+pub fn expect_refused(script: [Text], message: Str) {
+  expect run_script("", script) == CommandResult { exit_code: 1, stderr: "flatten: {message}\n" }
+}
+
+pub fn expect_finishes(script: [Text], output: Str) {
+  stdout = same_runs(output, "finished", "finished")
+  expect run_script("--only runs", script) == CommandResult { stdout }
 }
 
 // Both versions print `output` and stop with `error`, each on a line of its own text.

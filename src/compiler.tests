@@ -36,12 +36,6 @@ test "a helper sees a write by a callback, even one that another function runs f
   expect outcome(source) == "2\n"
 }
 
-test "a helper that's called above a `let` only stops the run when it reads the variable" {
-  source =
-    `fn show(go) { print(go); if go { print(n); } } show(false); show(true); let n = 1; n = 2;`
-  expect outcome(source) == "false\ntrue\n`n` is used before its `let` has run"
-}
-
 test "a closure that a helper makes sees later writes, though neither assigns" {
   source =
     `let n = 1; fn make() { return fn() { return n; }; } let get = make(); n = 2; print(get());`
@@ -70,34 +64,6 @@ test "a recursive function that's wrapped calls its wrapper" {
   source = `let f = fn(n) { if n > 0 { f(n - 1); } }; let plain = f;`
     + `f = fn(n) { print(n); plain(n); }; f(2);`
   expect outcome(source) == "2\n1\n0\n"
-}
-
-test "a function that's called above a `let` may hand the variable on without using it" {
-  source = `fn show(go) { if go { print(x, y); y = 3; } } fn pass(go) { show(go); }`
-    + `pass(false); let x = 1; let y = 2; pass(true); print(y);`
-  expect outcome(source) == "1 2\n3\n"
-}
-
-test "a record that's built after the `let`, from one that was built before it, has the value" {
-  source = `fn outer() { return fn(k) { return fn() { return x + k; }; }; } let make = outer();`
-    + `let before = make(1); let x = 10; let after = make(2); print(before(), after());`
-  expect outcome(source) == "11 12\n"
-}
-
-test "each unfinished call fills in only its own records" {
-  source =
-    `fn f(n) { let get = id(fn() { return x; }); if n > 0 { f(n - 1); } let x = n; print(get()); }`
-      + `fn id(g) { return g; } f(2);`
-  expect outcome(source) == "0\n1\n2\n"
-}
-
-test "a variable never gets a value if its function returns above its `let`" {
-  source = each(
-    `fn f() { return fn() { x; }; let x = 1; } f()();`,
-    `fn f() { return fn() { x = 2; }; let x = 1; } f()();`,
-    `fn f() { return fn() { x(); }; let x = fn() {}; x = nil; } f()();`,
-  )
-  expect outcome(source) == "`x` is used before its `let` has run"
 }
 
 fn expect_model_choices(model: Model, compiled: Compiled) {

@@ -5,8 +5,6 @@ import ./generator { generate }
 
 const counter: Str = embed "../examples/counter.nest"
 const counter_report: Str = embed "../examples/counter.out"
-const fib: Str = embed "../examples/fib.nest"
-const fib_report: Str = embed "../examples/fib.out"
 
 fn with_tool(scene: fn()) {
   scenarios.run(main, autostart: false, files: [("counter", counter)], scene)
@@ -174,143 +172,6 @@ fn expect_runs(script: [Text], output: Str, original_ending: Str, flat_ending: S
 
 fn expect_finishes(script: [Text], output: Str) {
   expect_runs(script, output, "finished", "finished")
-}
-
-fn expect_too_early(script: [Text], output: Str, name: Str, line: Int, flat_line: Int) {
-  error = "`{name}` is used before its `let` has run"
-  expect_runs(script, output, "error on line {line}: {error}", "error on line {flat_line}: {error}")
-}
-
-test "a function that's wrapped inside its own `let` calls its wrapper" with scenarios {
-  with_tool(() => {
-    expect_finishes([fib], "55 23416728348467685\n")
-    expect run_command("", input: fib) == CommandResult { stdout: fib_report }
-  })
-}
-
-test "two `let` functions that call each other can both be wrapped later" with scenarios {
-  with_tool(() => {
-    script: List<Text> = [
-      `let calls = 0;`,
-      `fn counted(f) { return fn(n) { calls = calls + 1; return f(n); }; }`,
-      `let even = fn(n) { if n == 0 { return true; } return odd(n - 1); };`,
-      `let odd = fn(n) { if n == 0 { return false; } return even(n - 1); };`,
-      `print(even(4), calls);`,
-      `even = counted(even);`,
-      `odd = counted(odd);`,
-      `print(even(5), calls);`,
-    ]
-    expect_finishes(script, "true 0\nfalse 6\n")
-  })
-}
-
-test "callbacks that a helper registers in a loop see the `let`s below" with scenarios {
-  with_tool(() => {
-    script: List<Text> = [
-      `let fire = fn() {};`,
-      `fn on(handler) { let rest = fire; fire = fn() { rest(); handler(); }; }`,
-      `fn setup(id) { on(fn() { total = total + id; print(label, id, total, extra); }); }`,
-      `let i = 1;`,
-      `while i <= 3 { setup(i); i = i + 1; }`,
-      `let label = "event";`,
-      `let total = 100;`,
-      `let extra = nil;`,
-      `fire();`,
-      `print(total);`,
-    ]
-    expect_finishes(script, "event 1 101 nil\nevent 2 103 nil\nevent 3 106 nil\n106\n")
-  })
-}
-
-test "a record that's built by another closure is filled in by its own call's `let`"
-    with scenarios {
-  with_tool(() => {
-    script: List<Text> = [
-      `fn now(f) { return f(); }`,
-      `fn make(n) {`,
-      `  let get = now(fn() { return fn() { return size; }; });`,
-      `  let size = n * 2;`,
-      `  return get;`,
-      `}`,
-      `let a = make(1);`,
-      `let b = make(20);`,
-      `print(a(), b(), a());`,
-    ]
-    expect_finishes(script, "2 40 2\n")
-  })
-}
-
-test "a turn of a loop doesn't see the last turn's value" with scenarios {
-  with_tool(() => {
-    script: List<Text> = [
-      `let turn = 0;`,
-      `while turn < 2 {`,
-      `  fn peek() { return env; }`,
-      `  if turn == 1 { print(peek()); }`,
-      `  let env = 10 + turn;`,
-      `  print(peek());`,
-      `  turn = turn + 1;`,
-      `}`,
-    ]
-    expect_too_early(script, "10\n", "env", line: 3, flat_line: 2)
-  })
-}
-
-test "an assignment that's too early works out its right side first" with scenarios {
-  with_tool(() => {
-    script: List<Text> = [
-      `fn set() { n = say(); }`,
-      `fn say() { print("right side"); return 5; }`,
-      `let later = set;`,
-      `later();`,
-      `let n = 1;`,
-      `print(n);`,
-    ]
-    expect_too_early(script, "right side\n", "n", line: 1, flat_line: 2)
-  })
-}
-
-test "a variable's own function is still refused the use of it above its `let`" with scenarios {
-  with_tool(() => {
-    script: List<Text> = [`fn get() { return x; }`, `let g = get;`, `print(x);`, `let x = 1;`]
-    stderr = "flatten: line 3, column 7: `x` is used before its `let` has run\n"
-    expect run_command("", input: script.join("\n")) == CommandResult { exit_code: 1, stderr }
-  })
-}
-
-test "variables that aren't needed early have no checks and no empty cells" with scenarios {
-  with_tool(() => {
-    script: List<Text> = [
-      `let step = 2;`,
-      `let down = fn(n) { if n <= 0 { return n; } return down(n - step); };`,
-      `let first = down;`,
-      `down = fn(n) { return first(n); };`,
-      `print(down(5));`,
-    ]
-    stdout = """
-      fn lambda(env, n) \{
-        if n <= 0 \{
-          return n;
-        }
-        return (*env.down)(n - env.step);
-      }
-
-      fn lambda_2(env, n) \{
-        return env.first(n);
-      }
-
-      fn main() \{
-        let step = 2;
-        let down = @cell(nil);
-        *down = @closure(lambda, @record(step: step, down: down));
-        let first = *down;
-        *down = @closure(lambda_2, @record(first: first));
-        print((*down)(5));
-      }
-
-      """
-    expect run_command("--only flat", input: script.join("\n")) == CommandResult { stdout }
-  })
 }
 
 test "a list may hold another twice, and itself" with scenarios {
