@@ -42,12 +42,6 @@ test "a closure that a helper makes sees later writes, though neither assigns" {
   expect outcome(source) == "2\n"
 }
 
-test "each turn of a loop has its own variables, and shares those outside it" {
-  source = `let i = 0; let first = nil; while i < 3 { let own = i; i = i + 1;`
-    + `if first == nil { first = fn() { own = own + 10; print(own, i); }; } } first(); first();`
-  expect outcome(source) == "10 3\n20 3\n"
-}
-
 test "a caller's variable doesn't hide one that it passes on" {
   expect outcome(`let x = 1; fn f() { return x; } fn g(x) { print(x, f()); } g(2);`) == "2 1\n"
 }

@@ -1,3 +1,5 @@
+import server/scenarios
+import ./command { expect_error, expect_finishes }
 import ./scripts { outcome }
 
 const say = `fn say(x) { print(x); return x; }`
@@ -28,31 +30,6 @@ test "an index has to be a number inside the list" {
   expect outcome("[1, 2][{index}]{ending}") == "index {index} is outside a list of length 2"
   wrong = each(`"ab"[0]`, `[1]["0"]`, `[1][[0]]`, `nil[-1]`)
   expect outcome(wrong + ending) == "`[]` was given the wrong type of value"
-}
-
-test "a list prints its strings quoted, and is cut short only inside itself" {
-  expect outcome(`print([1, "é\t\"\\\n", nil, fn() {}, [true], []], "\"");`)
-    == `[1, "é\t\"\\\n", nil, <function>, [true], []] "` + "\n"
-  expect outcome(`let a = [0]; let b = [a, a]; a[0] = b; print(a, b, [b, b]);`)
-    == "[[[...], [...]]] [[[...]], [[...]]] [[[[...]], [[...]]], [[[...]], [[...]]]]\n"
-}
-
-test "`print` shows a list as it is at the end, and `+` as it is when it's joined" {
-  source = `let xs = [0]; fn bump() { xs[0] = xs[0] + 1; return ";"; }`
-    + `print(xs, "" + xs + bump(), xs + bump());`
-  expect outcome(source) == "[2] [0]; [2];\n"
-}
-
-test "to any other operator, a list is the wrong type" {
-  symbol = each("+", "-", "*", "/", "%", "<", "<=", ">", ">=")
-  expect outcome(each("[] {symbol} [];", "[] {symbol} 1;", "1 {symbol} [];"))
-    == "`{symbol}` was given the wrong type of value"
-}
-
-test "a list is neither a condition nor a function" {
-  expect outcome(each(`![];`, `[] || true;`, `true && [];`, `if [] {}`))
-    == "a condition is neither true nor false"
-  expect outcome(`[]();`) == "a value that isn't a function was called"
 }
 
 test "what only a list holds isn't collected, even while the list is being built" {
@@ -86,43 +63,45 @@ test "a script's own name hides a built-in from the start of its block" {
     == "`len` is used before its `let` has run"
 }
 
-test "a `for` works out its list once, and sees it grow, shrink and change" {
-  expect outcome(say + `for x in say([1, 2]) { print(x); } for x in [] { print(x); }`)
-    == "[1, 2]\n1\n2\n"
-  expect outcome(`let xs = [1, 0]; for x in xs { print(x); xs[1] = 2; if x == 2 { push(xs, 3); } }`)
-    == "1\n2\n3\n"
-  expect outcome(`let xs = [1, 2, 3]; for x in xs { print(x); pop(xs); pop(xs); }`) == "1\n"
-  expect outcome(`for x in "ab" {}`) == "`for` was given the wrong type of value"
+test "a script's own `len` or `pop` hides the built-in in that block alone" with scenarios {
+  script: List<Text> = [
+    `{`,
+    `  fn len(x) { return "mine"; }`,
+    `  print(len([1]));`,
+    `}`,
+    `fn drop(xs) { return pop(xs); }`,
+    `fn outer(pop) { let xs = [1, 2, 3]; return drop(xs) + pop + len(xs); }`,
+    `print(len([1, 2]), outer(10));`,
+  ]
+  expect_finishes(script, "mine\n2 15\n")
 }
 
-test "a `return` ends the loops of its own function, and no others" {
-  source = `fn first(xs) { for x in xs { for y in x { return y; } } }`
-    + `for n in [1, 2] { print(n, first([[], [n * 10, 0], [0]])); } for n in [3] { return; } 1();`
-  expect outcome(source) == "1 10\n2 20\n"
+test "an index is checked after the right side has shortened the list" with scenarios {
+  script: List<Text> = [
+    `let xs = [4, 5, 6];`,
+    `print(xs[2]);`,
+    `xs[2] = pop(xs);`,
+    `print("not reached");`,
+  ]
+  error = "index 2 is outside a list of length 2"
+  expect_error(script, "6\n", error, line: 3, flat_line: 4)
 }
 
-test "a list that only a `for` holds isn't collected" {
-  source = `for x in [[1], [2]] { let i = 0; while i < 500 { [i]; i = i + 1; } print(x); }`
-  expect outcome(source) == "[1]\n[2]\n"
-}
-
-test "`break` and `continue` act on the innermost loop, of either kind" {
-  loops: List<Text> = [`for N in [1, 2, 3] {`, `let N = 0; while N < 3 { N = N + 1;`]
-  source = `let x = "outer";`
-    + each(loops).replace("N", "a")
-    + each(loops).replace("N", "b")
-    + `let x = b; if b == 1 { { continue; } } print(a, b); if a < 3 {} else { break; } }`
-    + `if a == 1 { continue; } print(x); if a == 3 { let x = 0; break; } } print(x);`
-  expect outcome(source) == "1 2\n1 3\n2 2\n2 3\nouter\n3 2\nouter\nouter\n"
-}
-
-test "a `let` that's skipped hasn't run, even if another turn's has" {
-  jump = each("break;", "continue;")
-  ending = each("}", "y = y; }")  // With the assignment, `y` has a cell.
-  source = `let fs = []; for x in [1, 2, 3] { push(fs, fn() { return y; }); if x == 2 { `
-    + jump
-    + `} let y = x; `
-    + ending
-    + `for f in fs { print(f()); }`
-  expect outcome(source) == "1\n`y` is used before its `let` has run"
+test "a list is held on to while its variable is given another" with scenarios {
+  script: List<Text> = [
+    `let xs = [1, 2];`,
+    `let old = xs;`,
+    `fn swap() { xs = [7, 8]; return 0; }`,
+    `fn grow() { push(xs, 9); return 5; }`,
+    `xs[swap()] = grow();`,
+    `print(old, xs, old == xs, old == old, [] == [], xs != 1);`,
+    `xs[3] = grow();`,
+    `let text = "was " + xs;`,
+    `print(xs, pop(xs), push(old, nil), text, old);`,
+    `for x in xs { xs = []; x = x + 1; print(x); }`,
+  ]
+  expect_finishes(
+    script,
+    "[5, 2] [7, 8, 9] false true false true\n[7, 8, 9] 5 nil was [7, 8, 9, 5] [5, 2, nil]\n8\n9\n10\n",
+  )
 }

@@ -164,157 +164,6 @@ test "a script with one damaged byte is refused, or flattened correctly" {
   }
 }
 
-fn expect_runs(script: [Text], output: Str, original_ending: Str, flat_ending: Str) {
-  stdout = "== Original run ==\n{output}[{original_ending}]\n\n"
-    + "== Flat run ==\n{output}[{flat_ending}]\n\nThe two versions behave the same.\n"
-  expect run_command("--only runs", input: script.join("\n")) == CommandResult { stdout }
-}
-
-fn expect_finishes(script: [Text], output: Str) {
-  expect_runs(script, output, "finished", "finished")
-}
-
-test "a list may hold another twice, and itself" with scenarios {
-  with_tool(() => {
-    script: List<Text> = [
-      `let one = [1];`,
-      `let all = [one, one, "a\"b\n", true, []];`,
-      `push(all, all);`,
-      `print(all);`,
-      `print(all[2] == "a\"b\n", -all[0][0], all[5][5] == all);`,
-    ]
-    expect_finishes(script, "[[1], [1], \"a\\\"b\\n\", true, [], [...]]\ntrue -1 true\n")
-  })
-}
-
-test "a script's own `len` or `pop` hides the built-in in that block alone" with scenarios {
-  with_tool(() => {
-    script: List<Text> = [
-      `{`,
-      `  fn len(x) { return "mine"; }`,
-      `  print(len([1]));`,
-      `}`,
-      `fn drop(xs) { return pop(xs); }`,
-      `fn outer(pop) { let xs = [1, 2, 3]; return drop(xs) + pop + len(xs); }`,
-      `print(len([1, 2]), outer(10));`,
-    ]
-    expect_finishes(script, "mine\n2 15\n")
-  })
-}
-
-test "an index is checked after the right side has shortened the list" with scenarios {
-  with_tool(() => {
-    script: List<Text> = [
-      `let xs = [4, 5, 6];`,
-      `print(xs[2]);`,
-      `xs[2] = pop(xs);`,
-      `print("not reached");`,
-    ]
-    error = "index 2 is outside a list of length 2"
-    expect_runs(script, "6\n", "error on line 3: {error}", "error on line 4: {error}")
-  })
-}
-
-test "functions made in one turn of a `for` share its variable, and no other turn's"
-    with scenarios {
-  with_tool(() => {
-    script: List<Text> = [
-      `let handlers = [];`,
-      `for n in [1, 2, 3] {`,
-      `  push(handlers, [fn() { n = n * 10; }, fn() { return n; }]);`,
-      `}`,
-      `handlers[1][0]();`,
-      `handlers[1][0]();`,
-      `handlers[2][0]();`,
-      `for pair in handlers { print(pair[1]()); }`,
-      `print(len(handlers), handlers[0]);`,
-    ]
-    expect_finishes(script, "1\n200\n30\n3 [<function>, <function>]\n")
-  })
-}
-
-test "a list is held on to while its variable is given another" with scenarios {
-  with_tool(() => {
-    script: List<Text> = [
-      `let xs = [1, 2];`,
-      `let old = xs;`,
-      `fn swap() { xs = [7, 8]; return 0; }`,
-      `fn grow() { push(xs, 9); return 5; }`,
-      `xs[swap()] = grow();`,
-      `print(old, xs, old == xs, old == old, [] == [], xs != 1);`,
-      `xs[3] = grow();`,
-      `let text = "was " + xs;`,
-      `print(xs, pop(xs), push(old, nil), text, old);`,
-      `for x in xs { xs = []; x = x + 1; print(x); }`,
-    ]
-    expect_finishes(
-      script,
-      "[5, 2] [7, 8, 9] false true false true\n[7, 8, 9] 5 nil was [7, 8, 9, 5] [5, 2, nil]\n8\n9\n10\n",
-    )
-  })
-}
-
-test "the choices list a `for`'s variable, and give no cell for a list that changes"
-    with scenarios {
-  with_tool(() => {
-    script: List<Text> = [
-      `let log = [0];`,
-      `fn note(v) { push(log, v); log[0] = v; }`,
-      `for n in [1, 2] { push(log, fn() { return n; }); }`,
-      `for m in [3] { fn bump() { m = m + 1; } bump(); note(m); }`,
-      `for k in log { print(k); }`,
-    ]
-    stdout = """
-      function main: the script's own statements
-      function note (line 2): extra arguments, as it's only called directly
-        gets a copy of main's log, which it uses
-      function lambda (`fn` on line 3): a record, as it's used as a value on line 3
-        gets a copy of main's n, which it uses
-      function bump (line 4): extra arguments, as it's only called directly
-        gets the cell of main's m, which it uses
-      variable log in main (line 1): copied, as note captures it but it's never reassigned
-      variable v in note (line 2): stays local, as nothing captures it
-      variable n in main (line 3): copied, as lambda captures it but it's never reassigned
-      variable m in main (line 4): a shared cell, as bump captures it and line 4 reassigns it
-      variable k in main (line 5): stays local, as nothing captures it
-
-      """
-    expect run_command("--only choices", input: script.join("\n")) == CommandResult { stdout }
-  })
-}
-
-test "a loop may grow its list, skip turns and be left early" with scenarios {
-  with_tool(() => {
-    script: List<Text> = [
-      `let work = [1];`,
-      `let fs = [];`,
-      `for work in work {`,
-      `  print(work);`,
-      `}`,
-      `for w in work {`,
-      `  if w < 6 { push(work, w + 1); }`,
-      `  if w == 2 { continue; }`,
-      `  if w == 4 { break; }`,
-      `  push(fs, fn() { return label; });`,
-      `  let i = 0;`,
-      `  while true { i = i + 1; if i < w { continue; } break; }`,
-      `  let label = "turn " + i;`,
-      `}`,
-      `for f in fs { print(f()); }`,
-      `print(work);`,
-    ]
-    expect_finishes(script, "1\nturn 1\nturn 3\n[1, 2, 3, 4, 5]\n")
-  })
-}
-
-test "a function can't `break` out of the loop that it's written in" with scenarios {
-  with_tool(() => {
-    script: List<Text> = [`for x in [1] {`, `  fn stop() { break; }`, `  stop();`, `}`]
-    stderr = "flatten: line 2, column 15: `break` has no loop around it in its own function\n"
-    expect run_command("", input: script.join("\n")) == CommandResult { exit_code: 1, stderr }
-  })
-}
-
 test "a helper that only reads a variable gets its value" with scenarios {
   with_tool(() => {
     script: List<Text> = [

@@ -1,5 +1,6 @@
 import server/scenarios
 import ./command { expect_error }
+import ./scripts { outcome }
 
 fn calculate(operator: Operator, left: Value, right: Value) -> Value {
   var memory = Memory()
@@ -47,4 +48,16 @@ test "`+` joins any value to a string, but not a list to a number" with scenario
   ]
   output = `[1, "a"]! ![1, "a"] nil <function> false` + "\n-3 -1\n"
   expect_error(script, output, "`+` was given the wrong type of value", line: 4, flat_line: 8)
+}
+
+test "a list is the wrong type for arithmetic and for ordering" {
+  symbol = each("+", "-", "*", "/", "%", "<", "<=", ">", ">=")
+  expect outcome(each("[] {symbol} [];", "[] {symbol} 1;", "1 {symbol} [];"))
+    == "`{symbol}` was given the wrong type of value"
+}
+
+test "a list is neither a condition nor a function" {
+  expect outcome(each(`![];`, `[] || true;`, `true && [];`, `if [] {}`))
+    == "a condition is neither true nor false"
+  expect outcome(`[]();`) == "a value that isn't a function was called"
 }
