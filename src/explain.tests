@@ -44,24 +44,3 @@ test "a variable that's needed before its `let` says where, and how its value ar
 
     """
 }
-
-// What the functions after `show` and `bump` are said to get.
-fn said_to_get(rest: Str) -> List<Text> {
-  source = `let n = 0; fn show() { print(n); } fn bump() { n = n + 1; }` + rest
-  text = explain(source, compiler.compile(source))
-  text.lines().filter_map(line => line.strip_prefix("  gets "))[2..].map(line => "{line}")
-}
-
-test "a cell is said to be passed on to a function that takes the cell" {
-  expect said_to_get(`fn both() { show(); bump(); }`)
-    == ["the cell of main's n, to pass on to bump"]
-  expect said_to_get(`fn make() { show(); return fn() { show(); }; }`) == [
-    "the cell of main's n, to pass on to make_lambda",
-    "the cell of main's n, to load its value for show",
-  ]
-}
-
-test "two functions that pass each other a cell aren't each other's reason" {
-  expect said_to_get(`fn a() { show(); b(); } fn b() { show(); a(); } print(a);`)
-    == ["the cell of main's n, to load its value for show", "the cell of main's n, to pass on to a"]
-}

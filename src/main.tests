@@ -132,158 +132,3 @@ test "bad input and lost output each have an exit code" with scenarios {
     expect process.wait_for_exit(1m) == 3
   })
 }
-
-test "a script with one damaged byte is refused, or flattened correctly" {
-  for at in 0..counter.size {
-    for replacement in [
-      "",
-      " ",
-      "0",
-      "a",
-      "(",
-      ")",
-      "\{",
-      "}",
-      ";",
-      "*",
-      "@",
-      "-",
-      "=",
-      "\"",
-      "é",
-    ] {
-      compiled = compiler.compile("{counter[..at]}{replacement}{counter[at + 1..]}") catch _ {
-        continue
-      }
-
-      budget = Budget { steps: 100 }
-      original = machine.run(compiled.script, budget)
-      expect original.ending != :faulted(:malformed)
-      expect compare.judge(original, machine.run_flat(compiled.flat, budget)) == :same
-    }
-  }
-}
-
-test "the reasons for a cell lead out of a ring, to the function that assigns" with scenarios {
-  with_tool(() => {
-    script: List<Text> = [
-      `let n = 0;`,
-      `fn show() { print(n); }`,
-      `fn add() { n = n + 1; }`,
-      `fn step() { add(); }`,
-      `fn a(k) { show(); if k > 0 { b(k); } }`,
-      `fn b(k) { step(); a(k - 1); }`,
-      `a(2);`,
-    ]
-    stdout = """
-      function main: the script's own statements
-      function show (line 2): extra arguments, as it's only called directly
-        gets the value of main's n, which it uses
-      function add (line 3): extra arguments, as it's only called directly
-        gets the cell of main's n, which it uses
-      function step (line 4): extra arguments, as it's only called directly
-        gets the cell of main's n, to pass on to add
-      function a (line 5): extra arguments, as it's only called directly
-        gets the cell of main's n, to pass on to b
-      function b (line 6): extra arguments, as it's only called directly
-        gets the cell of main's n, to pass on to step
-      variable n in main (line 1): a shared cell, as show captures it and line 3 reassigns it
-      variable k in a (line 5): stays local, as nothing captures it
-      variable k in b (line 6): stays local, as nothing captures it
-
-      """
-    expect run_command("--only choices", input: script.join("\n")) == CommandResult { stdout }
-  })
-}
-
-test "a function that gets the cell only to load it says so, and why" with scenarios {
-  with_tool(() => {
-    script: List<Text> = [
-      `let n = 0;`,
-      `fn show() { print(n); }`,
-      `fn add() { n = n + 1; }`,
-      `fn run(f) { f(); show(); }`,
-      `run(add);`,
-    ]
-    stdout = """
-      function main: the script's own statements
-      function show (line 2): extra arguments, as it's only called directly
-        gets the value of main's n, which it uses
-      function add (line 3): a record, as it's used as a value on line 5
-        gets the cell of main's n, which it uses
-      function run (line 4): extra arguments, as it's only called directly
-        gets the cell of main's n, to load its value for show
-          not the value, as a call on line 4 may assign to it first
-      variable n in main (line 1): a shared cell, as show captures it and line 3 reassigns it
-      variable f in run (line 4): stays local, as nothing captures it
-
-      """
-    expect run_command("--only choices", input: script.join("\n")) == CommandResult { stdout }
-  })
-}
-
-test "the reasons for a cell lead out of a ring, to a function with a record" with scenarios {
-  with_tool(() => {
-    script: List<Text> = [
-      `let n = 0;`,
-      `fn show() { print(n); }`,
-      `fn later() { show(); }`,
-      `fn a(k) { show(); if k > 0 { b(k); } }`,
-      `fn b(k) { a(k - 1); return later; }`,
-      `n = 1;`,
-      `a(1);`,
-    ]
-    stdout = """
-      function main: the script's own statements
-      function show (line 2): extra arguments, as it's only called directly
-        gets the value of main's n, which it uses
-      function later (line 3): a record, as it's used as a value on line 5
-        gets the cell of main's n, to load its value for show
-      function a (line 4): extra arguments, as it's only called directly
-        gets the cell of main's n, to pass on to b
-      function b (line 5): extra arguments, as it's only called directly
-        gets the cell of main's n, to pass on to later
-      variable n in main (line 1): a shared cell, as show captures it and line 6 reassigns it
-      variable k in a (line 4): stays local, as nothing captures it
-      variable k in b (line 5): stays local, as nothing captures it
-
-      """
-    expect run_command("--only choices", input: script.join("\n")) == CommandResult { stdout }
-  })
-}
-
-test "a statement may begin with an anonymous function" with scenarios {
-  with_tool(() => {
-    script: List<Text> = [`let n = 1;`, `fn(k) { print(n + k); }(2);`]
-    stdout = """
-      == Flat program ==
-      fn lambda(n, k) \{
-        print(n + k);
-      }
-
-      fn main() \{
-        let n = 1;
-        lambda(n, 2);
-      }
-
-      == Choices ==
-      function main: the script's own statements
-      function lambda (`fn` on line 2): extra arguments, as it's only called directly
-        gets a copy of main's n, which it uses
-      variable n in main (line 1): copied, as lambda captures it but it's never reassigned
-      variable k in lambda (line 2): stays local, as nothing captures it
-
-      == Original run ==
-      3
-      [finished]
-
-      == Flat run ==
-      3
-      [finished]
-
-      The two versions behave the same.
-
-      """
-    expect run_command("", input: script.join("\n")) == CommandResult { stdout }
-  })
-}

@@ -1,3 +1,5 @@
+import server/scenarios
+import ./command { expect_report }
 import ./printer
 import ./scripts { mistake_in }
 
@@ -88,4 +90,38 @@ test "any expression may be a statement, wherever one may stand, and it needs it
     == printer.print(parse("{before}({expression});{after}"))
   expect mistake_in("{before}{expression}{after}")
     == "{before.size + expression.size}: expected `;`"
+}
+
+test "a statement may begin with an anonymous function" with scenarios {
+  script: List<Text> = [`let n = 1;`, `fn(k) { print(n + k); }(2);`]
+  report = """
+    == Flat program ==
+    fn lambda(n, k) \{
+      print(n + k);
+    }
+
+    fn main() \{
+      let n = 1;
+      lambda(n, 2);
+    }
+
+    == Choices ==
+    function main: the script's own statements
+    function lambda (`fn` on line 2): extra arguments, as it's only called directly
+      gets a copy of main's n, which it uses
+    variable n in main (line 1): copied, as lambda captures it but it's never reassigned
+    variable k in lambda (line 2): stays local, as nothing captures it
+
+    == Original run ==
+    3
+    [finished]
+
+    == Flat run ==
+    3
+    [finished]
+
+    The two versions behave the same.
+
+    """
+  expect_report(script, report)
 }

@@ -1,136 +1,115 @@
-// Follows the reasons for a cell through small scripts whose functions call each other at random.
-// Where they should lead is found by trying every set of reasons that could have been given.
-import random
+// The reasons that the choices give for a cell. chooser.tests tries them on random calls.
 import server/scenarios
 import ./command { expect_choices }
 import ./compiler
 import ./explain { explain }
 
-// A reason ends at the function that gives it, or names the helper that's passed the cell.
-type Said = uses | loads_for(Text) | passes_to(Size)
+with scenarios
 
-// A goal uses the variable, has a record, or says why it doesn't get the value.
-data Helper { calls: List<Size>, uses: Bool, shows: Bool, is_goal: Bool = false }
-
-// The helpers that get the cell are in `said`, and those that get the value are in `loaded`.
-data Sample { helpers: List<Helper> = [], said: Map<Size, Said> = Map(), loaded: Set<Size> = Set() }
-
-fn sample(seed: Int, count: Size, goal_rate: F64 = 1.0) -> Sample {
-  var rng = random.new(seed), made = Sample {}
-  var source = `let n = 0; fn show() { print(n); } let bump = [fn() { n = n + 1; }];`
-  for id in 0..count {
-    calls = List.filled_by(count, other => Size(other)).filter(_ => rng.chance(1.6 / F64(count)))
-    helper = Helper { calls, uses: rng.chance(0.08 * goal_rate), shows: rng.chance(0.5) }
-    if rng.chance(0.2 * goal_rate) { source.add("print(f{id});") }
-    source.add("fn f{id}() \{")
-    if rng.chance(0.05 * goal_rate) { source.add("bump[0]();") }
-    if helper.uses {
-      source.add(if rng.chance(0.5) { "n;" } else { "n = 1;" })
-    }
-
-    if helper.shows { source.add("show();") }
-    for other in calls { source.add("f{other}();") }
-    source.add("}\n")
-    made.helpers.push(helper)
-  }
-
-  for id, part in explain(source, compiler.compile(source)).split_text("function f").list()[1..] {
-    made.helpers[id].is_goal =
-      ["n, which it uses", "a record", "not the value"].any(w => part.contains(w))
-    if part.contains("gets the value of main's n") { made.loaded.add(id) }
-    (_, some(rest)) = part.cut_text("gets the cell of main's n, ") else continue
-    made.said[id] = match rest.lines()[0] {
-      "which it uses" => :uses
-      why if why.strip_prefix("to load its value for ") is some(name) => :loads_for(name)
-      why => :passes_to(why.strip_prefix("to pass on to f")?.to_int() else panic("a false reason"))
-    }
-  }
-
-  made
+// What the functions after `show` and `bump` are said to get.
+fn said_to_get(rest: Str) -> List<Text> {
+  source = `let n = 0; fn show() { print(n); } fn bump() { n = n + 1; }` + rest
+  text = explain(source, compiler.compile(source))
+  text.lines().filter_map(line => line.strip_prefix("  gets "))[2..].map(line => "{line}")
 }
 
-fn Sample.true_reasons(self, id: Size) -> List<Said> {
-  helper = @helpers[id]
-  if helper.uses { return [:uses] }
-  var reasons = helper.calls.filter(other => @said.has(other)).map(other => Said.passes_to(other))
-  if helper.shows { reasons.push(:loads_for("show")) }
-  for other in helper.calls {
-    if @loaded.has(other) { reasons.push(:loads_for("f{other}")) }
-  }
-
-  reasons
+test "a cell is said to be passed on to a function that takes the cell" {
+  expect said_to_get(`fn both() { show(); bump(); }`)
+    == ["the cell of main's n, to pass on to bump"]
+  expect said_to_get(`fn make() { show(); return fn() { show(); }; }`) == [
+    "the cell of main's n, to pass on to make_lambda",
+    "the cell of main's n, to load its value for show",
+  ]
 }
 
-// Counts the helpers whose reasons reach no goal. Returns none if any go in a circle.
-fn Sample.dead_ends(self, said: Map<Size, Said>) -> Int? {
-  var count = 0
-  for start, _ in said {
-    var chain: List<Size> = [start]
-    while said[chain[chain.size - 1]] is :passes_to(next) {
-      if chain.has(next) { return none }
-      chain.push(next)
-    }
-
-    if not chain.any(id => @helpers[id].is_goal) { count += 1 }
-  }
-
-  count
+test "two functions that pass each other a cell aren't each other's reason" {
+  expect said_to_get(`fn a() { show(); b(); } fn b() { show(); a(); } print(a);`)
+    == ["the cell of main's n, to load its value for show", "the cell of main's n, to pass on to a"]
 }
 
-fn Sample.alternatives(self) -> List<Map<Size, Said>> {
-  var all: List<Map<Size, Said>> = [Map()]
-  for id, _ in @said {
-    all = all.flat_map(others => @true_reasons(id).map(reason => with_reason(others, id, reason)))
-  }
+test "a function that gets the cell only to load it says so, and why" {
+  script: List<Text> = [
+    `let n = 0;`,
+    `fn show() { print(n); }`,
+    `fn add() { n = n + 1; }`,
+    `fn run(f) { f(); show(); }`,
+    `run(add);`,
+  ]
+  choices = """
+    function main: the script's own statements
+    function show (line 2): extra arguments, as it's only called directly
+      gets the value of main's n, which it uses
+    function add (line 3): a record, as it's used as a value on line 5
+      gets the cell of main's n, which it uses
+    function run (line 4): extra arguments, as it's only called directly
+      gets the cell of main's n, to load its value for show
+        not the value, as a call on line 4 may assign to it first
+    variable n in main (line 1): a shared cell, as show captures it and line 3 reassigns it
+    variable f in run (line 4): stays local, as nothing captures it
 
-  all
+    """
+  expect_choices(script, choices)
 }
 
-fn with_reason(take said: Map<Size, Said>, id: Size, reason: Said) -> Map<Size, Said> {
-  said[id] = reason
-  said
+test "the reasons for a cell lead out of a ring, to the function that assigns" {
+  script: List<Text> = [
+    `let n = 0;`,
+    `fn show() { print(n); }`,
+    `fn add() { n = n + 1; }`,
+    `fn step() { add(); }`,
+    `fn a(k) { show(); if k > 0 { b(k); } }`,
+    `fn b(k) { step(); a(k - 1); }`,
+    `a(2);`,
+  ]
+  choices = """
+    function main: the script's own statements
+    function show (line 2): extra arguments, as it's only called directly
+      gets the value of main's n, which it uses
+    function add (line 3): extra arguments, as it's only called directly
+      gets the cell of main's n, which it uses
+    function step (line 4): extra arguments, as it's only called directly
+      gets the cell of main's n, to pass on to add
+    function a (line 5): extra arguments, as it's only called directly
+      gets the cell of main's n, to pass on to b
+    function b (line 6): extra arguments, as it's only called directly
+      gets the cell of main's n, to pass on to step
+    variable n in main (line 1): a shared cell, as show captures it and line 3 reassigns it
+    variable k in a (line 5): stays local, as nothing captures it
+    variable k in b (line 6): stays local, as nothing captures it
+
+    """
+  expect_choices(script, choices)
 }
 
-// Returns how many of the helpers' reasons reach no goal.
-fn check(made: Sample) -> Int {
-  dead_ends = made.dead_ends(made.said) else panic("the reasons go in a circle")
-  for id, reason in made.said {
-    expect made.true_reasons(id).has(reason)
+test "the reasons for a cell lead out of a ring, to a function with a record" {
+  script: List<Text> = [
+    `let n = 0;`,
+    `fn show() { print(n); }`,
+    `fn later() { show(); }`,
+    `fn a(k) { show(); if k > 0 { b(k); } }`,
+    `fn b(k) { a(k - 1); return later; }`,
+    `n = 1;`,
+    `a(1);`,
+  ]
+  choices = """
+    function main: the script's own statements
+    function show (line 2): extra arguments, as it's only called directly
+      gets the value of main's n, which it uses
+    function later (line 3): a record, as it's used as a value on line 5
+      gets the cell of main's n, to load its value for show
+    function a (line 4): extra arguments, as it's only called directly
+      gets the cell of main's n, to pass on to b
+    function b (line 5): extra arguments, as it's only called directly
+      gets the cell of main's n, to pass on to later
+    variable n in main (line 1): a shared cell, as show captures it and line 6 reassigns it
+    variable k in a (line 4): stays local, as nothing captures it
+    variable k in b (line 5): stays local, as nothing captures it
 
-    // A helper is only left to load the value if any other reason would go in a circle.
-    for other in made.true_reasons(id) {
-      if reason is :loads_for(_) and other is :passes_to(_) {
-        expect made.dead_ends(with_reason(made.said, id, other)) is none
-      }
-    }
-  }
-
-  // More helpers than this have too many alternatives to try.
-  if dead_ends > 0 and made.helpers.size <= 7 {
-    fewest = made.alternatives().filter_map(said => made.dead_ends(said)).min()
-    expect fewest != 0
-    if made.helpers.size <= 5 { expect fewest == dead_ends }
-  }
-
-  dead_ends
+    """
+  expect_choices(script, choices)
 }
 
-test "a cell's reasons are true, never go in a circle, and reach a goal wherever they can" {
-  set_time_limit(120s)
-  samples = List.filled_by(6000, seed => sample(seed, count: 2 + seed % 6))
-  expect samples.map(check).count(dead_ends => dead_ends > 0) >= 100
-  expect samples.count(each => each.said.values().has(:loads_for("show"))) >= 1000
-}
-
-test "they do so for any calls" (seed: Int, extra: u8) { _ = check(sample(seed, 2 + extra % 6)) }
-
-test "they're still true and free of circles in rings that are too large to search" {
-  set_time_limit(120s)
-  checked = List.filled_by(1000, seed => check(sample(seed, count: 30, goal_rate: 0.15)))
-  expect checked.count(dead_ends => dead_ends > 0) >= 50
-}
-
-test "a ring's only way out may leave one reason that reaches no goal" with scenarios {
+test "a ring's only way out may leave one reason that reaches no goal" {
   script: List<Text> = [
     `let n = 0;`,
     `fn show() { print(n); }`,
