@@ -120,9 +120,14 @@ test "a cell's reasons are true, never go in a circle, and reach a goal wherever
   expect samples.count(each => each.said.values().has(:loads_for("show"))) >= 1000
 }
 
-test "they do so for any calls" (seed: Int, extra: u8) { _ = check(sample(seed, 2 + extra % 6)) }
+test "a cell's reasons are true, and reach a goal wherever they can, for any calls" (
+  seed: Int,
+  extra: u8,
+) {
+  _ = check(sample(seed, 2 + extra % 6))
+}
 
-test "they're still true and free of circles in rings that are too large to search" {
+test "a cell's reasons are true and free of circles in rings that are too large to search" {
   set_time_limit(120s)
   checked = List.filled_by(1000, seed => check(sample(seed, count: 30, goal_rate: 0.15)))
   expect checked.count(dead_ends => dead_ends > 0) >= 50

@@ -157,7 +157,7 @@ const late_events: List<Event> = [
   :late_use_from_helper,
 ]
 
-test "generated scripts get the model's refusals and choices, and both versions do as they should" {
+test "generated scripts are refused, flattened, explained and run as the models say" {
   set_time_limit(120s)
   var checked = List<Checked>()
   for seed in 0..4000 { checked.push(check_generated(seed)) }
@@ -192,7 +192,7 @@ const bad_list_endings: List<Text> = [
   "`continue` has no loop",
 ]
 
-test "generated scripts with lists and loops do too" {
+test "generated scripts with lists and loops match the models" {
   set_time_limit(120s)
   checked = List.filled_by(3000, seed => check_generated(seed, has_lists: true))
   expect checked.count(each => each.ending == "finished") >= 800
@@ -205,7 +205,7 @@ test "generated scripts with lists and loops do too" {
   }
 }
 
-test "generated scripts of helpers that share variables do too" {
+test "generated scripts of helpers that share variables match the models" {
   set_time_limit(120s)
   checked = List.filled_by(3000, seed => check_script(generate_helpers(seed), seed))
   finished = checked.filter(each => each.ending == "finished")
@@ -216,10 +216,10 @@ test "generated scripts of helpers that share variables do too" {
 }
 
 // These get new seeds from `stet test --for`.
-test "any generated script does too" (seed: Int, has_lists: Bool) {
+test "any generated script matches the models" (seed: Int, has_lists: Bool) {
   _ = check_generated(seed, has_lists)
 }
 
-test "any generated script of helpers does too" (seed: Int) {
+test "any generated script of helpers matches the models" (seed: Int) {
   _ = check_script(generate_helpers(seed), seed)
 }

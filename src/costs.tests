@@ -83,7 +83,7 @@ test "comparing costs no more for long strings, whatever they share and wherever
   )
 }
 
-test "nor if equal strings grow at opposite ends, or one of them is written out" {
+test "comparing is cheap if equal strings grow at opposite ends, or one is written out" {
   literal = "ab".repeat(1 << 21)
   turn = each(
     `a = a + "ab"; b = "ab" + b;`,
@@ -97,7 +97,8 @@ test "nor if equal strings grow at opposite ends, or one of them is written out"
   )
 }
 
-test "nor if they've grown at opposite ends from the start, so that no pieces line up" {
+// None of their pieces line up.
+test "comparing is cheap if equal strings have always grown at opposite ends" {
   unit = "x".repeat(each(99, 301)) + "y"
   condition = each("a == b", "b == a")
   expect_cheap(

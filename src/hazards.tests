@@ -33,7 +33,7 @@ test "a call in the arguments is a risk if it may assign to the variable" {
   expect is_at_risk_in(`n;`, rest)
 }
 
-test "any other call in or near the arguments is none" {
+test "a call is no risk if it's only near the arguments, or can't assign to the variable" {
   rest = each(
     `read(same(n));`,
     `read(bump);`,
@@ -53,12 +53,12 @@ test "a read after a call through a value is a risk just if a writer is passed a
   expect not is_at_risk_in(body, `bump(); read(fn() { n; });`)
 }
 
-test "a read that can't follow such a call is none" {
+test "a read is no risk if it can't follow a call that may assign" {
   body = each(`n; f();`, `f(n);`, `same(f); n;`, `for x in n { f(x); }`, `same(fn() { f(); }); n;`)
   expect not is_at_risk_in(body, `read(bump);`)
 }
 
-test "handing the variable on after such a call is a risk too" {
+test "handing the variable on is a risk after a call that may assign" {
   expect is_at_risk_in(`f(); pass();`, `fn pass() { n; } read(bump);`)
   expect not is_at_risk_in(`n;`, `fn pass(f) { f(); read(1); } pass(bump);`)
 }

@@ -13,7 +13,7 @@ expect output_of(`print(true || 1 / 0, false && 1 / 0, false || false || true);`
 expect output_of(`fn f() {} print(f(), f); return; print(1);`) == "nil <function>\n"
 expect output_of(`let x = 1; { let x = 2; x = 3; print(x); } print(x);`) == "3\n1\n"
 
-test "a loop, a choice and a return from inside both" {
+test "a `return` leaves the loop and the `if` that it's in" {
   text = `fn f(n) { while true { if n == 0 { return 9; } else if n == 2 { print("two"); }`
     + ` else { print(n); } n = n - 1; } } print(1 + f(3));`
   expect output_of(text) == "3\ntwo\n1\n10\n"

@@ -39,7 +39,7 @@ test "endless nesting is refused" {
   expect mistake_in(opening.repeat(20_000)).ends_with("this is nested over 5000 levels deep")
 }
 
-test "5,000 levels are accepted, and one more isn't" {
+test "5,000 levels of nesting are accepted, and one more isn't" {
   expect mistake_in("\{".repeat(5000) + "}".repeat(5000)) == "accepted"
   expect mistake_in("\{".repeat(5001) + "}".repeat(5001))
     == "5000: this is nested over 5000 levels deep"
