@@ -1,7 +1,9 @@
-// These tests run the real main on a simulated machine.
+// The command's input, options and exit codes. These run the real main on a simulated machine.
 import server/scenarios { CommandResult, run_command, start_command }
-import ./command { run_script }
+import ./command { expect_error, expect_flat, run_script }
 import ./generator { generate }
+
+with scenarios
 
 const counter: Str = embed "../examples/counter.nest"
 const counter_report: Str = embed "../examples/counter.out"
@@ -10,7 +12,7 @@ fn with_tool(scene: fn()) {
   scenarios.run(main, autostart: false, files: [("counter", counter)], scene)
 }
 
-test "the whole report is its three parts" with scenarios {
+test "the whole report is its three parts" {
   with_tool(() => {
     expect run_command("counter") == CommandResult { stdout: counter_report }
     expect run_command("", input: "\u{feff}{counter}") == CommandResult { stdout: counter_report }
@@ -22,14 +24,11 @@ test "the whole report is its three parts" with scenarios {
   })
 }
 
-test "a comment ends at a lone CR" with scenarios {
-  with_tool(() => {
-    expect run_command("--only flat", input: "// a comment\rprint(1);\r")
-      == CommandResult { stdout: "fn main() \{\n  print(1);\n}\n" }
-  })
+test "a comment ends at a lone CR" {
+  expect_flat(["// a comment\rprint(1);\r"], "fn main() \{\n  print(1);\n}\n")
 }
 
-test "a report or a refusal is the same however the script's lines end" with scenarios {
+test "a report or a refusal is the same however the script's lines end" {
   with_tool(() => {
     for seed in 0..30 {
       lines = generate(seed).text.lines()
@@ -41,16 +40,11 @@ test "a report or a refusal is the same however the script's lines end" with sce
   })
 }
 
-test "a script that fails the same way in both versions is the same" with scenarios {
-  with_tool(() => {
-    stdout = "== Original run ==\n1\n[error on line 1: division by zero]\n\n"
-      + "== Flat run ==\n1\n[error on line 3: division by zero]\n\n"
-      + "The two versions behave the same.\n"
-    expect run_command("--only runs", input: "print(1); 1 / 0;") == CommandResult { stdout }
-  })
+test "two versions that fail in the same way behave the same" {
+  expect_error(["print(1); 1 / 0;"], "1\n", "division by zero", line: 1, flat_line: 3)
 }
 
-test "a script that's stopped is undecided" with scenarios {
+test "a script that's stopped is undecided" {
   with_tool(() => {
     for option in ["--max-steps", "--max-depth"] {
       done = run_command("{option} 2", input: `fn f(n) { print(n); f(n + 1); } f(1);`)
@@ -60,8 +54,7 @@ test "a script that's stopped is undecided" with scenarios {
   })
 }
 
-test "--max-steps counts the turns of every loop, and each run says where it was stopped"
-    with scenarios {
+test "--max-steps counts the turns of every loop, and each run says where it was stopped" {
   script: List<Text> = [`for x in [1, 2] { print(x); }`, `while true { print("again"); }`]
   stdout = """
     == Original run ==
@@ -82,7 +75,7 @@ test "--max-steps counts the turns of every loop, and each run says where it was
   expect run_script("--only runs --max-steps 3", script) == CommandResult { exit_code: 5, stdout }
 }
 
-test "--max-depth counts unfinished calls, and each run says where it was stopped" with scenarios {
+test "--max-depth counts unfinished calls, and each run says where it was stopped" {
   script: List<Text> = [`fn down(n) { print(n); down(n + 1); }`, `down(1);`]
   stdout = """
     == Original run ==
@@ -102,7 +95,7 @@ test "--max-depth counts unfinished calls, and each run says where it was stoppe
 }
 
 // No script is known to be flattened wrongly, so this puts another's flat program in its place.
-test "a flat program that does something else is reported" with scenarios {
+test "a flat program that does something else is reported" {
   source = "print(1);"
   other =
     each("print(2);", "", "print(1); print(1);", "print(1); 1 / 0;", "print(1); while true \{}")
@@ -114,7 +107,7 @@ test "a flat program that does something else is reported" with scenarios {
   })
 }
 
-test "bad input and lost output each have an exit code" with scenarios {
+test "bad input and lost output each have an exit code" {
   with_tool(() => {
     expect run_command("", input: "\nprint(x);")
       == CommandResult { exit_code: 1, stderr: "flatten: line 2, column 7: `x` isn't declared\n" }
