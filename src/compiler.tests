@@ -2,7 +2,8 @@ import ./compare
 import ./explain { explain }
 import ./explain_model { expect_true_explanation }
 import ./flat_model { expect_flat_program }
-import ./generator { generate, generate_helpers }
+import ./generator { generate }
+import ./helper_generator { generate_helpers }
 import ./machine { Budget }
 import ./model { Keep, Model }
 import ./reference { Event, ListEvent, Outcome }

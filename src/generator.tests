@@ -17,11 +17,18 @@ const prefix_level = 6
 // What may come after an operator.
 const gaps: List<Text> = [" ", " ", " ", "", "\t", "\n", "\r\n", " // a(\"; }\n"]
 
+// A function's body ends with a `return`. It can't declare its parameter's name, `taken`, again,
+// and nor can a `for`'s body. Given the list `kept`, a block begins by pushing functions to it.
+pub data BlockShape { depth: Int, is_body: Bool = false, taken: Text = "", kept: Id? = none }
+
+// What sets one generator's scripts apart.
+pub data Dialect { block: fn(edit Generator, BlockShape) -> Block }
+
 // Each function gets some `fuel`, and passes less on to those that it calls, so recursion ends.
-type Generator {
+pub data Generator {
   rng: random.Rng,
-  has_lists: Bool,           // Only such a script has `for`, `break` and `continue` too.
-  is_helpers: Bool = false,  // Whether the script is just short functions that share variables.
+  has_lists: Bool,  // Only such a script has `for`, `break` and `continue` too.
+  dialect: Dialect,
   names: List<Text> = pool,
   text: Text = "",
   entities: List<Entity> = [],
@@ -37,36 +44,35 @@ type Generator {
 }
 
 pub fn generate(seed: Int, has_lists: Bool = false) -> Script {
-  var generator = Generator { rng: random.new(seed), has_lists }
+  var generator = Generator { rng: random.new(seed), has_lists, dialect: Dialect { block } }
   if generator.with_lists(0.4) { generator.names.push(generator.pick(builtins.join(" "))) }
   if generator.rng.chance(0.3) { generator.slip_rate = 0.02 }
   if generator.rng.chance(0.4) { generator.hook_rate = 0.7 }
-  generator.script()
+  generator.script(inner => inner.block(BlockShape { depth: 3, is_body: true }))
 }
 
-pub fn generate_helpers(seed: Int) -> Script {
-  var generator = Generator { rng: random.new(seed), has_lists: false, is_helpers: true }
-  generator.script()
+fn block(edit writer: Generator, shape: BlockShape) -> Block {
+  writer.full_block(shape.depth, shape.is_body, shape.taken, shape.kept)
 }
 
-fn Generator.script(edit self) -> Script {
+pub fn Generator.script(edit self, write_body: fn(edit Generator) -> Block) -> Script {
   _ = @new_entity("main", :action, is_function: true)
   @fuel = @new_entity("fuel", :number)
   start = @constant_declaration(@fuel, 4)
-  body = if @is_helpers { @helpers() } else { @block(3, is_body: true) }
+  body = write_body(edit self)
   for id in body.declared { @entities[id].block_at = 0 }  // In the text, `fuel` is in this block.
   @entities[script_id].body = Block { declared: [@fuel], steps: [start, :block(body)] }
   Script { text: @text, entities: @entities, mentions: @mentions, misuses: @misuses }
 }
 
-fn Generator.new_entity(edit self, name: Str, sort: Sort, is_function: Bool = false) -> Id {
+pub fn Generator.new_entity(edit self, name: Str, sort: Sort, is_function: Bool = false) -> Id {
   @entities.push(Entity { name, sort, owner: @current, is_function })
   @entities.size - 1
 }
 
 fn Generator.any_name(edit self) -> Text { @names[@rng.below(@names.size)] }
 
-fn Generator.pick(edit self, words: Str) -> Text {
+pub fn Generator.pick(edit self, words: Str) -> Text {
   choices = words.words().list()
   choices[@rng.below(choices.size)]
 }
@@ -80,16 +86,12 @@ fn Generator.value_sort(edit self) -> Sort {
   if @rng.chance(0.55) { :number } else if @rng.chance(0.7) { :action } else { :truth }
 }
 
-// A function's body ends with a `return`. It can't declare its parameter's name, `taken`, again,
-// and nor can a `for`'s body. Given the list `kept`, a block begins by pushing functions to it.
-fn Generator.block(
-  edit self,
-  depth: Int,
-  is_body: Bool = false,
-  taken: Str = "",
-  kept: Id? = none,
-) -> Block {
-  if @is_helpers { return @helper_body(depth, is_body) }
+fn Generator.block(edit self, shape: BlockShape) -> Block {
+  write = @dialect.block
+  write(edit self, shape)
+}
+
+fn Generator.full_block(edit self, depth: Int, is_body: Bool, taken: Str, kept: Id?) -> Block {
   var block = Block {}
   for name in @rng.sample(@names, 1 + @rng.below(max(depth, 0) + 2)) {
     if name == taken { continue }
@@ -198,13 +200,13 @@ fn Generator.parameter(edit self, before: Str, name: Str, after: Str) -> Id {
   id
 }
 
-fn Generator.constant_declaration(edit self, id: Id, value: Int) -> Step {
+pub fn Generator.constant_declaration(edit self, id: Id, value: Int) -> Step {
   @introduce("let ", id, " = {value};\n")
   @entities[id].ready_at = @text.size
   :declare(id, :int(value))
 }
 
-fn Generator.variable(edit self, id: Id, depth: Int) -> Step {
+pub fn Generator.variable(edit self, id: Id, depth: Int) -> Step {
   @introduce("let ", id, " = ")
   sort = @entities[id].sort
   if sort == :action and depth > 0 and @rng.chance(0.5) {
@@ -268,14 +270,14 @@ fn Generator.use_ahead(edit self) -> Step? {
   @print_name(id)
 }
 
-fn Generator.print_name(edit self, id: Id) -> Step {
+pub fn Generator.print_name(edit self, id: Id) -> Step {
   @text.add("print(")
   value = @name(id, :value)
   @text.add(");\n")
   :print([value])
 }
 
-fn Generator.call_hook(edit self, id: Id) -> Step {
+pub fn Generator.call_hook(edit self, id: Id) -> Step {
   @text.add("print(")
   at = @text.size
   call = @call(@name(id, :called), at, 0)
@@ -283,7 +285,7 @@ fn Generator.call_hook(edit self, id: Id) -> Step {
   :print([call])
 }
 
-fn Generator.definition(edit self, id: Id, depth: Int) {
+pub fn Generator.definition(edit self, id: Id, depth: Int) {
   is_let = @entities[id].is_let
   if is_let { @text.add("let {@entities[id].name} = ") }
   @function(id, depth)
@@ -314,7 +316,7 @@ fn Generator.function(edit self, id: Id, depth: Int) {
   outer_returns = replace(edit @returns, returns)
   was_in_loop = replace(edit @is_in_loop, false)
   guard = @out_of_fuel()
-  var body = @block(depth - 1, is_body: true, taken: name)
+  var body = @block(BlockShape { depth: depth - 1, is_body: true, taken: name })
   body.steps.insert(0, guard)
 
   _ = @visible.pop()
@@ -383,7 +385,7 @@ fn Generator.statement(edit self, depth: Int) -> Step {
   @print(depth)
 }
 
-fn Generator.leave(edit self, depth: Int) -> Step {
+pub fn Generator.leave(edit self, depth: Int) -> Step {
   if not @rng.chance(@slip_rate) { return :leave(@line("return ", @returns, depth, ";")) }
   @text.add("return;\n")
   :leave(:nil)
@@ -403,7 +405,7 @@ fn Generator.print(edit self, depth: Int) -> Step {
 
 fn Generator.braces(edit self, depth: Int) -> Block {
   @text.add("\{\n")
-  block = @block(depth)
+  block = @block(BlockShape { depth })
   @text.add("} ")
   block
 }
@@ -433,7 +435,7 @@ fn Generator.early_return(edit self, turn: Id, depth: Int) -> Step {
   :choose([Guarded { condition, body, at }], Block {})
 }
 
-fn Generator.two_turns(edit self, depth: Int, kept: Id? = none) -> Step {
+pub fn Generator.two_turns(edit self, depth: Int, kept: Id? = none) -> Step {
   @text.add("\{ ")
   turn = @new_entity("turn", :number)
   start = @constant_declaration(turn, 0)
@@ -456,7 +458,9 @@ fn Generator.two_turns(edit self, depth: Int, kept: Id? = none) -> Step {
   :block(Block { declared: [turn], steps: [start, :repeat(Guarded { condition, body, at })] })
 }
 
-fn Generator.in_scope(self) -> Map<Text, Id> { Map.of(@visible, id => (@entities[id].name, id)) }
+pub fn Generator.in_scope(self) -> Map<Text, Id> {
+  Map.of(@visible, id => (@entities[id].name, id))
+}
 
 // Writes the name of something of this sort that's in scope, if there is one.
 fn Generator.mention(edit self, sort: Sort, role: Role) -> Term? {
@@ -571,7 +575,7 @@ fn Generator.continued(edit self, take left: Term, symbol: Str, sort: Sort, dept
 }
 
 // Continues a callee that was written from `at` on.
-fn Generator.call(edit self, take callee: Term, at: Size, depth: Int) -> Term {
+pub fn Generator.call(edit self, take callee: Term, at: Size, depth: Int) -> Term {
   @text.add("(")
   fuel = @with_constant(@fuel, "-", 1)
   if not @rng.chance(@slip_rate) {
@@ -623,7 +627,7 @@ fn Generator.bool(edit self, value: Bool) -> Term {
   :bool(value)
 }
 
-fn Generator.action(edit self, depth: Int, role: Role) -> Term {
+pub fn Generator.action(edit self, depth: Int, role: Role) -> Term {
   if depth > 0 and @with_lists(0.25) { return @from_list(:actions, depth - 1) }
   at = @text.size
   if depth > 0 and @rng.chance(0.25) { return @lambda(role, depth - 1) }
@@ -793,7 +797,7 @@ fn Generator.bounded_push(edit self, id: Id, depth: Int) -> Step? {
 
 fn Generator.loop_body(edit self, depth: Int, taken: Str, kept: Id?) -> Block {
   was_in_loop = replace(edit @is_in_loop, true)
-  body = @block(depth, is_body: false, taken, kept)
+  body = @block(BlockShape { depth, taken, kept })
   @is_in_loop = was_in_loop
   body
 }
@@ -817,7 +821,7 @@ fn Generator.begin_walk(edit self, name: Str, sort: Sort) -> Id {
   id
 }
 
-fn Generator.walk(edit self, depth: Int, kept: Id? = none) -> Step {
+pub fn Generator.walk(edit self, depth: Int, kept: Id? = none) -> Step {
   sort: Sort = if kept is none { @list_sort() } else { :numbers }
   name = @any_name()
   id = @begin_walk(name, sort)
@@ -888,54 +892,7 @@ fn Generator.counter(edit self, variable: Id) -> Term {
   :lambda(id)
 }
 
-// Writes a few functions, two numbers that they share, and a variable that holds one of them.
-fn Generator.helpers(edit self) -> Block {
-  functions = ["f", "g", "h", "k"].map(name => @new_entity(name, :action, is_function: true))
-  numbers = ["a", "b"].map(name => @new_entity(name, :number))
-  hook = @new_entity("hook", :action)
-  var block = Block { declared: functions + numbers + [hook] }
-  @visible.extend(block.declared)
-
-  for id in functions { @definition(id, 2) }
-  block.steps.push(@constant_declaration(numbers[0], 1))
-  block.steps.push(@variable(hook, 0))
-  if @rng.chance(0.1) { block.steps.push(@call_helper()) }
-  block.steps.push(@constant_declaration(numbers[1], 2))
-  for _ in 0..4 {
-    if @rng.chance(0.3) { block.steps.push(@increase(numbers[@rng.below(2)])) }
-    block.steps.push(@call_helper())
-  }
-
-  block
-}
-
-fn Generator.helper_body(edit self, depth: Int, is_body: Bool) -> Block {
-  var block = Block {}
-  for _ in 0..=@rng.below(2) {
-    number = @in_scope()[@pick("a b")]
-    block.steps.push(match @rng.below(10) {
-      0..=2 => @increase(number)
-      3..=4 => @call_hook(@in_scope()["hook"])
-      5 => @call_helper()
-      6 if depth > 0 => if @rng.chance(0.5) { @two_turns(0) } else { @walk(0) }
-      else => @print_name(number)
-    })
-  }
-
-  if is_body { block.steps.push(@leave(0)) }
-  block
-}
-
-// The call's argument is often another call.
-fn Generator.call_helper(edit self) -> Step {
-  @text.add("print(")
-  at = @text.size
-  call = @call(@action(0, :called), at, 1)
-  @text.add(");\n")
-  :print([call])
-}
-
-fn Generator.increase(edit self, variable: Id) -> Step {
+pub fn Generator.increase(edit self, variable: Id) -> Step {
   at = @text.size
   _ = @name(variable, :assigned)
   @text.add(" = ")
