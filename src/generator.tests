@@ -1,6 +1,7 @@
 // Writes random scripts, and notes what each part was meant to be. It calls none of the pass's
 // code.
 import random
+import ./draft { Draft }
 import ./sample {
   Block, Entity, Guarded, Id, Mention, Problem, Role, Script, Sort, Step, Term, script_id,
 }
@@ -44,7 +45,8 @@ pub data Generator {
 }
 
 pub fn generate(seed: Int, has_lists: Bool = false) -> Script {
-  var generator = Generator { rng: random.new(seed), has_lists, dialect: Dialect { block } }
+  dialect = if has_lists { Dialect { block: list_block } } else { Dialect { block } }
+  var generator = Generator { rng: random.new(seed), has_lists, dialect }
   if generator.with_lists(0.4) { generator.names.push(generator.pick(builtins.join(" "))) }
   if generator.rng.chance(0.3) { generator.slip_rate = 0.02 }
   if generator.rng.chance(0.4) { generator.hook_rate = 0.7 }
@@ -52,7 +54,60 @@ pub fn generate(seed: Int, has_lists: Bool = false) -> Script {
 }
 
 fn block(edit writer: Generator, shape: BlockShape) -> Block {
-  writer.full_block(shape.depth, shape.is_body, shape.taken, shape.kept)
+  var draft = Draft(edit writer, shape)
+  draft.open(edit writer)
+  for id in copy draft.block.declared { draft.declare(edit writer, id) }
+  draft.add_statements(edit writer)
+  if writer.rng.chance(writer.slip_rate) {
+    name = writer.any_name()
+    draft.misuse(edit writer, name)
+  }
+
+  draft.close(edit writer)
+}
+
+fn list_block(edit writer: Generator, shape: BlockShape) -> Block {
+  var draft = Draft(edit writer, shape)
+  writer.add_shared_lists(edit draft)
+  draft.open(edit writer)
+  if shape.kept is some(list) {
+    for _ in 0..2 { draft.add(writer.keep(list, shape.depth)) }
+  }
+
+  // A kept function may find a `let` skipped.
+  jump_rate = if shape.kept is none { 0.15 } else { 0.5 }
+  for id in copy draft.block.declared {
+    if writer.is_in_loop and writer.rng.chance(jump_rate) { draft.add(writer.jump(shape.depth)) }
+    draft.declare(edit writer, id)
+  }
+
+  draft.add_statements(edit writer)
+  for id in copy draft.block.declared {
+    if list_sorts.has(writer.entities[id].sort) { draft.add(writer.print_name(id)) }
+  }
+
+  if writer.rng.chance(writer.slip_rate) { writer.misuse(draft) }
+  draft.close(edit writer)
+}
+
+// Lists in the outer blocks give the functions inside them something to share.
+fn Generator.add_shared_lists(edit self, edit draft: Draft) {
+  depth = draft.shape.depth
+  for sort in [Sort.numbers, :actions, :mixed] {
+    if depth > 1 and @rng.chance(F64(depth) / 4.0) {
+      draft.block.declared.insert(0, @new_entity(sort.name, sort))
+    }
+  }
+}
+
+// Misuses a jump, a built-in or any other name.
+fn Generator.misuse(edit self, draft: Draft) {
+  if not @is_in_loop and @rng.chance(0.2) {
+    return @plant("", @pick("break continue"), ";", "has no loop around it in its own function")
+  }
+
+  name = if @rng.chance(0.4) { @pick(builtins.join(" ")) } else { @any_name() }
+  if @is_builtin(name) { @misuse_builtin(name) } else { draft.misuse(edit self, name) }
 }
 
 pub fn Generator.script(edit self, write_body: fn(edit Generator) -> Block) -> Script {
@@ -80,7 +135,7 @@ pub fn Generator.pick(edit self, words: Str) -> Text {
 // A chance that only a script with lists has.
 fn Generator.with_lists(edit self, rate: F64) -> Bool { @has_lists and @rng.chance(rate) }
 
-fn Generator.value_sort(edit self) -> Sort {
+pub fn Generator.value_sort(edit self) -> Sort {
   if @with_lists(0.4) { return @list_sort() }
   if @rng.chance(@hook_rate / 2.0) { return :nothing }
   if @rng.chance(0.55) { :number } else if @rng.chance(0.7) { :action } else { :truth }
@@ -91,108 +146,18 @@ fn Generator.block(edit self, shape: BlockShape) -> Block {
   write(edit self, shape)
 }
 
-fn Generator.full_block(edit self, depth: Int, is_body: Bool, taken: Str, kept: Id?) -> Block {
-  var block = Block {}
-  for name in @rng.sample(@names, 1 + @rng.below(max(depth, 0) + 2)) {
-    if name == taken { continue }
-    is_function = depth > 0 and @rng.chance(0.5)
-    function_sort: Sort = if @rng.chance(0.4) { :action } else { :maker }
-    sort = if is_function { function_sort } else { @value_sort() }
-    id = @new_entity(name, sort, is_function)
-    @entities[id].is_let = is_function and @rng.chance(0.3)
-    block.declared.push(id)
-  }
-
-  // Lists in the outer blocks give the functions inside them something to share.
-  for sort in [Sort.numbers, :actions, :mixed] {
-    if depth > 1 and @with_lists(F64(depth) / 4.0) {
-      block.declared.insert(0, @new_entity(sort.name, sort))
-    }
-  }
-
-  hook: Id? = if depth > 0 and @rng.chance(@hook_rate) {
-    @new_entity("hook", :action)
-  } else {
-    none
-  }
-
-  if hook is some(id) { block.declared.insert(0, id) }
-  for id in block.declared { @entities[id].block_at = @text.size }
-
-  @visible.extend(block.declared)
-  if is_body and @rng.chance(@hook_rate) and @use_ahead() is some(step) { block.steps.push(step) }
-  if kept is some(list) {
-    for _ in 0..2 { block.steps.push(@keep(list, depth)) }
-  }
-
-  for id in block.declared {
-    jump_rate = if kept is none { 0.15 } else { 0.5 }  // A kept function may find a `let` skipped.
-    if @is_in_loop and @with_lists(jump_rate) { block.steps.push(@jump(depth)) }
-    if @rng.chance(0.03) { block.steps.push(@statement(depth - 1)) }
-    if @entities[id].is_function {
-      @definition(id, depth)
-    } else if id == hook {
-      block.steps.push(@hook(id, depth))
-    } else {
-      block.steps.push(@variable(id, depth))
-    }
-
-    if hook is some(stored) and @rng.chance(0.2) { block.steps.push(@call_hook(stored)) }
-  }
-
-  if hook is some(stored) { block.steps.push(@call_hook(stored)) }
-  for _ in 0..=@rng.below(max(depth, 0) + 2) { block.steps.push(@statement(depth)) }
-  for id in block.declared {
-    if list_sorts.has(@entities[id].sort) { block.steps.push(@print_name(id)) }
-  }
-
-  if @rng.chance(@slip_rate) { @misuse(block.declared, taken) }
-  for step in copy block.steps {
-    if step is :declare(id, :lambda(_)) and not @is_assigned(id) {
-      // Otherwise this `let` would declare a function, and not a variable.
-      at = @text.size
-      _ = @name(id, :assigned)
-      block.steps.push(:assign(id, @line(" = ", :action, depth - 1, ";"), at))
-    }
-  }
-
-  if is_body and not @rng.chance(@slip_rate) { block.steps.push(@leave(depth)) }
-  @visible.truncate(@visible.size - block.declared.size)
-  block
-}
-
-// Misuses a name, if the names in scope allow that.
-fn Generator.misuse(edit self, declared: [Id], taken: Str) {
-  if not @is_in_loop and @with_lists(0.2) {
-    return @plant("", @pick("break continue"), ";", "has no loop around it in its own function")
-  }
-
-  name = if @with_lists(0.4) { @pick(builtins.join(" ")) } else { @any_name() }
-  if @is_builtin(name) { return @misuse_builtin(name) }
-  id = @in_scope().get(name) else return @plant("", name, ";", "isn't declared")
-  if @entities[id].is_function and not @entities[id].is_let {
-    @plant("", name, " = 0;", "is a function, so it can't be assigned to")
-  } else if declared.has(id) or name == taken {
-    @plant("let ", name, " = 0;", "is declared twice in this block")
-  }
-}
-
-fn Generator.plant(edit self, before: Str, name: Str, after: Str, complaint: Str) {
+pub fn Generator.plant(edit self, before: Str, name: Str, after: Str, complaint: Str) {
   @misuses.push(Problem { message: "`{name}` {complaint}", at: @text.size + before.size })
   @text.add("{before}{name}{after}\n")
 }
 
-fn Generator.is_assigned(self, id: Id) -> Bool {
-  @mentions.any(mention => mention.target == id and mention.role == :assigned)
-}
-
-fn Generator.introduce(edit self, before: Str, id: Id, after: Str) {
+pub fn Generator.introduce(edit self, before: Str, id: Id, after: Str) {
   @text.add(before)
   @entities[id].at = @text.size
   @text.add(@entities[id].name + after)
 }
 
-fn Generator.parameter(edit self, before: Str, name: Str, after: Str) -> Id {
+pub fn Generator.parameter(edit self, before: Str, name: Str, after: Str) -> Id {
   id = @new_entity(name, :number)
   @introduce(before, id, after)
   @entities[id].ready_at = @text.size
@@ -222,54 +187,6 @@ pub fn Generator.variable(edit self, id: Id, depth: Int) -> Step {
   :declare(id, value)
 }
 
-// Stores a function that may need any variable of the block, and that a helper may have made.
-fn Generator.hook(edit self, id: Id, depth: Int) -> Step {
-  @introduce("let ", id, " = ")
-  value = @through_helper(depth)
-  @text.add(";\n")
-  @entities[id].ready_at = @text.size
-  :declare(id, value)
-}
-
-fn Generator.through_helper(edit self, depth: Int) -> Term {
-  at = @text.size
-  if @rng.chance(0.5) and @mention(:maker, :called) is some(maker) { return @call(maker, at, 0) }
-  if @rng.chance(0.5) { return @made(maker => maker.lambda(:value, depth - 1)) }
-
-  // This is `(fn(z) { return z; })(fn …)`, which has the shape of `memo(fn …)`.
-  id = @anonymous(:maker, :called)
-  outer = @begin_function(id)
-  same = @name(@parameter("", "z", ") \{ return "), :value)
-  @text.add("; ")
-  @end_function(Block { steps: [:leave(same)] }, outer)
-  @text.add("(")
-  function = @lambda(:value, depth - 1)
-  @text.add(")")
-  :call(:lambda(id), [function], at)
-}
-
-// Reads or assigns an outer variable whose `let` is further down, if there is one.
-fn Generator.use_ahead(edit self) -> Step? {
-  ahead = @in_scope().values().filter(id => {
-    entity = @entities[id]
-    not entity.is_function and entity.ready_at is none and entity.owner != @current
-  })
-
-  id = try @rng.choice(ahead)
-  if @rng.chance(0.4) {
-    at = @text.size
-    _ = @name(id, :assigned)
-
-    // With no name in scope, the right side can't be the first to fail.
-    visible = replace(edit @visible, [])
-    value = @line(" = ", @entities[id].sort, 0, ";")
-    @visible = visible
-    return Step.assign(id, value, at)
-  }
-
-  @print_name(id)
-}
-
 pub fn Generator.print_name(edit self, id: Id) -> Step {
   @text.add("print(")
   value = @name(id, :value)
@@ -293,13 +210,13 @@ pub fn Generator.definition(edit self, id: Id, depth: Int) {
 }
 
 // Writes a function up to its parameters, and returns the function that it's in.
-fn Generator.begin_function(edit self, id: Id) -> Id {
+pub fn Generator.begin_function(edit self, id: Id) -> Id {
   @entities[id].at = @text.size
   @text.add(if @entities[id].is_let { "fn(" } else { "fn {@entities[id].name}(" })
   replace(edit @current, id)
 }
 
-fn Generator.end_function(edit self, take body: Block, outer: Id) {
+pub fn Generator.end_function(edit self, take body: Block, outer: Id) {
   @text.add("}")
   @entities[@current].body = body
   @current = outer
@@ -347,20 +264,20 @@ fn Generator.successor(edit self, role: Role) -> Term {
   :lambda(id)
 }
 
-fn Generator.anonymous(edit self, sort: Sort, role: Role) -> Id {
+pub fn Generator.anonymous(edit self, sort: Sort, role: Role) -> Id {
   id = @new_entity("", sort, is_function: true)
   @note(id, role)
   id
 }
 
-fn Generator.line(edit self, before: Str, sort: Sort, depth: Int, after: Str) -> Term {
+pub fn Generator.line(edit self, before: Str, sort: Sort, depth: Int, after: Str) -> Term {
   @text.add(before)
   term = @term(sort, depth)
   @text.add("{after}\n")
   term
 }
 
-fn Generator.statement(edit self, depth: Int) -> Step {
+pub fn Generator.statement(edit self, depth: Int) -> Step {
   if @is_in_loop and @with_lists(0.3) { return @jump(depth) }
   if depth > 0 and @with_lists(0.1) { return @walk(depth) }
   if depth > 1 and @with_lists(0.1) and @is_builtin("push") { return @callbacks(depth) }
@@ -463,7 +380,7 @@ pub fn Generator.in_scope(self) -> Map<Text, Id> {
 }
 
 // Writes the name of something of this sort that's in scope, if there is one.
-fn Generator.mention(edit self, sort: Sort, role: Role) -> Term? {
+pub fn Generator.mention(edit self, sort: Sort, role: Role) -> Term? {
   @name(try @usable(sort, role), role)
 }
 
@@ -488,7 +405,7 @@ fn Generator.note(edit self, target: Id, role: Role) {
   @mentions.push(Mention { inside: @current, target, role, at: @text.size })
 }
 
-fn Generator.name(edit self, id: Id, role: Role) -> Term {
+pub fn Generator.name(edit self, id: Id, role: Role) -> Term {
   at = @text.size
   @note(id, role)
   @text.add(@entities[id].name)
@@ -638,14 +555,14 @@ pub fn Generator.action(edit self, depth: Int, role: Role) -> Term {
   @mention(:action, role) else @made(maker => maker.successor(:value))
 }
 
-fn Generator.lambda(edit self, role: Role, depth: Int) -> Term {
+pub fn Generator.lambda(edit self, role: Role, depth: Int) -> Term {
   id = @anonymous(:action, role)
   @function(id, depth)
   :lambda(id)
 }
 
 // Writes a direct call of a function that returns the action which `write` writes.
-fn Generator.made(edit self, write: fn(edit Generator) -> Term) -> Term {
+pub fn Generator.made(edit self, write: fn(edit Generator) -> Term) -> Term {
   at = @text.size
   id = @anonymous(:maker, :called)
   outer = @begin_function(id)
