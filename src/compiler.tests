@@ -2,10 +2,11 @@ import ./compare
 import ./explain { explain }
 import ./explain_model { expect_true_explanation }
 import ./flat_model { expect_flat_program }
-import ./generator { generate }
 import ./helper_generator { generate_helpers }
+import ./list_generator { generate_with_lists }
 import ./machine { Budget }
 import ./model { Keep, Model }
+import ./plain_generator { generate_plain }
 import ./reference { Event, ListEvent, Outcome }
 import ./sample { Problem, Script, script_id }
 import ./scripts { outcome }
@@ -107,10 +108,6 @@ data Checked {
   lone_keeps: List<Keep> = [],  // Each was some function's only reason to get a cell.
 }
 
-fn check_generated(seed: Int, has_lists: Bool = false) -> Checked {
-  check_script(generate(seed, has_lists), seed)
-}
-
 fn check_script(script: Script, seed: Int) -> Checked {
   model = Model(script)
   compiled = compile(script.text) catch e {
@@ -161,7 +158,7 @@ const late_events: List<Event> = [
 test "generated scripts are refused, flattened, explained and run as the models say" {
   set_time_limit(120s)
   var checked = List<Checked>()
-  for seed in 0..4000 { checked.push(check_generated(seed)) }
+  for seed in 0..4000 { checked.push(check_script(generate_plain(seed), seed)) }
 
   // The generator has to go on reaching each feature, and each way that a script can end.
   expect checked.count(each => each.ending == "finished") >= 1200
@@ -195,7 +192,7 @@ const bad_list_endings: List<Text> = [
 
 test "generated scripts with lists and loops match the models" {
   set_time_limit(120s)
-  checked = List.filled_by(3000, seed => check_generated(seed, has_lists: true))
+  checked = List.filled_by(3000, seed => check_script(generate_with_lists(seed), seed))
   expect checked.count(each => each.ending == "finished") >= 800
   for event in ListEvent.all {
     expect checked.count(each => each.list_events.has(event)) >= 50
@@ -218,7 +215,8 @@ test "generated scripts of helpers that share variables match the models" {
 
 // These get new seeds from `stet test --for`.
 test "any generated script matches the models" (seed: Int, has_lists: Bool) {
-  _ = check_generated(seed, has_lists)
+  script = if has_lists { generate_with_lists(seed) } else { generate_plain(seed) }
+  _ = check_script(script, seed)
 }
 
 test "any generated script of helpers matches the models" (seed: Int) {

@@ -1,10 +1,11 @@
 // Generates scripts that are just short functions, which share variables and call each other back.
 import random
 import ./generator { BlockShape, Dialect, Generator }
+import ./list_generator { for_loop, list_term }
 import ./sample { Block, Script, Step }
 
 pub fn generate_helpers(seed: Int) -> Script {
-  var writer = Generator { rng: random.new(seed), has_lists: false, dialect: Dialect { block } }
+  var writer = Generator { rng: random.new(seed), dialect: Dialect { block, term: list_term } }
   writer.script(inner => inner.helpers())
 }
 
@@ -40,7 +41,7 @@ fn Generator.short_block(edit self, shape: BlockShape) -> Block {
       0..=2 => @increase(number)
       3..=4 => @call_hook(@in_scope()["hook"])
       5 => @call_helper()
-      6 if shape.depth > 0 => if @rng.chance(0.5) { @two_turns(0) } else { @walk(0) }
+      6 if shape.depth > 0 => if @rng.chance(0.5) { @two_turns(0) } else { for_loop(edit self, 0) }
       else => @print_name(number)
     })
   }

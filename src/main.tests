@@ -1,7 +1,7 @@
 // The command's input, options and exit codes. These run the real main on a simulated machine.
 import server/scenarios { CommandResult, run_command, start_command }
 import ./command { expect_error, expect_flat, run_script }
-import ./generator { generate }
+import ./plain_generator { generate_plain }
 
 with scenarios
 
@@ -31,7 +31,7 @@ test "a comment ends at a lone CR" {
 test "a report or a refusal is the same however the script's lines end" {
   with_tool(() => {
     for seed in 0..30 {
-      lines = generate(seed).text.lines()
+      lines = generate_plain(seed).text.lines()
       expected = run_command("", input: lines.join("\n"))
       for line_end in ["\r\n", "\r"] {
         expect run_command("", input: lines.join(line_end)) == expected
