@@ -24,9 +24,11 @@ fn CallSites.new(calls: [Call]) -> CallSites {
   CallSites { starts: calls.map(call => (call.inside, call.at)).sorted(), earliest }
 }
 
+// A call in the arguments begins before the cutoff, unless no use comes in or after it there. Its
+// callee then names no function, as in `f(1())`, so it can only fail.
 fn CallSites.has_in_arguments(self, call: Call) -> Bool {
   next = @starts.partition_point(start => start <= (call.inside, call.at))
-  @starts.get(next) is some(start) and start < (call.inside, call.end)
+  @starts.get(next) is some(start) and start < (call.inside, call.cutoff)
 }
 
 // Returns where a call begins that may run before the use.
@@ -34,6 +36,16 @@ fn CallSites.before(self, use: Use) -> Size? {
   call = try @earliest.get(use.inside)
   if call.follows_at <= use.at { call.at } else { none }
 }
+
+// The calls that may assign to one variable. `indirect` is none unless a function that may assign
+// to it is passed around.
+type WritingCalls { direct: CallSites, indirect: read CallSites? }
+
+fn WritingCalls.has_in_arguments(self, call: Call) -> Bool {
+  @direct.has_in_arguments(call) or (@indirect?.has_in_arguments(call) else false)
+}
+
+fn WritingCalls.before(self, use: Use) -> Size? { @direct.before(use) else @indirect?.before(use) }
 
 // `indirect` has the calls through a value, and the direct calls that may lead to one.
 pub type Hazards { functions: [Routine], indirect: CallSites }
@@ -47,29 +59,16 @@ pub fn Hazards.new(found: Usage) -> Hazards {
 
 // Returns those of a variable's receivers that are at risk, each with the first Risk that holds.
 pub fn Hazards.at_risk(self, variable: Variable, receivers: [FunctionId]) -> Map<FunctionId, Risk> {
-  // A new call of the owner has a variable of its own, so the owner is no writer of this one.
-  writers = spread(
-    variable.uses.filter(use => use.access == :write).map(use => use.inside),
-    id => callers(@functions[id].calls),
-    except: variable.owner,
-  ).keys()
-
-  direct = CallSites(writers.flat_map(id => @functions[id].calls))
-  is_writer_passed = writers.any(id => @functions[id].uses.any(use => use.access == :value))
-
+  writing = @writing_calls(variable)
   var risks = Map<FunctionId, Risk>()
   for id in receivers {
-    overtaken = @functions[id].calls.first_where(call => {
-      direct.has_in_arguments(call) or (is_writer_passed and @indirect.has_in_arguments(call))
-    })
-
+    overtaken = @functions[id].calls.first_where(call => writing.has_in_arguments(call))
     if overtaken is some(call) { risks[id] = :write_in_arguments(call.at) }
   }
 
   for use in variable.uses + receivers.flat_map(id => @functions[id].uses) {
     if use.inside == variable.owner or risks.has(use.inside) { continue }
-    write = direct.before(use) else if is_writer_passed { @indirect.before(use) } else { none }
-    if write is some(at) { risks[use.inside] = :write_before_use(at) }
+    if writing.before(use) is some(at) { risks[use.inside] = :write_before_use(at) }
   }
 
   for id in @may_run_early(variable, receivers) {
@@ -77,6 +76,16 @@ pub fn Hazards.at_risk(self, variable: Variable, receivers: [FunctionId]) -> Map
   }
 
   risks
+}
+
+fn Hazards.writing_calls(self, variable: Variable) -> WritingCalls {
+  // A new call of the owner has a variable of its own, so the owner is no writer of this one.
+  writers =
+    spread(variable.writers(), id => callers(@functions[id].calls), except: variable.owner).keys()
+
+  direct = CallSites(writers.flat_map(id => @functions[id].calls))
+  is_writer_passed = writers.any(id => @functions[id].is_passed_around())
+  WritingCalls { direct, indirect: if is_writer_passed { @indirect } else { none } }
 }
 
 // The receivers that the owner uses before the variable has a value, and those that they use.

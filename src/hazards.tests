@@ -47,6 +47,11 @@ test "a call is no risk if it's only near the arguments, or can't assign to the 
   expect not is_at_risk_in(`n;`, rest)
 }
 
+test "a call of a number in the arguments is a risk only if a use comes in or after it" {
+  expect not is_at_risk_in(`n;`, `run(bump); read(1());`)
+  expect is_at_risk_in(`n;`, each(`run(bump); read(1(n));`, `run(bump); read([1(), n]);`))
+}
+
 test "a read after a call through a value is a risk just if a writer is passed around" {
   body = each(`f(); n;`, `run(f) + n;`, `[f][0](); n;`, `while n { f(); }`, `f()(n);`)
   expect is_at_risk_in(body, each(`read(bump);`, `read(fn() { bump(); });`))

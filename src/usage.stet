@@ -13,7 +13,7 @@ pub type Access = call(argument_count: Size) | value | write
 // `inside` is the innermost function that the use is written in.
 pub data Use { access: Access, inside: FunctionId, at: Size }
 
-// In its owner's code, a variable has a value from the offset `ready_at` on.
+// Its owner's uses find it with a value if they're at `ready_at` or after.
 pub data Variable { name: Name, owner: FunctionId, ready_at: Size = 0, uses: List<Use> = [] }
 
 // The function that each assignment to it is written in.
@@ -22,8 +22,9 @@ pub fn Variable.writers(self) -> List<FunctionId> {
 }
 
 // A call in the code of the function `inside`. Its callee and arguments have the uses from `at` up
-// to `end`. The uses from `follows_at` on may run after it: those below it, or in a loop around it.
-pub data Call { inside: FunctionId, at: Size, end: Size, follows_at: Size }
+// to `cutoff`, which may be well before its `)`. The uses from `follows_at` on may run after it:
+// those below it, or in a loop around it.
+pub data Call { inside: FunctionId, at: Size, cutoff: Size, follows_at: Size }
 
 // An anonymous function has one use, which is where it's written. `calls` are its direct calls.
 pub data Routine {
@@ -63,7 +64,7 @@ type Resolver {
   builtin_calls: Map<Size, Builtin> = Map(),  // By the offsets of their names.
   calls: List<(Size?, Call)> = [],  // Each with its callee's offset, if that's a name or a `fn`.
   current: FunctionId = script_id,
-  loop_at: Size? = none,  // Where the current function's outermost loop begins to repeat.
+  loop_at: Size? = none,  // The cutoff where the current function's outermost loop begins.
   depth: Int = 0,
   latest_use_at: Size = 0,
 }
@@ -161,6 +162,11 @@ fn Resolver.new_use(edit self, access: Access, at: Size) -> Use {
   Use { access, inside: @current, at }
 }
 
+// The syntax tree doesn't say where anything ends, and to put uses in order it doesn't have to.
+// They are met in source order, so an offset just past the start of the latest one parts those so
+// far from those to come. This returns that offset, or one just past `start` if that's further on.
+fn Resolver.cutoff(self, start: Size = 0) -> Size { max(start, @latest_use_at) + 1 }
+
 fn Resolver.use_name(edit self, name: Name, access: Access) {
   use = @new_use(access, name.at)
   is_declared = @bindings.get(name.text)?.last() is not none
@@ -206,7 +212,7 @@ fn Resolver.statement(edit self, statement: Statement) {
     }
     :declare(name, value) => {
       @expression(value)
-      ready_at = max(name.at, @latest_use_at) + 1
+      ready_at = @cutoff(name.at)
       @binding(name).variable.ready_at = ready_at
     }
     :assign(name, value) => {
@@ -245,7 +251,7 @@ fn Resolver.statement(edit self, statement: Statement) {
 // Returns what `loop_at` goes back to after the loop.
 fn Resolver.begin_loop(edit self) -> Size? {
   outer = @loop_at
-  if outer is none { @loop_at = @latest_use_at + 1 }
+  if outer is none { @loop_at = @cutoff() }
   outer
 }
 
@@ -301,6 +307,6 @@ fn Resolver.end_call(edit self, callee: Expr, at: Size) {
     else => none
   }
 
-  end = max(at, @latest_use_at) + 1
-  @calls.push((callee_at, Call { inside: @current, at, end, follows_at: @loop_at else end }))
+  cutoff = @cutoff(at)
+  @calls.push((callee_at, Call { inside: @current, at, cutoff, follows_at: @loop_at else cutoff }))
 }

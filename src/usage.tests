@@ -63,7 +63,7 @@ fn names_near_call(body: Str, is_wanted: fn(Call, Size) -> Bool) -> Text {
 }
 
 test "a call covers the uses in its arguments" {
-  expect names_near_call(`a+f(1+b)+c;`, (call, at) => call.at <= at < call.end) == "b"
+  expect names_near_call(`a+f(1+b)+c;`, (call, at) => call.at <= at < call.cutoff) == "b"
 }
 
 test "a use may follow a call if it's below the call, or in a loop around it" {
