@@ -67,8 +67,7 @@ fn Search.add_users(edit self, uses: [Use], reason: Reason) {
   claim adds_only_users(old @found, @found, uses, reason, @owner)
 
   for use in uses {
-    if use.inside != @owner and not @seen.has(use.inside) {
-      @seen.add(use.inside)
+    if use.inside != @owner and @seen.add(use.inside) {
       @found.push(Receiver { function: use.inside, reason })
     }
   }
