@@ -24,6 +24,7 @@ pub fn of_copy(receivers: [Receiver]) -> Map<FunctionId, Capture> {
   Map.of(receivers, each => (each.function, Capture { form: :copied, reason: each.reason }))
 }
 
+// For a variable that lives in a cell.
 pub fn of_cell(
   variable: Variable,
   receivers: [Receiver],
@@ -33,12 +34,15 @@ pub fn of_cell(
   proved require are_receivers(receivers, variable, functions)
 
   claim every function: FunctionId { result.has(function) == lists(receivers, function) }
+
+  // Whoever assigns to the variable has the cell.
   claim every use in variable.uses {
     if use.access == :write {
       use.inside == variable.owner or gets(result, use.inside, :cell)
     }
   }
 
+  // No record keeps a value, and whoever has to hand over the cell has it.
   claim every function, capture in result {
     function < functions.size and match capture.form {
       :copied => false
@@ -49,6 +53,7 @@ pub fn of_cell(
     }
   }
 
+  // Each reason is true, and fits what the two functions get.
   claim every function, capture in result { is_true(capture.reason, function, variable, functions) }
   claim every _, capture in result {
     match capture.reason {

@@ -1,4 +1,5 @@
-// Decides where each variable lives, which functions receive it, and how.
+// Decides where each variable lives, which functions receive it, and how. The claims on `decide`
+// are the rules that a plan is proved to keep, and plan_spec.stet defines their terms.
 import ./captures { Capture }
 import ./early { EarlyNeed, find_early_need, refuse_early_use }
 import ./hazards { Hazards }

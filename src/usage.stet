@@ -13,7 +13,7 @@ pub type Access = call(argument_count: Size) | value | write
 // `inside` is the innermost function that the use is written in.
 pub data Use { access: Access, inside: FunctionId, at: Size }
 
-// Its owner's uses find it with a value if they're at `ready_at` or after.
+// In its owner's code, a variable has a value for the uses from the offset `ready_at` on.
 pub data Variable { name: Name, owner: FunctionId, ready_at: Size = 0, uses: List<Use> = [] }
 
 // The function that each assignment to it is written in.
@@ -162,8 +162,8 @@ fn Resolver.new_use(edit self, access: Access, at: Size) -> Use {
   Use { access, inside: @current, at }
 }
 
-// The syntax tree doesn't say where anything ends, and to put uses in order it doesn't have to.
-// They are met in source order, so an offset just past the start of the latest one parts those so
+// The syntax tree doesn't say where anything ends, but only the order of the uses matters here.
+// Uses are met in source order, so an offset just past the start of the latest one divides those so
 // far from those to come. This returns that offset, or one just past `start` if that's further on.
 fn Resolver.cutoff(self, start: Size = 0) -> Size { max(start, @latest_use_at) + 1 }
 
