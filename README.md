@@ -1,28 +1,11 @@
 # flatten
 
-A compiler pass that turns a script's nested functions into top-level ones. It prints the flat
-program, explains each choice, and runs both versions to compare them.
+flatten is a compiler pass for a small scripting language. It turns a script's nested functions into
+top-level ones, so that the script can run on a machine that has only top-level functions. It prints
+the flat program, explains each choice that it made, and runs both versions to compare them.
 
-    stet build -o tmp/flatten
-    tmp/flatten examples/counter.nest
-    tmp/flatten examples/counter.nest --only flat
-    echo 'while true { print(1); }' | tmp/flatten --only runs --max-steps 3
-
-`--only` takes `flat`, `choices` or `runs`. `--max-steps` stops a script that may never end, after
-that many calls and turns of loops, and has no default. `--max-depth` sets how many calls may be
-unfinished at once (a million by default).
-
-| Exit code | Meaning |
-|-|-|
-| 0 | The script was flattened. If it was run, both versions did the same, even if that was to fail |
-| 1 | The script has a mistake |
-| 2, 3 | A wrong option or unreadable input; lost output |
-| 4 | The two versions differ, which would be a bug in the pass |
-| 5 | The runs matched until a limit stopped them |
-| 102 | Memory ran out |
-
-## What it does
-This script
+## Running it
+This script is in [examples/counter.nest](examples/counter.nest):
 
     fn counter(step) {
       let count = 0;
@@ -34,8 +17,12 @@ This script
     let tick = counter(5);
     print(tick(), tick());
 
-becomes the program below, which starts at `main`. [examples/counter.out](examples/counter.out) is
-the whole report.
+Build the command, and ask it for the flat program:
+
+    stet build -o tmp/flatten
+    tmp/flatten examples/counter.nest --only flat
+
+It prints this program, which starts at `main`:
 
     fn counter(step) {
       let count = @cell(0);
@@ -56,13 +43,54 @@ the whole report.
       print(tick(), tick());
     }
 
+Without `--only`, it goes on to explain its choices and to run both versions, which print `5 10`.
+[examples/counter.out](examples/counter.out) is that whole report. With no file, it reads the script
+from standard input.
+
+- `--only` takes `flat`, `choices` or `runs`, and prints just that part of the report.
+- `--max-steps N` stops each run after N calls and turns of loops. It has no default, so give it for
+  a script that may never end.
+- `--max-depth N` lets N calls be unfinished at once. The default is a million.
+
+| Exit code | Meaning |
+|-|-|
+| 0 | The script was flattened. If it was run, both versions did the same, even if that was to fail. |
+| 1 | The script has a mistake. |
+| 2 | An option is wrong, or the input can't be read. |
+| 3 | Some of the output was lost. |
+| 4 | The two versions differ, which would be a bug in the pass. |
+| 5 | The runs matched until a limit stopped them. |
+| 102 | Memory ran out. |
+
+## The language
+The language is this project's own, and has block scopes like JavaScript's.
+- The statements are `let x = e;`, `x = e;`, `xs[i] = e;`, `fn f(a, b) { … }`, `return e;`,
+  `return;`, `print(a, b);`, `if e { … } else if e { … } else { … }`, `while e { … }`,
+  `for x in e { … }`, `break;`, `continue;`, `{ … }` and `e;`, even as `fn() { … }();`. A comment
+  starts with `//`.
+- The values are 64-bit integers, `"strings"` (with `\n \t \" \\`), `true`, `false`, `nil`, lists such
+  as `[a, b]`, and functions, which may be anonymous, as in `fn(a) { … }`.
+- The operators, loosest first, are `||`, `&&`, `== !=`, `< <= > >=`, `+ -`, `* / %`, prefix `- !`,
+  and then calls and `xs[i]`, which counts from 0. `+` also joins a string to any value.
+- `[a, b]` makes a new list each time it runs, and nothing copies one. `len(xs)` gives its length,
+  `push(xs, e)` adds an item at the end and gives `nil`, and `pop(xs)` removes and gives the last.
+- A list prints as `[1, "a", nil, <function>, [2]]`, and as `[...]` where it's met inside itself.
+- Each turn of a `for` has a new variable, and the loop sees changes made to its list on the way.
+  `break` leaves the innermost `for` or `while`, and `continue` goes on to its next turn.
+- A name covers its whole block, so functions can call each other in any order. A function may be
+  called or passed around above the `let` of a variable that it needs, or inside that `let`. If it
+  really reads or assigns the variable before the `let` has run, the run stops with an error. A
+  script is refused if the variable's own function does so above the `let` or inside it.
+
+## How a script is flattened
+The counter above shows the three main choices.
 - `bump` is only called directly, so it gets **extra arguments**.
 - `next` is passed around, so it gets a **record**. Calling `@closure(f, record)` calls `f` with the
   record as its first argument. `step` is in it because `next` has to pass that on to `bump`.
 - `count` is both captured and reassigned, so it lives in a **cell**, which `*` reads and writes.
   `step` is just copied.
 
-## A helper that only reads a variable
+### A helper that only reads a variable
 This script
 
     let total = 0;
@@ -109,7 +137,7 @@ script above, and `run(add);` after it, they say
 A function that's said to get the cell "to pass on to f" hands `f` the cell itself, so you can follow
 those reasons toward the function that needs it. NOTES.md has the exact rules.
 
-## A variable that's needed before its `let`
+### A variable that's needed before its `let`
 In [examples/fib.nest](examples/fib.nest), a function is passed on while `fib` has no value yet:
 
     let fib = memo(fn(n) { if n < 2 { return n; } return fib(n - 1) + fib(n - 2); });
@@ -141,13 +169,13 @@ In [examples/fib.nest](examples/fib.nest), a function is passed on while `fib` h
   becomes `*n = …;`.
 - `@ready(x, "name")` gives `x`, but stops the run if that's a placeholder or an empty cell. Other
   functions read such a cell as `*@ready(env.n, "n")`. In `*@ready(env.n, "n") = …;`, the right side
-  is worked out first. A helper that gets the value only runs after the `let`, so neither it nor its
-  caller's load has a check.
+  is worked out first. A helper that gets the value only runs after the `let`, so neither it nor
+  its caller's load has a check.
 
 The choices list each such variable, with the line of a use that makes it so and how its value
 arrives. No other variable gets any of this.
 
-## Lists and loops
+### Lists and loops
 The flat program keeps lists, `for`, `break` and `continue`. This script
 
     let handlers = [];
@@ -180,25 +208,6 @@ becomes
 - `n` is captured and reassigned, so each turn begins by putting its own `n` in a new cell.
 - The built-ins are written `@len`, `@push` and `@pop`, so they can't clash with the script's names.
 
-## The language
-The language is this project's own, and has block scopes like JavaScript's.
-- Statements: `let x = e;`, `x = e;`, `xs[i] = e;`, `fn f(a, b) { … }`, `return e;`, `return;`,
-  `print(a, b);`, `if e { … } else if e { … } else { … }`, `while e { … }`, `for x in e { … }`,
-  `break;`, `continue;`, `{ … }` and `e;`, even as `fn() { … }();`. `//` starts a comment.
-- Values: 64-bit integers, `"strings"` (with `\n \t \" \\`), `true`, `false`, `nil`, lists such as
-  `[a, b]`, and functions, which may be anonymous: `fn(a) { … }`.
-- Operators, loosest first: `||`, `&&`, `== !=`, `< <= > >=`, `+ -`, `* / %`, prefix `- !`, and
-  then calls and `xs[i]`, which counts from 0. `+` also joins a string to any value.
-- `[a, b]` makes a new list each time it runs, and nothing copies one. `len(xs)` gives its length,
-  `push(xs, e)` adds an item at the end and gives `nil`, and `pop(xs)` removes and gives the last.
-- A list prints as `[1, "a", nil, <function>, [2]]`, and as `[...]` where it's met inside itself.
-- Each turn of a `for` has a new variable, and the loop sees changes made to its list on the way.
-  `break` leaves the innermost `for` or `while`, and `continue` goes on to its next turn.
-- A name covers its whole block, so functions can call each other in any order. A function may be
-  called or passed around above the `let` of a variable that it needs. If it really reads or assigns
-  the variable before that `let` has run, the run stops with an error. A script is refused if the
-  variable's own function does so above the `let` or inside it.
-
 ## Limits
 - A runaway recursion can take gigabytes before the default `--max-depth` stops it: about 4 GB with
   60 extra arguments.
@@ -213,12 +222,16 @@ The language is this project's own, and has block scopes like JavaScript's.
 - A script that's nested over 5,000 levels deep is refused, so that the pass can't overflow its
   stack. That includes `[[…]]` and `xs[0][0]…`, and each `fn() { return …; }` counts as two levels.
 
-## What's proved, checked and tested
+## What's proved, and what's only tested
+In short, the main rules of the choices and of the flat names are proved. That the flat program then
+behaves like the script is only tested.
+
 A function *needs* another's variable if it uses it, or if it calls directly or passes around a
 function that needs it.
 
-**Proved of the choices.** These proofs start from a list of each name's uses and of where each
-variable gets its value. They stop once the choices are made. Making that list, following the
+### Proved
+These rules of the choices are proved. The proofs start from a list of each name's uses and of where
+each variable gets its value. They stop once the choices are made. Making that list, following the
 choices and putting them into words are only tested.
 - A variable gets a cell exactly when it's both captured and reassigned. One that a function writes
   and another uses always gets a cell. It stays local exactly when nothing captures it.
@@ -230,7 +243,7 @@ choices and putting them into words are only tested.
   passes around a function that gets the cell. It's only tested which of the other functions get the
   value, and that the value is never out of date or missing.
 - The reason for receiving a variable is true: the function uses it, or calls or passes around the
-  function named, which needs it.
+  function named, which needs it. For a cell, this rests on a check, which is described below.
 - With "to pass on to f", `f` gets the same as the function does: the cell, the value or a copy. With
   "to load its value for f", the function gets the cell and `f` gets the value. It's only tested that
   these reasons never go in a circle, where they lead, and that each "not the value" line is there
@@ -242,43 +255,66 @@ choices and putting them into words are only tested.
   those. So no other variable is handed over before its `let`. The function in `let f = fn…` may use
   `f` without making it listed.
 
-**Proved of the flat names,** as they're chosen: no two functions share one, no variable has a
-function's, and none is `env`. Two variables that one function owns or receives never share one.
+It's proved of the flat names, as they're chosen, that no two functions share one, that no variable
+has a function's, and that none is `env`. Two variables that one function owns or receives never
+share one.
 
-**Proved of the comparison:** two runs are judged the same exactly when both ran to their end, with
-the same output and the same error, if any. The code that runs both versions returns exit code 0
-only if that's so of the script and its flat program.
+It's proved that two runs are judged the same exactly when both ran to their end, with the same
+output and the same error, if any. The code that runs both versions returns exit code 0 only if
+that's so of the script and its flat program.
 
-**Checked on every run,** before anything is printed: the flat text is parsed again, and has to hold
-only top-level functions that use only their own variables. That's the version which is run.
+### Checked on every run
+Before anything is printed, the flat text is parsed again. It has to hold only top-level functions
+that use only their own variables, and it's that version which is run.
 
-**Only tested:** parsing, finding the uses, the other reasons to refuse a script, the place and
-words of a refusal, rewriting the script to follow the choices, the printed explanations and the
-interpreter. So it's tested, and not proved, that the flat program behaves like the original and
-that its functions see each other's writes. The same goes for filling in records, and for both
-versions stopping exactly when a variable is used before its `let` has run. It's also only tested
-that whatever holds a list sees its changes, that changing a list or moving on to the next turn
-doesn't count as reassigning a variable, and that each turn's functions share just that turn's.
+The search that picks among a cell's reasons isn't proved. Its pick is checked against a list of
+reasons that are proved true, and the command panics if it isn't one of them.
 
-Most of that is tested on 4,000 generated scripts, of which over 1,200 run to their end without an
-error. Hundreds use a variable through a function that was made before its `let`, and hundreds stop
-for using one too soon. Another 3,000, of which at least 800 run to their end, also have lists,
-`for`, `break` and `continue`, and call functions after the turn that made them. A further 3,000 are
-short helpers that share variables and call each other back. Over 1,000 of those hand over a value,
-and each reason to keep a cell is some function's only one in at least 50. Together they have every
-kind of statement and operator, and some have mistakes on purpose. What each should do is worked out
-from the generator's own tree, with none of the command's code.
+### Only tested
+Parsing, finding the uses, the other reasons to refuse a script, and the place and words of a
+refusal are only tested. So are rewriting the script to follow the choices, the printed explanations
+and the interpreter. That makes these rules tested, and not proved:
+- The flat program behaves like the original, and its functions see each other's writes.
+- Records are filled in, and both versions stop exactly when a variable is used before its `let` has
+  run.
+- Whatever holds a list sees its changes. Changing a list, or moving on to the next turn, doesn't
+  count as reassigning a variable.
+- The functions made in a turn of a loop share just that turn's variables.
 
-| What's compared | With what, in src/ |
-|-|-|
-| Whether a script is refused, where and why, and the plan | A slow model, in model.tests |
-| The flat program's parameters, cells, loaded arguments, records, placeholders, checks and names | The same model, by flat_model.tests |
-| Every line of the explanation, and that no reasons go in a circle | The same model and the flat program, by explain_model.tests |
-| Where a cell's reasons lead, in other scripts of 2 to 7 helpers that call each other | Every set of reasons that could be given, in reasons.tests |
-| Both runs' output and error, and the original's error line | A second interpreter, in reference.tests |
-| For a quarter of the scripts, just when each limit stops the runs | That interpreter's counts |
+Most of this is tested on thousands of generated scripts. Some are plain nested functions, some also
+have lists and loops, and some are short helpers that share variables and call each other back. They
+have every kind of statement and operator, and some have mistakes on purpose. The tests fail if a
+feature, or a way for a script to end, stops coming up often.
+
+What each script should do is worked out with none of the command's code. A slow model says whether
+it's refused, what its flat program holds and which explanations are true. A second interpreter says
+what both runs print, how they end and when a limit stops them. In small scripts, the reasons for a
+cell are compared with every set of reasons that could have been given.
 
 Syntax errors, very large scripts, a run's time and memory, and the flat run's line numbers are only
 tried on fixed examples. Joining and comparing long strings, and the collector's costs, also have
 random tests of their own.
-`stet test src/compiler.tests --only "any generated" --for 5m` tries new scripts.
+
+## Working on it
+These commands prove the claims, run every test, and try new generated scripts for five minutes:
+
+    stet prove
+    stet test --scripts
+    stet test src/compiler.tests --only "any generated" --for 5m
+
+[NOTES.md](NOTES.md) has the rules that a change has to keep. Start reading at src/compiler.stet,
+which calls each step of the pass in turn.
+
+| Job | Where it is in src/ |
+|-|-|
+| Reading a script, and finding each name's uses | parser, syntax, usage |
+| Making the choices | plan, which uses receiving, early and captures |
+| Choosing who gets a cell, and the reasons | cells, hazards, reasons, chooser |
+| Writing the flat program and the explanation | names, lower, printer, explain |
+| Running and comparing both versions | machine, operators, lists, display, memory, rope, compare |
+| Generating scripts | plain_generator, list_generator and helper_generator, on top of generator |
+| Saying what a generated script should do | model, flat_model, explain_model, reference |
+
+Some code judges other code, and has to stay apart from it even where the two look alike. That goes
+for plan_spec.stet, which has the terms of the claims, for audit.stet and writes.stet, and for the
+models.
